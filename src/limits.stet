@@ -1,0 +1,58 @@
+// Her limits, and the one rule that says whether she can use a way.
+import ./ways { Amount, Sidewalk, Surface, Way }
+
+// The defaults are cautious, and she's asked to review them before she sees any place.
+pub data Limits {
+  climb: Amount = 5,
+  descent: Amount = 5,
+  curb_up: Amount = 2,
+  curb_down: Amount = 2,
+  surfaces: List<Surface> = [:asphalt, :concrete, :paving],
+}
+
+// All that decides where she can go. `closed` has positions in the city's list of elevators.
+pub data Conditions { limits: Limits = Limits {}, closed: List<Size> = [] }
+
+// The meaning of "within her limits" in every claim.
+pub spec fn respects(way: Way, conditions: Conditions) -> Bool {
+  limits = conditions.limits
+  match way {
+    :ride(ride) => every closed in conditions.closed { closed != ride.elevator }
+    :sidewalk(sidewalk) => sidewalk.slope is some(slope)
+      and (if slope > 0 { slope <= limits.climb } else { slope.abs() <= limits.descent })
+      and sidewalk.curb_up is some(up)
+      and up <= limits.curb_up
+      and sidewalk.curb_down is some(down)
+      and down <= limits.curb_down
+      and sidewalk.surface is some(surface)
+      and surface != :steps
+      and limits.surfaces.has(surface)
+  }
+}
+
+pub fn Conditions.allow(self, way: Way) -> Bool {
+  claim result == respects(way, self)
+
+  // No limits are generous enough for a slope that nobody has measured.
+  claim if way is :sidewalk(sidewalk) and sidewalk.slope is none { not result }
+
+  // She's never sent to an elevator that she has marked as closed.
+  claim every elevator in @closed { not (result and way.rides(elevator)) }
+
+  match way {
+    :sidewalk(sidewalk) => @limits.allow(sidewalk)
+    :ride(ride) => not @closed.has(ride.elevator)
+  }
+}
+
+fn Limits.allow(self, sidewalk: Sidewalk) -> Bool {
+  slope = sidewalk.slope else return false
+  surface = sidewalk.surface else return false
+  curb_up = sidewalk.curb_up else return false
+  curb_down = sidewalk.curb_down else return false
+  -@descent <= slope <= @climb
+    and curb_up <= @curb_up
+    and curb_down <= @curb_down
+    and surface != :steps
+    and @surfaces.has(surface)
+}

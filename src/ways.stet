@@ -1,0 +1,53 @@
+// What lies between two junctions, as someone who travels in one direction meets it.
+
+pub type Tenths = Decimal(1)
+
+// No real measurement comes near this. It keeps a route's sums far from overflowing.
+pub const max_measure: Tenths = 1_000_000
+
+// A length in meters, a curb's height in centimeters, or a steepness in percent.
+pub type Amount = Tenths where 0 <= it <= max_measure
+
+// A slope in percent or a rise in meters. It's negative on the way down.
+pub type Change = Tenths where -max_measure <= it <= max_measure
+
+pub type Surface = asphalt | concrete | paving | calcada | cobbles | gravel | steps
+
+// Whatever nobody has recorded is none.
+pub data Sidewalk {
+  length: Amount,
+  slope: Change?,
+  surface: Surface?,
+  curb_up: Amount?,    // the highest curb to get up
+  curb_down: Amount?,  // the highest curb to get down
+}
+
+// `elevator` is a position in the city's list of elevators.
+pub data Ride { elevator: Size, rise: Change }
+
+pub type Way = sidewalk(Sidewalk) | ride(Ride)
+
+// The same way, traveled from its other end.
+pub fn Way.reversed(self) -> Way {
+  claim if self is :sidewalk(there) {
+    result is :sidewalk(back)
+      and back.slope == there.slope.map(slope => -slope)
+      and back.curb_up == there.curb_down
+      and back.curb_down == there.curb_up
+      and back.surface == there.surface
+  }
+
+  claim every elevator: Size { result.rides(elevator) == @rides(elevator) }
+
+  match self {
+    :sidewalk(sidewalk) => :sidewalk(Sidewalk {
+      ..sidewalk,
+      slope: sidewalk.slope.map(slope => -slope),
+      curb_up: sidewalk.curb_down,
+      curb_down: sidewalk.curb_up,
+    })
+    :ride(ride) => :ride(Ride { ..ride, rise: -ride.rise })
+  }
+}
+
+pub fn Way.rides(self, elevator: Size) -> Bool { self is :ride(ride) and ride.elevator == elevator }
