@@ -1,0 +1,57 @@
+// A city's junctions, the legs that join them, and its places.
+import ./network { Edge, Network }
+import ./ways { Way }
+
+// A sidewalk segment or an elevator ride, in one direction.
+pub data Leg { name: Text, way: Way }
+
+pub data Place { name: Text, kind: Text, junction: Size }
+
+// Junctions are the network's nodes and legs are its edges, under the same numbers.
+pub type City {
+  pub readonly network: Network = Network.new(),
+  pub readonly junctions: List<Text> = [],
+  pub readonly legs: List<Leg> = [],
+  pub readonly elevators: List<Text> = [],
+  pub readonly places: List<Place> = [],
+}
+  claim @junctions.size == @network.node_count() and @legs.size == @network.edges.size
+  claim every place in @places { place.junction < @junctions.size }
+  claim every leg in @legs {
+    if leg.way is :ride(ride) { ride.elevator < @elevators.size }
+  }
+
+pub fn City.new() -> City { City {} }
+
+// Returns the new junction's number.
+pub fn City.add_junction(edit self, name: Str) -> Size {
+  @network.add_node()
+  @junctions.push(name)
+  @junctions.size - 1
+}
+
+// Returns the new elevator's number. Its rides are added by `link`.
+pub fn City.add_elevator(edit self, name: Str) -> Size {
+  @elevators.push(name)
+  @elevators.size - 1
+}
+
+// Adds a leg, and the leg that goes back along it.
+pub fn City.link(edit self, from: Size, to: Size, leg: Leg) {
+  require from < @junctions.size, to < @junctions.size
+  require leg.way is not :ride(ride) or ride.elevator < @elevators.size
+
+  claim @network.edges == (old @network).edges + [Edge { from, to }, Edge { from: to, to: from }]
+  claim @legs == old @legs + [leg, Leg { ..leg, way: leg.way.reversed() }]
+
+  @network.add_edge(Edge { from, to })
+  @network.add_edge(Edge { from: to, to: from })
+  @legs.push(leg)
+  @legs.push(Leg { ..leg, way: leg.way.reversed() })
+}
+
+pub fn City.add_place(edit self, take place: Place) {
+  require place.junction < @junctions.size
+
+  @places.push(place)
+}
