@@ -1,0 +1,148 @@
+// Which trips she can make from one start, and which of them depend on a single elevator.
+//
+// A junction is *secure* if she'd have a way back from it whichever one elevator was lost. A trip
+// is flagged unless she can go and return by secure junctions alone. It isn't enough to look at the
+// destination, since she may only learn that an elevator is broken after rolling down to it.
+import ./access { Reach, can_travel, usable }
+import ./city { City }
+import ./limits { Conditions, respects }
+import ./network { connects }
+
+pub type Survey {
+  pub readonly city: Frozen<City>,
+  pub readonly conditions: Conditions,
+  pub readonly start: Size,
+  pub readonly reach: List<Reach>,
+  // The usable legs that have a secure junction at each end.
+  pub readonly secure_legs: List<Bool>,
+  has_secure_trip: List<Bool>,
+  // For each elevator, the junctions that would have a way back without it.
+  back_without: List<List<Bool>>,
+}
+  claim @start < @city.junctions.size
+  claim @reach.size == @city.junctions.size and @has_secure_trip.size == @city.junctions.size
+  claim every junction, found in @reach {
+    (found == :there_and_back)
+      == (can_travel(@city.value, @conditions, @start, junction)
+        and can_travel(@city.value, @conditions, junction, @start))
+  }
+
+  claim are_ways_back(@back_without, @city.value, @conditions, @start)
+  claim are_secure_legs(@secure_legs, @city.value, @conditions, @start)
+  claim every junction, has_trip in @has_secure_trip {
+    has_trip
+      == (connects(@city.network.edges, @secure_legs, @start, junction)
+        and connects(@city.network.edges, @secure_legs, junction, @start))
+  }
+
+spec fn usable_without(city: City, conditions: Conditions, lost: Size) -> [Bool] {
+  city.legs.map(leg => respects(leg.way, conditions) and not leg.way.rides(lost))
+}
+
+// Whether she'd have no way back to `start` from this junction, if that elevator was lost.
+pub spec fn is_stranded(
+  city: City,
+  conditions: Conditions,
+  start: Int,
+  junction: Int,
+  lost: Size,
+) -> Bool {
+  not connects(city.network.edges, usable_without(city, conditions, lost), junction, start)
+}
+
+pub spec fn is_secure(city: City, conditions: Conditions, start: Int, junction: Int) -> Bool {
+  every lost in 0..city.elevators.size { not is_stranded(city, conditions, start, junction, lost) }
+}
+
+spec fn are_ways_back(
+  back_without: [List<Bool>],
+  city: City,
+  conditions: Conditions,
+  start: Int,
+) -> Bool {
+  back_without.size == city.elevators.size and every lost, flags in back_without {
+    flags.size == city.junctions.size and every junction, has_way in flags {
+      has_way != is_stranded(city, conditions, start, junction, lost)
+    }
+  }
+}
+
+spec fn are_secure_legs(flags: [Bool], city: City, conditions: Conditions, start: Int) -> Bool {
+  flags.size == city.legs.size and every id, edge in city.network.edges {
+    flags[id]
+      == (usable(city, conditions)[id]
+        and is_secure(city, conditions, start, edge.from)
+        and is_secure(city, conditions, start, edge.to))
+  }
+}
+
+pub fn Survey.new(city: Frozen<City>, conditions: Conditions, start: Size) -> Survey {
+  require start < city.junctions.size
+
+  claim identical(result.city, city) and result.conditions == conditions and result.start == start
+
+  open = access.usable_legs(city.value, conditions)
+  back_without = List.filled_by(
+    city.elevators.size,
+    lost => ways_back_without(city.value, conditions, start, lost),
+  )
+  secure =
+    List.filled_by(city.junctions.size, junction => back_without.all(flags => flags[junction]))
+  edges = city.network.edges
+  secure_legs =
+    List.filled_by(edges.size, id => open[id] and secure[edges[id].from] and secure[edges[id].to])
+  there = city.network.reach(secure_legs, start, :away)
+  back = city.network.reach(secure_legs, start, :toward)
+  Survey {
+    city,
+    conditions,
+    start,
+    reach: access.reach(city.value, conditions, start),
+    secure_legs,
+    has_secure_trip: List.filled_by(there.size, junction => there[junction] and back[junction]),
+    back_without,
+  }
+}
+
+fn ways_back_without(city: City, conditions: Conditions, start: Size, lost: Size) -> List<Bool> {
+  require start < city.junctions.size
+
+  claim result.size == city.junctions.size
+  claim every junction, has_way in result {
+    has_way != is_stranded(city, conditions, start, junction, lost)
+  }
+
+  open = city.legs.map(leg => conditions.allow(leg.way) and not leg.way.rides(lost))
+  city.network.reach(open, start, :toward)
+}
+
+pub fn Survey.is_reachable(self, junction: Size) -> Bool {
+  require junction < @city.junctions.size
+
+  claim result
+    == (can_travel(@city.value, @conditions, @start, junction)
+      and can_travel(@city.value, @conditions, junction, @start))
+
+  @reach[junction] == :there_and_back
+}
+
+pub fn Survey.is_flagged(self, junction: Size) -> Bool {
+  require junction < @city.junctions.size
+
+  claim result
+    == not (connects(@city.network.edges, @secure_legs, @start, junction)
+      and connects(@city.network.edges, @secure_legs, junction, @start))
+
+  // With no flag, she can get back from there whichever elevator is lost.
+  claim result or is_secure(@city.value, @conditions, @start, junction)
+
+  not @has_secure_trip[junction]
+}
+
+pub fn Survey.would_strand(self, junction: Size, lost: Size) -> Bool {
+  require junction < @city.junctions.size, lost < @city.elevators.size
+
+  claim result == is_stranded(@city.value, @conditions, @start, junction, lost)
+
+  not @back_without[lost][junction]
+}
