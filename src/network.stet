@@ -54,6 +54,22 @@ pub spec fn is_path(edges: [Edge], open: [Bool], path: [Size], from: Int, to: In
     and every at in 1..path.size { edges[path[at - 1]].to == edges[path[at]].from }
 }
 
+pub fn Network.leads(self, open: [Bool], path: [Size], from: Size, to: Size) -> Bool {
+  require open.size == @edges.size
+
+  claim result == is_path(@edges, open, path, from, to)
+
+  var node = from
+  for done, id in path {
+    invariant is_path(@edges, open, path[..done], from, node)
+
+    if id >= @edges.size or not open[id] or @edges[id].from != node { return false }
+    node = @edges[id].to
+  }
+
+  node == to
+}
+
 // Holds a path of any length, where a List has a limit.
 spec data AnyPath { ids: List<Size> }
 

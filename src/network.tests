@@ -33,3 +33,13 @@ test "a search agrees with going over the edges until nothing changes" (
     expect network.reach(open, root, :toward)[node] == toward.has(node)
   }
 }
+
+test "a path has to be open, unbroken, and between the right ends" {
+  network = network_of([(0, 1, true), (1, 2, true), (3, 2, true)])
+  open = [true, true, true]
+  expect network.leads(open, [0, 1], 0, 2) and network.leads(open, [], 4, 4)
+  expect not network.leads([true, false, true], [0, 1], 0, 2)
+  expect not network.leads(open, [0, 2], 0, 2)
+  expect not network.leads(open, [0], 0, 2) and not network.leads(open, [1], 0, 2)
+  expect not network.leads(open, [9], 0, 2)
+}

@@ -1,4 +1,4 @@
-import ./towns { Elevator, Junction, Link, elevator_count, hers, link, shortest, town }
+import ./towns { Elevator, Junction, Link, hers, link, shortest, town }
 
 fn survey_of(links: [Link], closed: [Elevator] = []) -> Survey {
   Survey.new(Frozen.of(town(links)), hers(closed), 0)
@@ -46,16 +46,7 @@ test "the flags agree with closing each elevator in the model" (
   closed: List<Elevator>,
   junction: Junction,
 ) {
-  var secure = List<Int>()
-  for corner in 0..towns.junction_count {
-    var has_way_back = true
-    for lost in 0..elevator_count {
-      if shortest(links, closed + [lost], corner, 0) is none { has_way_back = false }
-    }
-
-    if has_way_back { secure.push(corner) }
-  }
-
+  secure = towns.secure_junctions(links, closed)
   has_secure_trip = shortest(links, closed, 0, junction, secure) is not none
     and shortest(links, closed, junction, 0, secure) is not none
   expect survey_of(links, closed).is_flagged(junction) == not has_secure_trip

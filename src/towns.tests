@@ -82,3 +82,18 @@ pub fn shortest(
 
   best.get(to)
 }
+
+// The junctions from which the model has a way to the first, whichever elevator is closed next.
+pub fn secure_junctions(links: [Link], closed: [Elevator]) -> List<Int> {
+  var secure = List<Int>()
+  for corner in 0..junction_count {
+    var has_way_back = true
+    for lost in 0..elevator_count {
+      if shortest(links, closed + [lost], corner, 0) is none { has_way_back = false }
+    }
+
+    if has_way_back { secure.push(corner) }
+  }
+
+  secure
+}

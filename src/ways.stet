@@ -51,3 +51,11 @@ pub fn Way.reversed(self) -> Way {
 }
 
 pub fn Way.rides(self, elevator: Size) -> Bool { self is :ride(ride) and ride.elevator == elevator }
+
+// In meters. A ride counts as the height that it covers.
+pub fn Way.length(self) -> Amount {
+  match self {
+    :sidewalk(sidewalk) => sidewalk.length
+    :ride(ride) => ride.rise.abs()
+  }
+}
