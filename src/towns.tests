@@ -1,5 +1,6 @@
-// Small cities for tests. Each has six junctions, and she starts at the first.
+// Cities for tests: the sample, and small towns of six junctions, where she starts at the first.
 import ./city { City, Leg }
+import ./city_files
 import ./limits { Conditions, Limits }
 import ./ways { Ride, Sidewalk, Way }
 
@@ -96,4 +97,14 @@ pub fn secure_junctions(links: [Link], closed: [Elevator]) -> List<Int> {
   }
 
   secure
+}
+
+pub const lisbon_segments: Str = embed "../lisbon/segments.csv"
+pub const lisbon_elevators: Str = embed "../lisbon/elevators.csv"
+pub const lisbon_places: Str = embed "../lisbon/places.csv"
+
+pub fn lisbon() -> City {
+  city_files.parse(lisbon_segments, lisbon_elevators, lisbon_places) catch e {
+    panic("{e.message}")
+  }
 }
