@@ -1,0 +1,37 @@
+// The styles, wording and small widgets that the pages share. No meaning rests on color alone.
+import extra/term_ui as ui
+import extra/tui { Run, Style }
+import ../ways { Tenths }
+
+pub const strong = Style { bold: true }
+pub const muted = Style { dim: true }
+pub const warning = Style { color: :yellow, bold: true }
+
+pub fn meters(length: Tenths) -> Text { "{length.to_int(:half_up).with_commas()} m" }
+
+// Leaves out a zero after the point.
+pub fn figure(value: Tenths) -> Text { value.text().trim_suffix(".0") }
+
+// A line of keys, each with what it does.
+pub fn key_line(keys: [(Str, Str)]) {
+  var runs = List<Run>()
+  for (key, action) in keys + [("Ctrl-Q", "quit")] {
+    runs.push(Run { text: " {key}", style: strong })
+    runs.push(Run { text: " {action} ", style: muted })
+  }
+
+  ui.styled_text(runs)
+}
+
+// Calls `narrow` when she changes the text, and returns true at Enter. Esc clears it.
+pub fn find_box(query: Str, placeholder: Str, narrow: fn(Str)) -> Bool {
+  var typed = Text(query), is_entered = false
+  ui.row(gap: 1, () => {
+    ui.label("Find:", style: strong)
+    is_entered = ui.text_input("find", edit typed, placeholder: placeholder)
+  })
+
+  if ui.is_pressed(:escape) { typed.clear() }
+  if typed != query { narrow(typed) }
+  is_entered
+}

@@ -1,0 +1,56 @@
+// The page that lists the places she can visit.
+import extra/term_ui as ui
+import ../guide { Guide }
+import ../outing { Outing }
+import ./look
+
+const columns = [
+  ui.TableColumn { title: "Place" },
+  ui.TableColumn { title: "Kind", width: :fixed(8) },
+  ui.TableColumn { title: "There", width: :fixed(8), align: :right },
+  ui.TableColumn { title: "Back", width: :fixed(8), align: :right },
+  ui.TableColumn { title: "", width: :fixed(17) },
+]
+
+pub fn show(edit trips: Outing) {
+  title = "{trips.guide.listed.size.with_noun("place", "places")} you can get to and back from"
+  ui.panel(title, height: :fill, padding: (1, 0), () => {
+    query = trips.guide.query
+    _ = look.find_box(query, "a name, or cafe, shop or museum", typed => trips.narrow(typed))
+    ui.separator()
+    trips.selected = ui.table_list(
+      "places",
+      columns,
+      trips.guide.listed.size,
+      trips.selected,
+      takes_focus: false,
+      (row, column) => cell(trips.guide, trips.guide.listed[row], column),
+    )
+    ui.separator()
+    ui.text(left_out(trips.guide), style: look.muted)
+  })
+
+  look.key_line([("↑↓", "choose"), ("Esc", "clear")])
+}
+
+fn cell(found: Guide, place: Size, column: Size) {
+  junction = found.place(place).junction
+  match column {
+    0 => ui.label(found.place(place).name)
+    1 => ui.label(found.place(place).kind)
+    2 => ui.label(look.meters(found.planner.length(junction, :away)), align: :right)
+    3 => ui.label(look.meters(found.planner.length(junction, :toward)), align: :right)
+    else => if found.is_flagged(place) { ui.label(" ! elevator risk", style: look.warning) }
+  }
+}
+
+// Says why a place that she's looking for isn't there.
+fn left_out(found: Guide) -> Text {
+  if found.matches.is_empty() { return "No place matches." }
+  no_way_back = found.matches.count(place => found.reach(place) == :no_way_back)
+  no_way_there = found.matches.count(place => found.reach(place) == :no_way_there)
+  var reasons = List<Text>()
+  if no_way_back > 0 { reasons.push("{no_way_back} with no way back") }
+  if no_way_there > 0 { reasons.push("{no_way_there} with no way there") }
+  if reasons.is_empty() { "None left out." } else { "Left out: {reasons.join(", ")}." }
+}

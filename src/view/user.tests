@@ -1,0 +1,44 @@
+// Someone at the keyboard, for tests. A Session runs the view with no terminal.
+import extra/term_ui as ui
+import extra/tui { Frame }
+import ../app { App }
+import ../city { City }
+import ../limits { Conditions }
+import ../towns { hers, lisbon }
+import ./screen
+
+pub const up = "\x1b[A"
+pub const down = "\x1b[B"
+pub const escape = "\x1b"
+
+pub type User { pub app: App, pub session: ui.Session }
+
+pub fn User.new(conditions: Conditions = hers(), take streets: City = lisbon()) -> User {
+  var user = User { app: App.new(streets, conditions), session: ui.Session.new((80, 24)) }
+  _ = user.frame()
+  user
+}
+
+// She's looking at the list of places.
+pub fn at_rossio(conditions: Conditions = hers()) -> User {
+  var user = User.new(conditions)
+  _ = user.types("rossio\r")
+  user
+}
+
+pub fn User.frame(edit self) -> Frame {
+  @session.render((edit provider) => with ui.View = edit provider { screen.show(edit @app) })
+}
+
+// Returns the text on the screen afterwards.
+pub fn User.types(edit self, keys: Str) -> Text {
+  @session.send_keys(keys)
+  @frame().text()
+}
+
+// The words of the first line that has this text, with one space between them.
+pub fn line_with(shown: Str, text: Str) -> Text {
+  lines = shown.lines()
+  line = lines.first_where(line => line.contains(text)) else panic("no {text} in:\n{shown}")
+  line.replace("│", " ").words().list().join(" ")
+}
