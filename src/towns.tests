@@ -2,7 +2,7 @@
 import ./city { City, Leg }
 import ./city_files
 import ./limits { Conditions, Limits }
-import ./ways { Ride, Sidewalk, Way }
+import ./ways { Amount, Change, Ride, Sidewalk, Way }
 
 pub const junction_count = 6
 pub const elevator_count = 3
@@ -48,6 +48,15 @@ fn way_of(given: Link) -> Way {
     :lift(elevator) => :ride(Ride { elevator, rise: length })
   }
 }
+
+pub fn street(name: Str, length: Amount, slope: Change) -> Leg {
+  Leg {
+    name,
+    way: :sidewalk(Sidewalk { length, slope, surface: :paving, curb_up: 1, curb_down: 2 }),
+  }
+}
+
+pub fn ride(name: Str, rise: Change) -> Leg { Leg { name, way: :ride(Ride { elevator: 0, rise }) } }
 
 // A model that shares nothing with the program. It returns the length of the shortest route that
 // she can use, and only visits the junctions in `through`.

@@ -3,9 +3,11 @@ import extra/term_ui as ui
 import extra/tui { Run, Style }
 import ../ways { Tenths }
 
+pub const plain = Style {}
 pub const strong = Style { bold: true }
 pub const muted = Style { dim: true }
 pub const warning = Style { color: :yellow, bold: true }
+pub const elevator = Style { color: :cyan }
 
 pub fn meters(length: Tenths) -> Text { "{length.to_int(:half_up).with_commas()} m" }
 

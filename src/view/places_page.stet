@@ -16,7 +16,8 @@ pub fn show(edit trips: Outing) {
   title = "{trips.guide.listed.size.with_noun("place", "places")} you can get to and back from"
   ui.panel(title, height: :fill, padding: (1, 0), () => {
     query = trips.guide.query
-    _ = look.find_box(query, "a name, or cafe, shop or museum", typed => trips.narrow(typed))
+    is_entered =
+      look.find_box(query, "a name, or cafe, shop or museum", typed => trips.narrow(typed))
     ui.separator()
     trips.selected = ui.table_list(
       "places",
@@ -28,9 +29,10 @@ pub fn show(edit trips: Outing) {
     )
     ui.separator()
     ui.text(left_out(trips.guide), style: look.muted)
+    if is_entered { trips.open_selected() }
   })
 
-  look.key_line([("↑↓", "choose"), ("Esc", "clear")])
+  look.key_line([("↑↓", "choose"), ("Enter", "routes"), ("Esc", "clear")])
 }
 
 fn cell(found: Guide, place: Size, column: Size) {

@@ -5,13 +5,14 @@ import ../guide { Guide }
 import ./look { figure }
 import ./places_page
 import ./start_page
+import ./trip_page
 
 // This runs again after every key, so the state only changes inside a handler.
 pub fn show(edit state: App) {
   ui.label(" There and Back Again", style: look.strong)
   if edit state.stage is :guiding(trips) {
     ui.label(summary(trips.guide), style: look.muted)
-    places_page.show(edit trips)
+    if trips.visit is none { places_page.show(edit trips) } else { trip_page.show(edit trips) }
   } else {
     start_page.show(edit state)
   }
