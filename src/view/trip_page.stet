@@ -2,8 +2,10 @@
 import extra/term_ui as ui
 import ../city { City }
 import ../directions { Effort, Step }
+import ../heights { Profile }
 import ../outing { Outing }
 import ../trips { Risk }
+import ./chart { Scale }
 import ./look { figure, meters }
 
 pub fn show(edit state: Outing) {
@@ -16,12 +18,24 @@ pub fn show(edit state: Outing) {
     if there.is_empty() { return ui.text("It's right where you start.") }
     warnings(streets.value, visit.trip.risks)
     ui.separator()
-    side_by_side(
-      () => heading("There", directions.effort(there)),
-      () => heading("Back", directions.effort(back)),
-    )
-    ui.separator()
-    step_list(directions.steps(there), directions.steps(back))
+    ui.with_size((_, rows) => {
+      (outward, homeward) = (Profile.leaving(there), Profile.returning(back))
+      scale = Scale.new(outward, homeward)
+      limits = state.guide.conditions().limits
+      chart_rows = (rows / 3 + 1).clamp(2, 10)
+      side_by_side(
+        () => {
+          heading("There", directions.effort(there))
+          chart.show(outward, scale, limits, chart_rows)
+        },
+        () => {
+          heading("Back", directions.effort(back))
+          chart.show(homeward, scale, limits, chart_rows)
+        },
+      )
+      ui.separator()
+      step_list(directions.steps(there), directions.steps(back))
+    })
   })
 
   look.key_line([("↑↓", "scroll"), ("Esc", "back to the list")])

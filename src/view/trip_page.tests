@@ -30,3 +30,15 @@ test "a place at the start has no routes" {
 test "a place that she couldn't get back from can't be opened" {
   expect at_rossio().types("tasca\r").contains("0 places")
 }
+
+test "both routes have a height profile, on one scale, with each elevator in it" {
+  lines = at_rossio(Conditions {}).types("muralhas\r").lines().map(line => Text(line))
+  expect lines[8..14] == [
+    "│ +59 m                     ↑▂▂▃▄▅▅▆▇█   +59 m █▇▆▅▅▄▃▃▂▁↓                     │",
+    "│                           ↑█████████         ██████████↓                     │",
+    "│                           ↑█████████         ██████████↓                     │",
+    "│                           ↑█████████         ██████████↓                     │",
+    "│                      ↑▄▅▆▆↑█████████         ██████████↓▆▅▅↓                 │",
+    "│  -3 m ▃▃▂▂▂▁▁▁▁▁▁▁▁▁▁↑████│█████████    -3 m ██████████│███↓▁▁▁▁▁▁▁▁▁▁▂▂▂▃▃▃ │",
+  ]
+}

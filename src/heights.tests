@@ -1,0 +1,40 @@
+import ./towns { ride, street }
+
+fn over_the_hill() -> List<Leg> {
+  [street("Up", 200, 5), ride("Lift", 30), street("Down", 100, -8)]
+}
+
+test "heights add up along the route, from its first junction or back from its last" {
+  expect Profile.leaving(over_the_hill()).heights == [0.0, 10.0, 40.0, 32.0]
+  expect Profile.returning(over_the_hill()).heights == [-32.0, -22.0, 8.0, 0.0]
+}
+
+test "sidewalks are drawn to scale, and a ride takes one column" {
+  expect Profile.leaving(over_the_hill()).columns(4)
+    == [:ground(2.5, 5), :ground(7.5, 5), :shaft(10.0, 40.0), :ground(36.0, -8)]
+}
+
+test "a route that's only a ride, or has no length, still has a profile" {
+  expect Profile.leaving([ride("Lift", -9)]).columns(2) == [:shaft(0.0, -9.0), :shaft(0.0, -9.0)]
+  expect Profile.leaving([street("Door", 0, 3)]).columns(2).is_empty()
+}
+
+test "a profile fills its width, and stays between its ends" (
+  parts: List<(u8, i8, Bool)>,
+  width: u8,
+) {
+  route = [street("First", 1, 0)] + parts.map(((length, change, is_ride)) => {
+    if is_ride {
+      ride("Lift", ways.Tenths(change))
+    } else {
+      street("Street", ways.Tenths(length), ways.Tenths(change))
+    }
+  })
+
+  profile = Profile.leaving(route)
+  columns = profile.columns(width)
+  expect columns.size == width
+  for column in columns {
+    if column is :ground(height, _) { expect profile.lowest() <= height <= profile.highest() }
+  }
+}
