@@ -7,18 +7,50 @@ import ./starts { Starts }
 
 pub type Stage = choosing(Conditions) | guiding(Outing)
 
-pub type App { pub readonly city: Frozen<City>, pub starts: Starts, pub stage: Stage }
-
-pub fn App.new(take streets: City, conditions: Conditions) -> App {
-  App { starts: Starts.new(streets), city: Frozen.of(streets), stage: :choosing(conditions) }
+pub table Page | title: Str {
+  places       | "Places"
+  limits       | "Limits"
+  start        | "Start"
 }
 
-// Starts from the selected row of `starts`, if there is one.
+pub type App {
+  pub readonly city: Frozen<City>,
+  pub readonly unrecorded: Size,
+  pub starts: Starts,
+  pub stage: Stage,
+  pub readonly page: Page = :start,
+  // The selected row of the page of limits.
+  pub limit_row: Size = 0,
+}
+
+pub fn App.new(take streets: City, conditions: Conditions) -> App {
+  App {
+    unrecorded: streets.unrecorded_count(),
+    starts: Starts.new(streets),
+    city: Frozen.of(streets),
+    stage: :choosing(conditions),
+  }
+}
+
+// Starts from the selected row of `starts`, if there is one. The first time, she's shown the limits
+// before any place, since they aren't hers until she has looked at them.
 pub fn App.pick_start(edit self) {
   junction = (@starts.get(@starts.selected) else return).junction
-  if @stage is :choosing(conditions) {
-    @stage = :guiding(Outing.new(Guide.new(@city, conditions, junction)))
-  }
-
   @starts.narrow("")
+  if edit @stage is :guiding(trips) {
+    trips.set_start(junction)
+    @page = :places
+  } else if @stage is :choosing(conditions) {
+    @stage = :guiding(Outing.new(Guide.new(@city, conditions, junction)))
+    @page = :limits
+  }
+}
+
+pub fn App.turn_to(edit self, page: Page) {
+  if @stage is :guiding(_) { @page = page }
+}
+
+// Goes on by this many pages, and around at the ends.
+pub fn App.turn_by(edit self, pages: Int) {
+  @turn_to(Page.all[(Int(@page) + pages).floor_mod(Page.all.size)])
 }

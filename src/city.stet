@@ -55,3 +55,6 @@ pub fn City.add_place(edit self, take place: Place) {
 
   @places.push(place)
 }
+
+// Counts the segments that lack a figure. Each is two legs.
+pub fn City.unrecorded_count(self) -> Size { @legs.count(leg => leg.way.lacks_a_figure()) / 2 }

@@ -92,3 +92,8 @@ pub fn Guide.reach(self, place: Size) -> Reach { @planner.survey.reach[@place(pl
 pub fn Guide.is_flagged(self, place: Size) -> Bool {
   @planner.survey.is_flagged(@place(place).junction)
 }
+
+// Counts all the places that she can visit, whatever she has typed.
+pub fn Guide.reachable_count(self) -> Size {
+  @planner.survey.city.places.count(place => @planner.survey.is_reachable(place.junction))
+}

@@ -1,5 +1,5 @@
 // Her limits, and the one rule that says whether she can use a way.
-import ./ways { Amount, Sidewalk, Surface, Way }
+import ./ways { Amount, Sidewalk, Surface, Tenths, Way }
 
 // The defaults are cautious, and she's asked to review them before she sees any place.
 pub data Limits {
@@ -55,4 +55,30 @@ fn Limits.allow(self, sidewalk: Sidewalk) -> Bool {
     and curb_down <= @curb_down
     and surface != :steps
     and @surfaces.has(surface)
+}
+
+// The limits that are numbers.
+pub type Measure = climb | descent | curb_up | curb_down
+
+pub fn Limits.measure(self, which: Measure) -> edit Amount {
+  match which {
+    :climb => @climb
+    :descent => @descent
+    :curb_up => @curb_up
+    :curb_down => @curb_down
+  }
+}
+
+// A limit stops at zero, and at the largest figure that a city can have.
+pub fn Limits.adjust(edit self, which: Measure, change: Tenths) {
+  edit amount = @measure(which)
+  amount = (amount + change).clamp(0, ways.max_measure)
+}
+
+pub fn Limits.toggle(edit self, surface: Surface) {
+  if @surfaces.find(surface) is some(at) {
+    _ = @surfaces.remove(at)
+  } else {
+    @surfaces.push(surface)
+  }
 }

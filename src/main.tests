@@ -25,7 +25,7 @@ fn put_city(elevators: Str? = lisbon_elevators, places: Str = lisbon_places) {
 
 test "it loads the city and lists places, and Ctrl-Q puts the terminal back" {
   put_city()
-  Stdin.after(1s, "rossio\r")
+  Stdin.after(1s, "rossio\r\r")
   Stdin.after(2s, quit)
   expect main() == 0 and Terminal.mode is :normal
   expect Stdout.out.contains("Pastelaria Figueira")

@@ -1,6 +1,7 @@
 // What she's looking at once she has picked a start. This knows nothing about the screen.
 import ./access { usable }
 import ./guide { Guide }
+import ./limits { Conditions, Limits }
 import ./network { is_path }
 import ./survey { Survey }
 import ./trips { Trip }
@@ -39,3 +40,27 @@ pub fn Outing.open_selected(edit self) {
 }
 
 pub fn Outing.close_visit(edit self) { @visit = none }
+
+pub fn Outing.set_limits(edit self, limits: Limits) {
+  claim @guide.conditions() == Conditions { ..(old @guide).conditions(), limits }
+
+  @replan(Conditions { ..@guide.conditions(), limits }, @guide.start())
+}
+
+pub fn Outing.set_start(edit self, start: Size) {
+  require start < @guide.planner.survey.city.junctions.size
+
+  claim @guide.start() == start and @guide.conditions() == (old @guide).conditions()
+
+  @replan(copy @guide.conditions(), start)
+}
+
+fn Outing.replan(edit self, conditions: Conditions, start: Size) {
+  require start < @guide.planner.survey.city.junctions.size
+
+  claim @guide.conditions() == conditions and @guide.start() == start
+
+  @visit = none
+  @guide.replan(conditions, start)
+  @selected = 0
+}

@@ -59,3 +59,11 @@ pub fn Way.length(self) -> Amount {
     :ride(ride) => ride.rise.abs()
   }
 }
+
+pub fn Way.lacks_a_figure(self) -> Bool {
+  self is :sidewalk(sidewalk)
+    and (sidewalk.slope is none
+      or sidewalk.surface is none
+      or sidewalk.curb_up is none
+      or sidewalk.curb_down is none)
+}

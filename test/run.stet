@@ -39,7 +39,7 @@ fn main() {
   terminal = Exec.stream(child, :input) else panic("it has no terminal")
   var screen = tui.Pane.new(80, 24, 0)
   wait_for(terminal, edit screen, "Where do you start?")
-  terminal.add("rossio\r".bytes)
+  terminal.add("rossio\r\r".bytes)
   wait_for(terminal, edit screen, "Pastelaria Figueira")
   terminal.add("\x11".bytes)
 

@@ -5,19 +5,28 @@ import ../ways { Tenths }
 
 pub const plain = Style {}
 pub const strong = Style { bold: true }
+pub const current = Style { bold: true, reverse: true }
 pub const muted = Style { dim: true }
 pub const warning = Style { color: :yellow, bold: true }
 pub const elevator = Style { color: :cyan }
 
 pub fn meters(length: Tenths) -> Text { "{length.to_int(:half_up).with_commas()} m" }
 
+pub fn places(count: Size) -> Text { count.with_noun("place", "places") }
+
 // Leaves out a zero after the point.
 pub fn figure(value: Tenths) -> Text { value.text().trim_suffix(".0") }
 
 // A line of keys, each with what it does.
-pub fn key_line(keys: [(Str, Str)]) {
+pub fn key_line(keys: [(Str, Str)], has_pages: Bool = true) {
+  everywhere: List<(Str, Str)> = if has_pages {
+    [("Tab", "next page"), ("Ctrl-Q", "quit")]
+  } else {
+    [("Ctrl-Q", "quit")]
+  }
+
   var runs = List<Run>()
-  for (key, action) in keys + [("Ctrl-Q", "quit")] {
+  for (key, action) in keys + everywhere {
     runs.push(Run { text: " {key}", style: strong })
     runs.push(Run { text: " {action} ", style: muted })
   }

@@ -13,7 +13,7 @@ const columns = [
 ]
 
 pub fn show(edit trips: Outing) {
-  title = "{trips.guide.listed.size.with_noun("place", "places")} you can get to and back from"
+  title = "{look.places(trips.guide.listed.size)} you can get to and back from"
   ui.panel(title, height: :fill, padding: (1, 0), () => {
     query = trips.guide.query
     is_entered =

@@ -1,7 +1,8 @@
 // The whole screen: a heading, and under it the page that she's on.
 import extra/term_ui as ui
-import ../app { App }
+import ../app { App, Page }
 import ../guide { Guide }
+import ./limits_page
 import ./look { figure }
 import ./places_page
 import ./start_page
@@ -9,20 +10,50 @@ import ./trip_page
 
 // This runs again after every key, so the state only changes inside a handler.
 pub fn show(edit state: App) {
-  ui.label(" There and Back Again", style: look.strong)
-  if edit state.stage is :guiding(trips) {
-    ui.label(summary(trips.guide), style: look.muted)
-    if trips.visit is none { places_page.show(edit trips) } else { trip_page.show(edit trips) }
-  } else {
-    start_page.show(edit state)
-  }
+  ui.intercept_keys(event => {
+    match event {
+      :key(:tab, :plain) => state.turn_by(1)
+      :key(:tab, :shift) => state.turn_by(-1)
+      :key(:char('q'), :ctrl) => ui.quit()
+      else => return false
+    }
 
-  if ui.is_pressed(:char('q'), mods: :ctrl) { ui.quit() }
+    true
+  })
+
+  heading(edit state)
+  match state.page {
+    :start => start_page.show(edit state)
+    :limits => limits_page.show(edit state)
+    :places => if edit state.stage is :guiding(trips) {
+      if trips.visit is none { places_page.show(edit trips) } else { trip_page.show(edit trips) }
+    }
+  }
+}
+
+fn heading(edit state: App) {
+  ui.row(gap: 1, () => {
+    ui.label(" There and Back Again", style: look.strong, width: :fill)
+    if state.stage is :choosing(_) { return }
+    for page in Page.all {
+      ui.row(() => {
+        ui.label(
+          " {page.title} ",
+          style: if page == state.page { look.current } else { look.plain },
+        )
+        if ui.is_clicked() { state.turn_to(page) }
+      })
+    }
+  })
+
+  if state.stage is :guiding(trips) { ui.label(summary(trips.guide), style: look.muted) }
 }
 
 // What the list rests on, so that it's in sight on every page.
 fn summary(found: Guide) -> Text {
   limits = found.conditions().limits
   start = found.planner.survey.city.junctions[found.start()]
-  " Up {figure(limits.climb)}% · down {figure(limits.descent)}% · from {start}"
+  slopes = "Slopes ↑{figure(limits.climb)}% ↓{figure(limits.descent)}%"
+  curbs = "curbs ↑{figure(limits.curb_up)} ↓{figure(limits.curb_down)} cm"
+  " {slopes} · {curbs} · from {start}"
 }

@@ -1,5 +1,5 @@
 import ../limits { Conditions }
-import ./user { User, at_rossio, down, escape, line_with }
+import ./user { User, at_rossio, down, escape, line_with, shift_tab }
 
 test "no place is listed until she has picked a start" {
   var her = User.new()
@@ -37,4 +37,16 @@ test "it says why a place that she typed isn't listed" {
   expect shown.contains("Left out: 1 with no way back.") and not shown.contains("Flores")
   expect at_rossio().types("padaria").contains("Left out: 1 with no way there.")
   expect at_rossio().types("zoo").contains("No place matches.")
+}
+
+test "Tab and Shift-Tab go around the pages, once she has a start" {
+  expect User.new().types("\t").contains("Where do you start?")
+  expect at_rossio().types("\t").contains("Set your limits")
+  expect at_rossio().types(shift_tab).contains("Where do you start?")
+}
+
+test "she can change her start, and keeps her limits" {
+  shown = at_rossio().types("{shift_tab}cais do\r")
+  expect shown.contains("Slopes ↑6% ↓9% · curbs ↑2 ↓2 cm · from Cais do Sodré")
+  expect line_with(shown, "Cantina") == "Cantina do Cais cafe 0 m 0 m"
 }

@@ -25,5 +25,5 @@ pub fn show(edit state: App) {
     if is_entered { state.pick_start() }
   })
 
-  look.key_line([("↑↓", "choose"), ("Enter", "start here")])
+  look.key_line([("↑↓", "choose"), ("Enter", "start here")], has_pages: state.stage is :guiding(_))
 }

@@ -9,6 +9,9 @@ import ./screen
 
 pub const up = "\x1b[A"
 pub const down = "\x1b[B"
+pub const right = "\x1b[C"
+pub const left = "\x1b[D"
+pub const shift_tab = "\x1b[Z"
 pub const escape = "\x1b"
 
 pub type User { pub app: App, pub session: ui.Session }
@@ -22,7 +25,7 @@ pub fn User.new(conditions: Conditions = hers(), take streets: City = lisbon()) 
 // She's looking at the list of places.
 pub fn at_rossio(conditions: Conditions = hers()) -> User {
   var user = User.new(conditions)
-  _ = user.types("rossio\r")
+  _ = user.types("rossio\r\r")
   user
 }
 
@@ -36,9 +39,9 @@ pub fn User.types(edit self, keys: Str) -> Text {
   @frame().text()
 }
 
-// The words of the first line that has this text, with one space between them.
+// The words of the first line that has this text, without borders and with one space between them.
 pub fn line_with(shown: Str, text: Str) -> Text {
   lines = shown.lines()
   line = lines.first_where(line => line.contains(text)) else panic("no {text} in:\n{shown}")
-  line.replace("│", " ").words().list().join(" ")
+  line.replace("│", " ").replace("┃", " ").words().list().join(" ")
 }

@@ -1,0 +1,47 @@
+import ../limits { Conditions, Limits }
+import ./user { User, at_rossio, down, left, line_with, right }
+
+fn User.limits(self) -> Limits {
+  :guiding(trips) = @app.stage else panic("she has no start")
+  trips.guide.conditions().limits
+}
+
+test "she's shown her limits before any place" {
+  var her = User.new(Conditions {})
+  shown = her.types("rossio\r")
+  expect line_with(shown, "Steepest slope down") == "Steepest slope down 5.0%"
+  expect shown.contains("This city has 3") and not shown.contains("Pastelaria")
+  expect her.types("\r").contains("Pastelaria")
+}
+
+test "each row changes its own limit" {
+  var her = at_rossio(Conditions {})
+  _ = her.types("\t{right}{down}{left}-{down}+{down}{right}{right}{down} {down}{down}{down} ")
+  expect her.limits() == Limits {
+    climb: 5.5,
+    descent: 4.4,
+    curb_up: 2.1,
+    curb_down: 3,
+    surfaces: [:concrete, :paving, :calcada],
+  }
+}
+
+test "a limit stops at zero" {
+  var her = at_rossio()
+  _ = her.types("\t{left.repeat(20)}")
+  expect her.limits().climb == 0
+}
+
+test "a place is listed from the very tenth at which she could climb back" {
+  var her = at_rossio()
+  expect her.types("tasca").contains("0 places")
+  expect her.types("\t{right.repeat(3)}+++\r").contains("0 places")
+  expect her.types("\t+\r").contains("Tasca das Flores")
+}
+
+test "routes that were open aren't shown again under other limits" {
+  var her = at_rossio()
+  expect her.types("guitarra\r").contains("There: 1,246 m")
+  expect not her.types("\t{down}{left}\r").contains("There:")
+  expect her.types("\r").contains("There: 1,480 m")
+}
