@@ -10,6 +10,7 @@ pub type Stage = choosing(Conditions) | guiding(Outing)
 pub table Page | title: Str {
   places       | "Places"
   limits       | "Limits"
+  elevators    | "Elevators"
   start        | "Start"
 }
 

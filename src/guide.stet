@@ -97,3 +97,11 @@ pub fn Guide.is_flagged(self, place: Size) -> Bool {
 pub fn Guide.reachable_count(self) -> Size {
   @planner.survey.city.places.count(place => @planner.survey.is_reachable(place.junction))
 }
+
+// Counts those of them whose trips are flagged.
+pub fn Guide.flagged_count(self) -> Size {
+  found = @planner.survey
+  found.city.places.count(
+    place => found.is_reachable(place.junction) and found.is_flagged(place.junction)
+  )
+}

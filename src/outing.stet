@@ -1,5 +1,6 @@
 // What she's looking at once she has picked a start. This knows nothing about the screen.
 import ./access { usable }
+import ./closures { is_dropped }
 import ./guide { Guide }
 import ./limits { Conditions, Limits }
 import ./network { is_path }
@@ -12,9 +13,18 @@ pub data Visit { place: Size, trip: Trip }
 pub type Outing {
   pub readonly guide: Guide,
   pub readonly visit: Frozen<Visit>? = none,
-  // A row of the guide's list.
+  // The places that the closed elevators keep off her list. If her last change was to close one,
+  // the first `just_dropped` of them are those that it cost her.
+  pub readonly dropped: List<Size>,
+  pub readonly just_dropped: Size = 0,
+  // The selected rows of the guide's list, and of the city's elevators.
   pub selected: Size = 0,
+  pub elevator_row: Size = 0,
 }
+  claim every place: Size {
+    @dropped.has(place) == is_dropped(@guide.planner.survey, place)
+  }
+
   // The routes on the screen are never left over from other limits, closures or another start.
   claim if @visit is some(opened) { leads_there_and_back(opened.value, @guide.planner.survey) }
 
@@ -27,7 +37,9 @@ spec fn leads_there_and_back(opened: Visit, found: Survey) -> Bool {
     and is_path(edges, within_limits, opened.trip.back, junction, found.start)
 }
 
-pub fn Outing.new(take first: Guide) -> Outing { Outing { guide: first } }
+pub fn Outing.new(take first: Guide) -> Outing {
+  Outing { dropped: closures.dropped(first.planner.survey), guide: first }
+}
 
 pub fn Outing.narrow(edit self, query: Str) {
   @guide.narrow(query)
@@ -55,6 +67,29 @@ pub fn Outing.set_start(edit self, start: Size) {
   @replan(copy @guide.conditions(), start)
 }
 
+pub fn Outing.toggle_elevator(edit self, elevator: Size) {
+  spec before = (old @guide).conditions()
+  claim every other: Size {
+    @guide.conditions().closed.has(other) == (before.closed.has(other) != (other == elevator))
+  }
+
+  claim @guide.conditions().limits == before.limits and @guide.start() == (old @guide).start()
+
+  earlier = @guide.planner
+  closed = earlier.survey.conditions.closed
+  toggled = if closed.has(elevator) {
+    closed.filter(other => other != elevator)
+  } else {
+    closed + [elevator]
+  }
+
+  @replan(Conditions { ..earlier.survey.conditions, closed: toggled }, @guide.start())
+
+  places = earlier.survey.city.places
+  @dropped.sort_by(place => not earlier.survey.is_reachable(places[place].junction))
+  @just_dropped = @dropped.count(place => earlier.survey.is_reachable(places[place].junction))
+}
+
 fn Outing.replan(edit self, conditions: Conditions, start: Size) {
   require start < @guide.planner.survey.city.junctions.size
 
@@ -62,5 +97,6 @@ fn Outing.replan(edit self, conditions: Conditions, start: Size) {
 
   @visit = none
   @guide.replan(conditions, start)
-  @selected = 0
+  @dropped = closures.dropped(@guide.planner.survey)
+  (@just_dropped, @selected) = (0, 0)
 }

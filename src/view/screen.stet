@@ -2,6 +2,7 @@
 import extra/term_ui as ui
 import ../app { App, Page }
 import ../guide { Guide }
+import ./elevators_page
 import ./limits_page
 import ./look { figure }
 import ./places_page
@@ -25,6 +26,7 @@ pub fn show(edit state: App) {
   match state.page {
     :start => start_page.show(edit state)
     :limits => limits_page.show(edit state)
+    :elevators => if edit state.stage is :guiding(trips) { elevators_page.show(edit trips) }
     :places => if edit state.stage is :guiding(trips) {
       if trips.visit is none { places_page.show(edit trips) } else { trip_page.show(edit trips) }
     }
@@ -46,14 +48,20 @@ fn heading(edit state: App) {
     }
   })
 
-  if state.stage is :guiding(trips) { ui.label(summary(trips.guide), style: look.muted) }
+  if state.stage is :guiding(trips) { summary(trips.guide) }
 }
 
 // What the list rests on, so that it's in sight on every page.
-fn summary(found: Guide) -> Text {
+fn summary(found: Guide) {
   limits = found.conditions().limits
   start = found.planner.survey.city.junctions[found.start()]
   slopes = "Slopes ↑{figure(limits.climb)}% ↓{figure(limits.descent)}%"
   curbs = "curbs ↑{figure(limits.curb_up)} ↓{figure(limits.curb_down)} cm"
-  " {slopes} · {curbs} · from {start}"
+  closed = found.conditions().closed.size
+  ui.row(gap: 1, padding: (1, 0), () => {
+    ui.label("{slopes} · {curbs} · from {start}", style: look.muted, width: :fill)
+    if closed > 0 {
+      ui.label("{closed.with_noun("elevator", "elevators")} closed", style: look.warning)
+    }
+  })
 }

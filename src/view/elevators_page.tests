@@ -1,0 +1,47 @@
+import ../city_files
+import ../limits { Conditions }
+import ../towns { link, town }
+import ./user { User, at_rossio, down, line_with, shift_tab, up }
+
+const to_elevators = "\t\t"
+const to_places = "\t\t"
+
+test "closing an elevator shows which places drop off, and reopening it brings them back" {
+  var her = at_rossio()
+  shown = her.types("{to_elevators}{down}{down} ")
+  expect line_with(shown, "da Baixa").starts_with("Elevador da Baixa CLOSED")
+  expect shown.contains("1 elevator closed") and shown.contains("4 places off your list")
+  for name in ["Esplanada do Sol", "Retrosaria Madalena", "Museu das Muralhas", "Casa do Azulejo"] {
+    expect line_with(shown, name).ends_with("• {name} no way there")
+  }
+
+  expect her.types("{to_places}muralhas").contains("0 places")
+  expect her.types("{to_elevators} ").contains("0 places off your list")
+  expect her.types(to_places).contains("Museu das Muralhas")
+}
+
+test "a place that she can still roll down to drops off for want of a way back" {
+  var her = User.new()
+  shown = her.types("castelo\r\r{to_elevators}{down}{down} ")
+  expect line_with(shown, "Chapelaria").ends_with("• Chapelaria do Rossio no way back")
+}
+
+test "the places that the latest closure cost her come first" {
+  var her = at_rossio()
+  shown = her.types("{to_elevators}{down}{down}{down} {up} ")
+  expect line_with(shown, "Santa Justa").ends_with("• Retrosaria Madalena no way there")
+  expect line_with(shown, "do Chiado").ends_with("open Esplanada do Sol no way there")
+}
+
+test "closing an elevator flags the trips for which it was the spare" {
+  var her = at_rossio(Conditions {})
+  expect not her.types("ruinas").contains("elevator risk")
+  expect her.types("{to_elevators}{down} ").contains("0 places off your list")
+  expect her.types(to_places).contains("! elevator risk")
+  expect her.types("\r").contains("! If Elevador de Santa Justa fails")
+}
+
+test "a city with no elevators says so" {
+  var her = User.new(streets: city_files.parse(towns.lisbon_segments, none, towns.lisbon_places))
+  expect her.types("\r\r{to_elevators} ").contains("This city has none.")
+}
