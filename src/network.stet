@@ -87,9 +87,85 @@ pub fn Network.reach(self, open: [Bool], root: Size, direction: Direction) -> Li
     is_reached == joins(@edges, open, root, node, direction)
   }
 
-  var reached = List.filled(@nodes.size, false), waiting: List<Size> = [root]
+  var reached = List.filled(@nodes.size, false)
   reached[root] = true
   proof connects_itself(@edges, open, root)
+  @spread(open, root, direction, reached, [root])
+}
+
+// Like `reach`, but it carries on from `known`, which is what `reach` found when `fewer` edges were
+// open. So it only visits the nodes that are new. `added` has the edges that have opened since.
+pub fn Network.reach_further(
+  self,
+  open: [Bool],
+  root: Size,
+  direction: Direction,
+  known: [Bool],
+  fewer: [Bool],
+  added: [Size],
+) -> List<Bool> {
+  require open.size == @edges.size, fewer.size == @edges.size, root < @node_count()
+  require known.size == @node_count()
+  proved require every node, is_reached in known {
+    is_reached == joins(@edges, fewer, root, node, direction)
+  }
+
+  proved require every id in added { id < @edges.size }
+  proved require every id, is_open in open {
+    if fewer[id] { is_open } else { added.has(id) or not is_open }
+  }
+
+  claim result.size == @node_count()
+  claim every node, is_reached in result {
+    is_reached == joins(@edges, open, root, node, direction)
+  }
+
+  proof connects_itself(@edges, fewer, root)
+  prove every node, is_reached in known {
+    if is_reached { joins(@edges, open, root, node, direction) }
+  } by {
+    still_joins(@edges, fewer, open, root, node, direction)
+  }
+
+  prove every id, edge in @edges { is_followed(edge, fewer[id], known, direction) } by {
+    if fewer[id] and known[near_end(edge, direction)] {
+      joins_one_more(@edges, fewer, root, id, direction)
+    }
+  }
+
+  var waiting = List<Size>()
+  for id in added {
+    node = near_end(@edges[id], direction)
+    if known[node] { waiting.push(node) }
+  }
+
+  @spread(open, root, direction, known, waiting)
+}
+
+// Finishes a search. `waiting` has the reached nodes whose edges may not have been followed yet.
+fn Network.spread(
+  self,
+  open: [Bool],
+  root: Size,
+  direction: Direction,
+  take reached: List<Bool>,
+  take waiting: List<Size>,
+) -> List<Bool> {
+  require open.size == @edges.size, reached.size == @nodes.size, root < @nodes.size, reached[root]
+  proved require every at in waiting { at < reached.size and reached[at] }
+  proved require every at, is_reached in reached {
+    if is_reached { joins(@edges, open, root, at, direction) }
+  }
+
+  proved require every id, edge in @edges {
+    is_followed(edge, open[id], reached, direction) or waiting.has(near_end(edge, direction))
+  }
+
+  claim result.size == @node_count()
+  claim every node, is_reached in result {
+    is_reached == joins(@edges, open, root, node, direction)
+  }
+
   while waiting.pop() is some(node) {
     invariant reached.size == @nodes.size and reached[root]
     invariant every at in waiting { at < reached.size and reached[at] }
@@ -128,6 +204,10 @@ pub fn Network.reach(self, open: [Bool], root: Size, direction: Direction) -> Li
   reached
 }
 
+fn near_end(edge: Edge, direction: Direction) -> Size {
+  if direction == :away { edge.from } else { edge.to }
+}
+
 fn far_end(edge: Edge, direction: Direction) -> Size {
   if direction == :away { edge.to } else { edge.from }
 }
@@ -138,10 +218,6 @@ pub spec fn joins(edges: [Edge], open: [Bool], root: Int, node: Int, direction: 
   } else {
     connects(edges, open, node, root)
   }
-}
-
-spec fn near_end(edge: Edge, direction: Direction) -> Size {
-  if direction == :away { edge.from } else { edge.to }
 }
 
 // Whether a search has nothing left to do for this edge.
@@ -179,6 +255,21 @@ proof fn joins_one_more(edges: [Edge], open: [Bool], root: Int, id: Size, direct
       is_path(edges, open, AnyPath { ids: [id] + path.ids }.ids, edge.from, root)
     }
   }
+}
+
+// Opening more edges parts no nodes.
+proof fn still_joins(
+  edges: [Edge],
+  fewer: [Bool],
+  open: [Bool],
+  root: Int,
+  node: Int,
+  direction: Direction,
+) {
+  require fewer.size == open.size
+  require every id, was_open in fewer { open[id] or not was_open }
+
+  claim joins(edges, open, root, node, direction) or not joins(edges, fewer, root, node, direction)
 }
 
 // Once every edge has been followed, no path can cross from the reached nodes to the others.

@@ -43,3 +43,17 @@ test "a path has to be open, unbroken, and between the right ends" {
   expect not network.leads(open, [0], 0, 2) and not network.leads(open, [1], 0, 2)
   expect not network.leads(open, [9], 0, 2)
 }
+
+test "carrying on from an earlier search finds what a new one would" (
+  edges: List<(Few, Few, Bool)>,
+  root: Few,
+  direction: Direction,
+) {
+  network = network_of(edges)
+  fewer = edges.map(edge => edge.2)
+  open = List.filled(edges.size, true)
+  added = List.filled_by(edges.size, id => Size(id)).filter(id => not fewer[id])
+  known = network.reach(fewer, root, direction)
+  expect network.reach_further(open, root, direction, known, fewer, added)
+    == network.reach(open, root, direction)
+}

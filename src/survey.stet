@@ -82,10 +82,7 @@ pub fn Survey.new(city: Frozen<City>, conditions: Conditions, start: Size) -> Su
   claim identical(result.city, city) and result.conditions == conditions and result.start == start
 
   open = access.usable_legs(city.value, conditions)
-  back_without = List.filled_by(
-    city.elevators.size,
-    lost => ways_back_without(city.value, conditions, start, lost),
-  )
+  back_without = ways_back_without_each(city.value, conditions, start)
   secure =
     List.filled_by(city.junctions.size, junction => back_without.all(flags => flags[junction]))
   edges = city.network.edges
@@ -104,16 +101,42 @@ pub fn Survey.new(city: Frozen<City>, conditions: Conditions, start: Size) -> Su
   }
 }
 
-fn ways_back_without(city: City, conditions: Conditions, start: Size, lost: Size) -> List<Bool> {
+// Most of a city usually has a way back with no elevator at all. That part is searched once, and
+// the search for each elevator carries on from it.
+fn ways_back_without_each(city: City, conditions: Conditions, start: Size) -> List<List<Bool>> {
   require start < city.junctions.size
 
-  claim result.size == city.junctions.size
-  claim every junction, has_way in result {
-    has_way != is_stranded(city, conditions, start, junction, lost)
+  claim are_ways_back(result, city, conditions, start)
+
+  var rides = List<Size>()
+  for id, leg in city.legs {
+    if leg.way is :ride(_) { rides.push(id) }
   }
 
-  open = city.legs.map(leg => conditions.allow(leg.way) and not leg.way.rides(lost))
-  city.network.reach(open, start, :toward)
+  open = access.usable_legs(city, conditions)
+  sidewalks = List.filled_by(open.size, id => open[id] and city.legs[id].way is :sidewalk(_))
+  with_no_ride = city.network.reach(sidewalks, start, :toward)
+  List.filled_by(city.elevators.size, lost => {
+    remaining = without(city, open, rides, lost)
+    city.network.reach_further(remaining, start, :toward, with_no_ride, sidewalks, rides)
+  })
+}
+
+// `rides` has every leg that's a ride, which saves looking through all the sidewalks.
+fn without(city: City, open: [Bool], rides: [Size], lost: Size) -> List<Bool> {
+  require open.size == city.legs.size
+  proved require every id in rides { id < city.legs.size }
+  proved require every id, leg in city.legs { rides.has(id) or not leg.way.rides(lost) }
+
+  claim result.size == open.size
+  claim every id, is_open in result { is_open == (open[id] and not city.legs[id].way.rides(lost)) }
+
+  var remaining = copy open
+  for id in rides {
+    if city.legs[id].way.rides(lost) { remaining[id] = false }
+  }
+
+  remaining
 }
 
 pub fn Survey.is_reachable(self, junction: Size) -> Bool {
