@@ -52,6 +52,6 @@ fn dropped_list(trips: Outing) {
 
   ui.separator()
   if trips.just_dropped > 0 { ui.text("• dropped off just now", style: look.warning) }
-  left = look.places(trips.guide.reachable_count())
-  ui.text("{left} left, {trips.guide.flagged_count()} with elevator risk")
+  ui.text("{look.places(trips.guide.reachable_count())} still on it")
+  ui.text("{trips.guide.flagged_count().with_commas()} of those with elevator risk")
 }

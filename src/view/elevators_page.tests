@@ -36,7 +36,10 @@ test "the places that the latest closure cost her come first" {
 test "closing an elevator flags the trips for which it was the spare" {
   var her = at_rossio(Conditions {})
   expect not her.types("ruinas").contains("elevator risk")
-  expect her.types("{to_elevators}{down} ").contains("0 places off your list")
+  expect her.types(to_elevators).contains("4 of those with elevator risk")
+  shown = her.types("{down} ")
+  expect shown.contains("21 places still on it")
+    and shown.contains("10 of those with elevator risk")
   expect her.types(to_places).contains("! elevator risk")
   expect her.types("\r").contains("! If Elevador de Santa Justa fails")
 }

@@ -52,7 +52,10 @@ fn left_out(found: Guide) -> Text {
   no_way_back = found.matches.count(place => found.reach(place) == :no_way_back)
   no_way_there = found.matches.count(place => found.reach(place) == :no_way_there)
   var reasons = List<Text>()
-  if no_way_back > 0 { reasons.push("{no_way_back} with no way back") }
-  if no_way_there > 0 { reasons.push("{no_way_there} with no way there") }
+  if no_way_back > 0 { reasons.push("{no_way_back.with_commas()} with no way back") }
+  if no_way_there > 0 {
+    reasons.push("{no_way_there.with_commas()} with no way there")
+  }
+
   if reasons.is_empty() { "None left out." } else { "Left out: {reasons.join(", ")}." }
 }

@@ -1,5 +1,7 @@
+import ../city { Place }
 import ../limits { Conditions }
-import ./user { User, at_rossio, down, escape, line_with, shift_tab }
+import ../towns { Elevator, Link, junction_count, secure_junctions, shortest, town }
+import ./user { User, at_rossio, down, escape, line_with, shift_tab, up }
 
 test "no place is listed until she has picked a start" {
   var her = User.new()
@@ -49,4 +51,67 @@ test "she can change her start, and keeps her limits" {
   shown = at_rossio().types("{shift_tab}cais do\r")
   expect shown.contains("Slopes ↑6% ↓9% · curbs ↑2 ↓2 cm · from Cais do Sodré")
   expect line_with(shown, "Cantina") == "Cantina do Cais cafe 0 m 0 m"
+}
+
+test "the screen lists and flags just what the model does" (
+  links: List<Link>,
+  toggles: List<Elevator>,
+) {
+  var streets = town(links)
+  for junction in 0..junction_count {
+    streets.add_place(Place { name: "Shop {junction}", kind: "shop", junction })
+  }
+
+  var her = User.new(streets: streets), closed = List<Elevator>()
+  _ = her.types("\r\t")
+  for elevator in toggles.first_items(6) {
+    _ = her.types("{up}{up}{down.repeat(elevator)} ")
+    if closed.has(elevator) {
+      closed.retain(other => other != elevator)
+    } else {
+      closed.push(elevator)
+    }
+  }
+
+  dropped = her.types("")
+  listed = her.types("\t\t")
+  everywhere = [0, 1, 2, 3, 4, 5]
+  for junction in everywhere {
+    name = "Shop {junction}"
+    can_visit = has_round_trip(links, closed, junction, everywhere)
+    expect listed.contains(name) == can_visit
+    expect dropped.contains(name)
+      == (has_round_trip(links, [], junction, everywhere) and not can_visit)
+    if can_visit {
+      is_secure = has_round_trip(links, closed, junction, secure_junctions(links, closed))
+      expect line_with(listed, name).ends_with("! elevator risk") != is_secure
+    }
+  }
+}
+
+fn has_round_trip(links: [Link], closed: [Elevator], junction: Int, through: [Int]) -> Bool {
+  shortest(links, closed, 0, junction, through) is not none
+    and shortest(links, closed, junction, 0, through) is not none
+}
+
+test "no keys or clicks upset it, on a screen of any size" (
+  choices: List<u8>,
+  columns: u8,
+  rows: u8,
+) {
+  set_time_limit(120s)
+  var her = at_rossio()
+  her.session.resize((columns, rows / 4))
+  _ = her.frame()
+  for choice in choices.first_items(30) {
+    events = her.session.active_events()
+      + [:key(:tab, :plain), :key(:enter, :plain), :key(:char('a'), :plain)]
+    her.session.send_event(events[choice % events.size])
+    _ = her.frame()
+  }
+}
+
+test "a click on a page's name turns to it" {
+  // This presses and releases the mouse at column 56 of the first row.
+  expect at_rossio().types("\x1b[<0;56;1M\x1b[<0;56;1m").contains("Set your limits")
 }
