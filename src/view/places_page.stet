@@ -4,13 +4,21 @@ import ../guide { Guide }
 import ../outing { Outing }
 import ./look
 
-const columns = [
-  ui.TableColumn { title: "Place" },
-  ui.TableColumn { title: "Kind", width: :fixed(8) },
-  ui.TableColumn { title: "There", width: :fixed(8), align: :right },
-  ui.TableColumn { title: "Back", width: :fixed(8), align: :right },
-  ui.TableColumn { title: "", width: :fixed(17) },
-]
+type Column = name | kind | there | back | flag | short_flag
+
+table heading(column: Column) -> ui.TableColumn {
+  :name       => ui.TableColumn { title: "Place" }
+  :kind       => ui.TableColumn { title: "Kind", width: :fixed(8) }
+  :there      => ui.TableColumn { title: "There", width: :fixed(8), align: :right }
+  :back       => ui.TableColumn { title: "Back", width: :fixed(8), align: :right }
+  :flag       => ui.TableColumn { title: "", width: :fixed(17) }
+  :short_flag => ui.TableColumn { title: "", width: :fixed(7) }
+}
+
+// With large type there are few columns, and the name and the flag matter most.
+fn columns_for(width: Size) -> List<Column> {
+  if width >= 70 { [:name, :kind, :there, :back, :flag] } else { [:name, :there, :short_flag] }
+}
 
 pub fn show(edit trips: Outing) {
   title = "{look.places(trips.guide.listed.size)} you can get to and back from"
@@ -19,14 +27,7 @@ pub fn show(edit trips: Outing) {
     is_entered =
       look.find_box(query, "a name, or cafe, shop or museum", typed => trips.narrow(typed))
     ui.separator()
-    trips.selected = ui.table_list(
-      "places",
-      columns,
-      trips.guide.listed.size,
-      trips.selected,
-      takes_focus: false,
-      (row, column) => cell(trips.guide, trips.guide.listed[row], column),
-    )
+    ui.with_size((width, _) => place_table(edit trips, columns_for(width)))
     ui.separator()
     ui.text(left_out(trips.guide), style: look.muted)
     if is_entered { trips.open_selected() }
@@ -35,14 +36,26 @@ pub fn show(edit trips: Outing) {
   look.key_line([("↑↓", "choose"), ("Enter", "routes"), ("Esc", "clear")])
 }
 
-fn cell(found: Guide, place: Size, column: Size) {
+fn place_table(edit trips: Outing, columns: [Column]) {
+  trips.selected = ui.table_list(
+    "places",
+    columns.map(column => heading(column)),
+    trips.guide.listed.size,
+    trips.selected,
+    takes_focus: false,
+    (row, column) => cell(trips.guide, trips.guide.listed[row], columns[column]),
+  )
+}
+
+fn cell(found: Guide, place: Size, column: Column) {
   junction = found.place(place).junction
   match column {
-    0 => ui.label(found.place(place).name)
-    1 => ui.label(found.place(place).kind)
-    2 => ui.label(look.meters(found.planner.length(junction, :away)), align: :right)
-    3 => ui.label(look.meters(found.planner.length(junction, :toward)), align: :right)
-    else => if found.is_flagged(place) { ui.label(" ! elevator risk", style: look.warning) }
+    :name => ui.label(found.place(place).name)
+    :kind => ui.label(found.place(place).kind)
+    :there => ui.label(look.meters(found.planner.length(junction, :away)), align: :right)
+    :back => ui.label(look.meters(found.planner.length(junction, :toward)), align: :right)
+    :flag => if found.is_flagged(place) { ui.label(" ! elevator risk", style: look.warning) }
+    :short_flag => if found.is_flagged(place) { ui.label("! risk", style: look.warning) }
   }
 }
 

@@ -26,6 +26,16 @@ test "the list has each place's distances, and flags a trip that an elevator cou
   expect line_with(shown, "Museu") == "Museu das Muralhas museum 780 m 780 m ! elevator risk"
 }
 
+test "a narrow screen keeps the name and the flag" {
+  var her = at_rossio(Conditions {})
+  her.session.resize((44, 16))
+  expect line_with(her.types("mura"), "Museu") == "Museu das Muralhas 780 m ! risk"
+}
+
+test "the arrows choose which place Enter opens" {
+  expect at_rossio().types("cafe{down}{down}{up}\r").contains("Café da Estação · cafe")
+}
+
 test "each key narrows the list, and Esc brings it back" {
   var her = at_rossio()
   expect her.types("").contains("21 places")
