@@ -45,6 +45,7 @@ pub fn Guide.new(streets: Frozen<City>, conditions: Conditions, start: Size) -> 
   require start < streets.junctions.size
 
   claim result.planner.survey.conditions == conditions and result.planner.survey.start == start
+  claim identical(result.planner.survey.city, streets)
 
   index = Index.new(streets.places.map(place => "{place.name} {place.kind}"))
   Guide.of(Frozen.of(Planner.new(Survey.new(streets, conditions, start))), Frozen.of(index), "")
@@ -76,6 +77,7 @@ pub fn Guide.replan(edit self, conditions: Conditions, start: Size) {
   require start < @planner.survey.city.junctions.size
 
   claim @planner.survey.conditions == conditions and @planner.survey.start == start
+  claim identical(@planner.survey.city, (old @planner).survey.city)
 
   found = Survey.new(@planner.survey.city, conditions, start)
   self = Guide.of(Frozen.of(Planner.new(found)), @index, @query)

@@ -51,7 +51,10 @@ pub fn Planner.trip(self, junction: Size) -> Trip {
       == (strands(@survey, result.there, lost) or strands(@survey, result.back, lost))
   }
 
-  // So a trip with no flag can't strand her anywhere.
+  // No warning is false: she really would be stranded at the junction that it names.
+  claim every risk in result.risks { is_real(@survey, risk) }
+
+  // A trip with no flag can't strand her anywhere.
   claim @survey.is_flagged(junction) or result.risks.is_empty()
 
   there = @route(junction, :away)
@@ -78,6 +81,7 @@ pub fn Planner.trip(self, junction: Size) -> Trip {
           and (strands(@survey, there, earlier) or strands(@survey, back, earlier)))
     }
 
+    invariant every risk in risks { is_real(@survey, risk) }
     invariant @survey.is_flagged(junction) or risks.is_empty()
 
     // The way back begins at the place, so that's named if she'd be stranded there.
@@ -86,6 +90,10 @@ pub fn Planner.trip(self, junction: Size) -> Trip {
   }
 
   Trip { there, back, risks }
+}
+
+spec fn is_real(found: Survey, risk: Risk) -> Bool {
+  is_stranded(found.city.value, found.conditions, found.start, risk.junction, risk.elevator)
 }
 
 // Each junction of a round trip begins one of its legs.
@@ -102,6 +110,7 @@ fn first_stranding(found: Survey, route: [Size], lost: Size) -> Size? {
   require lost < found.city.elevators.size, route.all(leg => leg < found.city.legs.size)
 
   claim (result is not none) == strands(found, route, lost)
+  claim if result is some(junction) { is_real(found, Risk { elevator: lost, junction }) }
 
   for leg in route {
     junction = found.city.network.edges[leg].from
