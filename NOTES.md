@@ -20,3 +20,22 @@
 7. What I see always follows the limits, the start and the closures that I have now.
 
 ## Other rules
+- A trip begins and ends at the start that she picks. No place is listed until she has picked one,
+  and the first page after that is her limits.
+- The limits begin at slopes of 5%, curbs of 2 cm, and asphalt, concrete and paving. A figure that
+  equals a limit is within it. Steps are never used.
+- Nothing is saved, so limits and closures last until she quits.
+- She's given the shortest route on which no one elevator could strand her, even if a risky one is
+  shorter. If a direction has no such route, she's given its shortest.
+- The list has the shortest round trip first. A ride counts as the height that it covers.
+- Typing keeps the places whose name or kind has every typed word, whatever the case or accents.
+  The list says how many matches were left out, and why.
+- Heights are measured from the start, by adding up slopes and rides. Both profiles share a scale of
+  at least 10 m, and are yellow where a slope is over four fifths of her limit.
+- Losing an elevator means losing all its stops. Names that differ only in case are one elevator,
+  but junctions' names have to match exactly.
+- Figures are kept to a tenth. Further digits round away from zero, so nothing looks easier than it
+  is. None may be over 1,000,000.
+- A file may be separated by semicolons or tabs, and may then use a decimal comma.
+- A mistake in a file, such as a place at an unknown junction, stops the program with the file and
+  the line. Nothing is skipped.
