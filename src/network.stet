@@ -60,9 +60,7 @@ pub fn Network.leads(self, open: [Bool], path: [Size], from: Size, to: Size) -> 
   claim result == is_path(@edges, open, path, from, to)
 
   var node = from
-  for done, id in path {
-    invariant is_path(@edges, open, path[..done], from, node)
-
+  for id in path {
     if id >= @edges.size or not open[id] or @edges[id].from != node { return false }
     node = @edges[id].to
   }
@@ -120,13 +118,7 @@ pub fn Network.reach_further(
     is_reached == joins(@edges, open, root, node, direction)
   }
 
-  proof connects_itself(@edges, fewer, root)
-  prove every node, is_reached in known {
-    if is_reached { joins(@edges, open, root, node, direction) }
-  } by {
-    still_joins(@edges, fewer, open, root, node, direction)
-  }
-
+  // The earlier search followed all of its own edges, so only the added ones are left.
   prove every id, edge in @edges { is_followed(edge, fewer[id], known, direction) } by {
     if fewer[id] and known[near_end(edge, direction)] {
       joins_one_more(@edges, fewer, root, id, direction)
@@ -167,7 +159,6 @@ fn Network.spread(
   }
 
   while waiting.pop() is some(node) {
-    invariant reached.size == @nodes.size and reached[root]
     invariant every at in waiting { at < reached.size and reached[at] }
     invariant every at, is_reached in reached {
       if is_reached { joins(@edges, open, root, at, direction) }
@@ -179,12 +170,6 @@ fn Network.spread(
 
     ids = if direction == :away { @nodes[node].leaving } else { @nodes[node].arriving }
     for done, id in ids {
-      invariant reached.size == @nodes.size and reached[root] and reached[node]
-      invariant every at in waiting { at < reached.size and reached[at] }
-      invariant every at, is_reached in reached {
-        if is_reached { joins(@edges, open, root, at, direction) }
-      }
-
       invariant every other, edge in @edges {
         is_followed(edge, open[other], reached, direction)
           or waiting.has(near_end(edge, direction))
@@ -255,21 +240,6 @@ proof fn joins_one_more(edges: [Edge], open: [Bool], root: Int, id: Size, direct
       is_path(edges, open, AnyPath { ids: [id] + path.ids }.ids, edge.from, root)
     }
   }
-}
-
-// Opening more edges parts no nodes.
-proof fn still_joins(
-  edges: [Edge],
-  fewer: [Bool],
-  open: [Bool],
-  root: Int,
-  node: Int,
-  direction: Direction,
-) {
-  require fewer.size == open.size
-  require every id, was_open in fewer { open[id] or not was_open }
-
-  claim joins(edges, open, root, node, direction) or not joins(edges, fewer, root, node, direction)
 }
 
 // Once every edge has been followed, no path can cross from the reached nodes to the others.

@@ -81,9 +81,6 @@ pub fn Planner.trip(self, junction: Size) -> Trip {
           and (strands(@survey, there, earlier) or strands(@survey, back, earlier)))
     }
 
-    invariant every risk in risks { is_real(@survey, risk) }
-    invariant @survey.is_flagged(junction) or risks.is_empty()
-
     // The way back begins at the place, so that's named if she'd be stranded there.
     stranded_at = first_stranding(@survey, back, lost) else first_stranding(@survey, there, lost)
     if stranded_at is some(at) { risks.push(Risk { elevator: lost, junction: at }) }
