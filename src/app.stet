@@ -7,6 +7,13 @@ import ./starts { Starts }
 
 pub type Stage = choosing(Conditions) | guiding(Outing)
 
+spec fn conditions_at(stage: Stage) -> Conditions {
+  match stage {
+    :choosing(conditions) => conditions
+    :guiding(trips) => trips.guide.conditions()
+  }
+}
+
 pub table Page | title: Str {
   places       | "Places"
   limits       | "Limits"
@@ -36,6 +43,13 @@ pub fn App.new(take streets: City, conditions: Conditions) -> App {
 // Starts from the selected row of `starts`, if there is one. The first time, she's shown the limits
 // before any place, since they aren't hers until she has looked at them.
 pub fn App.pick_start(edit self) {
+  claim conditions_at(@stage) == conditions_at(old @stage)
+  claim if (old @starts).get((old @starts).selected) is some(chosen) {
+    @stage is :guiding(trips) and trips.guide.start() == chosen.junction
+  } else {
+    identical(self, old self)
+  }
+
   junction = (@starts.get(@starts.selected) else return).junction
   @starts.narrow("")
   if edit @stage is :guiding(trips) {
@@ -48,6 +62,8 @@ pub fn App.pick_start(edit self) {
 }
 
 pub fn App.turn_to(edit self, page: Page) {
+  claim identical(@stage, old @stage)
+
   if @stage is :guiding(_) { @page = page }
 }
 

@@ -71,13 +71,30 @@ pub fn Limits.measure(self, which: Measure) -> edit Amount {
 
 // A limit stops at zero, and at the largest figure that a city can have.
 pub fn Limits.adjust(edit self, which: Measure, change: Tenths) {
+  spec before = old self
+  claim @climb == adjusted(before.climb, which == :climb, change)
+  claim @descent == adjusted(before.descent, which == :descent, change)
+  claim @curb_up == adjusted(before.curb_up, which == :curb_up, change)
+  claim @curb_down == adjusted(before.curb_down, which == :curb_down, change)
+  claim @surfaces == before.surfaces
+
   edit amount = @measure(which)
   amount = (amount + change).clamp(0, ways.max_measure)
 }
 
+spec fn adjusted(amount: Amount, is_chosen: Bool, change: Tenths) -> Tenths {
+  if is_chosen { min(max(amount + change, 0), ways.max_measure) } else { amount }
+}
+
 pub fn Limits.toggle(edit self, surface: Surface) {
-  if @surfaces.find(surface) is some(at) {
-    _ = @surfaces.remove(at)
+  claim every other: Surface {
+    @surfaces.has(other) == ((old @surfaces).has(other) != (other == surface))
+  }
+
+  claim self == Limits { ..old self, surfaces: @surfaces }
+
+  if @surfaces.has(surface) {
+    @surfaces.retain(other => other != surface)
   } else {
     @surfaces.push(surface)
   }

@@ -27,6 +27,9 @@ pub type Outing {
 
   // The routes on the screen are never left over from other limits, closures or another start.
   claim if @visit is some(opened) { leads_there_and_back(opened.value, @guide.planner.survey) }
+  claim every method {
+    identical(@guide.planner.survey.city, (old @guide).planner.survey.city)
+  }
 
 spec fn leads_there_and_back(opened: Visit, found: Survey) -> Bool {
   if opened.place >= found.city.places.size { return false }
@@ -38,23 +41,37 @@ spec fn leads_there_and_back(opened: Visit, found: Survey) -> Bool {
 }
 
 pub fn Outing.new(take first: Guide) -> Outing {
+  claim identical(result.guide, first)
+
   Outing { dropped: closures.dropped(first.planner.survey), guide: first }
 }
 
 pub fn Outing.narrow(edit self, query: Str) {
+  claim identical(@guide.planner, (old @guide).planner) and @guide.query == query
+
   @guide.narrow(query)
   @selected = 0
 }
 
 pub fn Outing.open_selected(edit self) {
+  claim identical(@guide, old @guide)
+  claim if @guide.listed.get(old @selected) is some(place) {
+    @visit is some(opened) and opened.place == place
+  }
+
   place = @guide.listed.get(@selected) else return
   @visit = Frozen.of(Visit { place, trip: @guide.planner.trip(@guide.place(place).junction) })
 }
 
-pub fn Outing.close_visit(edit self) { @visit = none }
+pub fn Outing.close_visit(edit self) {
+  claim identical(@guide, old @guide) and @visit is none
+
+  @visit = none
+}
 
 pub fn Outing.set_limits(edit self, limits: Limits) {
   claim @guide.conditions() == Conditions { ..(old @guide).conditions(), limits }
+  claim @guide.start() == (old @guide).start()
 
   @replan(Conditions { ..@guide.conditions(), limits }, @guide.start())
 }

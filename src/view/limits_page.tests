@@ -1,5 +1,5 @@
 import ../limits { Conditions, Limits }
-import ./user { User, at_rossio, down, left, line_with, right }
+import ./user { User, at_rossio, down, left, line_with, right, shift_tab }
 
 fn User.limits(self) -> Limits {
   :guiding(trips) = @app.stage else panic("she has no start")
@@ -44,4 +44,11 @@ test "routes that were open aren't shown again under other limits" {
   expect her.types("guitarra\r").contains("There: 1,246 m")
   expect not her.types("\t{down}{left}\r").contains("There:")
   expect her.types("\r").contains("There: 1,480 m")
+}
+
+test "changing a limit keeps her start and her closures" {
+  var her = User.new()
+  _ = her.types("castelo\r\t {shift_tab}")
+  expect line_with(her.types(right), "Slopes")
+    == "Slopes ↑6.5% ↓9% · curbs ↑2 ↓2 cm · from Castelo 1 elevator closed"
 }
