@@ -222,6 +222,14 @@ pub proof fn connects_itself(edges: [Edge], open: [Bool], node: Int) {
   prove is_path(edges, open, AnyPath { ids: [] }.ids, node, node)
 }
 
+pub proof fn path_connects(edges: [Edge], open: [Bool], path: [Size], from: Int, to: Int) {
+  require is_path(edges, open, path, from, to)
+
+  claim connects(edges, open, from, to)
+
+  prove is_path(edges, open, AnyPath { ids: path }.ids, from, to)
+}
+
 proof fn joins_one_more(edges: [Edge], open: [Bool], root: Int, id: Size, direction: Direction) {
   require id < edges.size, id < open.size, open[id]
   require joins(edges, open, root, near_end(edges[id], direction), direction)

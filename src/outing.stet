@@ -1,11 +1,9 @@
 // What she's looking at once she has picked a start. This knows nothing about the screen.
-import ./access { usable }
 import ./closures { is_dropped }
-import ./guide { Guide }
+import ./guide { Guide, can_visit }
 import ./limits { Conditions, Limits }
-import ./network { is_path }
-import ./survey { Survey }
-import ./trips { Trip }
+import ./survey { Survey, has_secure_trip }
+import ./trips { Trip, has_right_warnings, leads_there_and_back }
 
 // A place that she has opened.
 pub data Visit { place: Size, trip: Trip }
@@ -25,19 +23,26 @@ pub type Outing {
     @dropped.has(place) == is_dropped(@guide.planner.survey, place)
   }
 
-  // The routes on the screen are never left over from other limits, closures or another start.
-  claim if @visit is some(opened) { leads_there_and_back(opened.value, @guide.planner.survey) }
+  // An opened trip is never left over from other limits, closures or another start. It's the one
+  // that she'd get by opening the place again.
+  claim if @visit is some(opened) {
+    can_visit(@guide.planner.survey, opened.place)
+      and opened.trip
+        == @guide.planner.trip(@guide.planner.survey.city.places[opened.place].junction)
+  }
+
+  // So its routes, its warnings and its place's flag are right for what she has now.
+  claim if @visit is some(opened) { is_right(opened.value, @guide.planner.survey) }
   claim every method {
     identical(@guide.planner.survey.city, (old @guide).planner.survey.city)
   }
 
-spec fn leads_there_and_back(opened: Visit, found: Survey) -> Bool {
+spec fn is_right(opened: Visit, found: Survey) -> Bool {
   if opened.place >= found.city.places.size { return false }
-  edges = found.city.network.edges
-  within_limits = usable(found.city.value, found.conditions)
   junction = found.city.places[opened.place].junction
-  is_path(edges, within_limits, opened.trip.there, found.start, junction)
-    and is_path(edges, within_limits, opened.trip.back, junction, found.start)
+  leads_there_and_back(found, junction, opened.trip)
+    and has_right_warnings(found, opened.trip)
+    and has_secure_trip(found, junction) == opened.trip.risks.is_empty()
 }
 
 pub fn Outing.new(take first: Guide) -> Outing {

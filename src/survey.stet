@@ -54,6 +54,12 @@ pub spec fn is_secure(city: City, conditions: Conditions, start: Int, junction: 
   every lost in 0..city.elevators.size { not is_stranded(city, conditions, start, junction, lost) }
 }
 
+// Whether she can go there and return by secure junctions alone.
+pub spec fn has_secure_trip(found: Survey, junction: Int) -> Bool {
+  connects(found.city.network.edges, found.secure_legs, found.start, junction)
+    and connects(found.city.network.edges, found.secure_legs, junction, found.start)
+}
+
 spec fn are_ways_back(
   back_without: [List<Bool>],
   city: City,
@@ -152,9 +158,7 @@ pub fn Survey.is_reachable(self, junction: Size) -> Bool {
 pub fn Survey.is_flagged(self, junction: Size) -> Bool {
   require junction < @city.junctions.size
 
-  claim result
-    == not (connects(@city.network.edges, @secure_legs, @start, junction)
-      and connects(@city.network.edges, @secure_legs, junction, @start))
+  claim result == not has_secure_trip(self, junction)
 
   // With no flag, she can get back from there whichever elevator is lost.
   claim result or is_secure(@city.value, @conditions, @start, junction)
@@ -168,4 +172,18 @@ pub fn Survey.would_strand(self, junction: Size, lost: Size) -> Bool {
   claim result == is_stranded(@city.value, @conditions, @start, junction, lost)
 
   not @back_without[lost][junction]
+}
+
+pub proof fn start_is_secure(found: Survey) {
+  claim is_secure(found.city.value, found.conditions, found.start, found.start)
+
+  prove every lost in 0..found.city.elevators.size {
+    not is_stranded(found.city.value, found.conditions, found.start, found.start, lost)
+  } by {
+    network.connects_itself(
+      found.city.network.edges,
+      usable_without(found.city.value, found.conditions, lost),
+      found.start,
+    )
+  }
 }

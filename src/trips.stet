@@ -1,9 +1,9 @@
 // The routes to a place and back, and the elevators that could strand her on them.
 import ./access { usable }
 import ./city { City }
-import ./network { Direction, is_path }
+import ./network { Direction, connects, is_path }
 import ./routes { Routes }
-import ./survey { Survey, is_stranded }
+import ./survey { Survey, has_secure_trip, is_secure, is_stranded }
 import ./ways { Tenths }
 
 // Without this elevator, she'd have no way back from this junction of the trip.
@@ -40,22 +40,11 @@ fn Planner.route(self, junction: Size, direction: Direction) -> List<Size> {
 pub fn Planner.trip(self, junction: Size) -> Trip {
   require junction < @survey.city.junctions.size, @survey.is_reachable(junction)
 
-  spec edges = @survey.city.network.edges
-  spec within_limits = usable(@survey.city.value, @survey.conditions)
-  claim is_path(edges, within_limits, result.there, @survey.start, junction)
-  claim is_path(edges, within_limits, result.back, junction, @survey.start)
+  claim leads_there_and_back(@survey, junction, result)
+  claim has_right_warnings(@survey, result)
 
-  // She's warned of each elevator whose loss would strand her at some point of these routes.
-  claim every lost in 0..@survey.city.elevators.size {
-    result.risks.any(risk => risk.elevator == lost)
-      == (strands(@survey, result.there, lost) or strands(@survey, result.back, lost))
-  }
-
-  // No warning is false: she really would be stranded at the junction that it names.
-  claim every risk in result.risks { is_real(@survey, risk) }
-
-  // A trip with no flag can't strand her anywhere.
-  claim @survey.is_flagged(junction) or result.risks.is_empty()
+  // A trip with no flag can't strand her anywhere, and one with a flag says why.
+  claim @survey.is_flagged(junction) != result.risks.is_empty()
 
   there = @route(junction, :away)
   back = @route(junction, :toward)
@@ -86,11 +75,34 @@ pub fn Planner.trip(self, junction: Size) -> Trip {
     if stranded_at is some(at) { risks.push(Risk { elevator: lost, junction: at }) }
   }
 
+  proof flag_has_a_reason(@survey, junction, there, back)
   Trip { there, back, risks }
 }
 
-spec fn is_real(found: Survey, risk: Risk) -> Bool {
+pub spec fn leads_there_and_back(found: Survey, junction: Size, trip: Trip) -> Bool {
+  edges = found.city.network.edges
+  within_limits = usable(found.city.value, found.conditions)
+  is_path(edges, within_limits, trip.there, found.start, junction)
+    and is_path(edges, within_limits, trip.back, junction, found.start)
+}
+
+// She's warned of each elevator whose loss would strand her at some point of these routes, and each
+// warning names such a point.
+pub spec fn has_right_warnings(found: Survey, trip: Trip) -> Bool {
+  (every lost in 0..found.city.elevators.size {
+    trip.risks.any(risk => risk.elevator == lost)
+      == (strands(found, trip.there, lost) or strands(found, trip.back, lost))
+  })
+    and every risk in trip.risks {
+      is_real(found, trip.there, risk) or is_real(found, trip.back, risk)
+    }
+}
+
+// Whether the route passes the risk's junction, and she really would be stranded there.
+spec fn is_real(found: Survey, route: [Size], risk: Risk) -> Bool {
+  edges = found.city.network.edges
   is_stranded(found.city.value, found.conditions, found.start, risk.junction, risk.elevator)
+    and any leg in route { leg < edges.size and edges[leg].from == risk.junction }
 }
 
 // Each junction of a round trip begins one of its legs.
@@ -107,7 +119,7 @@ fn first_stranding(found: Survey, route: [Size], lost: Size) -> Size? {
   require lost < found.city.elevators.size, route.all(leg => leg < found.city.legs.size)
 
   claim (result is not none) == strands(found, route, lost)
-  claim if result is some(junction) { is_real(found, Risk { elevator: lost, junction }) }
+  claim if result is some(junction) { is_real(found, route, Risk { elevator: lost, junction }) }
 
   for leg in route {
     junction = found.city.network.edges[leg].from
@@ -115,4 +127,49 @@ fn first_stranding(found: Survey, route: [Size], lost: Size) -> Size? {
   }
 
   none
+}
+
+// If no elevator could strand her on some round trip, that trip is by secure junctions alone.
+proof fn flag_has_a_reason(found: Survey, junction: Size, there: [Size], back: [Size]) {
+  spec edges = found.city.network.edges
+  spec within_limits = usable(found.city.value, found.conditions)
+
+  require is_path(edges, within_limits, there, found.start, junction)
+  require is_path(edges, within_limits, back, junction, found.start)
+
+  claim if never_strands(found, there) and never_strands(found, back) {
+    has_secure_trip(found, junction)
+  }
+
+  if never_strands(found, there) and never_strands(found, back) {
+    survey.start_is_secure(found)
+    uses_secure_legs(found, back, junction, found.start)
+    uses_secure_legs(found, there, found.start, junction)
+  }
+}
+
+spec fn never_strands(found: Survey, route: [Size]) -> Bool {
+  every lost in 0..found.city.elevators.size { not strands(found, route, lost) }
+}
+
+proof fn uses_secure_legs(found: Survey, route: [Size], from: Size, to: Size) {
+  spec edges = found.city.network.edges
+
+  require is_path(edges, usable(found.city.value, found.conditions), route, from, to)
+  require never_strands(found, route),
+    is_secure(found.city.value, found.conditions, found.start, to)
+
+  claim is_secure(found.city.value, found.conditions, found.start, from)
+  claim connects(edges, found.secure_legs, from, to)
+
+  prove every leg in route {
+    is_secure(found.city.value, found.conditions, found.start, edges[leg].from)
+  }
+
+  prove every at, leg in route {
+    edges[leg].to == if at + 1 < route.size { edges[route[at + 1]].from } else { to }
+  }
+
+  prove every leg in route { found.secure_legs[leg] }
+  network.path_connects(edges, found.secure_legs, route, from, to)
 }
