@@ -4,7 +4,7 @@ import ./access { Reach, can_travel }
 import ./city { City, Place }
 import ./limits { Conditions }
 import ./search { Index }
-import ./survey { Survey }
+import ./survey { Survey, has_secure_trip }
 import ./trips { Planner }
 
 // The large parts are Frozen, because the interface copies its state for each key.
@@ -18,7 +18,7 @@ pub type Guide {
   index: Frozen<Index>,
 }
   claim @index.keys.size == @planner.survey.city.places.size
-  claim every place in @listed { can_visit(@planner.survey, place) }
+  claim every place in @listed { can_visit(@planner.survey, place) and @matches.has(place) }
   claim every place in @matches { @listed.has(place) == can_visit(@planner.survey, place) }
   claim if @query.is_empty() {
     every place in 0..@index.keys.size { @matches.has(place) }
@@ -26,19 +26,12 @@ pub type Guide {
 
 // Whether there's a route to the place and a route back, each within all her limits.
 pub spec fn can_visit(found: Survey, place: Size) -> Bool {
-  place < found.city.places.size
-    and can_travel(
-      found.city.value,
-      found.conditions,
-      found.start,
-      found.city.places[place].junction,
-    )
-    and can_travel(
-      found.city.value,
-      found.conditions,
-      found.city.places[place].junction,
-      found.start,
-    )
+  place < found.city.places.size and has_round_trip(found, found.city.places[place].junction)
+}
+
+spec fn has_round_trip(found: Survey, junction: Int) -> Bool {
+  can_travel(found.city.value, found.conditions, found.start, junction)
+    and can_travel(found.city.value, found.conditions, junction, found.start)
 }
 
 pub fn Guide.new(streets: Frozen<City>, conditions: Conditions, start: Size) -> Guide {
@@ -77,7 +70,7 @@ pub fn Guide.replan(edit self, conditions: Conditions, start: Size) {
   require start < @planner.survey.city.junctions.size
 
   claim @planner.survey.conditions == conditions and @planner.survey.start == start
-  claim identical(@planner.survey.city, (old @planner).survey.city)
+  claim identical(@planner.survey.city, (old @planner).survey.city) and @query == old @query
 
   found = Survey.new(@planner.survey.city, conditions, start)
   self = Guide.of(Frozen.of(Planner.new(found)), @index, @query)
@@ -89,19 +82,57 @@ pub fn Guide.start(self) -> Size { @planner.survey.start }
 
 pub fn Guide.place(self, place: Size) -> read Place { @planner.survey.city.places[place] }
 
-pub fn Guide.reach(self, place: Size) -> Reach { @planner.survey.reach[@place(place).junction] }
+pub fn Guide.reach(self, place: Size) -> Reach {
+  require place < @planner.survey.city.places.size
+
+  spec found = @planner.survey
+  spec junction = found.city.places[place].junction
+  spec can_get_there = can_travel(found.city.value, found.conditions, found.start, junction)
+  spec can_get_back = can_travel(found.city.value, found.conditions, junction, found.start)
+  claim match result {
+    :there_and_back => can_get_there and can_get_back
+    :no_way_back => can_get_there and not can_get_back
+    :no_way_there => not can_get_there
+  }
+
+  @planner.survey.reach[@place(place).junction]
+}
 
 pub fn Guide.is_flagged(self, place: Size) -> Bool {
+  require place < @planner.survey.city.places.size
+
+  spec found = @planner.survey
+  spec junction = found.city.places[place].junction
+  claim result == not has_secure_trip(found, junction)
+
+  // With no flag, she could mark any one more elevator as closed, and still get back from there.
+  claim result or every lost in 0..found.city.elevators.size {
+    every after: Conditions {
+      if after.limits == found.conditions.limits
+          and after.closed == found.conditions.closed + [lost] {
+        can_travel(found.city.value, after, junction, found.start)
+      }
+    }
+  }
+
   @planner.survey.is_flagged(@place(place).junction)
 }
 
 // Counts all the places that she can visit, whatever she has typed.
 pub fn Guide.reachable_count(self) -> Size {
+  spec found = @planner.survey
+  claim result == found.city.places.count(place => has_round_trip(found, place.junction))
+
   @planner.survey.city.places.count(place => @planner.survey.is_reachable(place.junction))
 }
 
 // Counts those of them whose trips are flagged.
 pub fn Guide.flagged_count(self) -> Size {
+  claim result == @planner.survey.city.places.count(
+    place => has_round_trip(@planner.survey, place.junction)
+      and not has_secure_trip(@planner.survey, place.junction)
+  )
+
   found = @planner.survey
   found.city.places.count(
     place => found.is_reachable(place.junction) and found.is_flagged(place.junction)

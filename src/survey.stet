@@ -27,6 +27,10 @@ pub type Survey {
         and can_travel(@city.value, @conditions, junction, @start))
   }
 
+  claim every junction, found in @reach {
+    (found == :no_way_there) == not can_travel(@city.value, @conditions, @start, junction)
+  }
+
   claim are_ways_back(@back_without, @city.value, @conditions, @start)
   claim are_secure_legs(@secure_legs, @city.value, @conditions, @start)
   claim every junction, has_trip in @has_secure_trip {
