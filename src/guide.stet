@@ -76,9 +76,17 @@ pub fn Guide.replan(edit self, conditions: Conditions, start: Size) {
   self = Guide.of(Frozen.of(Planner.new(found)), @index, @query)
 }
 
-pub fn Guide.conditions(self) -> read Conditions { @planner.survey.conditions }
+pub fn Guide.conditions(self) -> read Conditions {
+  claim result == @planner.survey.conditions
 
-pub fn Guide.start(self) -> Size { @planner.survey.start }
+  @planner.survey.conditions
+}
+
+pub fn Guide.start(self) -> Size {
+  claim result == @planner.survey.start
+
+  @planner.survey.start
+}
 
 pub fn Guide.place(self, place: Size) -> read Place { @planner.survey.city.places[place] }
 

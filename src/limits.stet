@@ -19,7 +19,7 @@ pub spec fn respects(way: Way, conditions: Conditions) -> Bool {
   match way {
     :ride(ride) => every closed in conditions.closed { closed != ride.elevator }
     :sidewalk(sidewalk) => sidewalk.slope is some(slope)
-      and (if slope > 0 { slope <= limits.climb } else { slope.abs() <= limits.descent })
+      and (if slope > 0 { slope <= limits.climb } else { -slope <= limits.descent })
       and sidewalk.curb_up is some(up)
       and up <= limits.curb_up
       and sidewalk.curb_down is some(down)

@@ -97,6 +97,11 @@ pub fn Outing.toggle_elevator(edit self, elevator: Size) {
 
   claim @guide.conditions().limits == before.limits and @guide.start() == (old @guide).start()
 
+  // The places that are marked as just dropped are those that she could visit until now.
+  claim every row, place in @dropped {
+    (row < @just_dropped) == can_visit((old @guide).planner.survey, place)
+  }
+
   earlier = @guide.planner
   closed = earlier.survey.conditions.closed
   toggled = if closed.has(elevator) {
@@ -108,14 +113,16 @@ pub fn Outing.toggle_elevator(edit self, elevator: Size) {
   @replan(Conditions { ..earlier.survey.conditions, closed: toggled }, @guide.start())
 
   places = earlier.survey.city.places
-  @dropped.sort_by(place => not earlier.survey.is_reachable(places[place].junction))
-  @just_dropped = @dropped.count(place => earlier.survey.is_reachable(places[place].junction))
+  just_now = @dropped.filter(place => earlier.survey.is_reachable(places[place].junction))
+  already = @dropped.filter(place => not earlier.survey.is_reachable(places[place].junction))
+  (@dropped, @just_dropped) = (just_now + already, just_now.size)
 }
 
 fn Outing.replan(edit self, conditions: Conditions, start: Size) {
   require start < @guide.planner.survey.city.junctions.size
 
   claim @guide.conditions() == conditions and @guide.start() == start
+  claim @just_dropped == 0
 
   @visit = none
   @guide.replan(conditions, start)

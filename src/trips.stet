@@ -43,6 +43,14 @@ pub fn Planner.trip(self, junction: Size) -> Trip {
   claim leads_there_and_back(@survey, junction, result)
   claim has_right_warnings(@survey, result)
 
+  // Neither route has a slope that nobody measured, or an elevator that she has marked as closed.
+  claim every leg in result.there + result.back {
+    match @survey.city.legs[leg].way {
+      :sidewalk(sidewalk) => sidewalk.slope is not none
+      :ride(ride) => not @survey.conditions.closed.has(ride.elevator)
+    }
+  }
+
   // A trip with no flag can't strand her anywhere, and one with a flag says why.
   claim @survey.is_flagged(junction) != result.risks.is_empty()
 

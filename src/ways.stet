@@ -35,7 +35,10 @@ pub fn Way.reversed(self) -> Way {
       and back.curb_up == there.curb_down
       and back.curb_down == there.curb_up
       and back.surface == there.surface
+      and back.length == there.length
   }
+
+  claim if self is :ride(there) { result is :ride(back) and back.rise == -there.rise }
 
   claim every elevator: Size { result.rides(elevator) == @rides(elevator) }
 
@@ -50,7 +53,15 @@ pub fn Way.reversed(self) -> Way {
   }
 }
 
-pub fn Way.rides(self, elevator: Size) -> Bool { self is :ride(ride) and ride.elevator == elevator }
+pub fn Way.rides(self, elevator: Size) -> Bool {
+  // The claims about losing an elevator call this too, so a slip here would change what they say.
+  claim match self {
+    :ride(ride) => result == (ride.elevator == elevator)
+    :sidewalk(_) => not result
+  }
+
+  self is :ride(ride) and ride.elevator == elevator
+}
 
 // In meters. A ride counts as the height that it covers.
 pub fn Way.length(self) -> Amount {
