@@ -26,6 +26,30 @@ test "each row changes its own limit" {
   }
 }
 
+test "each limit is shown under its own name, on the page and in the heading" {
+  shown = User.new(Conditions {
+    limits: Limits { climb: 6, descent: 9.5, curb_up: 1, curb_down: 4 },
+  }).types("rossio\r")
+
+  expect line_with(shown, "Slopes") == "Slopes ↑6% ↓9.5% · curbs ↑1 ↓4 cm · from Rossio"
+  expect line_with(shown, "slope up") == "Steepest slope up 6.0%"
+  expect line_with(shown, "slope down") == "Steepest slope down 9.5%"
+  expect line_with(shown, "curb up") == "Highest curb up 1.0 cm"
+  expect line_with(shown, "curb down") == "Highest curb down 4.0 cm"
+}
+
+test "a curb that she can drop off is listed once she raises the limit called curb up" {
+  // Santos is down a curb of 4 cm.
+  var her = at_rossio(Conditions {})
+  expect her.types("santos").contains("Left out: 1 with no way there.")
+  _ = her.types("\t")
+  her.choose_row("Highest curb down")
+  expect her.types("{right.repeat(4)}\r").contains("Left out: 1 with no way back.")
+  _ = her.types("\t")
+  her.choose_row("Highest curb up")
+  expect her.types("{right.repeat(4)}\r").contains("Chá de Santos")
+}
+
 test "a limit stops at zero" {
   var her = at_rossio()
   _ = her.types("\t{left.repeat(20)}")

@@ -11,6 +11,7 @@ pub const up = "\x1b[A"
 pub const down = "\x1b[B"
 pub const right = "\x1b[C"
 pub const left = "\x1b[D"
+pub const home = "\x1b[H"
 pub const shift_tab = "\x1b[Z"
 pub const escape = "\x1b"
 
@@ -37,6 +38,17 @@ pub fn User.frame(edit self) -> Frame {
 pub fn User.types(edit self, keys: Str) -> Text {
   @session.send_keys(keys)
   @frame().text()
+}
+
+// Moves to the row of a list that has this text. She goes by what she reads, and not by counting.
+pub fn User.choose_row(edit self, text: Str) {
+  @session.send_keys(home)
+  for _ in 0..@frame().rows {
+    if ui.highlighted_text(@frame()).contains(text) { return }
+    @session.send_keys(down)
+  }
+
+  panic("no row has {text} in:\n{@frame().text()}")
 }
 
 // The words of the first line that has this text, without borders and with one space between them.

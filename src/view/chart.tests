@@ -1,0 +1,37 @@
+import extra/tui { Color }
+import ../city { Leg }
+import ../towns { street }
+
+const hers = Limits { climb: 5, descent: 10 }
+
+// The colors along the bottom of a route's profile, from left to right, without repeats.
+fn colors(route: [Leg]) -> List<Color> {
+  profile = Profile.leaving(route)
+  var session = ui.Session.new((40, 3))
+  frame = session.render((edit provider) => with ui.View = edit provider {
+    show(profile, Scale.new(profile, profile), hers, 3)
+  })
+
+  var found = frame.runs()[2]
+    .filter(run => not run.style.dim and not run.text.is_blank())
+    .map(run => run.style.color)
+  found.dedup()
+  found
+}
+
+fn color_of(slope: Change) -> List<Color> { colors([street("Rua", 100, slope)]) }
+
+// Yellow begins past four fifths of her limit for the direction that she's going.
+test color_of {
+  0    => [:green]
+  4    => [:green]
+  4.1  => [:yellow]
+  -4.1 => [:green]
+  -8   => [:green]
+  -8.1 => [:yellow]
+}
+
+test "each part of a route has its own color" {
+  expect colors([street("Up", 100, 5), street("Down", 100, -5), street("Drop", 100, -9)])
+    == [:yellow, :green, :yellow]
+}
