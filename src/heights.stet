@@ -40,25 +40,28 @@ pub fn Profile.lowest(self) -> F64 { @heights.min() else panic("there's a first 
 
 pub fn Profile.highest(self) -> F64 { @heights.max() else panic("there's a first height") }
 
-// A ride covers no ground, but gets a column to itself so that it shows.
+// A ride covers no ground, but gets a column to itself so that it shows. Positions are whole
+// numbers, since a float's rounding can leave a ride between two columns.
 pub fn Profile.columns(self, width: Size) -> List<Column> {
   rides = @ways.count(way => way is :ride(_))
-  ground = @ways.sum(way => span(way, 0.0))
-  ride_span = if ground > 0.0 { ground / F64(max(width - rides, 1)) } else { 1.0 }
-  column_span = (ground + F64(rides) * ride_span) / F64(max(width, 1))
-  var columns = List<Column>(), begin = 0.0
+  ground_columns = max(width - rides, 1)
+  ride_span = max(@ways.sum(way => span(way, 1, 0)), 1)
+  total = @ways.sum(way => span(way, ground_columns, ride_span))
+  if total == 0 { return [] }
+
+  var columns = List<Column>(), begin = 0
   for at, way in @ways {
     (from, to) = (@heights[at], @heights[at + 1])
-    end = begin + span(way, ride_span)
+    end = begin + span(way, ground_columns, ride_span)
 
     // A column shows the way that's under its middle.
-    while columns.size < width {
-      middle = (F64(columns.size) + 0.5) * column_span
-      if middle >= end { break }
+    end_column = end.mul_div(width, total, :half_down) else panic("that's at most the width")
+    while columns.size < end_column {
+      middle = (F64(columns.size) + 0.5) * F64(total) / F64(width)
+      share = (middle - F64(begin)) / F64(end - begin)
       columns.push(match way {
         :ride(_) => :shaft(from, to)
-        :sidewalk(sidewalk) =>
-          :ground(from + (to - from) * (middle - begin) / (end - begin), slope_of(sidewalk))
+        :sidewalk(sidewalk) => :ground(from + (to - from) * share, slope_of(sidewalk))
       })
     }
 
@@ -68,6 +71,7 @@ pub fn Profile.columns(self, width: Size) -> List<Column> {
   columns
 }
 
-fn span(way: Way, ride_span: F64) -> F64 {
-  if way is :sidewalk(sidewalk) { to_float(sidewalk.length) } else { ride_span }
+// The ground is stretched so that each of its columns spans as much as a ride does.
+fn span(way: Way, ground_columns: Int, ride_span: Int) -> Int {
+  if way is :sidewalk(sidewalk) { sidewalk.length.units * ground_columns } else { ride_span }
 }

@@ -38,3 +38,25 @@ test "a profile fills its width, and stays between its ends" (
     if column is :ground(height, _) { expect profile.lowest() <= height <= profile.highest() }
   }
 }
+
+test "a ride that begins at the very middle of a column isn't lost to rounding" {
+  route = [street("Below", 250, 1), ride("Lift", 10), street("Above", 250, 1)]
+  expect Profile.leaving(route).columns(20).count(column => column is :shaft(_, _)) == 1
+}
+
+test "each ride has one column, wherever it falls" {
+  for width in 20..40 {
+    for below in 1..30 {
+      for above in 1..30 {
+        route = [
+          street("Below", ways.Tenths(below * 10), 1),
+          ride("Lift", 10),
+          street("Above", ways.Tenths(above * 10), 1),
+          ride("Tower", -3),
+        ]
+        shafts = Profile.leaving(route).columns(width).filter(column => column is :shaft(_, _))
+        expect shafts.map(column => column is :shaft(from, to) and to > from) == [true, false]
+      }
+    }
+  }
+}
