@@ -2,8 +2,9 @@
 import ./city { Leg }
 import ./ways { Change, Way }
 
-// One column of a drawing.
-pub type Column = ground(height: F64, slope: Change) | shaft(from: F64, to: F64)
+// One column of a drawing. Its slopes include those of nearby sidewalks that are too short to have
+// a column, so that a steep ramp can't hide.
+pub type Column = ground(height: F64, slopes: List<Change>) | shaft(from: F64, to: F64)
 
 // `heights` has the height before each way, and after the last.
 pub type Profile { ways: List<Way>, heights: List<F64> }
@@ -49,23 +50,29 @@ pub fn Profile.columns(self, width: Size) -> List<Column> {
   total = @ways.sum(way => span(way, ground_columns, ride_span))
   if total == 0 { return [] }
 
-  var columns = List<Column>(), begin = 0
+  var columns = List<Column>(), unshown = List<Change>(), begin = 0
   for at, way in @ways {
     (from, to) = (@heights[at], @heights[at + 1])
     end = begin + span(way, ground_columns, ride_span)
 
     // A column shows the way that's under its middle.
     end_column = end.mul_div(width, total, :half_down) else panic("that's at most the width")
+    if columns.size == end_column and way is :sidewalk(short) { unshown.push(slope_of(short)) }
     while columns.size < end_column {
       middle = (F64(columns.size) + 0.5) * F64(total) / F64(width)
       share = (middle - F64(begin)) / F64(end - begin)
       columns.push(match way {
         :ride(_) => :shaft(from, to)
-        :sidewalk(sidewalk) => :ground(from + (to - from) * share, slope_of(sidewalk))
+        :sidewalk(sidewalk) =>
+          :ground(from + (to - from) * share, replace(edit unshown, []) + [slope_of(sidewalk)])
       })
     }
 
     begin = end
+  }
+
+  if edit columns.last_where(column => column is :ground(_, _)) is some(:ground(_, slopes)) {
+    slopes.append(unshown)
   }
 
   columns

@@ -11,7 +11,7 @@ test "heights add up along the route, from its first junction or back from its l
 
 test "sidewalks are drawn to scale, and a ride takes one column" {
   expect Profile.leaving(over_the_hill()).columns(4)
-    == [:ground(2.5, 5), :ground(7.5, 5), :shaft(10.0, 40.0), :ground(36.0, -8)]
+    == [:ground(2.5, [5]), :ground(7.5, [5]), :shaft(10.0, 40.0), :ground(36.0, [-8])]
 }
 
 test "a route that's only a ride, or has no length, still has a profile" {
@@ -19,7 +19,7 @@ test "a route that's only a ride, or has no length, still has a profile" {
   expect Profile.leaving([street("Door", 0, 3)]).columns(2).is_empty()
 }
 
-test "a profile fills its width, and stays between its ends" (
+test "a profile fills its width, stays between its ends, and leaves nothing out" (
   parts: List<(u8, i8, Bool)>,
   width: u8,
 ) {
@@ -36,6 +36,16 @@ test "a profile fills its width, and stays between its ends" (
   expect columns.size == width
   for column in columns {
     if column is :ground(height, _) { expect profile.lowest() <= height <= profile.highest() }
+  }
+
+  // Once there's room for any ground, every ride and every slope shows.
+  rides = route.count(leg => leg.way is :ride(_))
+  if width <= rides { return }
+  expect columns.count(column => column is :shaft(_, _)) == rides
+  for leg in route {
+    if leg.way is :sidewalk(sidewalk) {
+      expect columns.any(column => column is :ground(_, slopes) and slopes.has(slope_of(sidewalk)))
+    }
   }
 }
 

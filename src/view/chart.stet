@@ -48,9 +48,9 @@ fn draw_column(edit frame: Frame, at: Int, column: Column, scale: Scale, limits:
   for above in 0..rows {
     row = rows - 1 - above
     match column {
-      :ground(height, slope) => {
+      :ground(height, slopes) => {
         filled = (scale.eighths(height, rows) - above * 8).clamp(0, 8)
-        frame.put(at, row, blocks[filled], ground_style(slope, limits))
+        frame.put(at, row, blocks[filled], ground_style(slopes, limits))
       }
       :shaft(from, to) => if above * 8 < scale.eighths(max(from, to), rows) {
         is_ridden = (above + 1) * 8 >= scale.eighths(min(from, to), rows)
@@ -61,8 +61,14 @@ fn draw_column(edit frame: Frame, at: Int, column: Column, scale: Scale, limits:
   }
 }
 
-// Yellow is for a slope of more than four fifths of her limit.
-fn ground_style(slope: Change, limits: Limits) -> Style {
+fn ground_style(slopes: [Change], limits: Limits) -> Style {
+  Style { color: if slopes.any(slope => is_near_limit(slope, limits)) { :yellow } else { :green } }
+}
+
+// Whether a slope is more than four fifths of her limit.
+fn is_near_limit(slope: Change, limits: Limits) -> Bool {
+  claim result == (slope * 5 > limits.climb * 4 or slope * -5 > limits.descent * 4)
+
   limit = if slope > 0 { limits.climb } else { limits.descent }
-  Style { color: if slope.abs() * 5 > limit * 4 { :yellow } else { :green } }
+  slope.abs() * 5 > limit * 4
 }

@@ -1,6 +1,6 @@
 import extra/tui { Color }
 import ../city { Leg }
-import ../towns { street }
+import ../towns { ride, street }
 
 const hers = Limits { climb: 5, descent: 10 }
 
@@ -34,4 +34,12 @@ test color_of {
 test "each part of a route has its own color" {
   expect colors([street("Up", 100, 5), street("Down", 100, -5), street("Drop", 100, -9)])
     == [:yellow, :green, :yellow]
+}
+
+test "a steep ramp that's shorter than a column is still yellow" {
+  (level, ramp) = (street("Quay", 500, 0), street("Ramp", 2, 5))
+  expect colors([level, ramp, street("Square", 300, 0)]) == [:green, :yellow, :green]
+  expect colors([ramp, level]) == [:yellow, :green]
+  expect colors([level, ramp]) == [:green, :yellow]
+  expect colors([level, ramp, ride("Lift", 9)]) == [:green, :yellow, :cyan]
 }
