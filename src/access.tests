@@ -1,4 +1,5 @@
-import ./towns { Elevator, Junction, Link, hers, link, shortest, town }
+import ./model
+import ./towns { Elevator, Link, any_traveler, hers, link, town }
 
 test "an easy roll down isn't a trip if she can't climb back" {
   found =
@@ -18,20 +19,9 @@ test "a segment with no slope isn't used, in either direction" {
     == :no_way_back
 }
 
-test "what she can reach agrees with the model" (
-  links: List<Link>,
-  closed: List<Elevator>,
-  start: Junction,
-) {
-  for junction, found in reach(town(links), hers(closed), start) {
-    expected: Reach = if shortest(links, closed, start, junction) is none {
-      :no_way_there
-    } else if shortest(links, closed, junction, start) is none {
-      :no_way_back
-    } else {
-      :there_and_back
-    }
-
-    expect found == expected
+test "what she can reach agrees with the model" (links: List<Link>, closed: List<Elevator>) {
+  her = any_traveler(closed)
+  for junction, found in reach(town(links), her.conditions(), her.start) {
+    expect found == model.reach(links, her, junction)
   }
 }

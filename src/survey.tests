@@ -1,4 +1,5 @@
-import ./towns { Elevator, Junction, Link, hers, link, shortest, town }
+import ./model { Plan }
+import ./towns { Elevator, Link, any_traveler, hers, link, town }
 
 fn survey_of(links: [Link], closed: [Elevator] = []) -> Survey {
   Survey.new(Frozen.of(town(links)), hers(closed), 0)
@@ -44,10 +45,11 @@ test "a trip is flagged if she has to commit to one of two elevators on the way 
 test "the flags agree with closing each elevator in the model" (
   links: List<Link>,
   closed: List<Elevator>,
-  junction: Junction,
 ) {
-  secure = towns.secure_junctions(links, closed)
-  has_secure_trip = shortest(links, closed, 0, junction, secure) is not none
-    and shortest(links, closed, junction, 0, secure) is not none
-  expect survey_of(links, closed).is_flagged(junction) == not has_secure_trip
+  her = any_traveler(closed)
+  found = Survey.new(Frozen.of(town(links)), her.conditions(), her.start)
+  plan = Plan(links, her)
+  for junction in 0..towns.junction_count {
+    expect found.is_flagged(junction) == plan.is_flagged(junction)
+  }
 }

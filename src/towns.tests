@@ -1,8 +1,9 @@
-// Cities for tests: the sample, and small towns of six junctions, where she starts at the first.
+// Cities for tests: the sample, and small towns of six junctions.
+import sim
 import ./city { City, Leg }
 import ./city_files
 import ./limits { Conditions, Limits }
-import ./ways { Amount, Change, Ride, Sidewalk, Way }
+import ./ways { Amount, Change, Ride, Sidewalk, Surface, Tenths, Way }
 
 pub const junction_count = 6
 pub const elevator_count = 3
@@ -10,9 +11,20 @@ pub const elevator_count = 3
 pub type Junction = Int where 0 <= it < junction_count
 pub type Elevator = Int where 0 <= it < elevator_count
 
+// These are in tenths of a percent, and tenths of a centimeter.
+pub type Slope = Int where -100 <= it <= 100
+pub type Curb = Int where 0 <= it <= 40
+
+pub data Street {
+  slope: Slope? = 0,
+  surface: Surface? = :asphalt,
+  curb_up: Curb? = 0,
+  curb_down: Curb? = 0,
+}
+
 // Under `hers` she can use a flat link both ways, a steep one only downhill, and an unmeasured one
-// not at all.
-pub type Kind = flat | steep_down | unmeasured | lift(Elevator)
+// not at all. A lift goes up.
+pub type Kind = flat | steep_down | unmeasured | lift(Elevator) | street(Street)
 
 pub data Link { from: Junction, to: Junction, kind: Kind, length: u8 = 10 }
 
@@ -20,12 +32,54 @@ pub fn link(from: Junction, to: Junction, kind: Kind, length: u8 = 10) -> Link {
   Link { from, to, kind, length }
 }
 
-pub fn hers(closed: [Elevator] = []) -> Conditions {
-  Conditions {
-    limits: Limits { climb: 6, descent: 9 },
-    closed: closed.map(elevator => Size(elevator)),
+pub fn figures(kind: Kind) -> Street {
+  match kind {
+    :flat => Street {}
+    :steep_down => Street { slope: -80 }
+    :unmeasured => Street { slope: none }
+    :street(given) => given
+    :lift(_) => panic("a lift isn't a street")
   }
 }
+
+// All that she chooses. Her limits are in tenths.
+pub data Traveler {
+  start: Junction = 0,
+  climb: Int = 60,
+  descent: Int = 90,
+  curb_up: Int = 20,
+  curb_down: Int = 20,
+  surfaces: List<Surface> = [:asphalt, :concrete, :paving],
+  closed: List<Elevator> = [],
+}
+
+// Most are able enough to get somewhere, and can roll down more than they can climb.
+pub fn any_traveler(closed: [Elevator] = []) -> Traveler {
+  Traveler {
+    start: sim.one_of([0, 1, 2, 3, 4, 5]),
+    climb: sim.one_of([60, 50, 55, 0, 80]),
+    descent: sim.one_of([90, 80, 100, 79, 50]),
+    curb_up: sim.one_of([20, 15, 0, 40]),
+    curb_down: sim.one_of([20, 25, 40, 10]),
+    surfaces: Surface.all.filter(_ => Sim.below(8) < 7),
+    closed,
+  }
+}
+
+pub fn Traveler.conditions(self) -> Conditions {
+  Conditions {
+    limits: Limits {
+      climb: Tenths.units(@climb),
+      descent: Tenths.units(@descent),
+      curb_up: Tenths.units(@curb_up),
+      curb_down: Tenths.units(@curb_down),
+      surfaces: @surfaces,
+    },
+    closed: @closed.map(elevator => Size(elevator)),
+  }
+}
+
+pub fn hers(closed: [Elevator] = []) -> Conditions { Traveler { closed }.conditions() }
 
 pub fn town(links: [Link]) -> City {
   var city = City.new()
@@ -39,14 +93,16 @@ pub fn town(links: [Link]) -> City {
 }
 
 fn way_of(given: Link) -> Way {
-  length = ways.Tenths(given.length)
-  level = Sidewalk { length, slope: 0, surface: :asphalt, curb_up: 0, curb_down: 0 }
-  match given.kind {
-    :flat => :sidewalk(level)
-    :steep_down => :sidewalk(Sidewalk { ..level, slope: -8 })
-    :unmeasured => :sidewalk(Sidewalk { ..level, slope: none })
-    :lift(elevator) => :ride(Ride { elevator, rise: length })
-  }
+  length = Tenths(given.length)
+  if given.kind is :lift(elevator) { return :ride(Ride { elevator, rise: length }) }
+  Street { slope, surface, curb_up, curb_down } = figures(given.kind)
+  :sidewalk(Sidewalk {
+    length,
+    slope: slope.map(tenths => Change(Tenths.units(tenths))),
+    surface,
+    curb_up: curb_up.map(tenths => Amount(Tenths.units(tenths))),
+    curb_down: curb_down.map(tenths => Amount(Tenths.units(tenths))),
+  })
 }
 
 pub fn street(name: Str, length: Amount, slope: Change) -> Leg {
@@ -57,56 +113,6 @@ pub fn street(name: Str, length: Amount, slope: Change) -> Leg {
 }
 
 pub fn ride(name: Str, rise: Change) -> Leg { Leg { name, way: :ride(Ride { elevator: 0, rise }) } }
-
-// A model that shares nothing with the program. It returns the length of the shortest route that
-// she can use, and only visits the junctions in `through`.
-pub fn shortest(
-  links: [Link],
-  closed: [Elevator],
-  from: Int,
-  to: Int,
-  through: [Int] = [0, 1, 2, 3, 4, 5],
-) -> Int? {
-  var best = Map<Int, Int>()
-  if through.has(from) { best[from] = 0 }
-  for _ in 0..junction_count {
-    for given in links {
-      (forward, backward) = match given.kind {
-        :flat => (true, true)
-        :steep_down => (true, false)
-        :unmeasured => (false, false)
-        :lift(elevator) => (not closed.has(elevator), not closed.has(elevator))
-      }
-
-      for (near, far, can_use) in [
-        (given.from, given.to, forward),
-        (given.to, given.from, backward),
-      ] {
-        if can_use and through.has(far) and best.get(near) is some(so_far) {
-          total = so_far + given.length
-          best[far] = min(total, best.get(far) else total)
-        }
-      }
-    }
-  }
-
-  best.get(to)
-}
-
-// The junctions from which the model has a way to the first, whichever elevator is closed next.
-pub fn secure_junctions(links: [Link], closed: [Elevator]) -> List<Int> {
-  var secure = List<Int>()
-  for corner in 0..junction_count {
-    var has_way_back = true
-    for lost in 0..elevator_count {
-      if shortest(links, closed + [lost], corner, 0) is none { has_way_back = false }
-    }
-
-    if has_way_back { secure.push(corner) }
-  }
-
-  secure
-}
 
 pub const lisbon_segments: Str = embed "../lisbon/segments.csv"
 pub const lisbon_elevators: Str = embed "../lisbon/elevators.csv"

@@ -1,7 +1,8 @@
-import ./towns { Elevator, Junction, Link, hers, link, shortest, town }
+import ./model { Plan }
+import ./towns { Elevator, Link, Traveler, any_traveler, link, town }
 
-fn planner_of(links: [Link], closed: [Elevator] = []) -> Planner {
-  Planner.new(Survey.new(Frozen.of(town(links)), hers(closed), 0))
+fn planner_of(links: [Link], her: Traveler = Traveler {}) -> Planner {
+  Planner.new(Survey.new(Frozen.of(town(links)), her.conditions(), her.start))
 }
 
 fn Planner.names(self, route: [Size]) -> List<Text> {
@@ -50,20 +51,20 @@ test "each reachable junction has the model's shortest routes, and risks only if
   links: List<Link>,
   closed: List<Elevator>,
 ) {
-  planner = planner_of(links, closed)
-  secure = towns.secure_junctions(links, closed)
+  her = any_traveler(closed)
+  planner = planner_of(links, her)
+  plan = Plan(links, her)
   for junction in 0..towns.junction_count {
     if not planner.survey.is_reachable(junction) { continue }
     trip = planner.trip(junction)
     expect trip.risks.is_empty() != planner.survey.is_flagged(junction)
     for (route, direction, from, to) in [
-      (trip.there, Direction.away, 0, junction),
-      (trip.back, Direction.toward, junction, 0),
+      (trip.there, Direction.away, her.start, junction),
+      (trip.back, Direction.toward, junction, her.start),
     ] {
       length = route.sum(leg => planner.survey.city.legs[leg].way.length().units)
       expect planner.length(junction, direction).units == length
-      expect (shortest(links, closed, from, to, secure) else shortest(links, closed, from, to))
-        == length / 10
+      expect plan.length(from, to) * 10 == length
     }
   }
 }

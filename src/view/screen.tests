@@ -1,6 +1,7 @@
 import ../city { Place }
 import ../limits { Conditions }
-import ../towns { Elevator, Link, junction_count, secure_junctions, shortest, town }
+import ../model { Plan }
+import ../towns { Elevator, Link, Traveler, junction_count, town }
 import ./user { User, at_rossio, down, escape, line_with, shift_tab, up }
 
 test "no place is listed until she has picked a start" {
@@ -85,23 +86,17 @@ test "the screen lists and flags just what the model does" (
 
   dropped = her.types("")
   listed = her.types("\t\t")
-  everywhere = [0, 1, 2, 3, 4, 5]
-  for junction in everywhere {
+  plan = Plan(links, Traveler { closed })
+  for junction in 0..junction_count {
     name = "Shop {junction}"
-    can_visit = has_round_trip(links, closed, junction, everywhere)
+    can_visit = model.reach(links, Traveler { closed }, junction) == :there_and_back
+    could_visit = model.reach(links, Traveler {}, junction) == :there_and_back
     expect listed.contains(name) == can_visit
-    expect dropped.contains(name)
-      == (has_round_trip(links, [], junction, everywhere) and not can_visit)
+    expect dropped.contains(name) == (could_visit and not can_visit)
     if can_visit {
-      is_secure = has_round_trip(links, closed, junction, secure_junctions(links, closed))
-      expect line_with(listed, name).ends_with("! elevator risk") != is_secure
+      expect line_with(listed, name).ends_with("! elevator risk") == plan.is_flagged(junction)
     }
   }
-}
-
-fn has_round_trip(links: [Link], closed: [Elevator], junction: Int, through: [Int]) -> Bool {
-  shortest(links, closed, 0, junction, through) is not none
-    and shortest(links, closed, junction, 0, through) is not none
 }
 
 test "no keys or clicks upset it, on a screen of any size" (

@@ -1,0 +1,97 @@
+// The rules again, slowly and plainly, for the towns of towns.tests. It calls none of the program's
+// code, so that a slip there can't be in here too.
+import ./access { Reach }
+import ./towns { Elevator, Junction, Link, Street, Traveler, elevator_count, junction_count }
+
+// A link that she can use, as she meets it in one direction. `number` is its place among the links.
+pub data Move { number: Size, from: Junction, to: Junction, length: Int, by: Means }
+
+pub type Means = rolling(slope: Int, curb: Int) | riding(Elevator, is_up: Bool)
+
+pub fn moves(links: [Link], her: Traveler) -> List<Move> {
+  var found = List<Move>()
+  for number, given in links {
+    for is_forward in [true, false] {
+      (from, to) = if is_forward { (given.from, given.to) } else { (given.to, given.from) }
+      by = if given.kind is :lift(elevator) {
+        if her.closed.has(elevator) { continue }
+        Means.riding(elevator, is_forward)
+      } else {
+        roll(towns.figures(given.kind), is_forward, her) else continue
+      }
+
+      found.push(Move { number, from, to, length: given.length, by })
+    }
+  }
+
+  found
+}
+
+fn roll(street: Street, is_forward: Bool, her: Traveler) -> Means? {
+  (slope, up, down) = if is_forward {
+    (Int(try street.slope), try street.curb_up, try street.curb_down)
+  } else {
+    (-(try street.slope), try street.curb_down, try street.curb_up)
+  }
+
+  surface = try street.surface
+  if slope > her.climb or -slope > her.descent { return none }
+  if up > her.curb_up or down > her.curb_down { return none }
+  if surface == :steps or not her.surfaces.has(surface) { return none }
+  :rolling(slope, max(up, down))
+}
+
+fn shortest(usable: [Move], from: Junction, to: Junction) -> Int? {
+  var best: List<Int?> = List.filled(junction_count, none)
+  best[from] = 0
+  for _ in 1..junction_count {
+    for move in usable {
+      total = (best[move.from] else continue) + move.length
+      best[move.to] = min(total, best[move.to] else total)
+    }
+  }
+
+  best[to]
+}
+
+pub fn reach(links: [Link], her: Traveler, junction: Junction) -> Reach {
+  usable = moves(links, her)
+  if shortest(usable, her.start, junction) is none { return :no_way_there }
+  if shortest(usable, junction, her.start) is none { :no_way_back } else { :there_and_back }
+}
+
+// Whether she'd have no way back from the junction, if she had to close that elevator too.
+pub fn is_stranded(links: [Link], her: Traveler, junction: Junction, lost: Elevator) -> Bool {
+  shortest(moves(links, Traveler { ..her, closed: her.closed + [lost] }), junction, her.start)
+    is none
+}
+
+// The moves that never take her to a junction at which one elevator could strand her.
+fn secure_moves(links: [Link], her: Traveler) -> List<Move> {
+  var secure = moves(links, her)
+  for junction in 0..junction_count {
+    for lost in 0..elevator_count {
+      if is_stranded(links, her, junction, lost) {
+        secure.retain(move => move.from != junction and move.to != junction)
+      }
+    }
+  }
+
+  secure
+}
+
+// What she should be told about the trips from her start.
+pub type Plan { start: Junction, usable: List<Move>, secure: List<Move> }
+
+pub fn Plan.new(links: [Link], her: Traveler) -> Plan {
+  Plan { start: her.start, usable: moves(links, her), secure: secure_moves(links, her) }
+}
+
+pub fn Plan.is_flagged(self, junction: Junction) -> Bool {
+  shortest(@secure, @start, junction) is none or shortest(@secure, junction, @start) is none
+}
+
+// The length of the shortest route that can't strand her, or else of the shortest of all.
+pub fn Plan.length(self, from: Junction, to: Junction) -> Int {
+  shortest(@secure, from, to) else shortest(@usable, from, to) else panic("she has no route")
+}
