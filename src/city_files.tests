@@ -1,4 +1,5 @@
-import ./towns
+import ./town_files
+import ./towns { Link, link, town }
 
 const segment_header = "name,from,to,length_m,slope_percent,surface,curb_up_cm,curb_down_cm\n"
 
@@ -53,6 +54,45 @@ test "a mistake is refused, with its file and line" {
   expect mistake_in(street, "Metro,A,B,\n") == "elevators.csv:2: rise_m is empty"
   expect mistake_in(street, places: "Bar,cafe,Z\n")
     == "places.csv:2: no segment or elevator touches \"Z\""
+}
+
+// Describes each leg by names alone, since numbers depend on the order of the rows.
+fn described(streets: City) -> List<Text> {
+  var lines = List<Text>()
+  for id, edge in streets.network.edges {
+    leg = streets.legs[id]
+    way = match leg.way {
+      :sidewalk(sidewalk) => "{leg.name}: {sidewalk}"
+      :ride(ride) => "{streets.elevators[ride.elevator]}: {ride.rise}"
+    }
+
+    lines.push("{streets.junctions[edge.from]} to {streets.junctions[edge.to]} by {way}")
+  }
+
+  lines.sorted()
+}
+
+test "any town that's written to files is read back as the same town" (others: List<Link>) {
+  links = [link(0, 1, :flat)] + others  // A city has to have a segment.
+  expect described(town_files.load(links)) == described(town(links))
+}
+
+test "a segment counts as unrecorded if it lacks any one figure" {
+  rows = [
+    "1,,asphalt,0,0", "1,0,,0,0", "1,0,asphalt,,0", "1,0,asphalt,0,", "1,,,,", "1,0,steps,0,0",
+  ]
+  expect rows.map(row => city_of("Rua,A,B,{row}\n").unrecorded_count()) == [1, 1, 1, 1, 1, 0]
+}
+
+test "a slope can't be taken from the wrong cell" {
+  expect mistake_in("Rua,A,B,1,asphalt,0,0\n")
+    == "segments.csv:2: a row has a different number of cells than the header"
+  twice = segment_header.replace("\n", ",Slope_Percent\nRua,A,B,1,9,asphalt,0,0,0\n")
+  expect parse(twice, none, "name,kind,junction\n") fails sheets.Mistake {
+    line: 1,
+    message: "two columns have the same name",
+    ..,
+  }
 }
 
 test "the sample city loads" {

@@ -48,6 +48,20 @@ test "a missing file is named" {
   expect main() == 1 and Log.lines.any(line => line.contains("segments.csv"))
 }
 
+test "a city with no file of places is refused" {
+  put_city()
+  io.remove("lisbon/places.csv")
+  expect main() == 1 and Log.lines.any(line => line.contains("places.csv"))
+}
+
+test "she starts with the cautious limits, and with every elevator open" {
+  put_city()
+  Stdin.after(1s, "rossio\r")
+  Stdin.after(2s, quit)
+  expect main() == 0 and Stdout.out.contains("Slopes ↑5% ↓5% · curbs ↑2 ↓2 cm · from Rossio")
+  expect Stdout.out.contains("21 places") and not Stdout.out.contains("closed")
+}
+
 test "elevators that can't be read aren't taken for a city without any" {
   put_city(elevators: none)
   io.save("lisbon/elevators.csv", [0xff])

@@ -1,0 +1,71 @@
+// Writes a town out as a city's files, in any of the ways that a spreadsheet might, and loads it.
+import sim
+import ./city { City }
+import ./city_files
+import ./towns { Junction, Link }
+
+pub data Spot { name: Text, kind: Text, junction: Junction }
+
+type Dialect { separator: Text, point: Text, line_end: Text, is_backwards: Bool }
+
+fn any_dialect() -> Dialect {
+  separator = sim.one_of([",", ";", "\t"])
+  Dialect {
+    separator,
+    point: if separator == "," { "." } else { sim.one_of([".", ","]) },
+    line_end: sim.one_of(["\n", "\r\n"]),
+    is_backwards: sim.one_of([false, true]),
+  }
+}
+
+fn Dialect.row(self, cells: [Text]) -> Text {
+  (if @is_backwards { cells.reversed() } else { cells }).join(@separator) + @line_end
+}
+
+fn Dialect.figure(self, tenths: Int?) -> Text {
+  known = tenths else return ""
+  "{if known < 0 { "-" } else { "" }}{known.abs() / 10}{@point}{known.abs() % 10}"
+}
+
+// Things have the same names as in `towns.town`. A junction only exists if a link touches it.
+pub fn load(links: [Link], spots: [Spot] = []) -> City {
+  dialect = any_dialect()
+  var segments = dialect.row([
+    "name", "from", "to", "length_m", "slope_percent", "surface", "curb_up_cm", "curb_down_cm",
+  ])
+  var elevators = dialect.row(["name", "from", "to", "rise_m"])
+  for number, given in links {
+    (from, to) = ("Corner {given.from}", "Corner {given.to}")
+    if given.kind is :lift(elevator) {
+      // A ride may be written from either end.
+      elevators.add(
+        dialect.row(
+          if sim.one_of([true, false]) {
+            ["Elevator {elevator}", from, to, "{given.length}"]
+          } else {
+            ["Elevator {elevator}", to, from, "-{given.length}"]
+          }
+        )
+      )
+    } else {
+      street = towns.figures(given.kind)
+      segments.add(dialect.row([
+        "Link {number}",
+        from,
+        to,
+        "{given.length}",
+        dialect.figure(street.slope),
+        street.surface?.name else "",
+        dialect.figure(street.curb_up),
+        dialect.figure(street.curb_down),
+      ]))
+    }
+  }
+
+  var places = dialect.row(["name", "kind", "junction"])
+  for spot in spots {
+    places.add(dialect.row([spot.name, spot.kind, "Corner {spot.junction}"]))
+  }
+
+  city_files.parse(segments, elevators, places) catch e { panic("{e.file}:{e.line}: {e.message}") }
+}
