@@ -1,7 +1,7 @@
 // Someone at the keyboard, for tests. A Session runs the view with no terminal.
 import extra/term_ui as ui
 import extra/tui { Frame }
-import ../app { App }
+import ../app { App, Page }
 import ../city { City }
 import ../limits { Conditions }
 import ../towns { hers, lisbon }
@@ -40,6 +40,16 @@ pub fn User.types(edit self, keys: Str) -> Text {
   @frame().text()
 }
 
+// Presses Tab until she's on that page, and returns its text.
+pub fn User.turn_to(edit self, page: Page) -> Text {
+  for _ in Page.all {
+    if @app.page == page { return @frame().text() }
+    _ = @types("\t")
+  }
+
+  panic("Tab doesn't lead to {page.title}")
+}
+
 // Moves to the row of a list that has this text. She goes by what she reads, and not by counting.
 pub fn User.choose_row(edit self, text: Str) {
   @session.send_keys(home)
@@ -55,5 +65,17 @@ pub fn User.choose_row(edit self, text: Str) {
 pub fn line_with(shown: Str, text: Str) -> Text {
   lines = shown.lines()
   line = lines.first_where(line => line.contains(text)) else panic("no {text} in:\n{shown}")
+  tidy(line)
+}
+
+// The words of each row in a panel, counting panels from the left. Rules and blanks are left out.
+pub fn panel_rows(shown: Str, panel: Size = 0) -> List<Text> {
+  shown.lines()
+    .filter(line => line.starts_with("│"))
+    .map(line => tidy(line.split_text("││").get(panel) else panic("no such panel in:\n{shown}")))
+    .filter(row => not row.is_empty() and not row.starts_with("─"))
+}
+
+fn tidy(line: Str) -> Text {
   line.replace("│", " ").replace("┃", " ").words().list().join(" ")
 }
