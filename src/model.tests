@@ -95,3 +95,23 @@ pub fn Plan.is_flagged(self, junction: Junction) -> Bool {
 pub fn Plan.length(self, from: Junction, to: Junction) -> Int {
   shortest(@secure, from, to) else shortest(@usable, from, to) else panic("she has no route")
 }
+
+// Each route that's as good as any other, since the rules don't say which of them she's given.
+pub fn Plan.routes(self, from: Junction, to: Junction) -> List<List<Move>> {
+  allowed = if shortest(@secure, from, to) is none { @usable } else { @secure }
+  routes_of(allowed, from, to, @length(from, to))
+}
+
+// The routes of just that length that pass no junction twice.
+fn routes_of(allowed: [Move], from: Junction, to: Junction, length: Int) -> List<List<Move>> {
+  if from == to {
+    return if length == 0 { [[]] } else { [] }
+  }
+
+  onward = allowed.filter(move => move.from != from and move.to != from)
+  allowed
+    .filter(move => move.from == from and move.to != from and move.length <= length)
+    .flat_map(first => {
+      routes_of(onward, first.to, to, length - first.length).map(rest => [first] + rest)
+    })
+}

@@ -11,7 +11,7 @@ pub const up = "\x1b[A"
 pub const down = "\x1b[B"
 pub const right = "\x1b[C"
 pub const left = "\x1b[D"
-pub const home = "\x1b[H"
+pub const page_up = "\x1b[5~"
 pub const shift_tab = "\x1b[Z"
 pub const escape = "\x1b"
 
@@ -50,9 +50,9 @@ pub fn User.turn_to(edit self, page: Page) -> Text {
   panic("Tab doesn't lead to {page.title}")
 }
 
-// Moves to the row of a list that has this text. She goes by what she reads, and not by counting.
+// Moves to the row of a short list that has this text. She reads the rows, and doesn't count them.
 pub fn User.choose_row(edit self, text: Str) {
-  @session.send_keys(home)
+  @session.send_keys(page_up)
   for _ in 0..@frame().rows {
     if ui.highlighted_text(@frame()).contains(text) { return }
     @session.send_keys(down)

@@ -2,7 +2,7 @@
 // change, every page has to say just what the model does.
 import sim
 import ../limits { Conditions }
-import ../model { Plan }
+import ../model { Move, Plan }
 import ../town_files { Spot }
 import ../towns { Elevator, Junction, Kind, Link, Street, Traveler, link }
 import ../ways { Surface }
@@ -63,12 +63,15 @@ type Trial {
   query: Text = "",
   // What she had chosen until her last change, if that was to an elevator.
   before_closure: Traveler? = none,
+  // The place whose routes she left on the screen.
+  opened: Spot? = none,
 }
 
 test "whatever she changes, every page says what the model does" (_run: u8) {
   set_time_limit(120s)
   links = any_links()
   var trial = Trial { links, user: User.new(Conditions {}, town_files.load(links, spots)) }
+  trial.user.session.resize((80, 40))  // The longest trip fits without scrolling.
   trial.move_start()
   for _ in 0..10 {
     match Sim.below(8) {
@@ -82,6 +85,7 @@ test "whatever she changes, every page says what the model does" (_run: u8) {
     trial.check_limits()
     trial.check_elevators()
     trial.check_places()
+    trial.open_a_place()
   }
 }
 
@@ -89,7 +93,7 @@ fn Trial.move_start(edit self) {
   spot = sim.one_of(spots)
   _ = @user.turn_to(:start)
   _ = @user.types("{sim.one_of(["Corner {spot.junction}", spot.name])}\r")
-  (@her.start, @before_closure) = (spot.junction, none)
+  (@her.start, @before_closure, @opened) = (spot.junction, none, none)
 }
 
 fn Trial.change_figure(edit self) {
@@ -109,7 +113,7 @@ fn Trial.change_figure(edit self) {
 
   if limit == 0 and tenths < 0 { return }
   limit = max(limit + tenths * times, 0)
-  @before_closure = none
+  (@before_closure, @opened) = (none, none)
 }
 
 fn Trial.toggle_surface(edit self) {
@@ -117,7 +121,7 @@ fn Trial.toggle_surface(edit self) {
   _ = @user.turn_to(:limits)
   @user.choose_row(surface.name)
   _ = @user.types(sim.one_of([" ", left, right]))
-  (@her.surfaces, @before_closure) = (toggled(@her.surfaces, surface), none)
+  (@her.surfaces, @before_closure, @opened) = (toggled(@her.surfaces, surface), none, none)
 }
 
 fn Trial.toggle_elevator(edit self) {
@@ -126,7 +130,7 @@ fn Trial.toggle_elevator(edit self) {
   _ = @user.turn_to(:elevators)
   @user.choose_row("Elevator {elevator}")
   _ = @user.types(" ")
-  @before_closure = @her
+  (@before_closure, @opened) = (@her, none)
   @her.closed = toggled(@her.closed, elevator)
 }
 
@@ -137,6 +141,7 @@ fn toggled<T: Equal + Copy>(items: [T], item: T) -> List<T> {
 fn Trial.find(edit self) {
   @query = sim.one_of(["", "cafe", "ia", "shop ia", "e"])
   _ = @user.turn_to(:places)
+  if @opened.take() is not none { _ = @user.types(escape) }
   _ = @user.types(escape)
   _ = @user.types(@query)
 }
@@ -232,16 +237,23 @@ fn Trial.check_elevators(edit self) {
   expect panel_rows(shown, 1)[if @her.closed.is_empty() { 2 } else { 0 }..] == expected
 }
 
-fn Trial.check_places(edit self) {
-  shown = @look_at(:places)
-  plan = Plan(@links, @her)
-  matches = spots.filter(
+fn Trial.matches(self) -> List<Spot> {
+  spots.filter(
     spot => @query.words().all(word => "{spot.name} {spot.kind}".lower_ascii().contains(word))
   )
-  listed = matches.filter(spot => @can_visit(@her, spot)).sorted_by(spot => {
+}
+
+fn Trial.listed(self, plan: Plan) -> List<Spot> {
+  @matches().filter(spot => @can_visit(@her, spot)).sorted_by(spot => {
     plan.length(@her.start, spot.junction) + plan.length(spot.junction, @her.start)
   })
+}
 
+fn Trial.check_places(edit self) {
+  if @opened is some(spot) { return @check_trip(spot) }
+  shown = @look_at(:places)
+  plan = Plan(@links, @her)
+  listed = @listed(plan)
   var expected = listed.map(spot => {
     (there, back) = (plan.length(@her.start, spot.junction), plan.length(spot.junction, @her.start))
     flag = if plan.is_flagged(spot.junction) { " ! elevator risk" } else { "" }
@@ -250,7 +262,7 @@ fn Trial.check_places(edit self) {
 
   var reasons = List<Text>()
   for reason in ["no way back", "no way there"] {
-    count = matches.count(spot => not listed.has(spot) and @why_not(spot) == reason)
+    count = @matches().count(spot => not listed.has(spot) and @why_not(spot) == reason)
     if count > 0 { reasons.push("{count} with {reason}") }
   }
 
@@ -261,4 +273,95 @@ fn Trial.check_places(edit self) {
 
   // The first two rows are what she typed, and the titles of the columns.
   expect panel_rows(shown)[2..] == expected
+}
+
+// She leaves it open, so that the next change has to close it.
+fn Trial.open_a_place(edit self) {
+  listed = @listed(Plan(@links, @her))
+  if listed.is_empty() or @opened is not none { return }
+  spot = sim.one_of(listed)
+  @user.choose_row(spot.name)
+  _ = @user.types("\r")
+  @opened = spot
+  @check_trip(spot)
+}
+
+fn Trial.check_trip(edit self, spot: Spot) {
+  shown = @look_at(:places)
+  expect shown.contains(" {spot.name} · {spot.kind} ")
+  rows = panel_rows(shown)
+  if spot.junction == @her.start {
+    expect rows == ["It's right where you start."]
+    return
+  }
+
+  plan = Plan(@links, @her)
+  expect rows.any(row => row.starts_with("! If")) == plan.is_flagged(spot.junction)
+  ways_back = plan.routes(spot.junction, @her.start)
+  if not plan.routes(@her.start, spot.junction)
+      .any(there => ways_back.any(back => @describes(rows, there, back))) {
+    panic("these aren't the model's routes and warnings:\n{shown}")
+  }
+}
+
+// Whether a trip's page has the warnings, the figures and the steps of these two routes.
+fn Trial.describes(self, rows: [Text], there: [Move], back: [Move]) -> Bool {
+  // A warning may name any junction of the trip at which she'd be stranded.
+  var warnings = @elevators().map(lost => {
+    (there + back)
+      .filter(move => model.is_stranded(@links, @her, move.from, lost))
+      .map(move => "! If Elevator {lost} fails, there's no way back from Corner {move.from}.")
+  })
+
+  warnings.retain(wordings => not wordings.is_empty())
+  if warnings.is_empty() {
+    warnings.push(["You'd have a way back if any one elevator failed."])
+  }
+
+  for row, wordings in warnings {
+    if not wordings.has(rows[row]) { return false }
+  }
+
+  (outward, homeward) = (steps(there), steps(back))
+  side_by_side = List.filled_by(max(outward.size, homeward.size), row => {
+    Text("{outward.get(row) else ""} {homeward.get(row) else ""}".trim())
+  })
+
+  // The profiles are between the figures and the steps, and end with their lowest height.
+  last_of_profiles = rows[rows.size - side_by_side.size - 1]
+  rows[warnings.size] == "There: {length(there)} m Back: {length(back)} m"
+    and rows[warnings.size + 1] == "{hardest(there)} {hardest(back)}"
+    and rows.last_items(side_by_side.size) == side_by_side
+    and not last_of_profiles.contains("Link")
+    and not last_of_profiles.contains("Elevator")
+}
+
+fn length(route: [Move]) -> Int { route.sum(move => move.length) }
+
+fn hardest(route: [Move]) -> Text {
+  curb = route.map(move => if move.by is :rolling(_, height) { height } else { 0 }).max() else 0
+  "Steepest {steepest(route)}, curbs {brief(curb)} cm"
+}
+
+fn steepest(route: [Move]) -> Text {
+  slopes = route.map(move => if move.by is :rolling(slope, _) { slope } else { 0 })
+  (climb, descent) = (slopes.max() else 0, -(slopes.min() else 0))
+  if climb <= 0 and descent <= 0 { return "0%" }
+  up = if climb > 0 { "↑{brief(climb)}%" } else { "" }
+  down = if descent > 0 { "↓{brief(descent)}%" } else { "" }
+  "{up} {down}".trim()
+}
+
+// Each street has a name of its own, but rides in one elevator are one step.
+fn steps(route: [Move]) -> List<Text> {
+  route.chunks_by(move => name_of(move)).map(moves => {
+    name = name_of(moves[0])
+    if moves[0].by is :rolling(_, _) { return "{name} {length(moves)} m {steepest(moves)}" }
+    rise = moves.sum(move => if move.by is :riding(_, true) { move.length } else { -move.length })
+    "{name} {if rise < 0 { "down" } else { "up" }} {rise.abs()} m"
+  })
+}
+
+fn name_of(move: Move) -> Text {
+  if move.by is :riding(elevator, _) { "Elevator {elevator}" } else { "Link {move.number}" }
 }
