@@ -1,7 +1,7 @@
 import ../city_files
 import ../limits { Conditions }
 import ../towns { link, town }
-import ./user { User, at_rossio, down, line_with, shift_tab, up }
+import ./user { User, at_rossio, down, left, line_with, right, shift_tab, up }
 
 const to_elevators = "\t\t"
 const to_places = "\t\t"
@@ -42,6 +42,13 @@ test "closing an elevator flags the trips for which it was the spare" {
     and shown.contains("10 of those with elevator risk")
   expect her.types(to_places).contains("! elevator risk")
   expect her.types("\r").contains("! If Elevador de Santa Justa fails")
+}
+
+test "Enter closes an elevator too, but no key does while she's among the dropped places" {
+  var her = at_rossio()
+  expect her.types("{to_elevators}{down}{down}\r").contains("1 elevator closed")
+  expect her.types("{right}{down} \r{down} ").contains("1 elevator closed")
+  expect not her.types("{left} ").contains("CLOSED")
 }
 
 test "a city with no elevators says so" {

@@ -12,6 +12,8 @@ pub const elevator = Style { color: :cyan }
 
 pub fn meters(length: Tenths) -> Text { "{length.to_int(:half_up).with_commas()} m" }
 
+expect meters(1_249.5) == "1,250 m" and meters(0.4) == "0 m"
+
 pub fn places(count: Size) -> Text { count.with_noun("place", "places") }
 
 // Leaves out a zero after the point.

@@ -31,6 +31,26 @@ test "a narrow screen keeps the name and the flag" {
   var her = at_rossio(Conditions {})
   her.session.resize((44, 16))
   expect line_with(her.types("mura"), "Museu") == "Museu das Muralhas 780 m ! risk"
+
+  var other = at_rossio()
+  other.session.resize((44, 16))
+  expect line_with(other.types("guit"), "Museu") == "Museu da Guitarra 1,246 m"
+}
+
+test "the columns' titles are in the order of their figures" {
+  expect line_with(at_rossio().types(""), "Kind") == "Place Kind There Back"
+}
+
+test "after she types, Enter takes the first match, whichever row she was on" {
+  expect User.new().types("{down}{down}castelo\r").contains("from Castelo")
+  expect at_rossio().types("{down}{down}museu\r").contains("Museu das Ruínas · museum")
+}
+
+test "starting from any place starts from its own junction" {
+  streets = towns.lisbon()
+  place = streets.places[each(0..29)]
+  expect line_with(User.new().types("{place.name}\r"), "Slopes")
+    .ends_with("from {streets.junctions[place.junction]}")
 }
 
 test "the arrows choose which place Enter opens" {

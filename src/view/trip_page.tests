@@ -1,5 +1,8 @@
+import extra/tui { Color }
+import ../city { Place }
 import ../limits { Conditions }
-import ./user { at_rossio, escape, line_with }
+import ../towns { Street, link, town }
+import ./user { User, at_rossio, down, escape, line_with, right }
 
 test "opening a place shows both routes, which needn't be the same" {
   shown = at_rossio().types("guitarra\r")
@@ -41,4 +44,59 @@ test "both routes have a height profile, on one scale, with each elevator in it"
     "│                      ↑▄▅▆▆↑█████████         ██████████↓▆▅▅↓                 │",
     "│  -3 m ▃▃▂▂▂▁▁▁▁▁▁▁▁▁▁↑████│█████████    -3 m ██████████│███↓▁▁▁▁▁▁▁▁▁▁▂▂▂▃▃▃ │",
   ]
+}
+
+// She can only go around this town one way: over a hill to the cafe, and through a dip to the shop.
+fn around_the_hill(keys: Str) -> User {
+  var streets = town([
+    link(0, 1, :street(Street { slope: 45 }), 200),
+    link(1, 2, :street(Street { slope: -80 }), 200),
+    link(2, 3, :street(Street { slope: -70 }), 100),
+    link(3, 0, :street(Street { slope: 56 }), 250),
+  ])
+  streets.add_place(Place { name: "Shop", kind: "shop", junction: 0 })
+  streets.add_place(Place { name: "Cafe", kind: "cafe", junction: 2 })
+  var her = User.new(streets: streets)
+  _ = her.types(keys)
+  her
+}
+
+test "each route has its own profile, on a scale that holds both" {
+  lines = around_the_hill("shop\r\rcafe\r").types("").lines().map(line => Text(line))
+  expect lines[7..13] == [
+    "│  +9 m          ▁▂▄▅▆▇▇▅▃                +9 m                                 │",
+    "│         ▁▂▃▄▆▇███████████▆▄▂                                                 │",
+    "│       ▆▇█████████████████████▅▃▁                                        ▁▂▄▅ │",
+    "│       ██████████████████████████▇▅▃                               ▁▃▄▅▇█████ │",
+    "│       ██████████████████████████████         ▆▅▃▂           ▂▃▄▅▇███████████ │",
+    "│ -14 m ██████████████████████████████   -14 m █████▆▅▃▂▂▃▄▆▇█████████████████ │",
+  ]
+
+  // From the cafe, it's the way back that goes highest.
+  shown = around_the_hill("cafe\r\rshop\r").types("")
+  expect line_with(shown, "+16 m").count("+16 m") == 2
+    and line_with(shown, "-7 m").count("-7 m") == 2
+}
+
+test "the profiles are colored by the limits that she has now" {
+  var her = around_the_hill("shop\r\rcafe\r")
+  expect her.ground_colors() == [:green, :yellow, :green, :yellow]
+
+  // Her limit for descending goes from 9% to 10%.
+  _ = her.types("\t{down}{right}{right}\r\r")
+  expect her.ground_colors() == [:green, :yellow]
+}
+
+// The colors along the bottom of both profiles, from left to right, without repeats.
+fn User.ground_colors(edit self) -> List<Color> {
+  bottom = @frame().runs().first_where(row => row.any(run => run.text.contains("-14 m")))
+    else panic("there's no profile")
+  var colors = bottom.map(run => run.style.color).filter(color => color is :green | :yellow)
+  colors.dedup()
+  colors
+}
+
+test "a nearly level trip is drawn on a scale of 10 m" {
+  shown = at_rossio().types("figueira\r")
+  expect shown.contains("+9 m") and shown.contains("-1 m")
 }
