@@ -164,6 +164,7 @@ fn Network.spread(
       if is_reached { joins(@edges, open, root, at, direction) }
     }
 
+    // This is why nothing is missed: once no node is waiting, every edge has been followed.
     invariant every id, edge in @edges {
       is_followed(edge, open[id], reached, direction) or waiting.has(near_end(edge, direction))
     }
@@ -220,14 +221,6 @@ pub proof fn connects_itself(edges: [Edge], open: [Bool], node: Int) {
   claim connects(edges, open, node, node)
 
   prove is_path(edges, open, AnyPath { ids: [] }.ids, node, node)
-}
-
-pub proof fn path_connects(edges: [Edge], open: [Bool], path: [Size], from: Int, to: Int) {
-  require is_path(edges, open, path, from, to)
-
-  claim connects(edges, open, from, to)
-
-  prove is_path(edges, open, AnyPath { ids: path }.ids, from, to)
 }
 
 proof fn joins_one_more(edges: [Edge], open: [Bool], root: Int, id: Size, direction: Direction) {

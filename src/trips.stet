@@ -173,11 +173,4 @@ proof fn uses_secure_legs(found: Survey, route: [Size], from: Size, to: Size) {
   prove every leg in route {
     is_secure(found.city.value, found.conditions, found.start, edges[leg].from)
   }
-
-  prove every at, leg in route {
-    edges[leg].to == if at + 1 < route.size { edges[route[at + 1]].from } else { to }
-  }
-
-  prove every leg in route { found.secure_legs[leg] }
-  network.path_connects(edges, found.secure_legs, route, from, to)
 }
