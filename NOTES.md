@@ -31,7 +31,9 @@
 - Typing keeps the places whose name or kind has every typed word, whatever the case or accents.
   The list says how many matches were left out, and why.
 - Heights are measured from the start, by adding up slopes and rides. Both profiles share a scale of
-  at least 10 m, and are yellow where a slope is over four fifths of her limit.
+  at least 10 m, and are yellow where a slope is over four fifths of her limit. A stretch that's too
+  short for a column of its own colors the nearest ground after it, or else before it. Each ride has
+  one column, if there's room.
 - Losing an elevator means losing all its stops. Names that differ only in case are one elevator,
   but junctions' names have to match exactly.
 - Figures are kept to a tenth. Further digits round away from zero, so nothing looks easier than it

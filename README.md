@@ -56,19 +56,36 @@ Proved, for any city once it's loaded, and any limits, start and closed elevator
 - A place is listed only if there's a route to it and a route back, each within all her limits. With
   nothing typed, every such place is listed.
 - A segment with no recorded slope is never within her limits, and nor is a closed elevator.
-- The places shown as off her list are exactly those that she could visit if every elevator was
-  open, and now can't.
+- "No way there" and "no way back" are never mixed up, and the counts of all the places that she can
+  visit, and of those that are flagged, are right.
+- The places off her list are exactly those that she could visit if every elevator was open, and now
+  can't. After a closure, those marked as just dropped are the ones that she could visit before it.
 - A trip is flagged exactly when every way of making it passes a point from which the loss of one
-  elevator would leave her no way back.
-- An opened trip warns of just the elevators that could strand her on its routes, and one with no
-  flag has none. Its routes are never left over from other limits, closures or another start.
+  elevator would leave her no way back. With no flag, she could close any one more elevator and
+  still get back from the place.
+- An opened trip warns of just the elevators that could strand her on its routes, and each warning
+  names a point of them where it would. A flagged trip always has a warning.
+- An opened trip, with its warnings, is the one that she'd get by opening the place again. So it's
+  never left over from other limits, closures or another start.
+- Changing one limit, her start or one elevator leaves her other choices as they were. Narrowing the
+  list or opening a place changes none of them.
+- A slope counts as near her limit just when it's over four fifths of her limit for that direction.
 
 Checked each time a place is opened: that its two routes are unbroken and within her limits, and
-avoid every such point if the trip isn't flagged. The program panics rather than show others.
+that no elevator could strand her on them if the trip isn't flagged. The program panics rather than
+show others. That this check never fails is only tested, and the proofs about an opened trip assume
+that it passed.
 
-Only tested: reading the files, matching what she types, that the routes are the shortest, the
-distances, steps and height profiles, and the keys and all that's drawn. The list, its flags and the
-dropped places on the screen are compared with a separate model, in random towns.
+The proofs stop at the program's state. These are only tested:
+- Reading the files, matching what she types, and which junction a row of the Start page stands for.
+- That the routes are the shortest, and the distances, the order of the list, the steps and the
+  height profiles.
+- Which change each key makes, and all that's drawn, including labels and colors.
+
+For those, random towns are written to files and loaded, and her limits, start and closures are
+changed by keys. After each change, the heading, the limits, the list, the dropped places and an
+opened trip's warnings, figures and steps are compared with a separate model. Those towns have six
+junctions and up to three elevators. The drawn profiles are only tested on examples.
 
 In a city of 100,000 junctions, 50,000 places and 100 elevators, a change of limits or a closure
 takes about 0.3 s, and a typed letter about 10 ms.
