@@ -1,4 +1,5 @@
 import ../city { Place }
+import ../city_files
 import ../limits { Conditions }
 import ../model { Plan }
 import ../towns { Elevator, Link, Traveler, junction_count, town }
@@ -25,6 +26,17 @@ test "the list has each place's distances, and flags a trip that an elevator cou
   // The spare way down from the castle is a street of 8.7%.
   shown = at_rossio(Conditions {}).types("mura")
   expect line_with(shown, "Museu") == "Museu das Muralhas museum 780 m 780 m ! elevator risk"
+}
+
+test "an elevator that's spelled in two ways isn't its own spare" {
+  respelled = each("Elevador da Gloria", "Elevador  da Glória", "Elevador\u{a0}da Glória")
+  streets = city_files.parse(
+    towns.lisbon_segments,
+    "name,from,to,rise_m\nElevador da Glória,Rossio,Top,9\n{respelled},Top,Rossio,-9\n",
+    "name,kind,junction\nMirante,cafe,Top\n",
+  )
+  shown = User.new(streets: streets).types("rossio\r\r")
+  expect line_with(shown, "Mirante") == "Mirante cafe 9 m 9 m ! elevator risk"
 }
 
 test "a narrow screen keeps the name and the flag" {
