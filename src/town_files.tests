@@ -2,7 +2,7 @@
 import sim
 import ./city { City }
 import ./city_files
-import ./towns { Junction, Link }
+import ./towns { Elevator, Junction, Link }
 
 pub data Spot { name: Text, kind: Text, junction: Junction }
 
@@ -27,6 +27,22 @@ fn Dialect.figure(self, tenths: Int?) -> Text {
   "{if known < 0 { "-" } else { "" }}{known.abs() / 10}{@point}{known.abs() % 10}"
 }
 
+// The name as someone else might type it: in another case, with other accents, or with spacing that
+// can't be told apart on a screen.
+fn respelled(name: Str) -> Text {
+  var spelling = ""
+  for letter in name.chars {
+    spelling.add(match letter {
+      ' ' => sim.one_of([" ", "  ", "\u{a0}", " \u{200b}"])
+      'E' | 'e' => sim.one_of(["e", "E", "é", "E\u{302}"])
+      'o' => sim.one_of(["o", "O", "ó", "o\u{ad}"])
+      else => "{letter}"
+    })
+  }
+
+  spelling
+}
+
 // Things have the same names as in `towns.town`. A junction only exists if a link touches it.
 pub fn load(links: [Link], spots: [Spot] = []) -> City {
   dialect = any_dialect()
@@ -34,16 +50,26 @@ pub fn load(links: [Link], spots: [Spot] = []) -> City {
     "name", "from", "to", "length_m", "slope_percent", "surface", "curb_up_cm", "curb_down_cm",
   ])
   var elevators = dialect.row(["name", "from", "to", "rise_m"])
+  var named = List<Elevator>()
   for number, given in links {
     (from, to) = ("Corner {given.from}", "Corner {given.to}")
     if given.kind is :lift(elevator) {
+      // An elevator is shown by the name in its first row.
+      name = if named.has(elevator) {
+        respelled("Elevator {elevator}")
+      } else {
+        "Elevator {elevator}"
+      }
+
+      named.push(elevator)
+
       // A ride may be written from either end.
       elevators.add(
         dialect.row(
           if sim.one_of([true, false]) {
-            ["Elevator {elevator}", from, to, "{given.length}"]
+            [name, from, to, "{given.length}"]
           } else {
-            ["Elevator {elevator}", to, from, "-{given.length}"]
+            [name, to, from, "-{given.length}"]
           }
         )
       )
