@@ -34,8 +34,8 @@
   at least 10 m, and are yellow where a slope is over four fifths of her limit. A stretch that's too
   short for a column of its own colors the nearest ground after it, or else before it. Each ride has
   one column, if there's room.
-- Losing an elevator means losing all its stops. Names that differ only in case are one elevator,
-  but junctions' names have to match exactly.
+- Losing an elevator means losing all its stops. Names that differ only in case, accents or spacing
+  are one elevator, but junctions' names have to match exactly.
 - Figures are kept to a tenth. Further digits round away from zero, so nothing looks easier than it
   is. None may be over 1,000,000.
 - A file may be separated by semicolons or tabs, and may then use a decimal comma.

@@ -27,10 +27,15 @@ fn Builder.junction(edit self, name: Str) -> Size {
   added
 }
 
-// An elevator with several stops has several rows. If a stray capital made it two elevators, each
-// would seem to be a spare for the other, so names are compared loosely.
+// An elevator with several stops has several rows. If a stray capital, accent or space made it two
+// elevators, each would seem to be a spare for the other, so names are compared loosely.
+fn elevator_key(name: Str) -> Text {
+  visible = unicode.split_where(name, letter => unicode.is_default_ignorable(letter)).join("")
+  unicode.words(text_search.fold(unicode.name_key(visible))).join(" ")
+}
+
 fn Builder.elevator(edit self, name: Str) -> Size {
-  key = unicode.name_key(name)
+  key = elevator_key(name)
   if @elevators.get(key) is some(known) { return known }
   added = @city.add_elevator(name)
   @elevators[key] = added

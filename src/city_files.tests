@@ -38,6 +38,11 @@ test "rows with one elevator's name are one elevator" {
   expect loaded.legs.count(leg => leg.way.rides(0)) == 4
 }
 
+test "a sign or a digit tells elevators apart" {
+  names: List<Text> = ["Metro 1", "Metro -1", "Metro 11", "Metro 1 1"]
+  expect city_of(street, names.map(name => "{name},A,B,5\n").join("")).elevators == names
+}
+
 test "a junction is the same however its accent is encoded, but not in another case" {
   loaded = city_of("Rua,S\u{e9},se,1,0,asphalt,0,0\n", places: "Bar,cafe, Se\u{301} \n")
   expect loaded.junctions.size == 2
