@@ -1,5 +1,6 @@
 import ./town_files
 import ./towns { Link, link, town }
+import ./ways { Amount }
 
 const segment_header = "name,from,to,length_m,slope_percent,surface,curb_up_cm,curb_down_cm\n"
 
@@ -98,6 +99,17 @@ test "a slope can't be taken from the wrong cell" {
     message: "two columns have the same name",
     ..,
   }
+}
+
+// The length of each segment, in a file with this separator. The rows are written with bars.
+fn lengths_in(separator: Str, rows: Str) -> List<Amount> {
+  segments = segment_header.replace(",", separator) + rows.replace("|", separator)
+  parse(segments, none, "name,kind,junction\n").legs.chunks(2).map(pair => pair[0].way.length())
+}
+
+test "an avenue of 1,200 m isn't taken for one of 1.2 m" {
+  expect lengths_in(";", "Avenida|A|B|1.200|4,5|paving|0|0\n") fails sheets.Mistake { line: 2, .. }
+  expect lengths_in("\t", "Avenue|A|B|1,200|4.5|paving|0|0\n") fails sheets.Mistake { line: 2, .. }
 }
 
 test "the sample city loads" {
