@@ -1,6 +1,6 @@
 import ./town_files
 import ./towns { Link, link, town }
-import ./ways { Amount }
+import ./ways { Amount, Tenths }
 
 const segment_header = "name,from,to,length_m,slope_percent,surface,curb_up_cm,curb_down_cm\n"
 
@@ -110,6 +110,40 @@ fn lengths_in(separator: Str, rows: Str) -> List<Amount> {
 test "an avenue of 1,200 m isn't taken for one of 1.2 m" {
   expect lengths_in(";", "Avenida|A|B|1.200|4,5|paving|0|0\n") fails sheets.Mistake { line: 2, .. }
   expect lengths_in("\t", "Avenue|A|B|1,200|4.5|paving|0|0\n") fails sheets.Mistake { line: 2, .. }
+}
+
+// Whole meters, and thousandths of one.
+type Measured = (u16, Thousandths)
+type Thousandths = Int where 0 <= it < 1000
+
+test "however a spreadsheet writes a length, it's read as that length or refused" (
+  first: Measured,
+  others: List<Measured>,
+  groups_thousands: Bool,
+  has_decimal_slopes: Bool,
+) {
+  (point, grouping) = each((".", ","), (",", "."))
+  var rows = "", expected = List<Amount>()
+  for (meters, thousandths) in [first] + others.first_items(3) {
+    whole = if groups_thousands {
+      Int(meters).with_commas().replace(",", grouping)
+    } else {
+      "{meters}"
+    }
+
+    fraction = if thousandths == 0 { "" } else { "{point}{Int(thousandths).zero_pad(3)}" }
+    slope = if has_decimal_slopes { "4{point}5" } else { "4" }
+    rows.add("Rua|A|B|{whole}{fraction}|{slope}|paving|0|0\n")
+    expected.push(Amount(Tenths.units(Int(meters) * 10 + Int(thousandths).ceil_div(100))))
+  }
+
+  lengths = lengths_in(each(";", "\t"), rows) catch _ {
+    // Only a file that leaves room for doubt may be refused.
+    expect groups_thousands or not has_decimal_slopes
+    return
+  }
+
+  expect lengths == expected
 }
 
 test "the sample city loads" {
