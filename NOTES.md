@@ -38,6 +38,8 @@
   are one elevator, but junctions' names have to match exactly.
 - Figures are kept to a tenth. Further digits round away from zero, so nothing looks easier than it
   is. None may be over 1,000,000.
-- A file may be separated by semicolons or tabs, and may then use a decimal comma.
+- A file may be separated by semicolons or tabs, and may then use a decimal comma. There, a length
+  such as 1.200 or 1,200 is a mistake, unless the file's other figures have that decimal mark and no
+  other.
 - A mistake in a file, such as a place at an unknown junction, stops the program with the file and
   the line. Nothing is skipped.

@@ -55,7 +55,7 @@ fn Builder.add_segments(edit self, text: Str) {
   var sheet = Sheet.new("segments.csv", text, columns)
   while sheet.next() {
     sidewalk = Sidewalk {
-      length: sheet.amount("length_m") else fail sheet.blank("length_m"),
+      length: sheet.length("length_m"),
       slope: sheet.change("slope_percent"),
       surface: surface_in(sheet),
       curb_up: sheet.amount("curb_up_cm"),

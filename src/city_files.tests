@@ -112,6 +112,19 @@ test "an avenue of 1,200 m isn't taken for one of 1.2 m" {
   expect lengths_in("\t", "Avenue|A|B|1,200|4.5|paving|0|0\n") fails sheets.Mistake { line: 2, .. }
 }
 
+test "the file's other figures say whether a length has three decimals, even in later rows" {
+  doubtful = "Rua|A|B|1,200|4|paving|0|0\n"
+  (comma, point) = ("Rua|B|C|7|0,5|paving|0|0\n", "Rua|B|C|7|0.5|paving|0|0\n")
+  expect lengths_in(";", doubtful + comma) == [1.2, 7]
+  expect lengths_in(";", comma + doubtful + point) fails sheets.Mistake {
+    line: 3,
+    message: `length_m "1,200" could have thousands or decimals, so write it another way`,
+    ..,
+  }
+
+  expect lengths_in(",", "Rua|A|B|1.200|4|paving|0|0\n") == [1.2]
+}
+
 // Whole meters, and thousandths of one.
 type Measured = (u16, Thousandths)
 type Thousandths = Int where 0 <= it < 1000
