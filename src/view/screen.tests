@@ -19,6 +19,12 @@ test "she can start from a junction, or from a place" {
   expect User.new().types("castelo\r").contains("from Castelo")
 }
 
+test "typing a junction's whole name starts there, and not at one with the same words" {
+  segments = "{towns.lisbon_segments}Park,5 Av & 6 St,6 Av & 5 St,90,0,paving,0,0\n"
+  var her = User.new(streets: city_files.parse(segments, none, towns.lisbon_places))
+  expect line_with(her.types("6 Av & 5 St\r"), "Slopes").ends_with("from 6 Av & 5 St")
+}
+
 test "the list has each place's distances, and flags a trip that an elevator could spoil" {
   expect line_with(at_rossio().types("guit"), "Museu") == "Museu da Guitarra museum 1,246 m 1,480 m"
   expect line_with(at_rossio().types("mura"), "Museu") == "Museu das Muralhas museum 780 m 780 m"
