@@ -29,7 +29,8 @@
   shorter. If a direction has no such route, she's given its shortest.
 - The list has the shortest round trip first. A ride counts as the height that it covers.
 - Typing keeps the places whose name or kind has every typed word, whatever the case or accents.
-  The list says how many matches were left out, and why.
+  The list says how many matches were left out, and why. On the Start page, a name that's typed in
+  full comes first.
 - Heights are measured from the start, by adding up slopes and rides. Both profiles share a scale of
   at least 10 m, and are yellow where a slope is over four fifths of her limit. A stretch that's too
   short for a column of its own colors the nearest ground after it, or else before it. Each ride has

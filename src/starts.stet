@@ -1,4 +1,5 @@
 // The list from which she picks where her trips begin: every junction, and then every place.
+import text_search
 import ./city { City }
 import ./search { Index }
 
@@ -26,10 +27,24 @@ pub fn Starts.new(streets: City) -> Starts {
   Starts { query: "", selected: 0, all: Frozen.of(all), index: Frozen.of(index), matches }
 }
 
-// The shortest names come first, so that typing all of one selects it.
+// A name that she has typed in full comes first, then any that differ from it only in case or
+// accents, and then the rest from the shortest.
 pub fn Starts.narrow(edit self, query: Str) {
+  typed = query.trim()
+  key = text_search.fold(typed)
   var matches = @index.matching(query)
-  if not query.is_blank() { matches.sort_by_int(at => @index.keys[at].size) }
+  if not typed.is_empty() {
+    matches.sort_by_int(at => {
+      if @all[at].name == typed {
+        -2
+      } else if @index.keys[at] == key {
+        -1
+      } else {
+        @index.keys[at].size
+      }
+    })
+  }
+
   (@query, @selected, @matches) = (query, 0, Frozen.of(matches))
 }
 
