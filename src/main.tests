@@ -1,11 +1,12 @@
 // These tests run the real main on a fake terminal. Time is simulated, so waiting takes no time.
+import file_details
 import sockets { FakeSignals }
 import system { FakeDisk, FakeEnv, FakeLog, FakeStdin, FakeStdout }
 import unix { FakeTerminal }
 import ./towns { lisbon_elevators, lisbon_places, lisbon_segments }
 
 with Env = FakeEnv { vars: Map(), arguments: ["lisbon"] },
-  Fs, Disk = FakeDisk.new(),
+  Fs, Disk, FileInfo, FileControl = FakeDisk.new(),
   Log = FakeLog.new(),
   Signals = FakeSignals.new(),
   Stdin = FakeStdin { input: [], stays_open: true },
@@ -65,6 +66,13 @@ test "she starts with the cautious limits, and with every elevator open" {
 test "elevators that can't be read aren't taken for a city without any" {
   put_city(elevators: none)
   io.save("lisbon/elevators.csv", [0xff])
+  expect main() == 1 and Log.lines.any(line => line.contains("elevators.csv"))
+}
+
+test "a broken link to the elevators isn't taken for a city without any" {
+  put_city(elevators: none)
+  file_details.make_symlink("moved.csv", "lisbon/elevators.csv")
+  Stdin.after(1s, quit)
   expect main() == 1 and Log.lines.any(line => line.contains("elevators.csv"))
 }
 
