@@ -27,13 +27,15 @@ type Failure { message: LogLine }
 
 fn unreadable(error: io.Error) -> Failure { Failure { message: "can't read the city: {error}" } }
 
+// A broken link is there, so it fails.
+fn read_if_there(path: Path) -> Text? {
+  if io.exists(path) { io.read_text(path) } else { none }
+}
+
 fn load(folder: Path) -> City {
   segments = io.read_text("{folder}/segments.csv") catch e { fail unreadable(e) }
   places = io.read_text("{folder}/places.csv") catch e { fail unreadable(e) }
-  elevators: Text? = io.read_text("{folder}/elevators.csv") catch e {
-    if e.reason is :missing { none } else { fail unreadable(e) }
-  }
-
+  elevators = read_if_there("{folder}/elevators.csv") catch e { fail unreadable(e) }
   city_files.parse(segments, elevators, places) catch e {
     fail Failure { message: unquoted_line("{e.file}, line {e.line}: {e.message}") }
   }
