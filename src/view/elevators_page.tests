@@ -33,6 +33,14 @@ test "the places that the latest closure cost her come first" {
   expect line_with(shown, "do Chiado").ends_with("open Esplanada do Sol no way there")
 }
 
+test "the places that just dropped off are in sight, though she had scrolled past the top" {
+  var her = User.new()
+  her.session.resize((80, 14))
+  _ = her.types("castelo\r\r{to_elevators}{down}{down} {right}{down.repeat(20)}{left}")
+  expect line_with(her.types("{down} "), "Retrosaria")
+    .ends_with("• Retrosaria Madalena no way back")
+}
+
 test "closing an elevator flags the trips for which it was the spare" {
   var her = at_rossio(Conditions {})
   expect not her.types("ruinas").contains("elevator risk")
