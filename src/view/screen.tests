@@ -3,7 +3,7 @@ import ../city_files
 import ../limits { Conditions }
 import ../model { Plan }
 import ../towns { Elevator, Link, Traveler, junction_count, town }
-import ./user { User, at_rossio, down, escape, line_with, shift_tab, up }
+import ./user { User, at_rossio, down, escape, left, line_with, right, shift_tab, up }
 
 test "no place is listed until she has picked a start" {
   var her = User.new()
@@ -135,6 +135,27 @@ test "the screen lists and flags just what the model does" (
       expect line_with(listed, name).ends_with("! elevator risk") == plan.is_flagged(junction)
     }
   }
+}
+
+test "after a change, what she sees doesn't depend on how far she had scrolled" {
+  // The keys that lead to each thing that scrolls, and those that then change what's in it.
+  choice = down.repeat(each(0..5))
+  (opening, change) = each(
+    ("castelo\r\t{down}{down} {up}{up}{right}", "{left}{choice} "),
+    ("rossio\r\rmuseu\r", "{escape}{choice}\r"),
+    ("rossio\r\r", "a{choice}"),
+    ("", "a{choice}"),
+  )
+  shown = [0, each(1, 20)].map(scrolled => {
+    var her = User.new()
+    her.session.resize((80, 14))
+    _ = her.types(opening)
+    _ = her.types(down.repeat(scrolled))
+    her.session.send_keys(change, uses_alt: false)
+    her.frame().text()
+  })
+
+  expect shown[0] == shown[1]
 }
 
 test "no keys or clicks upset it, on a screen of any size" (
