@@ -41,6 +41,8 @@ fn dropped_list(trips: Outing) {
     )
   }
 
+  // The places that a closure has just cost her are at the top.
+  if ui.has_changed("closed", "{trips.guide.conditions().closed}") { ui.scroll_to("dropped", 0) }
   ui.scroll_list("dropped", trips.dropped.size, row => ui.row(gap: 1, () => {
     place = trips.dropped[row]
     is_new = row < trips.just_dropped

@@ -38,7 +38,7 @@ test "the places that just dropped off are in sight, though she had scrolled pas
   her.session.resize((80, 14))
   _ = her.types("castelo\r\r{to_elevators}{down}{down} {right}{down.repeat(20)}{left}")
   expect line_with(her.types("{down} "), "Retrosaria")
-    .ends_with("• Retrosaria Madalena no way back")
+    .ends_with("• Retrosaria Madalena no way there")
 }
 
 test "closing an elevator flags the trips for which it was the spare" {
