@@ -59,6 +59,15 @@ test "Enter closes an elevator too, but no key does while she's among the droppe
   expect not her.types("{left} ").contains("CLOSED")
 }
 
+test "she can tell apart two elevators whose long names differ at the end" {
+  name = "Elevador da Estação Baixa-Chiado"
+  elevators = "name,from,to,rise_m\n{name} Norte,Rossio,Sé,9\n{name} Sul,Rossio,Graça,9\n"
+  var her =
+    User.new(streets: city_files.parse(towns.lisbon_segments, elevators, towns.lisbon_places))
+  shown = her.types("rossio\r\r{to_elevators}")
+  expect shown.contains("Norte") and shown.contains("Sul")
+}
+
 test "a city with no elevators says so" {
   var her = User.new(streets: city_files.parse(towns.lisbon_segments, none, towns.lisbon_places))
   expect her.types("\r\r{to_elevators} ").contains("This city has none.")

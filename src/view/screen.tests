@@ -55,6 +55,12 @@ test "a narrow screen keeps the name and the flag" {
   expect line_with(other.types("guit"), "Museu") == "Museu da Guitarra 1,246 m"
 }
 
+test "a small screen has room for a place" {
+  var her = at_rossio()
+  her.session.resize((30, 12))
+  expect her.types("").contains("Chapelaria")
+}
+
 test "the columns' titles are in the order of their figures" {
   expect line_with(at_rossio().types(""), "Kind") == "Place Kind There Back"
 }

@@ -1,5 +1,6 @@
 import extra/tui { Color }
 import ../city { Place }
+import ../city_files
 import ../limits { Conditions }
 import ../towns { Street, link, town }
 import ./user { User, at_rossio, down, escape, line_with, right }
@@ -18,6 +19,19 @@ test "a flagged trip names each elevator that could strand her" {
   expect shown.contains("! If Elevador da Baixa fails, there's no way back from Castelo.")
   expect shown.contains("! If Elevador do Castelo fails, there's no way back from Castelo.")
   expect not shown.contains("You'd have a way back")
+}
+
+test "many warnings don't push the routes out of her reach" {
+  var elevators = "name,from,to,rise_m\n", below = "Rossio"
+  for floor in 1..=9 {
+    elevators.add("Elevador da Estação Baixa-Chiado {floor},{below},Estação piso {floor},5\n")
+    below = "Estação piso {floor}"
+  }
+
+  places = "name,kind,junction\nMirante,cafe,{below}\n"
+  var her = User.new(streets: city_files.parse(towns.lisbon_segments, elevators, places))
+  _ = her.types("rossio\r\r\r")
+  expect her.types(down.repeat(8)).contains("There: 45 m")
 }
 
 test "Esc goes back to the list as she left it" {
