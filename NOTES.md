@@ -35,6 +35,9 @@
   at least 10 m, and are yellow where a slope is over four fifths of her limit. A stretch that's too
   short for a column of its own colors the nearest ground after it, or else before it. Each ride has
   one column, if there's room.
+- On a screen of 30x12 or more, every list has room for a row, and she can scroll through all of a
+  trip. The notes under a list are cut short first. Names wrap, except in titles and in the lists of
+  places and starts. On a narrow screen, routes and panels go one above the other.
 - Losing an elevator means losing all its stops. Names that differ only in case, accents or spacing
   are one elevator, but junctions' names have to match exactly.
 - Figures are kept to a tenth. Further digits round away from zero, so nothing looks easier than it

@@ -14,24 +14,24 @@ To try it, type `rossio` and press Enter to start there. Look over the limits an
 type `muralhas` and press Enter:
 
     ╭ Museu das Muralhas · museum ─────────────────────────────────────────────────╮
-    │ ! If Elevador da Baixa fails, there's no way back from Castelo.              │
-    │ ! If Elevador do Castelo fails, there's no way back from Castelo.            │
-    │ ──────────────────────────────────────────────────────────────────────────── │
-    │ There: 780 m                           Back: 780 m                           │
-    │ Steepest ↑3.8% ↓1.7%, curbs 1 cm       Steepest ↑1.7% ↓3.8%, curbs 1 cm      │
-    │ +59 m                     ↑▂▂▃▄▅▅▆▇█   +59 m █▇▆▅▅▄▃▃▂▁↓                     │
-    │                           ↑█████████         ██████████↓                     │
-    │                           ↑█████████         ██████████↓                     │
-    │                           ↑█████████         ██████████↓                     │
-    │                      ↑▄▅▆▆↑█████████         ██████████↓▆▅▅↓                 │
-    │  -3 m ▃▃▂▂▂▁▁▁▁▁▁▁▁▁▁↑████│█████████    -3 m ██████████│███↓▁▁▁▁▁▁▁▁▁▁▂▂▂▃▃▃ │
+    │ ! If Elevador da Baixa fails, there's no way back from Castelo.            ┃ │
+    │ ! If Elevador do Castelo fails, there's no way back from Castelo.          ┃ │
+    │ ───────────────────────────────────────────────────────────────────────────┃ │
+    │ There: 780 m                           Back: 780 m                         ┃ │
+    │ Steepest ↑3.8% ↓1.7%, curbs 1 cm       Steepest ↑1.7% ↓3.8%, curbs 1 cm    ┃ │
+    │ +59 m                     ↑▂▂▃▄▅▅▆▇█   +59 m █▇▆▅▅▄▃▂▂↓                    ┃ │
+    │                           ↑█████████         █████████↓                    ┃ │
+    │                           ↑█████████         █████████↓                    ┃ │
+    │                           ↑█████████         █████████↓                    ┃ │
+    │                      ↑▄▅▆▆↑█████████         █████████↓▆▆▅▄↓               ┃ │
+    │  -3 m ▃▃▂▂▂▁▁▁▁▁▁▁▁▁▁↑████│█████████    -3 m █████████│████↓▁▁▁▁▁▁▁▁▁▁▂▂▂▃▃┃ │
 
 ## Keys
 Tab and Shift-Tab go through the pages, ↑ and ↓ choose a row, and Ctrl-Q quits.
 
 | Page | Keys |
 |-|-|
-| Places | Type to narrow the list, and Esc to clear it. Enter opens the routes, and Esc closes them. |
+| Places | Type to narrow the list, and Esc to clear it. Enter opens the routes, ↑ and ↓ scroll them, and Esc closes them. |
 | Limits | ← and → change a figure by 0.5, and - and + by 0.1. Space accepts or refuses a surface. |
 | Elevators | Space closes or reopens one. → moves to the places that dropped off, and ← back. |
 | Start | Type to find a junction or a place, and Enter to start there. |

@@ -9,10 +9,10 @@ pub fn show(edit trips: Outing) {
     return look.key_line([])
   }
 
-  ui.row(height: :fill, () => {
-    ui.panel("Elevators", width: :percent(45), padding: (1, 0), () => elevator_list(edit trips))
-    title = "{look.places(trips.dropped.size)} off your list"
-    ui.panel(title, width: :fill, padding: (1, 0), () => dropped_list(trips))
+  ui.with_size((width, height) => if look.is_wide(width) {
+    ui.row(height: :fill, () => panels(edit trips, :percent(45), :fill))
+  } else {
+    panels(edit trips, :fill, :fixed(height.ceil_div(2)))
   })
 
   look.key_line([("↑↓", "choose"), ("Space", "close or reopen"), ("←→", "side")])
@@ -20,12 +20,28 @@ pub fn show(edit trips: Outing) {
   if ui.is_pressed(:right) { ui.focus("dropped") }
 }
 
+// The size is that of the elevators' panel. The other one has the rest.
+fn panels(edit trips: Outing, width: ui.Length, height: ui.Length) {
+  ui.panel(
+    "Elevators",
+    width: width,
+    height: height,
+    padding: (1, 0),
+    () => elevator_list(edit trips),
+  )
+  title = "{look.places(trips.dropped.size)} off your list"
+  ui.panel(title, width: :fill, padding: (1, 0), () => ui.with_size((_, rows) => {
+    dropped_list(trips)
+    look.notes(rows, () => totals(trips))
+  }))
+}
+
 fn elevator_list(edit trips: Outing) {
   names = trips.guide.planner.survey.city.elevators
   row = ui.list("elevators", names.size, trips.elevator_row, elevator => ui.row(gap: 1, () => {
     is_closed = trips.guide.conditions().closed.has(elevator)
     style = if is_closed { look.warning } else { look.plain }
-    ui.label(names[elevator], style: style, width: :fill)
+    ui.text(names[elevator], style: style, width: :fill)
     ui.label(if is_closed { "CLOSED" } else { "open" }, style: style)
   }))
 
@@ -48,11 +64,12 @@ fn dropped_list(trips: Outing) {
     is_new = row < trips.just_dropped
     style = if is_new { look.warning } else { look.plain }
     ui.label(if is_new { "•" } else { " " }, style: style)
-    ui.label(trips.guide.place(place).name, style: style, width: :fill)
+    ui.text(trips.guide.place(place).name, style: style, width: :fill)
     ui.label(if trips.guide.reach(place) == :no_way_back { "no way back" } else { "no way there" })
   }))
+}
 
-  ui.separator()
+fn totals(trips: Outing) {
   if trips.just_dropped > 0 { ui.text("• dropped off just now", style: look.warning) }
   ui.text("{look.places(trips.guide.reachable_count())} still on it")
   ui.text("{trips.guide.flagged_count().with_commas()} of those with elevator risk")

@@ -23,10 +23,15 @@ pub fn show(edit state: App) {
   :guiding(trips) = edit state.stage else return
   ui.panel("Set your limits", height: :fill, padding: (1, 0), () => {
     limits = trips.guide.conditions().limits
-    state.limit_row = ui.list("limits", rows.size, state.limit_row, at => line(rows[at], limits))
-    ui.separator()
-    ui.text("Within these you can get to {look.places(trips.guide.reachable_count())} and back.")
-    ui.text(never_used(state.unrecorded), style: look.muted)
+    ui.with_size((_, height) => {
+      state.limit_row = ui.list("limits", rows.size, state.limit_row, at => line(rows[at], limits))
+      look.notes(height, () => {
+        count = trips.guide.reachable_count()
+        ui.text("Within these you can get to {look.places(count)} and back.")
+        ui.text(never_used(state.unrecorded), style: look.muted)
+      })
+    })
+
     handle_keys(edit trips, rows[state.limit_row])
   })
 
@@ -44,11 +49,11 @@ fn line(row: Row, limits: Limits) {
   match row {
     :measure(measure) => {
       (title, unit) = wording(measure)
-      ui.label("{title.pad_end(20)}{limits.measure(measure).text().pad_start(5)}{unit}")
+      ui.text("{title.pad_end(20)}{limits.measure(measure).text().pad_start(5)}{unit}")
     }
     :surface(surface) => {
       answer = if limits.surfaces.has(surface) { "yes" } else { "no" }
-      ui.label("{"Roll on {surface.name}".pad_end(20)}{answer.pad_start(5)}")
+      ui.text("{"Roll on {surface.name}".pad_end(20)}{answer.pad_start(5)}")
     }
   }
 }

@@ -19,6 +19,17 @@ pub fn places(count: Size) -> Text { count.with_noun("place", "places") }
 // Leaves out a zero after the point.
 pub fn figure(value: Tenths) -> Text { value.text().trim_suffix(".0") }
 
+// With large type, there are too few columns to put things side by side.
+pub fn is_wide(width: Size) -> Bool { width >= 70 }
+
+// Goes under a list, and takes at most half of the rows that they share, so that the list has some.
+pub fn notes(shared_rows: Size, children: fn()) {
+  ui.column(height: :at_most(shared_rows / 2), () => {
+    ui.separator()
+    children()
+  })
+}
+
 // A line of keys, each with what it does.
 pub fn key_line(keys: [(Str, Str)], has_pages: Bool = true) {
   everywhere: List<(Str, Str)> = if has_pages {

@@ -17,7 +17,8 @@ table heading(column: Column) -> ui.TableColumn {
 
 // With large type there are few columns, and the name and the flag matter most.
 fn columns_for(width: Size) -> List<Column> {
-  if width >= 70 { [:name, :kind, :there, :back, :flag] } else { [:name, :there, :short_flag] }
+  if look.is_wide(width) { return [:name, :kind, :there, :back, :flag] }
+  if width >= 36 { [:name, :there, :short_flag] } else { [:name, :short_flag] }
 }
 
 pub fn show(edit trips: Outing) {
@@ -27,9 +28,11 @@ pub fn show(edit trips: Outing) {
     is_entered =
       look.find_box(query, "a name, or cafe, shop or museum", typed => trips.narrow(typed))
     ui.separator()
-    ui.with_size((width, _) => place_table(edit trips, columns_for(width)))
-    ui.separator()
-    ui.text(left_out(trips.guide), style: look.muted)
+    ui.with_size((width, height) => {
+      place_table(edit trips, columns_for(width))
+      look.notes(height, () => ui.text(left_out(trips.guide), style: look.muted))
+    })
+
     if is_entered { trips.open_selected() }
   })
 

@@ -1,5 +1,5 @@
-// Someone who needs large type has few rows and columns. She has to scroll more, but mustn't be
-// told less.
+// Someone who needs large type has few rows and columns. She has to scroll more, but can still read
+// her trips and her choices.
 import extra/term_ui as ui
 import ../limits { Conditions }
 import ./user { User, down, right }

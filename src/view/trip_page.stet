@@ -1,12 +1,15 @@
-// The page for one place: the route there and the route back, side by side.
+// The page for one place: the route there and the route back. It all scrolls together, so that no
+// part can leave another without room.
 import extra/term_ui as ui
-import ../city { City }
+import ../city { City, Leg }
 import ../directions { Effort, Step }
 import ../heights { Profile }
 import ../outing { Outing }
 import ../trips { Risk }
 import ./chart { Scale }
 import ./look { figure, meters }
+
+type Part = verdict | rule | heading(Text, Effort) | profile(Profile) | step(Step) | blank
 
 pub fn show(edit state: Outing) {
   visit = state.visit else return
@@ -16,30 +19,57 @@ pub fn show(edit state: Outing) {
   back = visit.trip.back.map(leg => streets.legs[leg])
   ui.panel("{place.name} · {place.kind}", height: :fill, padding: (1, 0), () => {
     if there.is_empty() { return ui.text("It's right where you start.") }
-    warnings(streets.value, visit.trip.risks)
-    ui.separator()
-    ui.with_size((_, rows) => {
-      (outward, homeward) = (Profile.leaving(there), Profile.returning(back))
-      scale = Scale.new(outward, homeward)
-      limits = state.guide.conditions().limits
-      chart_rows = (rows / 3 + 1).clamp(2, 10)
-      side_by_side(
-        () => {
-          heading("There", directions.effort(there))
-          chart.show(outward, scale, limits, chart_rows)
-        },
-        () => {
-          heading("Back", directions.effort(back))
-          chart.show(homeward, scale, limits, chart_rows)
-        },
-      )
-      ui.separator()
-      step_list(directions.steps(there), directions.steps(back))
+    (outward, homeward) = (Profile.leaving(there), Profile.returning(back))
+    scale = Scale.new(outward, homeward)
+    limits = state.guide.conditions().limits
+    ui.with_size((width, height) => {
+      rows = arrange(section("There", there, outward), section("Back", back, homeward), width)
+      ui.scroll_list("trip", rows.size, row => ui.row(gap: 3, () => {
+        for part in rows[row] {
+          ui.column(width: :fill, () => match part {
+            :verdict => warnings(streets.value, visit.trip.risks)
+            :rule => ui.separator()
+            :heading(title, effort) => heading(title, effort)
+            :profile(profile) => chart.show(profile, scale, limits, (height / 3).clamp(3, 10))
+            :step(step) => step_line(step)
+            :blank => {}
+          })
+        }
+      }))
     })
   })
 
   look.key_line([("↑↓", "scroll"), ("Esc", "back to the list")])
   if ui.is_pressed(:escape) { state.close_visit() }
+}
+
+// What's shown of one route.
+type Section { heading: Part, profile: Part, steps: List<Part> }
+
+fn section(title: Str, route: [Leg], profile: Profile) -> Section {
+  Section {
+    heading: :heading(title, directions.effort(route)),
+    profile: :profile(profile),
+    steps: directions.steps(route).map(step => Part.step(step)),
+  }
+}
+
+// Returns the parts in each row. The routes are side by side if there's room.
+fn arrange(there: Section, back: Section, width: Size) -> List<List<Part>> {
+  var rows: List<List<Part>> = [[:verdict]]
+  if look.is_wide(width) {
+    rows.extend([[:rule], [there.heading, back.heading], [there.profile, back.profile], [:rule]])
+    for at in 0..max(there.steps.size, back.steps.size) {
+      rows.push([there.steps.get(at) else :blank, back.steps.get(at) else :blank])
+    }
+  } else {
+    for route in [there, back] {
+      rows.extend([[:rule], [route.heading], [route.profile]])
+      for step in route.steps { rows.push([step]) }
+    }
+  }
+
+  rows
 }
 
 fn warnings(streets: City, risks: [Risk]) {
@@ -50,27 +80,9 @@ fn warnings(streets: City, risks: [Risk]) {
   }
 }
 
-fn side_by_side(left: fn(), right: fn()) {
-  ui.row(gap: 3, () => {
-    ui.column(width: :fill, left)
-    ui.column(width: :fill, right)
-  })
-}
-
 fn heading(title: Str, effort: Effort) {
   ui.label("{title}: {meters(effort.length)}", style: look.strong)
   ui.text("Steepest {slopes(effort)}, curbs {figure(effort.curb)} cm")
-}
-
-fn step_list(there: [Step], back: [Step]) {
-  ui.scroll_list(
-    "steps",
-    max(there.size, back.size),
-    row => side_by_side(
-      () => if there.get(row) is some(step) { step_line(step) },
-      () => if back.get(row) is some(step) { step_line(step) },
-    ),
-  )
 }
 
 fn step_line(step: Step) {
@@ -82,7 +94,7 @@ fn step_line(step: Step) {
   }
 
   ui.row(gap: 1, () => {
-    ui.label(name, style: style, width: :fill)
+    ui.text(name, style: style, width: :fill)
     ui.label(figures, style: style)
   })
 }

@@ -51,12 +51,12 @@ test "a place that she couldn't get back from can't be opened" {
 test "both routes have a height profile, on one scale, with each elevator in it" {
   lines = at_rossio(Conditions {}).types("muralhas\r").lines().map(line => Text(line))
   expect lines[8..14] == [
-    "│ +59 m                     ↑▂▂▃▄▅▅▆▇█   +59 m █▇▆▅▅▄▃▃▂▁↓                     │",
-    "│                           ↑█████████         ██████████↓                     │",
-    "│                           ↑█████████         ██████████↓                     │",
-    "│                           ↑█████████         ██████████↓                     │",
-    "│                      ↑▄▅▆▆↑█████████         ██████████↓▆▅▅↓                 │",
-    "│  -3 m ▃▃▂▂▂▁▁▁▁▁▁▁▁▁▁↑████│█████████    -3 m ██████████│███↓▁▁▁▁▁▁▁▁▁▁▂▂▂▃▃▃ │",
+    "│ +59 m                     ↑▂▂▃▄▅▅▆▇█   +59 m █▇▆▅▅▄▃▂▂↓                    ┃ │",
+    "│                           ↑█████████         █████████↓                    ┃ │",
+    "│                           ↑█████████         █████████↓                    ┃ │",
+    "│                           ↑█████████         █████████↓                    ┃ │",
+    "│                      ↑▄▅▆▆↑█████████         █████████↓▆▆▅▄↓               ┃ │",
+    "│  -3 m ▃▃▂▂▂▁▁▁▁▁▁▁▁▁▁↑████│█████████    -3 m █████████│████↓▁▁▁▁▁▁▁▁▁▁▂▂▂▃▃┃ │",
   ]
 }
 
@@ -80,10 +80,10 @@ test "each route has its own profile, on a scale that holds both" {
   expect lines[7..13] == [
     "│  +9 m          ▁▂▄▅▆▇▇▅▃                +9 m                                 │",
     "│         ▁▂▃▄▆▇███████████▆▄▂                                                 │",
-    "│       ▆▇█████████████████████▅▃▁                                        ▁▂▄▅ │",
-    "│       ██████████████████████████▇▅▃                               ▁▃▄▅▇█████ │",
-    "│       ██████████████████████████████         ▆▅▃▂           ▂▃▄▅▇███████████ │",
-    "│ -14 m ██████████████████████████████   -14 m █████▆▅▃▂▂▃▄▆▇█████████████████ │",
+    "│       ▆▇█████████████████████▅▃▁                                       ▁▂▄▅  │",
+    "│       ██████████████████████████▇▅▃                              ▁▂▄▅▆█████  │",
+    "│       ██████████████████████████████         ▆▅▃▁          ▁▂▄▅▆███████████  │",
+    "│ -14 m ██████████████████████████████   -14 m █████▆▄▃▁▂▄▅▆█████████████████  │",
   ]
 
   // From the cafe, it's the way back that goes highest.
