@@ -51,6 +51,7 @@ test "a mistake says where it is" {
     ..,
   }
 
+  expect slopes("\n\nname,grade\n") fails Mistake { line: 3, .. }
   expect slopes("") fails Mistake { file: "a.csv", line: 1, .. }
   expect slopes("name,slope\na,1\nb,2,3\n") fails Mistake { line: 3, .. }
   expect slopes("name,slope\na,1\n\nb,flat\n") fails Mistake {
