@@ -24,7 +24,7 @@ pub fn Sheet.new(file: Str, text: Str, columns: [Str]) -> Sheet {
   reader.rename_columns(name => name.trim().lower_ascii()) catch e { fail malformed(file, e) }
   for column in columns {
     if not reader.names.any(name => name == column) {
-      fail Mistake { file, line: 1, message: "there's no column called {column}" }
+      fail Mistake { file, line: reader.line, message: "there's no column called {column}" }
     }
   }
 
