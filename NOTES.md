@@ -4,6 +4,14 @@
 - **Where is she when an elevator is lost?** The spec flags a trip if losing one elevator "would
   leave her with no way back". That could mean only at the place. But she can also roll down to an
   elevator, find it broken, and be unable to climb out. So any point of either route counts.
+- **Does a stop that she only rides past count?** It does. If an elevator's rows are street to
+  mezzanine and mezzanine to top, and the mezzanine has no other exit, a trip to the top is flagged
+  even if she could roll home from the top. With a row from street to top, it isn't. Leaving such
+  stops out would flag fewer trips, but assumes that a failing elevator never lets her out there.
+- **Are two rows between the same junctions two sidewalks?** They're taken to be, like the two sides
+  of a street, and she's routed along either. So if one sidewalk is listed twice, at 2% and at 12%,
+  the easier row wins with no warning. Refusing rows that share a name and both ends would catch
+  that, but each side of a street would then need a name of its own.
 - **What about a surface or a curb that isn't recorded?** The spec only speaks of slopes. A segment
   with any of these missing can't be shown to respect her limits, so it's never used.
 - **Are her limits about steepness, or about total height?** They're taken as the steepest slope

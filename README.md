@@ -58,8 +58,9 @@ Proved, for any city once it's loaded, and any limits, start and closed elevator
 - A segment with no recorded slope is never within her limits, and nor is a closed elevator.
 - "No way there" and "no way back" are never mixed up, and the counts of all the places that she can
   visit, and of those that are flagged, are right.
-- The places off her list are exactly those that she could visit if every elevator was open, and now
-  can't. After a closure, those marked as just dropped are the ones that she could visit before it.
+- The places that have dropped off her list are exactly those that she could visit if every elevator
+  was open, and now can't. After a closure, those marked as just dropped are the ones that she could
+  visit before it.
 - A trip is flagged exactly when every way of making it passes a point from which the loss of one
   elevator would leave her no way back. With no flag, she could close any one more elevator and
   still get back from the place.
@@ -77,7 +78,9 @@ show others. That this check never fails is only tested, and the proofs about an
 that it passed.
 
 The proofs stop at the program's state. These are only tested:
-- Reading the files, matching what she types, and which junction a row of the Start page stands for.
+- Reading the files, including which rows are one elevator. The flags rest on that: an elevator
+  that's listed under two different names counts as its own spare.
+- Matching what she types, and which junction a row of the Start page stands for.
 - That the routes are the shortest, and the distances, the order of the list, the steps and the
   height profiles.
 - Which change each key makes, and all that's drawn, including labels and colors.
@@ -85,7 +88,8 @@ The proofs stop at the program's state. These are only tested:
 For those, random towns are written to files and loaded, and her limits, start and closures are
 changed by keys. After each change, the heading, the limits, the list, the dropped places and an
 opened trip's warnings, figures and steps are compared with a separate model. Those towns have six
-junctions and up to three elevators. The drawn profiles are only tested on examples.
+junctions and up to three elevators. The drawn profiles are only tested on examples, and small
+screens on the sample city.
 
 In a city of 100,000 junctions, 50,000 places and 100 elevators, a change of limits or a closure
 takes about 0.3 s, and a typed letter about 10 ms.
