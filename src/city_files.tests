@@ -62,6 +62,30 @@ test "a mistake is refused, with its file and line" {
     == "places.csv:2: no segment or elevator touches \"Z\""
 }
 
+// How `mistake_in` begins if a row disagrees with its sidewalk's first row.
+fn disagreement(line: Size, first_line: Size, column: Str) -> Text {
+  "segments.csv:{line}: this sidewalk is also on line {first_line}, and {column} differs"
+}
+
+test "a new survey's row isn't hidden by the old one" {
+  rows = """
+    Rua Alta,Home,Top,100,2,paving,0,0
+    Rua Baixa,Home,Quay,50,0,paving,0,0
+    rua  álta,Home,Top,100,12,paving,0,0
+    """
+  expect mistake_in(rows).starts_with(disagreement(4, 2, "slope_percent"))
+}
+
+test "a row from the other end has to turn the curbs around" {
+  rows = "Rua Alta,Home,Top,100,4,paving,2,1\nRua Alta,Top,Home,100.0,-3.91,paving,2,1\n"
+  expect mistake_in(rows).starts_with(disagreement(3, 2, "curb_up_cm"))
+}
+
+test "rows with no name are one sidewalk, and an empty cell doesn't agree with a figure" {
+  rows = ",Home,Top,100,2,paving,0,0\n,Home,Top,100,,paving,0,0\n"
+  expect mistake_in(rows).starts_with(disagreement(3, 2, "slope_percent"))
+}
+
 // Describes each leg by names alone, since numbers depend on the order of the rows.
 fn described(streets: City) -> List<Text> {
   var lines = List<Text>()

@@ -45,6 +45,19 @@ test "a mistake is reported with its file and line" {
     == [`there-and-back: places.csv, line 2: no segment or elevator touches "Atlantis"`]
 }
 
+test "a sidewalk that's downhill both ways stops the program before any page is shown" {
+  put_city(elevators: none, places: "name,kind,junction\nCafe,cafe,Top\n")
+  rows = "Rua Alta,Home,Top,100,-8,paving,0,0\nRua Alta,Top,Home,100,-8,paving,0,0\n"
+  io.save("lisbon/segments.csv", "{lisbon_segments.lines()[0]}\n{rows}")
+  Stdin.after(1s, quit)
+  expect main() == 1 and Stdout.out.is_empty()
+  expect Log.lines == [
+    "there-and-back: segments.csv, line 3: this sidewalk is also on line 2, and slope_percent "
+      + "differs when they're read in the same direction. Correct one row, or give each a name of "
+      + "its own if they're two sidewalks",
+  ]
+}
+
 test "a missing file is named" {
   expect main() == 1 and Log.lines.any(line => line.contains("segments.csv"))
 }

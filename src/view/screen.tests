@@ -45,6 +45,35 @@ test "an elevator that's spelled in two ways isn't its own spare" {
   expect line_with(shown, "Mirante") == "Mirante cafe 9 m 9 m ! elevator risk"
 }
 
+// She starts at Home, and these segments lead to a cafe at Top. Returns the list and the trip.
+fn trip_to_top(rows: Str) -> (Text, Text) {
+  segments = "{towns.lisbon_segments.lines()[0]}\n{rows}"
+  streets = city_files.parse(segments, none, "name,kind,junction\nCafe,cafe,Top\n")
+  var her = User.new(Conditions {}, streets)
+  (her.types("Home\r\r"), her.types("\r"))
+}
+
+test "rows that agree to a tenth show what one row would" {
+  row = "Rua Alta,Home,Top,100,4,paving,2,1\n"
+  (list, trip) = trip_to_top(row + "Rua Alta,Top,Home,100.0,-3.91,paving,1,2\n")
+  expect line_with(list, "Cafe") == "Cafe cafe 100 m 100 m"
+  expect line_with(trip, "Rua Alta") == "Rua Alta 100 m ↑4% Rua Alta 100 m ↓4%"
+  expect (list, trip) == trip_to_top(row)
+}
+
+test "the two sides of a street are two sidewalks if each has its own name" {
+  (list, trip) = trip_to_top(
+    "Rua Alta east,Home,Top,100,12,paving,0,0\nRua Alta west,Home,Top,120,2,paving,0,0\n"
+  )
+  expect line_with(list, "Cafe") == "Cafe cafe 120 m 120 m"
+  expect line_with(trip, "Rua Alta") == "Rua Alta west 120 m ↑2% Rua Alta west 120 m ↓2%"
+}
+
+test "a street's rows needn't agree if they join different junctions" {
+  (list, _) = trip_to_top("Rua Alta,Home,Mid,100,2,paving,0,0\nRua Alta,Mid,Top,60,4,asphalt,1,1\n")
+  expect line_with(list, "Cafe") == "Cafe cafe 160 m 160 m"
+}
+
 test "a narrow screen keeps the name and the flag" {
   var her = at_rossio(Conditions {})
   her.session.resize((44, 16))
