@@ -29,7 +29,7 @@ fn Dialect.figure(self, tenths: Int?) -> Text {
 
 // The name as someone else might type it: in another case, with other accents, or with spacing that
 // can't be told apart on a screen.
-fn respelled(name: Str) -> Text {
+pub fn respelled(name: Str) -> Text {
   var spelling = ""
   for letter in name.chars {
     spelling.add(match letter {
