@@ -8,10 +8,6 @@
   mezzanine and mezzanine to top, and the mezzanine has no other exit, a trip to the top is flagged
   even if she could roll home from the top. With a row from street to top, it isn't. Leaving such
   stops out would flag fewer trips, but assumes that a failing elevator never lets her out there.
-- **Are two rows between the same junctions two sidewalks?** They're taken to be, like the two sides
-  of a street, and she's routed along either. So if one sidewalk is listed twice, at 2% and at 12%,
-  the easier row wins with no warning. Refusing rows that share a name and both ends would catch
-  that, but each side of a street would then need a name of its own.
 - **What about a surface or a curb that isn't recorded?** The spec only speaks of slopes. A segment
   with any of these missing can't be shown to respect her limits, so it's never used.
 - **Are her limits about steepness, or about total height?** They're taken as the steepest slope
@@ -26,6 +22,8 @@
 5. If losing any one elevator could leave me with no way back, the trip is flagged.
 6. The routes that I'm shown really lead there and back, and every part is within my limits.
 7. What I see always follows the limits, the start and the closures that I have now.
+8. If my file gives one sidewalk two different descriptions, I'm never shown a place or a route from
+   it, whatever the order or direction of its rows.
 
 ## Other rules
 - A trip begins and ends at the start that she picks. No place is listed until she has picked one,
@@ -48,6 +46,9 @@
   places and starts. On a narrow screen, routes and panels go one above the other.
 - Losing an elevator means losing all its stops. Names that differ only in case, accents or spacing
   are one elevator, but junctions' names have to match exactly.
+- A sidewalk that's listed more than once counts once, and is shown by the name in its first row. A
+  name with nothing visible in it counts as an empty one. If a sidewalk ends where it begins, its
+  rows may agree in either direction.
 - Figures are kept to a tenth. Further digits round away from zero, so nothing looks easier than it
   is. None may be over 1,000,000.
 - A file may be separated by semicolons or tabs, and may then use a decimal comma. There, a length

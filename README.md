@@ -51,6 +51,14 @@ negative if that's downhill. A surface is asphalt, concrete, paving, calcada, co
 steps. Leave a slope, surface or curb empty if it isn't known, and that segment is never used. An
 elevator with several stops has several rows with one name.
 
+Two rows of segments.csv are the same sidewalk if they have the same name and join the same two
+junctions, in either order. Case, accents and spacing in the name don't count, and an empty name is
+"Unnamed sidewalk". Such rows have to agree, to a tenth, on length, slope, surface and both curbs
+when they're read in the same direction. An empty cell agrees only with an empty cell. The first row
+that disagrees stops the program, which gives both lines and a column. Correct one row, or give each
+a name of its own if they're two sidewalks, like the two sides of a street. She may be routed along
+either of those, so one sidewalk under two different names can't be caught.
+
 ## What's proved, and what isn't
 Proved, for any city once it's loaded, and any limits, start and closed elevators:
 - A place is listed only if there's a route to it and a route back, each within all her limits. With
@@ -80,6 +88,8 @@ that it passed.
 The proofs stop at the program's state. These are only tested:
 - Reading the files, including which rows are one elevator. The flags rest on that: an elevator
   that's listed under two different names counts as its own spare.
+- Refusing a sidewalk whose rows disagree. Random files of repeated rows are compared with a
+  separate model.
 - Matching what she types, and which junction a row of the Start page stands for.
 - That the routes are the shortest, and the distances, the order of the list, the steps and the
   height profiles.

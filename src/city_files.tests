@@ -161,7 +161,7 @@ test "however a spreadsheet writes a length, it's read as that length or refused
 ) {
   (point, grouping) = each((".", ","), (",", "."))
   var rows = "", expected = List<Amount>()
-  for (meters, thousandths) in [first] + others.first_items(3) {
+  for number, (meters, thousandths) in [first] + others.first_items(3) {
     whole = if groups_thousands {
       Int(meters).with_commas().replace(",", grouping)
     } else {
@@ -170,7 +170,7 @@ test "however a spreadsheet writes a length, it's read as that length or refused
 
     fraction = if thousandths == 0 { "" } else { "{point}{Int(thousandths).zero_pad(3)}" }
     slope = if has_decimal_slopes { "4{point}5" } else { "4" }
-    rows.add("Rua|A|B|{whole}{fraction}|{slope}|paving|0|0\n")
+    rows.add("Rua {number}|A|B|{whole}{fraction}|{slope}|paving|0|0\n")
     expected.push(Amount(Tenths.units(Int(meters) * 10 + Int(thousandths).ceil_div(100))))
   }
 

@@ -49,8 +49,11 @@ pub fn Sheet.next(edit self) -> Bool {
   false
 }
 
+// The line on which this row begins.
+pub fn Sheet.line(self) -> Size { @reader.line }
+
 pub fn Sheet.mistake(self, message: Str) -> Mistake {
-  Mistake { file: @file, line: @reader.line, message }
+  Mistake { file: @file, line: @line(), message }
 }
 
 // Returns none for an empty cell. Accents are put in one form, so that equal names compare equal.
