@@ -1,10 +1,11 @@
 // Two long names may differ only at the end, so she has to be able to read all of one.
+import sim
 import extra/term_ui as ui
-import ../city { City }
+import ../city { City, Place }
 import ../city_files
 import ../limits { Conditions }
 import ../towns
-import ./user { User, down, panel_rows }
+import ./user { User, down, escape, page_up, panel_rows, up }
 
 const north = "Avenida Infante Dom Henrique / Rua do Terreiro do Trigo (north)"
 const south = "Avenida Infante Dom Henrique / Rua do Terreiro do Trigo (south)"
@@ -49,4 +50,119 @@ test "on a small screen the list has a row, and an opened place has its whole na
   _ = her.types(keys)
   expect highlighted(edit her).contains("Pastelaria e Con…")
   expect panel_rows(her.types("\r")).join(" ").contains(name)
+}
+
+// Letters that the program never draws by itself. Those of the second kind are two columns wide.
+const narrow_letters = 0x1401
+const wide_letters = 0x4e00
+
+// No letter is in a name twice, and names that begin 100 apart have none in common.
+fn any_name(first_letter: Int) -> Text {
+  letters = first_letter + sim.one_of([narrow_letters, wide_letters])
+  size = sim.one_of([100, 1 + Sim.below(100), 20 + Sim.below(15)])
+  longest_word = sim.one_of([8, 100, 30, 16, 2])
+  gap = sim.one_of([" ", " ", "-", "\n", "\t", "\u{2028}"])
+  var name = "", word_size = 0
+  for at in 0..size {
+    if at < size - 1 and word_size > Sim.below(longest_word * 2) {
+      name.add(gap)
+      word_size = 0
+    } else {
+      name.push_char(Char.of(u32(letters + at)) else panic("that's a letter"))
+      word_size += 1
+    }
+  }
+
+  name
+}
+
+fn letters_in(text: Str) -> List<Char> {
+  text.char_list().filter(letter => {
+    narrow_letters <= Int(letter) < narrow_letters + 200 or Int(letter) >= wide_letters
+  })
+}
+
+// A street with a place at each junction, in the order of her list if she starts at the first.
+fn any_street(count: Size) -> City {
+  var streets = City.new()
+  for at in 0..count {
+    junction = streets.add_junction(any_name(100))
+    streets.add_place(Place { name: any_name(0), kind: "cafe", junction })
+    if at > 0 { streets.link(at - 1, at, towns.street("Rua", 10, 0)) }
+  }
+
+  streets
+}
+
+fn any_roomy_size() -> (Int, Int) {
+  (80 + sim.one_of([0, 1, Sim.below(120)]), 24 + sim.one_of([0, 1, Sim.below(30)]))
+}
+
+// She moves through a list by any of its keys, and now and then her window is resized.
+fn wander(edit her: User) {
+  if Sim.below(6) == 5 {
+    her.session.resize(any_roomy_size())
+  } else {
+    her.session.send_keys(sim.one_of([down, down, up, "\x1b[6~", "\x1b[6~", page_up]))
+  }
+}
+
+test "from 80x24 up, she can read all of whichever start she has chosen" (_run: u8) {
+  streets = any_street(sim.one_of([2, 12]))
+  rows =
+    streets.junctions + streets.places.map(place => place.name + streets.junctions[place.junction])
+  var her = User.new(streets: streets)
+  for _ in 0..20 {
+    shown = ui.highlighted_text(her.frame())
+    expect letters_in(shown) == letters_in(rows[her.app.starts.selected])
+    wander(edit her)
+  }
+}
+
+test "from 80x24 up, she can read all of whichever place she has chosen" (_run: u8) {
+  streets = any_street(sim.one_of([2, 20]))
+  var her = User.new(streets: streets)
+  _ = her.types("\r\r")
+  for _ in 0..20 {
+    shown = ui.highlighted_text(her.frame())
+    :guiding(trips) = her.app.stage else panic("she has picked a start")
+    expect letters_in(shown) == letters_in(streets.places[trips.selected].name)
+    wander(edit her)
+  }
+}
+
+test "from 30x12 up, both lists have a row and she can read all of an opened place" (_run: u8) {
+  streets = any_street(2)
+  var her = User.new(streets: streets)
+  her.session.resize((30 + sim.one_of([0, Sim.below(80)]), 12 + sim.one_of([0, Sim.below(20)])))
+  expect letters_in(highlighted(edit her)).first() == letters_in(streets.junctions[0]).first()
+  _ = her.types("\r\r")
+
+  // The first place is right where she starts.
+  for place in streets.places {
+    var unseen = letters_in(place.name)
+    expect letters_in(highlighted(edit her)).first() == unseen.first()
+    var shown = her.types("\r")
+    for _ in 0..60 {
+      unseen.retain(letter => not shown.contains("{letter}"))
+      if unseen.is_empty() { break }
+      shown = her.types(down)
+    }
+
+    expect unseen == []
+    _ = (her.types(escape), her.types(down))
+  }
+}
+
+test "choosing a name that isn't cut moves no row" {
+  var her = User.new()
+  before = her.types(each("", "rossio\r\r"))
+  expect her.types(down.repeat(each(1..10))) == before
+}
+
+test "an opened place's name is repeated just when its title has cut it" {
+  (columns, count) = each((44, 1), (45, 0), (80, 0))
+  var her = at_the_north_end()
+  her.session.resize((columns, 24))
+  expect panel_rows(her.types("\r")).count(row => row.contains("Pastelaria")) == count
 }
