@@ -1,5 +1,7 @@
 // The page that lists the places she can visit.
 import extra/term_ui as ui
+import extra/tui { Run }
+import ../city { Place }
 import ../guide { Guide }
 import ../outing { Outing }
 import ./look
@@ -29,7 +31,7 @@ pub fn show(edit trips: Outing) {
       look.find_box(query, "a name, or cafe, shop or museum", typed => trips.narrow(typed))
     ui.separator()
     ui.with_size((width, height) => {
-      place_table(edit trips, columns_for(width))
+      ui.with_size((_, rows) => place_table(edit trips, width, rows))
       look.notes(height, () => ui.text(left_out(trips.guide), style: look.muted))
     })
 
@@ -39,22 +41,30 @@ pub fn show(edit trips: Outing) {
   look.key_line([("↑↓", "choose"), ("Enter", "routes"), ("Esc", "clear")])
 }
 
-fn place_table(edit trips: Outing, columns: [Column]) {
+fn place_table(edit trips: Outing, width: Size, rows: Size) {
+  columns = columns_for(width)
+
+  // The selected name may take all the rows under the titles. In a narrow column it would crowd out
+  // the other places, so there she opens the place to read it.
+  selected_rows = if look.is_wide(width) { max(rows - 1, 1) } else { 1 }
   trips.selected = ui.table_list(
     "places",
     columns.map(column => heading(column)),
     trips.guide.listed.size,
     trips.selected,
     takes_focus: false,
-    (row, column) => cell(trips.guide, trips.guide.listed[row], columns[column]),
+    (row, column) => {
+      name_rows = if row == trips.selected { selected_rows } else { 1 }
+      cell(trips.guide, trips.guide.listed[row], columns[column], name_rows)
+    },
   )
 }
 
-fn cell(found: Guide, place: Size, column: Column) {
-  junction = found.place(place).junction
+fn cell(found: Guide, place: Size, column: Column, name_rows: Size) {
+  Place { name, kind, junction } = found.place(place)
   match column {
-    :name => ui.label(found.place(place).name)
-    :kind => ui.label(found.place(place).kind)
+    :name => look.wrap_if_cut([Run { text: name }], name_rows, () => ui.label(name))
+    :kind => ui.label(kind)
     :there => ui.label(look.meters(found.planner.length(junction, :away)), align: :right)
     :back => ui.label(look.meters(found.planner.length(junction, :toward)), align: :right)
     :flag => if found.is_flagged(place) { ui.label(" ! elevator risk", style: look.warning) }

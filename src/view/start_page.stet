@@ -1,6 +1,8 @@
 // The page on which she picks where her trips begin and end.
 import extra/term_ui as ui
+import extra/tui { Run }
 import ../app { App }
+import ../starts { Starts }
 import ./look
 
 pub fn show(edit state: App) {
@@ -9,21 +11,20 @@ pub fn show(edit state: App) {
     is_entered = look.find_box(query, "a junction or a place", typed => state.starts.narrow(typed))
     ui.separator()
     if state.starts.count() == 0 { ui.text("No junction or place matches.") }
-    state.starts.selected = ui.list(
-      "starts",
-      state.starts.count(),
-      state.starts.selected,
-      takes_focus: false,
-      row => {
-        start = state.starts.get(row) else panic("the list only draws rows that it has")
-        ui.row(gap: 2, () => {
-          ui.label(start.name)
-          ui.label(start.detail, style: look.muted)
-        })
-      },
-    )
+    ui.with_size((_, rows) => start_list(edit state.starts, rows))
     if is_entered { state.pick_start() }
   })
 
   look.key_line([("↑↓", "choose"), ("Enter", "start here")], has_pages: state.stage is :guiding(_))
+}
+
+fn start_list(edit starts: Starts, rows: Size) {
+  starts.selected = ui.list("starts", starts.count(), starts.selected, takes_focus: false, row => {
+    start = starts.get(row) else panic("the list only draws rows that it has")
+    parts = [Run { text: "{start.name}  " }, Run { text: start.detail, style: look.muted }]
+    look.wrap_if_cut(parts, if row == starts.selected { rows } else { 1 }, () => ui.row(gap: 2, () => {
+      ui.label(start.name)
+      ui.label(start.detail, style: look.muted)
+    }))
+  })
 }
