@@ -42,8 +42,12 @@
   short for a column of its own colors the nearest ground after it, or else before it. Each ride has
   one column, if there's room.
 - On a screen of 30x12 or more, every list has room for a row, and she can scroll through all of a
-  trip. The notes under a list are cut short first. Names wrap, except in titles and in the lists of
-  places and starts. On a narrow screen, routes and panels go one above the other.
+  trip. The notes under a list are cut short first. On a narrow screen, routes and panels go one
+  above the other.
+- Names wrap, except in the heading, in titles and in the lists of places and starts. In those lists
+  the selected row wraps, as far as the list has room, but a place doesn't on a narrow screen. From
+  80x24 up, that shows all of a name of up to 100 characters, and of a start's junction.
+- If an opened place's title cuts its name, the whole name comes after the warnings.
 - Losing an elevator means losing all its stops. Names that differ only in case, accents or spacing
   are one elevator, but junctions' names have to match exactly.
 - A sidewalk that's listed more than once counts once, and is shown by the name in its first row. A

@@ -36,6 +36,10 @@ Tab and Shift-Tab go through the pages, ↑ and ↓ choose a row, and Ctrl-Q qui
 | Elevators | Space closes or reopens one. → moves to the places that dropped off, and ← back. |
 | Start | Type to find a junction or a place, and Enter to start there. |
 
+If a name is cut short in a list, choose its row, and on a screen of 80x24 or more it wraps to show
+up to 100 characters. From 30x12 up, an opened place has its whole name, though you may have to
+scroll.
+
 ## A city's files
 A city is a folder of CSV files in UTF-8, each with a header. A junction is any name that's used in
 `from` or `to`.
@@ -99,7 +103,7 @@ For those, random towns are written to files and loaded, and her limits, start a
 changed by keys. After each change, the heading, the limits, the list, the dropped places and an
 opened trip's warnings, figures and steps are compared with a separate model. Those towns have six
 junctions and up to three elevators. The drawn profiles are only tested on examples, and small
-screens on the sample city.
+screens on the sample city. That a long name can be read is tested on random names and sizes.
 
 In a city of 100,000 junctions, 50,000 places and 100 elevators, a change of limits or a closure
 takes about 0.3 s, and a typed letter about 10 ms.

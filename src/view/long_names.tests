@@ -166,3 +166,14 @@ test "an opened place's name is repeated just when its title has cut it" {
   her.session.resize((columns, 24))
   expect panel_rows(her.types("\r")).count(row => row.contains("Pastelaria")) == count
 }
+
+test "tabs don't hide the end of a name, wherever they fall" {
+  name = "{"a".repeat(each(1..9))}\t{"b".repeat(each(5..25))}\tZ"
+  var streets = City.new()
+  streets.add_place(Place { name, kind: "cafe", junction: streets.add_junction("Home") })
+  var her = User.new(streets: streets)
+  expect her.types("\r\r").contains("Z")
+  her.session.resize((30, 12))
+  _ = her.types("\r")
+  expect her.types(down).contains("Z")
+}

@@ -31,7 +31,8 @@ pub fn notes(shared_rows: Size, children: fn()) {
   })
 }
 
-// Calls `one_row` to draw a name, unless that would cut it and it may have more rows. Then it wraps.
+// Calls `one_row` to draw a name, unless that would cut it and it may have more rows. Then it
+// wraps.
 pub fn wrap_if_cut(parts: [Run], max_rows: Size, one_row: fn()) {
   if max_rows <= 1 { return one_row() }
   ui.with_size(height: :fit, (width, _) => {
@@ -43,7 +44,9 @@ pub fn wrap_if_cut(parts: [Run], max_rows: Size, one_row: fn()) {
 }
 
 // A cell of a file may have tabs and line breaks, which would take rows that the letters need.
-fn one_line(text: Str) -> Text { unicode.split_where(text, letter => letter.is_space()).join(" ") }
+pub fn one_line(text: Str) -> Text {
+  unicode.split_where(text, letter => letter.is_space()).join(" ")
+}
 
 // A line of keys, each with what it does.
 pub fn key_line(keys: [(Str, Str)], has_pages: Bool = true) {

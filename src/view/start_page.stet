@@ -22,9 +22,13 @@ fn start_list(edit starts: Starts, rows: Size) {
   starts.selected = ui.list("starts", starts.count(), starts.selected, takes_focus: false, row => {
     start = starts.get(row) else panic("the list only draws rows that it has")
     parts = [Run { text: "{start.name}  " }, Run { text: start.detail, style: look.muted }]
-    look.wrap_if_cut(parts, if row == starts.selected { rows } else { 1 }, () => ui.row(gap: 2, () => {
-      ui.label(start.name)
-      ui.label(start.detail, style: look.muted)
-    }))
+    look.wrap_if_cut(
+      parts,
+      if row == starts.selected { rows } else { 1 },
+      () => ui.row(gap: 2, () => {
+        ui.label(start.name)
+        ui.label(start.detail, style: look.muted)
+      }),
+    )
   })
 }

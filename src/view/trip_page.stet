@@ -1,7 +1,8 @@
 // The page for one place: the route there and the route back. It all scrolls together, so that no
 // part can leave another without room.
 import extra/term_ui as ui
-import ../city { City, Leg }
+import extra/tui
+import ../city { City, Leg, Place }
 import ../directions { Effort, Step }
 import ../heights { Profile }
 import ../outing { Outing }
@@ -17,8 +18,8 @@ pub fn show(edit state: Outing) {
   place = streets.places[visit.place]
   there = visit.trip.there.map(leg => streets.legs[leg])
   back = visit.trip.back.map(leg => streets.legs[leg])
-  ui.panel("{place.name} · {place.kind}", height: :fill, padding: (1, 0), () => {
-    if there.is_empty() { return ui.text("It's right where you start.") }
+  ui.panel(title_of(place), height: :fill, padding: (1, 0), () => {
+    if there.is_empty() { return ui.with_size((width, _) => no_routes(place, width)) }
     (outward, homeward) = (Profile.leaving(there), Profile.returning(back))
     scale = Scale.new(outward, homeward)
     limits = state.guide.conditions().limits
@@ -27,7 +28,10 @@ pub fn show(edit state: Outing) {
       ui.scroll_list("trip", rows.size, row => ui.row(gap: 3, () => {
         for part in rows[row] {
           ui.column(width: :fill, () => match part {
-            :verdict => warnings(streets.value, visit.trip.risks)
+            :verdict => {
+              warnings(streets.value, visit.trip.risks)
+              if is_name_cut(place, width) { whole_name(place) }
+            }
             :rule => ui.separator()
             :heading(title, effort) => heading(title, effort)
             :profile(profile) => chart.show(profile, scale, limits, (height / 3).clamp(3, 10))
@@ -41,6 +45,29 @@ pub fn show(edit state: Outing) {
 
   look.key_line([("↑↓", "scroll"), ("Esc", "back to the list")])
   if ui.is_pressed(:escape) { state.close_visit() }
+}
+
+// A tab's width depends on where it's drawn, so it could push the title over the panel's edge.
+fn title_of(place: Place) -> Text { "{place.name} · {place.kind}".replace("\t", " ") }
+
+// The panel's title has as many columns as what's inside the panel.
+fn is_name_cut(place: Place, width: Size) -> Bool {
+  not tui.truncate(title_of(place), width).starts_with(place.name.replace("\t", " "))
+}
+
+// This goes under the verdict, so that a long name can't push a warning out of sight.
+fn whole_name(place: Place) {
+  ui.separator()
+  ui.text(look.one_line(place.name), style: look.strong)
+}
+
+fn no_routes(place: Place, width: Size) {
+  verdict = "It's right where you start."
+  if not is_name_cut(place, width) { return ui.text(verdict) }
+  ui.scroll("name", () => {
+    ui.text(verdict)
+    whole_name(place)
+  })
 }
 
 // What's shown of one route.
