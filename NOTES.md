@@ -1,18 +1,7 @@
 # Notes
 
 ## Open questions about the spec
-- **Where is she when an elevator is lost?** The spec flags a trip if losing one elevator "would
-  leave her with no way back". That could mean only at the place. But she can also roll down to an
-  elevator, find it broken, and be unable to climb out. So any point of either route counts.
-- **Does a stop that she only rides past count?** It does. If an elevator's rows are street to
-  mezzanine and mezzanine to top, and the mezzanine has no other exit, a trip to the top is flagged
-  even if she could roll home from the top. With a row from street to top, it isn't. Leaving such
-  stops out would flag fewer trips, but assumes that a failing elevator never lets her out there.
-- **What about a surface or a curb that isn't recorded?** The spec only speaks of slopes. A segment
-  with any of these missing can't be shown to respect her limits, so it's never used.
-- **Are her limits about steepness, or about total height?** They're taken as the steepest slope
-  and the highest curb, each up and down, and the surfaces that she accepts. There's no limit on a
-  trip's length or its total climb.
+None.
 
 ## Rules that must always hold
 1. A place is on my list only if I can get there and get back within all my limits.
@@ -30,6 +19,11 @@
   and the first page after that is her limits.
 - The limits begin at slopes of 5%, curbs of 2 cm, and asphalt, concrete and paving. A figure that
   equals a limit is within it. Steps are never used.
+- Her limits are on the steepest slope and the highest curb, each up and down, and on surfaces.
+  There's none on a trip's length or its total climb.
+- A segment whose surface or either curb isn't recorded is never used.
+- Being stranded at any point of either route flags a trip, and not just at the place. That includes
+  an elevator's stop that she only rides past.
 - Nothing is saved, so limits and closures last until she quits.
 - She's given the shortest route on which no one elevator could strand her, even if a risky one is
   shorter. If a direction has no such route, she's given its shortest.
