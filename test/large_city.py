@@ -12,7 +12,7 @@ import subprocess
 import termios
 import time
 
-SIDE, ELEVATORS = 320, 100
+SIDE, ELEVATORS, ALLEYS = 320, 100, 100_000
 
 
 def write(name, header, rows):
@@ -26,7 +26,10 @@ write(
     "segments",
     "name,from,to,length_m,slope_percent,surface,curb_up_cm,curb_down_cm",
     [f"Street {y},{x - 1}/{y},{x}/{y},50,2,paving,1,1" for x, y in corners if x > 0]
-    + [f"Avenue {x},{x}/{y - 1},{x}/{y},50,-3,paving,1,1" for x, y in corners if y > 0],
+    + [f"Avenue {x},{x}/{y - 1},{x}/{y},50,-3,paving,1,1" for x, y in corners if y > 0]
+    # These would take minutes to load if each were compared with all the others.
+    + [f"Alley {n},0/0,1/0,60,2,paving,1,1" for n in range(ALLEYS)]
+    + [f"ALLEY {n},1/0,0/0,60,-2,paving,1,1" for n in range(ALLEYS)],
 )
 write(
     "elevators",
