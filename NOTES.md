@@ -13,6 +13,10 @@ None.
 7. What I see always follows the limits, the start and the closures that I have now.
 8. If my file gives one sidewalk two different descriptions, I'm never shown a place or a route from
    it, whatever the order or direction of its rows.
+9. I'm never given a trip that climbs more than my limit, and no place that I could visit within it
+   is left off.
+10. On a trip with no flag, wherever one elevator fails, I can get home without the whole outing
+    going over my limit.
 
 ## Other rules
 - A trip begins and ends at the start that she picks. No place is listed until she has picked one,
@@ -20,14 +24,33 @@ None.
 - The limits begin at slopes of 5%, curbs of 2 cm, and asphalt, concrete and paving. A figure that
   equals a limit is within it. Steps are never used.
 - Her limits are on the steepest slope and the highest curb, each up and down, and on surfaces.
-  There's none on a trip's length or its total climb.
+  There's none on a trip's length.
+- She may also limit a trip's climbing, there and back together. That limit begins off, first comes
+  on at 20 m, and keeps its figure while it's off. While it's on, it comes first in the heading.
+- Climbing is length times slope, added up over the uphill sidewalks. Going down gives nothing back,
+  and a ride counts for nothing. It's compared exactly, and each figure is rounded up to a tenth by
+  itself, so there and back may seem to add up to more than the whole.
+- A place has "no way there" if no route there is within her limits even by itself. Any other that's
+  left out has "no way back".
 - A segment whose surface or either curb isn't recorded is never used.
-- Being stranded at any point of either route flags a trip, and not just at the place. That includes
-  an elevator's stop that she only rides past.
+- Losing an elevator strands her at a junction if there's no way to the start without it, or if what
+  she has climbed so far, plus the least climbing of any such way, is over her limit.
+- A trip is safe if no one elevator could strand her at any point of either route, and not just at
+  the place. That includes an elevator's stop that she only rides past. A place is flagged if no
+  safe trip to it is within her limits.
+- A warning names the place's own junction if she'd be stranded there. If only the limit on climbing
+  bars the way home, it gives the least that the trip's climbing would come to. If she passes that
+  junction twice, the figure is for the first time that she'd be stranded there.
 - Nothing is saved, so limits and closures last until she quits.
 - She's given the shortest route on which no one elevator could strand her, even if a risky one is
-  shorter. If a direction has no such route, she's given its shortest.
-- The list has the shortest round trip first. A ride counts as the height that it covers.
+  shorter. If a direction has no such route, she's given its shortest. Those two are chosen without
+  the limit on climbing. She keeps them if together they fit it, and are safe or the place is
+  flagged anyway. Otherwise she's given two that fit, and that are safe unless the place is flagged.
+  Neither passes a junction twice.
+- The list is in order of the round trips that she's given, shortest first. A ride counts as the
+  height that it covers.
+- An opened trip shows its climbing there, back and in all, whether the limit is on or off. A place
+  right at the start has no routes, and so no figures.
 - Typing keeps the places whose name or kind has every typed word, whatever the case or accents.
   The list says how many matches were left out, and why. On the Start page, a name that's typed in
   full comes first.
