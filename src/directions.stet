@@ -1,6 +1,6 @@
 // Describes a route in steps: one for each street that she follows, and each elevator she rides.
 import ./city { Leg }
-import ./ways { Amount, Tenths, Way }
+import ./ways { Amount, Climbing, Tenths, Way }
 
 // What some legs ask of her.
 pub data Effort {
@@ -28,6 +28,12 @@ pub fn effort(route: [Leg]) -> Effort {
   var total = Effort {}
   for leg in route { total.add(leg.way) }
   total
+}
+
+pub fn climbing(route: [Leg]) -> Climbing {
+  route.sum(
+    leg => leg.way.climbing() else panic("a route has no sidewalk with an unrecorded slope")
+  )
 }
 
 pub fn steps(route: [Leg]) -> List<Step> {

@@ -16,3 +16,13 @@ test "an elevator is one step, however many stops she passes" {
 }
 
 test "an empty route has no steps" { expect steps([]).is_empty() and effort([]) == Effort {} }
+
+test "going down gives no climbing back, and a ride counts for nothing" {
+  route = [
+    street("Up", 200, 5),
+    street("Down", 100, -4),
+    ride("Lift", 30),
+    street("Ramp", 0.1, 0.1),
+  ]
+  expect climbing(route) == 100_001 and climbing([]) == 0
+}

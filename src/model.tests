@@ -41,6 +41,15 @@ fn roll(street: Street, is_forward: Bool, her: Traveler) -> Means? {
   :rolling(slope, max(up, down))
 }
 
+// In tenths of a percent of a meter, which are millimeters.
+pub fn climbing(route: [Move]) -> Int {
+  route.sum(move => if move.by is :rolling(slope, _) and slope > 0 {
+    move.length * slope
+  } else {
+    0
+  })
+}
+
 fn shortest(usable: [Move], from: Junction, to: Junction) -> Int? {
   var best: List<Int?> = List.filled(junction_count, none)
   best[from] = 0

@@ -11,6 +11,12 @@ pub type Amount = Tenths where 0 <= it <= max_measure
 // A slope in percent or a rise in meters. It's negative on the way down.
 pub type Change = Tenths where -max_measure <= it <= max_measure
 
+// The height that she pushes herself up, in tenths of a millimeter. That's a tenth of a percent of
+// a tenth of a meter, so sums of it are exact.
+pub type Climbing = Int where it >= 0
+
+pub const climbing_per_tenth = 1000
+
 pub type Surface = asphalt | concrete | paving | calcada | cobbles | gravel | steps
 
 // Whatever nobody has recorded is none.
@@ -68,6 +74,15 @@ pub fn Way.length(self) -> Amount {
   match self {
     :sidewalk(sidewalk) => sidewalk.length
     :ride(ride) => ride.rise.abs()
+  }
+}
+
+// Going down gives nothing back, and a ride counts for nothing. This is none if nobody has measured
+// the slope.
+pub fn Way.climbing(self) -> Climbing? {
+  match self {
+    :sidewalk(sidewalk) => sidewalk.length.units * max((try sidewalk.slope).units, 0)
+    :ride(_) => 0
   }
 }
 

@@ -2,7 +2,7 @@
 import unicode
 import extra/term_ui as ui
 import extra/tui { Run, Style }
-import ../ways { Tenths }
+import ../ways { Climbing, Tenths }
 
 pub const plain = Style {}
 pub const strong = Style { bold: true }
@@ -14,6 +14,13 @@ pub const elevator = Style { color: :cyan }
 pub fn meters(length: Tenths) -> Text { "{length.to_int(:half_up).with_commas()} m" }
 
 expect meters(1_249.5) == "1,250 m" and meters(0.4) == "0 m"
+
+// Rounds up to a tenth, so that nothing looks easier than it is.
+pub fn climbed(climbing: Climbing) -> Text {
+  "{Tenths.units(climbing.ceil_div(ways.climbing_per_tenth)).text().with_commas()} m"
+}
+
+expect climbed(0) == "0.0 m" and climbed(10_000) == "1.0 m" and climbed(10_001) == "1.1 m"
 
 pub fn places(count: Size) -> Text { count.with_noun("place", "places") }
 

@@ -8,9 +8,16 @@ import ../heights { Profile }
 import ../outing { Outing }
 import ../trips { Risk }
 import ./chart { Scale }
-import ./look { figure, meters }
+import ./look { climbed, figure, meters }
 
-type Part = verdict | rule | heading(Text, Effort) | profile(Profile) | step(Step) | blank
+type Part =
+  | verdict
+  | rule
+  | climbing
+  | heading(Text, Effort)
+  | profile(Profile)
+  | step(Step)
+  | blank
 
 pub fn show(edit state: Outing) {
   visit = state.visit else return
@@ -33,6 +40,7 @@ pub fn show(edit state: Outing) {
               if is_name_cut(place, width) { whole_name(place) }
             }
             :rule => ui.separator()
+            :climbing => climbing(there, back)
             :heading(title, effort) => heading(title, effort)
             :profile(profile) => chart.show(profile, scale, limits, (height / 3).clamp(3, 10))
             :step(step) => step_line(step)
@@ -83,9 +91,9 @@ fn section(title: Str, route: [Leg], profile: Profile) -> Section {
 
 // Returns the parts in each row. The routes are side by side if there's room.
 fn arrange(there: Section, back: Section, width: Size) -> List<List<Part>> {
-  var rows: List<List<Part>> = [[:verdict]]
+  var rows: List<List<Part>> = [[:verdict], [:rule], [:climbing]]
   if look.is_wide(width) {
-    rows.extend([[:rule], [there.heading, back.heading], [there.profile, back.profile], [:rule]])
+    rows.extend([[there.heading, back.heading], [there.profile, back.profile], [:rule]])
     for at in 0..max(there.steps.size, back.steps.size) {
       rows.push([there.steps.get(at) else :blank, back.steps.get(at) else :blank])
     }
@@ -105,6 +113,12 @@ fn warnings(streets: City, risks: [Risk]) {
     (elevator, junction) = (streets.elevators[risk.elevator], streets.junctions[risk.junction])
     ui.text("! If {elevator} fails, there's no way back from {junction}.", style: look.warning)
   }
+}
+
+fn climbing(there: [Leg], back: [Leg]) {
+  (outward, homeward) = (directions.climbing(there), directions.climbing(back))
+  in_all = climbed(outward + homeward)
+  ui.text("Climbing: {climbed(outward)} there, {climbed(homeward)} back, {in_all} in all")
 }
 
 fn heading(title: Str, effort: Effort) {

@@ -14,6 +14,11 @@ test "opening a place shows both routes, which needn't be the same" {
   expect shown.contains("You'd have a way back if any one elevator failed.")
 }
 
+test "a trip's climbing is added up exactly, and only then rounded up" {
+  expect line_with(at_rossio(Conditions {}).types("relic\r"), "Climbing:")
+    == "Climbing: 16.9 m there, 3.1 m back, 19.9 m in all"
+}
+
 test "a flagged trip names each elevator that could strand her" {
   shown = at_rossio(Conditions {}).types("muralhas\r")
   expect shown.contains("! If Elevador da Baixa fails, there's no way back from Castelo.")
@@ -50,7 +55,7 @@ test "a place that she couldn't get back from can't be opened" {
 
 test "both routes have a height profile, on one scale, with each elevator in it" {
   lines = at_rossio(Conditions {}).types("muralhas\r").lines().map(line => Text(line))
-  expect lines[8..14] == [
+  expect lines[9..15] == [
     "│ +59 m                     ↑▂▂▃▄▅▅▆▇█   +59 m █▇▆▅▅▄▃▂▂↓                    ┃ │",
     "│                           ↑█████████         █████████↓                    ┃ │",
     "│                           ↑█████████         █████████↓                    ┃ │",
@@ -77,7 +82,7 @@ fn around_the_hill(keys: Str) -> User {
 
 test "each route has its own profile, on a scale that holds both" {
   lines = around_the_hill("shop\r\rcafe\r").types("").lines().map(line => Text(line))
-  expect lines[7..13] == [
+  expect lines[8..14] == [
     "│  +9 m          ▁▂▄▅▆▇▇▅▃                +9 m                                 │",
     "│         ▁▂▃▄▆▇███████████▆▄▂                                                 │",
     "│       ▆▇█████████████████████▅▃▁                                       ▁▂▄▅  │",

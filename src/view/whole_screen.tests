@@ -329,14 +329,18 @@ fn Trial.describes(self, rows: [Text], there: [Move], back: [Move]) -> Bool {
 
   // The profiles are between the figures and the steps, and end with their lowest height.
   last_of_profiles = rows[rows.size - side_by_side.size - 1]
-  rows[warnings.size] == "There: {length(there)} m Back: {length(back)} m"
-    and rows[warnings.size + 1] == "{hardest(there)} {hardest(back)}"
+  climbing = "{climbed(there)} there, {climbed(back)} back, {climbed(there + back)} in all"
+  rows[warnings.size] == "Climbing: {climbing}"
+    and rows[warnings.size + 1] == "There: {length(there)} m Back: {length(back)} m"
+    and rows[warnings.size + 2] == "{hardest(there)} {hardest(back)}"
     and rows.last_items(side_by_side.size) == side_by_side
     and not last_of_profiles.contains("Link")
     and not last_of_profiles.contains("Elevator")
 }
 
 fn length(route: [Move]) -> Int { route.sum(move => move.length) }
+
+fn climbed(route: [Move]) -> Text { "{exact((model.climbing(route) + 99) / 100)} m" }
 
 fn hardest(route: [Move]) -> Text {
   curb = route.map(move => if move.by is :rolling(_, height) { height } else { 0 }).max() else 0
