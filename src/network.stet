@@ -29,6 +29,16 @@ pub fn Network.new() -> Network { Network {} }
 
 pub fn Network.node_count(self) -> Size { @nodes.size }
 
+// The edges that a search in that direction can follow from the node.
+pub fn Network.edges_at(self, node: Size, direction: Direction) -> [Size] {
+  require node < @node_count()
+
+  claim every id in result { id < @edges.size and near_end(@edges[id], direction) == node }
+  claim every id, edge in @edges { result.has(id) or near_end(edge, direction) != node }
+
+  if direction == :away { @nodes[node].leaving } else { @nodes[node].arriving }
+}
+
 pub fn Network.add_node(edit self) {
   claim @node_count() == (old self).node_count() + 1 and @edges == old @edges
 
@@ -69,7 +79,7 @@ pub fn Network.leads(self, open: [Bool], path: [Size], from: Size, to: Size) -> 
 }
 
 // Holds a path of any length, where a List has a limit.
-spec data AnyPath { ids: List<Size> }
+pub spec data AnyPath { ids: List<Size> }
 
 pub spec fn connects(edges: [Edge], open: [Bool], from: Int, to: Int) -> Bool {
   any path: AnyPath { is_path(edges, open, path.ids, from, to) }
@@ -190,11 +200,11 @@ fn Network.spread(
   reached
 }
 
-fn near_end(edge: Edge, direction: Direction) -> Size {
+pub fn near_end(edge: Edge, direction: Direction) -> Size {
   if direction == :away { edge.from } else { edge.to }
 }
 
-fn far_end(edge: Edge, direction: Direction) -> Size {
+pub fn far_end(edge: Edge, direction: Direction) -> Size {
   if direction == :away { edge.to } else { edge.from }
 }
 
