@@ -1,22 +1,79 @@
 // Where she can go and come back from.
 import ./city { City }
-import ./limits { Conditions, respects }
-import ./network { connects }
+import ./limits { Conditions, fits, respects }
+import ./network { AnyPath, Network, is_path }
+import ./tolls { Cost, Search, Toll, affords_round_trip }
 
 // A flag for each leg, which is set if it's within her limits.
 pub spec fn usable(city: City, conditions: Conditions) -> [Bool] {
   city.legs.map(leg => respects(leg.way, conditions))
 }
 
-// Whether there's any route between two junctions whose legs are all within her limits.
+// The sum of length times slope over the route's uphill sidewalks.
+pub spec fn climbing(city: City, route: [Size]) -> Int { route.sum(leg => climbing_of(city, leg)) }
+
+pub spec fn climbing_of(city: City, leg: Size) -> Int {
+  if leg < city.legs.size
+      and city.legs[leg].way is :sidewalk(sidewalk)
+      and sidewalk.slope is some(slope)
+      and slope > 0 {
+    sidewalk.length.units * slope.units
+  } else {
+    0
+  }
+}
+
+// Whether there's any route between two junctions that by itself is within all her limits.
 pub spec fn can_travel(city: City, conditions: Conditions, from: Int, to: Int) -> Bool {
-  connects(city.network.edges, usable(city, conditions), from, to)
+  any route: AnyPath {
+    is_path(city.network.edges, usable(city, conditions), route.ids, from, to)
+      and fits(conditions.limits, climbing(city, route.ids))
+  }
+}
+
+// Whether these routes lead to the junction and back, and together are within all her limits.
+pub spec fn is_round_trip(
+  city: City,
+  conditions: Conditions,
+  start: Int,
+  junction: Int,
+  there: [Size],
+  back: [Size],
+) -> Bool {
+  is_path(city.network.edges, usable(city, conditions), there, start, junction)
+    and is_path(city.network.edges, usable(city, conditions), back, junction, start)
+    and fits(conditions.limits, climbing(city, there + back))
+}
+
+pub spec fn has_round_trip(city: City, conditions: Conditions, start: Int, junction: Int) -> Bool {
+  any there: AnyPath {
+    any back: AnyPath {
+      is_round_trip(city, conditions, start, junction, there.ids, back.ids)
+    }
+  }
 }
 
 pub fn usable_legs(city: City, conditions: Conditions) -> List<Bool> {
   claim result == usable(city, conditions)
 
   city.legs.map(leg => conditions.allow(leg.way))
+}
+
+// Each leg's climbing, as a toll that asks for no more than it uses up. A leg with no recorded
+// slope is never usable, so no search reads its toll.
+pub fn climbing_tolls(city: City) -> List<Toll> {
+  claim are_climbing_tolls(result, city)
+
+  city.legs.map(leg => {
+    cost = leg.way.climbing() else 0
+    Toll { cost, need: cost }
+  })
+}
+
+pub spec fn are_climbing_tolls(found: [Toll], city: City) -> Bool {
+  found.size == city.legs.size and every leg, toll in found {
+    toll.cost == climbing_of(city, leg) and toll.need == toll.cost
+  }
 }
 
 pub type Reach = there_and_back | no_way_back | no_way_there
@@ -27,9 +84,7 @@ pub fn reach(city: City, conditions: Conditions, start: Size) -> List<Reach> {
 
   claim result.size == city.junctions.size
   claim every junction, found in result {
-    (found == :there_and_back)
-      == (can_travel(city, conditions, start, junction)
-        and can_travel(city, conditions, junction, start))
+    (found == :there_and_back) == has_round_trip(city, conditions, start, junction)
   }
 
   claim every junction, found in result {
@@ -37,9 +92,44 @@ pub fn reach(city: City, conditions: Conditions, start: Size) -> List<Reach> {
   }
 
   open = usable_legs(city, conditions)
+  if conditions.limits.budget() is some(budget) {
+    return reach_within(city.network, open, climbing_tolls(city), start, budget)
+  }
+
   there = city.network.reach(open, start, :away)
   back = city.network.reach(open, start, :toward)
   List.filled_by(there.size, junction => reach_of(there[junction], back[junction]))
+}
+
+// Like `reach`, when the way there and the way back have to pay their tolls from one budget.
+pub fn reach_within(
+  streets: Network,
+  open: [Bool],
+  charges: [Toll],
+  start: Size,
+  budget: Cost,
+) -> List<Reach> {
+  require open.size == streets.edges.size, charges.size == open.size, start < streets.node_count()
+
+  claim result.size == streets.node_count()
+  claim every junction, found in result {
+    (found == :there_and_back)
+      == affords_round_trip(streets.edges, open, charges, start, junction, budget)
+  }
+
+  claim every junction, found in result {
+    (found != :no_way_there) == any route: AnyPath {
+      is_path(streets.edges, open, route.ids, start, junction)
+        and tolls.need(charges, route.ids) <= budget
+    }
+  }
+
+  there = Search { root: start, direction: :away, budget }.prices(streets, open, charges)
+  back = Search { root: start, direction: :toward, budget }.prices(streets, open, charges)
+  List.filled_by(there.size, junction => {
+    spent = there[junction] else return Reach.no_way_there
+    reach_of(true, back[junction] is some(needed) and needed <= budget - spent)
+  })
 }
 
 table reach_of(can_get_there: Bool, can_get_back: Bool) -> Reach {

@@ -1,5 +1,7 @@
 import ./model
-import ./towns { Elevator, Link, any_traveler, hers, link, town }
+import ./towns {
+  Elevator, Link, Traveler, any_climber, any_hills, any_traveler, hers, hill, link, town,
+}
 
 test "an easy roll down isn't a trip if she can't climb back" {
   found =
@@ -21,6 +23,29 @@ test "a segment with no slope isn't used, in either direction" {
 
 test "what she can reach agrees with the model" (links: List<Link>, closed: List<Elevator>) {
   her = any_traveler(closed)
+  for junction, found in reach(town(links), her.conditions(), her.start) {
+    expect found == model.reach(links, her, junction)
+  }
+}
+
+fn reach_of_2(links: [Link], trip_climb: Int) -> Reach {
+  reach(town(links), Traveler { trip_climb }.conditions(), 0)[2]
+}
+
+test "the way there and the way back share her limit on climbing, and may equal it" {
+  (tenths, expected) =
+    each((140, Reach.there_and_back), (139, :no_way_back), (100, :no_way_back), (99, :no_way_there))
+  expect reach_of_2([hill(0, 1, 200, 50), hill(1, 2, 100, -40)], tenths) == expected
+}
+
+test "a long way round counts, if it climbs less" {
+  over_the_top = [hill(0, 1, 100, 50), hill(1, 2, 100, -50)]
+  expect reach_of_2(over_the_top, 0) == :no_way_there
+  expect reach_of_2(over_the_top + [link(0, 2, :flat, 255)], 0) == :there_and_back
+}
+
+test "what she can reach within a limit on climbing agrees with the model" (_run: u64) {
+  (links, her) = (any_hills(), any_climber())
   for junction, found in reach(town(links), her.conditions(), her.start) {
     expect found == model.reach(links, her, junction)
   }

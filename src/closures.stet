@@ -1,5 +1,5 @@
 // What the closed elevators cost her.
-import ./access { can_travel }
+import ./access { has_round_trip }
 import ./guide { can_visit }
 import ./limits { Conditions }
 import ./survey { Survey }
@@ -9,9 +9,7 @@ pub spec fn is_dropped(found: Survey, place: Size) -> Bool {
   if place >= found.city.places.size { return false }
   junction = found.city.places[place].junction
   all_open = Conditions { limits: found.conditions.limits, closed: [] }
-  can_travel(found.city.value, all_open, found.start, junction)
-    and can_travel(found.city.value, all_open, junction, found.start)
-    and not can_visit(found, place)
+  has_round_trip(found.city.value, all_open, found.start, junction) and not can_visit(found, place)
 }
 
 pub fn dropped(found: Survey) -> List<Size> {

@@ -24,14 +24,13 @@ pub type Guide {
     every place in 0..@index.keys.size { @matches.has(place) }
   }
 
-// Whether there's a route to the place and a route back, each within all her limits.
+// Whether there's a route to the place and a route back that together are within all her limits.
 pub spec fn can_visit(found: Survey, place: Size) -> Bool {
   place < found.city.places.size and has_round_trip(found, found.city.places[place].junction)
 }
 
 spec fn has_round_trip(found: Survey, junction: Int) -> Bool {
-  can_travel(found.city.value, found.conditions, found.start, junction)
-    and can_travel(found.city.value, found.conditions, junction, found.start)
+  access.has_round_trip(found.city.value, found.conditions, found.start, junction)
 }
 
 pub fn Guide.new(streets: Frozen<City>, conditions: Conditions, start: Size) -> Guide {
@@ -96,7 +95,7 @@ pub fn Guide.reach(self, place: Size) -> Reach {
   spec found = @planner.survey
   spec junction = found.city.places[place].junction
   spec can_get_there = can_travel(found.city.value, found.conditions, found.start, junction)
-  spec can_get_back = can_travel(found.city.value, found.conditions, junction, found.start)
+  spec can_get_back = has_round_trip(found, junction)
   claim match result {
     :there_and_back => can_get_there and can_get_back
     :no_way_back => can_get_there and not can_get_back

@@ -1,5 +1,5 @@
 // Her limits, and the one rule that says whether she can use a way.
-import ./ways { Amount, Sidewalk, Surface, Tenths, Way }
+import ./ways { Amount, Climbing, Sidewalk, Surface, Tenths, Way }
 
 // The defaults are cautious, and she's asked to review them before she sees any place.
 pub data Limits {
@@ -7,13 +7,16 @@ pub data Limits {
   descent: Amount = 5,
   curb_up: Amount = 2,
   curb_down: Amount = 2,
+  // The most climbing in a trip, in meters. The figure is kept while the limit is off.
+  trip_climb: Amount = 20,
+  is_trip_climb_on: Bool = false,
   surfaces: List<Surface> = [:asphalt, :concrete, :paving],
 }
 
 // All that decides where she can go. `closed` has positions in the city's list of elevators.
 pub data Conditions { limits: Limits = Limits {}, closed: List<Size> = [] }
 
-// The meaning of "within her limits" in every claim.
+// The meaning of "within her limits" in every claim, for one way. `fits` has it for a whole trip.
 pub spec fn respects(way: Way, conditions: Conditions) -> Bool {
   limits = conditions.limits
   match way {
@@ -55,6 +58,16 @@ fn Limits.allow(self, sidewalk: Sidewalk) -> Bool {
     and curb_down <= @curb_down
     and surface != :steps
     and @surfaces.has(surface)
+}
+
+// Whether a trip may climb this much. A meter is 10,000 of Climbing's units.
+pub spec fn fits(limits: Limits, climbing: Int) -> Bool {
+  not limits.is_trip_climb_on or climbing * 10 <= limits.trip_climb.units * 10_000
+}
+
+// The most that a trip may climb, or none if that limit is off.
+pub fn Limits.budget(self) -> Climbing? {
+  if @is_trip_climb_on { @trip_climb.units * ways.climbing_per_tenth } else { none }
 }
 
 // The limits that are numbers.

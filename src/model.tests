@@ -63,10 +63,20 @@ fn shortest(usable: [Move], from: Junction, to: Junction) -> Int? {
   best[to]
 }
 
+fn fits(her: Traveler, millimeters: Int) -> Bool {
+  her.trip_climb is not some(tenths) or millimeters <= tenths * 100
+}
+
+fn least_climbing(usable: [Move], from: Junction, to: Junction) -> Int? {
+  shortest(usable.map(move => Move { ..move, length: climbing([move]) }), from, to)
+}
+
 pub fn reach(links: [Link], her: Traveler, junction: Junction) -> Reach {
   usable = moves(links, her)
-  if shortest(usable, her.start, junction) is none { return :no_way_there }
-  if shortest(usable, junction, her.start) is none { :no_way_back } else { :there_and_back }
+  there = least_climbing(usable, her.start, junction) else return :no_way_there
+  if not fits(her, there) { return :no_way_there }
+  back = least_climbing(usable, junction, her.start) else return :no_way_back
+  if fits(her, there + back) { :there_and_back } else { :no_way_back }
 }
 
 // Whether she'd have no way back from the junction, if she had to close that elevator too.

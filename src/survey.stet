@@ -3,7 +3,7 @@
 // A junction is *secure* if she'd have a way back from it whichever one elevator was lost. A trip
 // is flagged unless she can go and return by secure junctions alone. It isn't enough to look at the
 // destination, since she may only learn that an elevator is broken after rolling down to it.
-import ./access { Reach, can_travel, usable }
+import ./access { Reach, can_travel, has_round_trip, usable }
 import ./city { City }
 import ./limits { Conditions, respects }
 import ./network { connects }
@@ -22,9 +22,7 @@ pub type Survey {
   claim @start < @city.junctions.size
   claim @reach.size == @city.junctions.size and @has_secure_trip.size == @city.junctions.size
   claim every junction, found in @reach {
-    (found == :there_and_back)
-      == (can_travel(@city.value, @conditions, @start, junction)
-        and can_travel(@city.value, @conditions, junction, @start))
+    (found == :there_and_back) == has_round_trip(@city.value, @conditions, @start, junction)
   }
 
   claim every junction, found in @reach {
@@ -152,9 +150,7 @@ fn without(city: City, open: [Bool], rides: [Size], lost: Size) -> List<Bool> {
 pub fn Survey.is_reachable(self, junction: Size) -> Bool {
   require junction < @city.junctions.size
 
-  claim result
-    == (can_travel(@city.value, @conditions, @start, junction)
-      and can_travel(@city.value, @conditions, junction, @start))
+  claim result == has_round_trip(@city.value, @conditions, @start, junction)
 
   @reach[junction] == :there_and_back
 }

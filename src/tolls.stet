@@ -129,6 +129,24 @@ pub fn Search.lower_prices(
   @settle(streets, open, tolls, known, waiting)
 }
 
+// Whether one budget is enough for some path from the root to the node, and then some path back.
+pub spec fn affords_round_trip(
+  edges: [Edge],
+  open: [Bool],
+  tolls: [Toll],
+  root: Int,
+  node: Int,
+  budget: Int,
+) -> Bool {
+  any there: AnyPath {
+    any back: AnyPath {
+      is_path(edges, open, there.ids, root, node)
+        and is_path(edges, open, back.ids, node, root)
+        and need(tolls, there.ids + back.ids) <= budget
+    }
+  }
+}
+
 data Offer { node: Size, price: Cost }
 
 fn is_cheaper(a: Offer, b: Offer) -> Bool { a.price < b.price }

@@ -49,6 +49,7 @@ pub data Traveler {
   descent: Int = 90,
   curb_up: Int = 20,
   curb_down: Int = 20,
+  trip_climb: Int? = none,
   surfaces: List<Surface> = [:asphalt, :concrete, :paving],
   closed: List<Elevator> = [],
 }
@@ -66,6 +67,34 @@ pub fn any_traveler(closed: [Elevator] = []) -> Traveler {
   }
 }
 
+// A town in which a limit on climbing matters: most streets are usable both ways, and each climbs
+// a few tenths of a meter, so that sums often equal a limit. Some climb a little more than that.
+pub fn any_hills() -> List<Link> {
+  List.filled_by(sim.one_of([8, 6, 10]), _ => {
+    kind: Kind = match Sim.below(10) {
+      0..=2 => :lift(sim.one_of([0, 1, 2]))
+      3 => :steep_down
+      else => :street(Street { slope: sim.one_of([0, 10, 20, 50, 51]) })
+    }
+
+    (from, to) = (Sim.below(junction_count), Sim.below(junction_count))
+    link(from, to, kind, sim.one_of([10, 20, 30, 50, 0]))
+  })
+}
+
+// She limits her climbing to about what a trip in such a town takes.
+pub fn any_climber() -> Traveler {
+  Traveler {
+    start: Sim.below(junction_count),
+    trip_climb: Sim.below(sim.one_of([12, 40])),
+    closed: if Sim.below(3) == 2 { [0] } else { [] },
+  }
+}
+
+pub fn hill(from: Junction, to: Junction, length: u8, tenths: Slope) -> Link {
+  link(from, to, :street(Street { slope: tenths }), length)
+}
+
 pub fn Traveler.conditions(self) -> Conditions {
   Conditions {
     limits: Limits {
@@ -73,6 +102,8 @@ pub fn Traveler.conditions(self) -> Conditions {
       descent: Tenths.units(@descent),
       curb_up: Tenths.units(@curb_up),
       curb_down: Tenths.units(@curb_down),
+      trip_climb: Tenths.units(@trip_climb else 200),
+      is_trip_climb_on: @trip_climb is not none,
       surfaces: @surfaces,
     },
     closed: @closed.map(elevator => Size(elevator)),
