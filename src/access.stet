@@ -1,7 +1,7 @@
 // Where she can go and come back from.
 import ./city { City }
 import ./limits { Conditions, fits, respects }
-import ./network { AnyPath, Network, is_path }
+import ./network { AnyPath, Network, connects, is_path }
 import ./tolls { Cost, Search, Toll, affords_round_trip }
 
 // A flag for each leg, which is set if it's within her limits.
@@ -96,12 +96,30 @@ pub fn reach(city: City, conditions: Conditions, start: Size) -> List<Reach> {
     return reach_within(city.network, open, climbing_tolls(city), start, budget)
   }
 
-  there = city.network.reach(open, start, :away)
-  back = city.network.reach(open, start, :toward)
+  reach_along(city.network, open, start)
+}
+
+// Like `reach`, along the open legs, with no limit on a whole trip.
+pub fn reach_along(streets: Network, open: [Bool], start: Size) -> List<Reach> {
+  require open.size == streets.edges.size, start < streets.node_count()
+
+  claim result.size == streets.node_count()
+  claim every junction, found in result {
+    (found == :there_and_back)
+      == (connects(streets.edges, open, start, junction)
+        and connects(streets.edges, open, junction, start))
+  }
+
+  claim every junction, found in result {
+    (found != :no_way_there) == connects(streets.edges, open, start, junction)
+  }
+
+  there = streets.reach(open, start, :away)
+  back = streets.reach(open, start, :toward)
   List.filled_by(there.size, junction => reach_of(there[junction], back[junction]))
 }
 
-// Like `reach`, when the way there and the way back have to pay their tolls from one budget.
+// Like `reach_along`, when the way there and the way back have to pay their tolls from one budget.
 pub fn reach_within(
   streets: Network,
   open: [Bool],

@@ -56,5 +56,18 @@ pub fn City.add_place(edit self, take place: Place) {
   @places.push(place)
 }
 
+// The numbers of the legs that are rides.
+pub fn City.rides(self) -> List<Size> {
+  claim every id in result { id < @legs.size }
+  claim every id, leg in @legs { result.has(id) or leg.way is not :ride(_) }
+
+  var rides = List<Size>()
+  for id, leg in @legs {
+    if leg.way is :ride(_) { rides.push(id) }
+  }
+
+  rides
+}
+
 // Counts the segments that lack a figure. Each is two legs.
 pub fn City.unrecorded_count(self) -> Size { @legs.count(leg => leg.way.lacks_a_figure()) / 2 }

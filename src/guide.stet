@@ -4,7 +4,7 @@ import ./access { Reach, can_travel }
 import ./city { City, Place }
 import ./limits { Conditions }
 import ./search { Index }
-import ./survey { Survey, has_secure_trip }
+import ./survey { Survey }
 import ./trips { Planner }
 
 // The large parts are Frozen, because the interface copies its state for each key.
@@ -31,6 +31,10 @@ pub spec fn can_visit(found: Survey, place: Size) -> Bool {
 
 spec fn has_round_trip(found: Survey, junction: Int) -> Bool {
   access.has_round_trip(found.city.value, found.conditions, found.start, junction)
+}
+
+pub spec fn has_safe_trip(found: Survey, junction: Int) -> Bool {
+  survey.has_safe_trip(found.city.value, found.conditions, found.start, junction)
 }
 
 pub fn Guide.new(streets: Frozen<City>, conditions: Conditions, start: Size) -> Guide {
@@ -110,7 +114,7 @@ pub fn Guide.is_flagged(self, place: Size) -> Bool {
 
   spec found = @planner.survey
   spec junction = found.city.places[place].junction
-  claim result == not has_secure_trip(found, junction)
+  claim result == not has_safe_trip(found, junction)
 
   // With no flag, she could mark any one more elevator as closed, and still get back from there.
   claim result or every lost in 0..found.city.elevators.size {
@@ -137,7 +141,7 @@ pub fn Guide.reachable_count(self) -> Size {
 pub fn Guide.flagged_count(self) -> Size {
   claim result == @planner.survey.city.places.count(
     place => has_round_trip(@planner.survey, place.junction)
-      and not has_secure_trip(@planner.survey, place.junction)
+      and not has_safe_trip(@planner.survey, place.junction)
   )
 
   found = @planner.survey

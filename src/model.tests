@@ -3,6 +3,8 @@
 import ./access { Reach }
 import ./towns { Elevator, Junction, Link, Street, Traveler, elevator_count, junction_count }
 
+const elevators: List<Elevator> = [0, 1, 2]
+
 // A link that she can use, as she meets it in one direction. `number` is its place among the links.
 pub data Move { number: Size, from: Junction, to: Junction, length: Int, by: Means }
 
@@ -79,18 +81,18 @@ pub fn reach(links: [Link], her: Traveler, junction: Junction) -> Reach {
   if fits(her, there + back) { :there_and_back } else { :no_way_back }
 }
 
-// Whether she'd have no way back from the junction, if she had to close that elevator too.
-pub fn is_stranded(links: [Link], her: Traveler, junction: Junction, lost: Elevator) -> Bool {
+// Whether she'd have no way at all from the junction, if she had to close that elevator too.
+pub fn is_cut_off(links: [Link], her: Traveler, junction: Junction, lost: Elevator) -> Bool {
   shortest(moves(links, Traveler { ..her, closed: her.closed + [lost] }), junction, her.start)
     is none
 }
 
-// The moves that never take her to a junction at which one elevator could strand her.
+// The moves that never take her to a junction at which one elevator could cut her off.
 fn secure_moves(links: [Link], her: Traveler) -> List<Move> {
   var secure = moves(links, her)
   for junction in 0..junction_count {
     for lost in 0..elevator_count {
-      if is_stranded(links, her, junction, lost) {
+      if is_cut_off(links, her, junction, lost) {
         secure.retain(move => move.from != junction and move.to != junction)
       }
     }
@@ -100,37 +102,84 @@ fn secure_moves(links: [Link], her: Traveler) -> List<Move> {
 }
 
 // What she should be told about the trips from her start.
-pub type Plan { start: Junction, usable: List<Move>, secure: List<Move> }
+pub type Plan {
+  her: Traveler,
+  pub usable: List<Move>,
+  secure: List<Move>,
+  // For each elevator, the least climbing from each junction to the start without it.
+  climbs_home: List<List<Int?>>,
+}
 
 pub fn Plan.new(links: [Link], her: Traveler) -> Plan {
-  Plan { start: her.start, usable: moves(links, her), secure: secure_moves(links, her) }
+  climbs_home = List.filled_by(elevator_count, lost => {
+    remaining = moves(links, Traveler { ..her, closed: her.closed + [lost] })
+    List.filled_by(junction_count, junction => least_climbing(remaining, junction, her.start))
+  })
+
+  Plan { her, usable: moves(links, her), secure: secure_moves(links, her), climbs_home }
 }
 
 pub fn Plan.is_flagged(self, junction: Junction) -> Bool {
-  shortest(@secure, @start, junction) is none or shortest(@secure, junction, @start) is none
+  if @her.trip_climb is not none { return not @has_safe_trip(junction) }
+  shortest(@secure, @her.start, junction) is none or shortest(@secure, junction, @her.start) is none
 }
 
-// The length of the shortest route that can't strand her, or else of the shortest of all.
+fn Plan.is_stranded(self, junction: Junction, climbed: Int, lost: Elevator) -> Bool {
+  @climbs_home[lost][junction] is not some(home) or not fits(@her, climbed + home)
+}
+
+// Tries every trip, even one that goes around in circles. A state is where she is, what she has
+// climbed, and whether she has been to the junction yet.
+fn Plan.has_safe_trip(self, junction: Junction) -> Bool {
+  var seen = Set<(Junction, Int, Bool)>()
+  var waiting: List<(Junction, Int, Bool)> = [(@her.start, 0, @her.start == junction)]
+  while waiting.pop() is some(state) {
+    (at, climbed, has_been) = state
+    if seen.has(state) or not fits(@her, climbed) { continue }
+    seen.add(state)
+    if elevators.any(lost => @is_stranded(at, climbed, lost)) { continue }
+    if has_been and at == @her.start { return true }
+    for move in @usable {
+      if move.from == at {
+        waiting.push((move.to, climbed + climbing([move]), has_been or move.to == junction))
+      }
+    }
+  }
+
+  false
+}
+
+// The length of the shortest route that can't cut her off, or else of the shortest of all.
 pub fn Plan.length(self, from: Junction, to: Junction) -> Int {
   shortest(@secure, from, to) else shortest(@usable, from, to) else panic("she has no route")
 }
 
-// Each route that's as good as any other, since the rules don't say which of them she's given.
+// Each route that she might be given with no limit on climbing, since the rules don't say which.
 pub fn Plan.routes(self, from: Junction, to: Junction) -> List<List<Move>> {
   allowed = if shortest(@secure, from, to) is none { @usable } else { @secure }
-  routes_of(allowed, from, to, @length(from, to))
+  routes_of(allowed, from, to).filter(route => length(route) == @length(from, to))
 }
 
-// The routes of just that length that pass no junction twice.
-fn routes_of(allowed: [Move], from: Junction, to: Junction, length: Int) -> List<List<Move>> {
-  if from == to {
-    return if length == 0 { [[]] } else { [] }
-  }
+// Whether she may be given a trip of these moves: it fits, and it's safe unless there's a flag.
+pub fn Plan.allows(self, junction: Junction, trip: [Move]) -> Bool {
+  fits(@her, climbing(trip))
+    and (elevators.all(lost => @strandings(trip, lost).is_empty()) or @is_flagged(junction))
+}
 
+// The positions of the moves before which the loss of that elevator would strand her.
+pub fn Plan.strandings(self, trip: [Move], lost: Elevator) -> List<Size> {
+  List
+    .filled_by(trip.size, at => Size(at))
+    .filter(at => @is_stranded(trip[at].from, climbing(trip[..at]), lost))
+}
+
+pub fn length(route: [Move]) -> Int { route.sum(move => move.length) }
+
+// The routes that pass no junction twice.
+pub fn routes_of(allowed: [Move], from: Junction, to: Junction) -> List<List<Move>> {
+  if from == to { return [[]] }
   onward = allowed.filter(move => move.from != from and move.to != from)
   allowed
-    .filter(move => move.from == from and move.to != from and move.length <= length)
-    .flat_map(first => {
-      routes_of(onward, first.to, to, length - first.length).map(rest => [first] + rest)
-    })
+    .filter(move => move.from == from and move.to != from)
+    .flat_map(first => routes_of(onward, first.to, to).map(rest => [first] + rest))
 }

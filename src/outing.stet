@@ -1,8 +1,8 @@
 // What she's looking at once she has picked a start. This knows nothing about the screen.
 import ./closures { is_dropped }
-import ./guide { Guide, can_visit }
+import ./guide { Guide, can_visit, has_safe_trip }
 import ./limits { Conditions, Limits }
-import ./survey { Survey, has_secure_trip }
+import ./survey { Survey }
 import ./trips { Trip, has_right_warnings, leads_there_and_back }
 
 // A place that she has opened.
@@ -42,7 +42,7 @@ spec fn is_right(opened: Visit, found: Survey) -> Bool {
   junction = found.city.places[opened.place].junction
   leads_there_and_back(found, junction, opened.trip)
     and has_right_warnings(found, opened.trip)
-    and has_secure_trip(found, junction) == opened.trip.risks.is_empty()
+    and has_safe_trip(found, junction) == opened.trip.risks.is_empty()
 }
 
 pub fn Outing.new(take first: Guide) -> Outing {

@@ -1,44 +1,103 @@
 // The shortest routes between one start and every junction, in both directions.
+import arrays
 import graph
 import ./city { City }
 import ./network { Direction }
+import ./tolls { Cost, Search, Toll }
 import ./ways { Tenths }
 
-pub type Routes {
-  // The graph library only sees the open legs. This has the city's number for each.
-  legs: List<Size>,
-  away: graph.ShortestPaths,
-  toward: graph.ShortestPaths,
-}
+pub type Routes { away: Tree, toward: Tree }
+
+// The graph library only sees the open legs. `legs` has the city's number for each.
+type Tree { legs: List<Size>, paths: graph.ShortestPaths }
 
 pub fn Routes.new(city: City, open: [Bool], start: Size) -> Routes {
+  streets = Streets.new(city, open)
+  Routes { away: streets.tree(start, :away), toward: streets.tree(start, :toward) }
+}
+
+// Routes that have the least price in their direction, and are as short as those can be.
+pub fn Routes.cheapest(
+  city: City,
+  open: [Bool],
+  charges: [Toll],
+  start: Size,
+  budget: Cost,
+) -> Routes {
+  [away, toward] = arrays.map([Direction.away, :toward], direction => {
+    search = Search { root: start, direction, budget }
+    prices = search.prices(city.network, open, charges)
+    Streets.new(city, search.best_edges(city.network, open, charges, prices)).tree(start, direction)
+  })
+
+  Routes { away, toward }
+}
+
+type Streets { legs: List<Size>, lengths: List<u32>, network: graph.Network }
+
+fn Streets.new(city: City, open: [Bool]) -> Streets {
   var legs = List<Size>()
   for id, is_open in open {
     if is_open { legs.push(id) }
   }
 
   ends = legs.map(id => (Int(city.network.edges[id].from), Int(city.network.edges[id].to)))
-  costs = legs.map(id => u32(city.legs[id].way.length().units))
-  streets = graph.Network.from_edges(city.junctions.size, ends)
-    else panic("a city that fits in memory has fewer than 2^30 legs")
-  Routes {
+  Streets {
+    lengths: legs.map(id => u32(city.legs[id].way.length().units)),
+    network: graph.Network.from_edges(city.junctions.size, ends)
+      else panic("a city that fits in memory has fewer than 2^30 legs"),
     legs,
-    // allow(slow-guard): the loop is over the starts, and there's only one.
-    away: streets.shortest_paths([start], costs),
-    toward: streets.reversed().shortest_paths([start], costs),
   }
+}
+
+fn Streets.tree(self, start: Size, direction: Direction) -> Tree {
+  paths = if direction == :away {
+    // allow(slow-guard): the loop is over the starts, and there's only one.
+    @network.shortest_paths([start], @lengths)
+  } else {
+    @network.reversed().shortest_paths([start], @lengths)
+  }
+
+  Tree { legs: @legs, paths }
+}
+
+fn Routes.tree(self, direction: Direction) -> read Tree {
+  if direction == :away { @away } else { @toward }
 }
 
 // In meters, or none if there's no route.
 pub fn Routes.length(self, junction: Size, direction: Direction) -> Tenths? {
-  paths = if direction == :away { @away } else { @toward }
-  Tenths.units(try paths.cost(junction))
+  Tenths.units(try @tree(direction).paths.cost(junction))
 }
 
 // Returns the legs in the order that she travels them.
 pub fn Routes.route(self, junction: Size, direction: Direction) -> List<Size>? {
-  paths = if direction == :away { @away } else { @toward }
-  var route = (try paths.path(junction)).edges.map(edge => @legs[edge])
+  tree = @tree(direction)
+  var route = (try tree.paths.path(junction)).edges.map(edge => tree.legs[edge])
   if direction == :toward { route.reverse() }
   route
+}
+
+// The toll of each junction's whole route, or none if it has no route. Routes share their legs near
+// the start, and each leg is only added once.
+pub fn Routes.tolls(self, charges: [Toll], start: Size, direction: Direction) -> List<Toll?> {
+  tree = @tree(direction)
+  var totals: List<Toll?> = List.filled(tree.paths.node_count, none)
+  totals[start] = Toll { cost: 0, need: 0 }
+  var pending = List<(Size, Toll)>()
+  for junction in 0..totals.size {
+    var at: Size = junction
+    while totals[at] is none and tree.paths.last_step(at) is some((nearer, edge)) {
+      pending.push((at, charges[tree.legs[edge]]))
+      at = nearer
+    }
+
+    var total = totals[at] else continue
+    while pending.pop() is some((farther, toll)) {
+      total = if direction == :away { total.then(toll) } else { toll.then(total) }
+      totals[farther] = total
+    }
+  }
+
+  totals
 }

@@ -1,12 +1,17 @@
 // Which trips she can make from one start, and which of them depend on a single elevator.
 //
-// A junction is *secure* if she'd have a way back from it whichever one elevator was lost. A trip
-// is flagged unless she can go and return by secure junctions alone. It isn't enough to look at the
-// destination, since she may only learn that an elevator is broken after rolling down to it.
-import ./access { Reach, can_travel, has_round_trip, usable }
+// A trip is *safe* if no one elevator's loss would strand her at any junction of it, and a place is
+// flagged if it has no safe trip. It isn't enough to look at the destination, since she may only
+// learn that an elevator is broken after rolling down to it.
+//
+// A junction is *secure* if she'd have some way back from it, however much that climbs, whichever
+// one elevator was lost. With no limit on climbing, the safe trips are those by secure junctions.
+import ./access { Reach, can_travel, climbing, has_round_trip, is_round_trip, usable }
 import ./city { City }
-import ./limits { Conditions, respects }
-import ./network { connects }
+import ./limits { Conditions, fits, respects }
+import ./network { AnyPath, connects, is_path }
+import ./reserves { are_climbs_home }
+import ./tolls { Cost, Toll }
 
 pub type Survey {
   pub readonly city: Frozen<City>,
@@ -15,12 +20,14 @@ pub type Survey {
   pub readonly reach: List<Reach>,
   // The usable legs that have a secure junction at each end.
   pub readonly secure_legs: List<Bool>,
-  has_secure_trip: List<Bool>,
+  has_safe_trip: List<Bool>,
   // For each elevator, the junctions that would have a way back without it.
   back_without: List<List<Bool>>,
+  // This is none unless she limits her climbing.
+  pub readonly strength: Strength?,
 }
   claim @start < @city.junctions.size
-  claim @reach.size == @city.junctions.size and @has_secure_trip.size == @city.junctions.size
+  claim @reach.size == @city.junctions.size and @has_safe_trip.size == @city.junctions.size
   claim every junction, found in @reach {
     (found == :there_and_back) == has_round_trip(@city.value, @conditions, @start, junction)
   }
@@ -31,18 +38,25 @@ pub type Survey {
 
   claim are_ways_back(@back_without, @city.value, @conditions, @start)
   claim are_secure_legs(@secure_legs, @city.value, @conditions, @start)
-  claim every junction, has_trip in @has_secure_trip {
-    has_trip
-      == (connects(@city.network.edges, @secure_legs, @start, junction)
-        and connects(@city.network.edges, @secure_legs, junction, @start))
+  claim every junction, has_trip in @has_safe_trip {
+    has_trip == has_safe_trip(@city.value, @conditions, @start, junction)
   }
 
-spec fn usable_without(city: City, conditions: Conditions, lost: Size) -> [Bool] {
+// What her limit on climbing asks of a trip.
+pub data Strength {
+  budget: Cost,
+  // For each elevator, the least climbing of a way back without it, from each junction.
+  climbs_home: List<List<Cost?>>,
+  // A trip fits and is safe just when her budget is enough for these.
+  safe_tolls: List<Toll>,
+}
+
+pub spec fn usable_without(city: City, conditions: Conditions, lost: Size) -> [Bool] {
   city.legs.map(leg => respects(leg.way, conditions) and not leg.way.rides(lost))
 }
 
-// Whether she'd have no way back to `start` from this junction, if that elevator was lost.
-pub spec fn is_stranded(
+// Whether she'd have no way at all back to `start` from this junction, if that elevator was lost.
+pub spec fn is_cut_off(
   city: City,
   conditions: Conditions,
   start: Int,
@@ -53,13 +67,53 @@ pub spec fn is_stranded(
 }
 
 pub spec fn is_secure(city: City, conditions: Conditions, start: Int, junction: Int) -> Bool {
-  every lost in 0..city.elevators.size { not is_stranded(city, conditions, start, junction, lost) }
+  every lost in 0..city.elevators.size { not is_cut_off(city, conditions, start, junction, lost) }
 }
 
-// Whether she can go there and return by secure junctions alone.
-pub spec fn has_secure_trip(found: Survey, junction: Int) -> Bool {
-  connects(found.city.network.edges, found.secure_legs, found.start, junction)
-    and connects(found.city.network.edges, found.secure_legs, junction, found.start)
+// Whether she'd have no way back within her limits, after climbing that much to get there.
+pub spec fn is_stranded(
+  city: City,
+  conditions: Conditions,
+  start: Int,
+  junction: Int,
+  climbed: Int,
+  lost: Size,
+) -> Bool {
+  not any route: AnyPath {
+    is_path(city.network.edges, usable_without(city, conditions, lost), route.ids, junction, start)
+      and fits(conditions.limits, climbed + climbing(city, route.ids))
+  }
+}
+
+// Whether the loss would strand her just before the leg at that position of a round trip.
+pub spec fn strands_at(
+  city: City,
+  conditions: Conditions,
+  start: Int,
+  legs: [Size],
+  at: Int,
+  lost: Size,
+) -> Bool {
+  edges = city.network.edges
+  0 <= at < legs.size
+    and legs[at] < edges.size
+    and is_stranded(city, conditions, start, edges[legs[at]].from, climbing(city, legs[..at]), lost)
+}
+
+// Each junction of a round trip begins one of its legs.
+pub spec fn is_safe(city: City, conditions: Conditions, start: Int, legs: [Size]) -> Bool {
+  every lost in 0..city.elevators.size {
+    every at in 0..legs.size { not strands_at(city, conditions, start, legs, at, lost) }
+  }
+}
+
+pub spec fn has_safe_trip(city: City, conditions: Conditions, start: Int, junction: Int) -> Bool {
+  any there: AnyPath {
+    any back: AnyPath {
+      is_round_trip(city, conditions, start, junction, there.ids, back.ids)
+        and is_safe(city, conditions, start, there.ids + back.ids)
+    }
+  }
 }
 
 spec fn are_ways_back(
@@ -70,7 +124,7 @@ spec fn are_ways_back(
 ) -> Bool {
   back_without.size == city.elevators.size and every lost, flags in back_without {
     flags.size == city.junctions.size and every junction, has_way in flags {
-      has_way != is_stranded(city, conditions, start, junction, lost)
+      has_way != is_cut_off(city, conditions, start, junction, lost)
     }
   }
 }
@@ -96,16 +150,30 @@ pub fn Survey.new(city: Frozen<City>, conditions: Conditions, start: Size) -> Su
   edges = city.network.edges
   secure_legs =
     List.filled_by(edges.size, id => open[id] and secure[edges[id].from] and secure[edges[id].to])
-  there = city.network.reach(secure_legs, start, :away)
-  back = city.network.reach(secure_legs, start, :toward)
+  strength = conditions.limits.budget().map(budget => {
+    climbs_home = reserves.climbs_home(city.value, conditions, start)
+    Strength {
+      budget,
+      safe_tolls: reserves.safe_tolls(city.value, climbs_home, budget),
+      climbs_home,
+    }
+  })
+
+  safely = if strength is some(limited) {
+    access.reach_within(city.network, open, limited.safe_tolls, start, limited.budget)
+  } else {
+    access.reach_along(city.network, secure_legs, start)
+  }
+
   Survey {
     city,
     conditions,
     start,
     reach: access.reach(city.value, conditions, start),
     secure_legs,
-    has_secure_trip: List.filled_by(there.size, junction => there[junction] and back[junction]),
+    has_safe_trip: safely.map(found => found == :there_and_back),
     back_without,
+    strength,
   }
 }
 
@@ -116,11 +184,7 @@ fn ways_back_without_each(city: City, conditions: Conditions, start: Size) -> Li
 
   claim are_ways_back(result, city, conditions, start)
 
-  var rides = List<Size>()
-  for id, leg in city.legs {
-    if leg.way is :ride(_) { rides.push(id) }
-  }
-
+  rides = city.rides()
   open = access.usable_legs(city, conditions)
   sidewalks = List.filled_by(open.size, id => open[id] and city.legs[id].way is :sidewalk(_))
   with_no_ride = city.network.reach(sidewalks, start, :toward)
@@ -158,18 +222,18 @@ pub fn Survey.is_reachable(self, junction: Size) -> Bool {
 pub fn Survey.is_flagged(self, junction: Size) -> Bool {
   require junction < @city.junctions.size
 
-  claim result == not has_secure_trip(self, junction)
+  claim result == not has_safe_trip(@city.value, @conditions, @start, junction)
 
   // With no flag, she can get back from there whichever elevator is lost.
   claim result or is_secure(@city.value, @conditions, @start, junction)
 
-  not @has_secure_trip[junction]
+  not @has_safe_trip[junction]
 }
 
 pub fn Survey.would_strand(self, junction: Size, lost: Size) -> Bool {
   require junction < @city.junctions.size, lost < @city.elevators.size
 
-  claim result == is_stranded(@city.value, @conditions, @start, junction, lost)
+  claim result == is_cut_off(@city.value, @conditions, @start, junction, lost)
 
   not @back_without[lost][junction]
 }
@@ -178,7 +242,7 @@ pub proof fn start_is_secure(found: Survey) {
   claim is_secure(found.city.value, found.conditions, found.start, found.start)
 
   prove every lost in 0..found.city.elevators.size {
-    not is_stranded(found.city.value, found.conditions, found.start, found.start, lost)
+    not is_cut_off(found.city.value, found.conditions, found.start, found.start, lost)
   } by {
     network.connects_itself(
       found.city.network.edges,

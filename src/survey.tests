@@ -1,5 +1,7 @@
 import ./model { Plan }
-import ./towns { Elevator, Link, any_traveler, hers, link, town }
+import ./towns {
+  Elevator, Link, Traveler, any_climber, any_hills, any_traveler, hers, hill, link, town,
+}
 
 fn survey_of(links: [Link], closed: [Elevator] = []) -> Survey {
   Survey.new(Frozen.of(town(links)), hers(closed), 0)
@@ -47,6 +49,33 @@ test "the flags agree with closing each elevator in the model" (
   closed: List<Elevator>,
 ) {
   her = any_traveler(closed)
+  found = Survey.new(Frozen.of(town(links)), her.conditions(), her.start)
+  plan = Plan(links, her)
+  for junction in 0..towns.junction_count {
+    expect found.is_flagged(junction) == plan.is_flagged(junction)
+  }
+}
+
+fn is_flagged_at(links: [Link], trip_climb: Int, junction: Size) -> Bool {
+  found = Survey.new(Frozen.of(town(links)), Traveler { trip_climb }.conditions(), 0)
+  expect found.is_reachable(junction)
+  found.is_flagged(junction)
+}
+
+test "a spare way back only clears the flag if she'd have the strength left for it" {
+  // She climbs 8 m to the elevator, and going around it would be 10 m more.
+  links = [hill(0, 1, 160, 50), hill(1, 2, 200, -50), link(1, 2, :lift(0))]
+  expect not is_flagged_at(links, 180, 2) and is_flagged_at(links, 179, 2)
+}
+
+test "a trip is flagged if she'd lack the strength at an elevator on the way" {
+  // She rolls down 5 m to the elevator. From its top she rolls home, and can't come that way.
+  links = [hill(0, 1, 100, -50), link(1, 2, :lift(0)), link(2, 0, :steep_down)]
+  expect not is_flagged_at(links, 50, 2) and is_flagged_at(links, 49, 2)
+}
+
+test "the flags within a limit on climbing agree with trying every trip" (_run: u64) {
+  (links, her) = (any_hills(), any_climber())
   found = Survey.new(Frozen.of(town(links)), her.conditions(), her.start)
   plan = Plan(links, her)
   for junction in 0..towns.junction_count {

@@ -9,6 +9,11 @@ pub type Cost = Int where it >= 0
 // `need` is how much has to be left before the edge is taken.
 pub data Toll { cost: Cost, need: Cost }
 
+// The toll for one stretch and then another.
+pub fn Toll.then(self, next: Toll) -> Toll {
+  Toll { cost: @cost + next.cost, need: max(@need, @cost + next.need) }
+}
+
 pub spec fn cost(tolls: [Toll], path: [Size]) -> Int {
   claim result >= 0
 
@@ -145,6 +150,24 @@ pub spec fn affords_round_trip(
         and need(tolls, there.ids + back.ids) <= budget
     }
   }
+}
+
+// Returns a flag for each edge, which is set if it gives its far end that node's price. So any path
+// of those edges from or to the root has the least price.
+pub fn Search.best_edges(
+  self,
+  streets: Network,
+  open: [Bool],
+  tolls: [Toll],
+  prices: [Cost?],
+) -> List<Bool> {
+  List.filled_by(open.size, id => {
+    edge = streets.edges[id]
+    open[id]
+      and prices[near_end(edge, @direction)] is some(near)
+      and @price_beyond(near, tolls[id]) is some(far)
+      and prices[far_end(edge, @direction)] == far
+  })
 }
 
 data Offer { node: Size, price: Cost }

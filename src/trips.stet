@@ -1,9 +1,10 @@
 // The routes to a place and back, and the elevators that could strand her on them.
+import arrays
 import ./access { usable }
 import ./city { City }
 import ./network { Direction, connects, is_path }
 import ./routes { Routes }
-import ./survey { Survey, has_secure_trip, is_secure, is_stranded }
+import ./survey { Strength, Survey, has_safe_trip, is_secure, is_cut_off }
 import ./ways { Tenths }
 
 // Without this elevator, she'd have no way back from this junction of the trip.
@@ -12,7 +13,16 @@ pub data Risk { elevator: Size, junction: Size }
 // A route is a list of the city's leg numbers.
 pub data Trip { there: List<Size>, back: List<Size>, risks: List<Risk> }
 
-pub type Planner { pub readonly survey: Survey, secure: Routes, shortest: Routes }
+// The *usual* routes are those that she's given with no limit on climbing.
+pub type Planner {
+  pub readonly survey: Survey,
+  secure: Routes,
+  shortest: Routes,
+  detours: Detours?,
+}
+
+// The routes that climb least, for the junctions whose usual routes ask too much of her.
+type Detours { is_needed: List<Bool>, safe: Routes, flagged: Routes }
 
 pub fn Planner.new(take found: Survey) -> Planner {
   claim identical(result.survey, found)
@@ -20,20 +30,49 @@ pub fn Planner.new(take found: Survey) -> Planner {
   open = access.usable_legs(found.city.value, found.conditions)
   secure = Routes.new(found.city.value, found.secure_legs, found.start)
   shortest = Routes.new(found.city.value, open, found.start)
-  Planner { survey: found, secure, shortest }
+  detours = Detours.find(found, open, secure, shortest)
+  Planner { survey: found, secure, shortest, detours }
+}
+
+fn Detours.find(found: Survey, open: [Bool], secure: Routes, shortest: Routes) -> Detours? {
+  Strength { budget, safe_tolls, .. } = try found.strength
+  [there, back] = arrays.map([Direction.away, :toward], direction => {
+    preferred = secure.tolls(safe_tolls, found.start, direction)
+    otherwise = shortest.tolls(safe_tolls, found.start, direction)
+    List.filled_by(preferred.size, junction => preferred[junction] else otherwise[junction])
+  })
+
+  is_needed = List.filled_by(there.size, junction => {
+    (some(outward), some(homeward)) = (there[junction], back[junction]) else return false
+    usual = outward.then(homeward)
+    usual.cost > budget or (usual.need > budget and not found.is_flagged(junction))
+  })
+
+  city = found.city.value
+  Detours {
+    is_needed,
+    safe: Routes.cheapest(city, open, safe_tolls, found.start, budget),
+    flagged: Routes.cheapest(city, open, access.climbing_tolls(city), found.start, budget),
+  }
+}
+
+// Without a detour, a longer route that can't strand her is better than a shorter one that can.
+fn Planner.routes_for(self, junction: Size, direction: Direction) -> read Routes {
+  if @detours is some(detours) and detours.is_needed[junction] {
+    return if @survey.is_flagged(junction) { detours.flagged } else { detours.safe }
+  }
+
+  if @secure.length(junction, direction) is none { @shortest } else { @secure }
 }
 
 // The length in meters of the route that `trip` gives, if the junction is reachable.
 pub fn Planner.length(self, junction: Size, direction: Direction) -> Tenths {
-  @secure.length(junction, direction)
-    else @shortest.length(junction, direction)
+  @routes_for(junction, direction).length(junction, direction)
     else panic("a reachable junction has a route")
 }
 
-// A longer route that can't strand her is better than a shorter one that can.
 fn Planner.route(self, junction: Size, direction: Direction) -> List<Size> {
-  @secure.route(junction, direction)
-    else @shortest.route(junction, direction)
+  @routes_for(junction, direction).route(junction, direction)
     else panic("a reachable junction has a route")
 }
 
@@ -109,7 +148,7 @@ pub spec fn has_right_warnings(found: Survey, trip: Trip) -> Bool {
 // Whether the route passes the risk's junction, and she really would be stranded there.
 spec fn is_real(found: Survey, route: [Size], risk: Risk) -> Bool {
   edges = found.city.network.edges
-  is_stranded(found.city.value, found.conditions, found.start, risk.junction, risk.elevator)
+  is_cut_off(found.city.value, found.conditions, found.start, risk.junction, risk.elevator)
     and any leg in route { leg < edges.size and edges[leg].from == risk.junction }
 }
 
@@ -118,7 +157,7 @@ spec fn strands(found: Survey, route: [Size], lost: Size) -> Bool {
   edges = found.city.network.edges
   any leg in route {
     leg < edges.size
-      and is_stranded(found.city.value, found.conditions, found.start, edges[leg].from, lost)
+      and is_cut_off(found.city.value, found.conditions, found.start, edges[leg].from, lost)
   }
 }
 
@@ -146,7 +185,7 @@ proof fn flag_has_a_reason(found: Survey, junction: Size, there: [Size], back: [
   require is_path(edges, within_limits, back, junction, found.start)
 
   claim if never_strands(found, there) and never_strands(found, back) {
-    has_secure_trip(found, junction)
+    has_safe_trip(found.city.value, found.conditions, found.start, junction)
   }
 
   if never_strands(found, there) and never_strands(found, back) {

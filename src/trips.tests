@@ -1,5 +1,5 @@
-import ./model { Plan }
-import ./towns { Elevator, Link, Traveler, any_traveler, link, town }
+import ./model { Move, Plan }
+import ./towns { Elevator, Link, Traveler, any_climber, any_hills, any_traveler, hill, link, town }
 
 fn planner_of(links: [Link], her: Traveler = Traveler {}) -> Planner {
   Planner.new(Survey.new(Frozen.of(town(links)), her.conditions(), her.start))
@@ -66,5 +66,55 @@ test "each reachable junction has the model's shortest routes, and risks only if
       expect planner.length(junction, direction).units == length
       expect plan.length(from, to) * 10 == length
     }
+  }
+}
+
+// The numbers of the links there, and of those back.
+fn links_to(junction: Size, links: [Link], trip_climb: Int?) -> (List<Int>, List<Int>) {
+  trip = planner_of(links, Traveler { trip_climb }).trip(junction)
+  (trip.there.map(leg => Int(leg) / 2), trip.back.map(leg => Int(leg) / 2))
+}
+
+test "she keeps the short way while it fits, and then gets the shortest that climbs least" {
+  links = [hill(0, 1, 50, 50), hill(1, 2, 50, -50), link(0, 2, :flat, 250), link(0, 2, :flat, 200)]
+  expect links_to(2, links, each(none, 50)) == ([0, 1], [1, 0])
+  expect links_to(2, links, each(49, 0)) == ([3], [3])
+}
+
+test "usual routes that fit are passed over if they aren't safe, but only if others are" {
+  // From the elevator's foot it's 15 m up to the start, and from the cafe 10 m.
+  links = [hill(0, 1, 250, -40), hill(1, 2, 100, -50), link(2, 0, :lift(0), 15)]
+  expect links_to(1, links, each(200, 99)) == ([2, 1], [1, 2])
+  expect links_to(1, links, each(199, 100)) == ([0], [0])
+}
+
+// A link's two legs are numbered together, with the forward one first. This fails if she can't use
+// one.
+fn moves_of(route: [Size], links: [Link], plan: Plan) -> List<Move> {
+  route.map(leg => {
+    from = if leg % 2 == 0 { links[leg / 2].from } else { links[leg / 2].to }
+    plan.usable.first_where(move => move.number == leg / 2 and move.from == from)
+      else panic("she can't use leg {leg}")
+  })
+}
+
+test "she keeps her usual routes just when the model allows them, and else gets two that it does" (
+  _run: u64,
+) {
+  (links, her) = (any_hills(), any_climber())
+  (planner, unlimited) =
+    (planner_of(links, her), planner_of(links, Traveler { ..her, trip_climb: none }))
+  plan = Plan(links, her)
+  for junction in 0..towns.junction_count {
+    if not planner.survey.is_reachable(junction) { continue }
+    (trip, usual) = (planner.trip(junction), unlimited.trip(junction))
+    (there, back) = (moves_of(trip.there, links, plan), moves_of(trip.back, links, plan))
+    expect plan.allows(junction, there + back)
+    expect model.routes_of(plan.usable, her.start, junction).has(there)
+    expect model.routes_of(plan.usable, junction, her.start).has(back)
+    expect planner.length(junction, :away) == Tenths(model.length(there))
+    expect planner.length(junction, :toward) == Tenths(model.length(back))
+    expect ((trip.there, trip.back) == (usual.there, usual.back))
+      == plan.allows(junction, moves_of(usual.there + usual.back, links, plan))
   }
 }

@@ -2,7 +2,7 @@
 // change, every page has to say just what the model does.
 import sim
 import ../limits { Conditions }
-import ../model { Move, Plan }
+import ../model { Move, Plan, length }
 import ../town_files { Spot }
 import ../towns { Elevator, Junction, Kind, Link, Street, Traveler, link }
 import ../ways { Surface }
@@ -309,7 +309,7 @@ fn Trial.describes(self, rows: [Text], there: [Move], back: [Move]) -> Bool {
   // A warning may name any junction of the trip at which she'd be stranded.
   var warnings = @elevators().map(lost => {
     (there + back)
-      .filter(move => model.is_stranded(@links, @her, move.from, lost))
+      .filter(move => model.is_cut_off(@links, @her, move.from, lost))
       .map(move => "! If Elevator {lost} fails, there's no way back from Corner {move.from}.")
   })
 
@@ -337,8 +337,6 @@ fn Trial.describes(self, rows: [Text], there: [Move], back: [Move]) -> Bool {
     and not last_of_profiles.contains("Link")
     and not last_of_profiles.contains("Elevator")
 }
-
-fn length(route: [Move]) -> Int { route.sum(move => move.length) }
 
 fn climbed(route: [Move]) -> Text { "{exact((model.climbing(route) + 99) / 100)} m" }
 
