@@ -173,6 +173,22 @@ pub fn Plan.strandings(self, trip: [Move], lost: Elevator) -> List<Size> {
     .filter(at => @is_stranded(trip[at].from, climbing(trip[..at]), lost))
 }
 
+// Each warning that she may be given about an elevator, as a junction and any total of climbing.
+// The junction is the place's own if she'd be stranded there, and the total is the least for that
+// junction.
+pub fn Plan.warnings(self, there: [Move], back: [Move], lost: Elevator) -> List<(Junction, Int?)> {
+  trip = there + back
+  points = @strandings(trip, lost)
+  named = if points.has(there.size) { [there.size] } else { points }
+  named.map(at => {
+    junction = trip[at].from
+    totals = points
+      .filter(other => trip[other].from == junction)
+      .filter_map(other => @climbs_home[lost][junction].map(home => climbing(trip[..other]) + home))
+    (junction, totals.min())
+  })
+}
+
 pub fn length(route: [Move]) -> Int { route.sum(move => move.length) }
 
 // The routes that pass no junction twice.

@@ -47,7 +47,7 @@ pub spec fn is_least_climb(
   start: Int,
   junction: Int,
   lost: Size,
-  climb: Cost?,
+  climb: Int?,
 ) -> Bool {
   open = usable_without(city, conditions, lost)
   (climb is not some(least) or any route: AnyPath {

@@ -10,8 +10,9 @@ import ./access { Reach, can_travel, climbing, has_round_trip, is_round_trip, us
 import ./city { City }
 import ./limits { Conditions, fits, respects }
 import ./network { AnyPath, connects, is_path }
-import ./reserves { are_climbs_home }
+import ./reserves { are_climbs_home, is_least_climb }
 import ./tolls { Cost, Toll }
+import ./ways { Climbing }
 
 pub type Survey {
   pub readonly city: Frozen<City>,
@@ -230,12 +231,27 @@ pub fn Survey.is_flagged(self, junction: Size) -> Bool {
   not @has_safe_trip[junction]
 }
 
-pub fn Survey.would_strand(self, junction: Size, lost: Size) -> Bool {
+pub fn Survey.would_strand(self, junction: Size, climbed: Climbing, lost: Size) -> Bool {
   require junction < @city.junctions.size, lost < @city.elevators.size
 
-  claim result == is_cut_off(@city.value, @conditions, @start, junction, lost)
+  claim result == is_stranded(@city.value, @conditions, @start, junction, climbed, lost)
 
-  not @back_without[lost][junction]
+  limited = @strength else return not @back_without[lost][junction]
+  limited.climbs_home[lost][junction] is not some(climb) or climb > limited.budget - climbed
+}
+
+// The least climbing of a way back without that elevator, if there is one and she limits her
+// climbing.
+pub fn Survey.climb_home(self, junction: Size, lost: Size) -> Climbing? {
+  require junction < @city.junctions.size, lost < @city.elevators.size
+
+  claim if @conditions.limits.is_trip_climb_on {
+    is_least_climb(@city.value, @conditions, @start, junction, lost, result)
+  } else {
+    result is none
+  }
+
+  (try @strength).climbs_home[lost][junction]
 }
 
 pub proof fn start_is_secure(found: Survey) {

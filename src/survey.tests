@@ -10,7 +10,7 @@ fn survey_of(links: [Link], closed: [Elevator] = []) -> Survey {
 test "a trip is flagged if its only way back is one elevator" {
   found = survey_of([link(0, 1, :steep_down), link(1, 0, :lift(0))])
   expect found.is_reachable(1) and found.is_flagged(1) and not found.is_flagged(0)
-  expect found.would_strand(1, 0) and not found.would_strand(1, 1)
+  expect found.would_strand(1, 0, 0) and not found.would_strand(1, 0, 1)
 }
 
 test "a second elevator clears the flag, until it's closed" {
@@ -30,7 +30,7 @@ test "an elevator that she needs only to get there strands nobody" {
 
 test "a trip is flagged if she could be stranded at an elevator on the way there" {
   found = survey_of([link(0, 1, :steep_down), link(1, 2, :lift(0)), link(2, 0, :steep_down)])
-  expect not found.would_strand(2, 0) and found.would_strand(1, 0) and found.is_flagged(2)
+  expect not found.would_strand(2, 0, 0) and found.would_strand(1, 0, 0) and found.is_flagged(2)
 }
 
 test "a trip is flagged if she has to commit to one of two elevators on the way back" {
@@ -41,7 +41,7 @@ test "a trip is flagged if she has to commit to one of two elevators on the way 
     link(2, 0, :lift(0)),
     link(3, 0, :lift(1)),
   ])
-  expect not found.would_strand(1, 0) and not found.would_strand(1, 1) and found.is_flagged(1)
+  expect not found.would_strand(1, 0, 0) and not found.would_strand(1, 0, 1) and found.is_flagged(1)
 }
 
 test "the flags agree with closing each elevator in the model" (

@@ -1,14 +1,16 @@
 // The routes to a place and back, and the elevators that could strand her on them.
 import arrays
-import ./access { usable }
+import ./access { climbing, is_round_trip }
 import ./city { City }
-import ./network { Direction, connects, is_path }
+import ./network { Direction }
+import ./reserves { is_least_climb }
 import ./routes { Routes }
-import ./survey { Strength, Survey, has_safe_trip, is_secure, is_cut_off }
-import ./ways { Tenths }
+import ./survey { Strength, Survey, is_cut_off, strands_at }
+import ./ways { Climbing, Tenths }
 
-// Without this elevator, she'd have no way back from this junction of the trip.
-pub data Risk { elevator: Size, junction: Size }
+// Without this elevator, she'd be stranded at this junction of the trip. If only her limit on
+// climbing bars the way back, `total` is the least that the trip's climbing would come to.
+pub data Risk { elevator: Size, junction: Size, total: Climbing? = none }
 
 // A route is a list of the city's leg numbers.
 pub data Trip { there: List<Size>, back: List<Size>, risks: List<Risk> }
@@ -90,126 +92,133 @@ pub fn Planner.trip(self, junction: Size) -> Trip {
     }
   }
 
+  // She's never given a trip that climbs more than her limit.
+  spec limits = @survey.conditions.limits
+  claim if limits.is_trip_climb_on {
+    climbing(@survey.city.value, result.there) + climbing(@survey.city.value, result.back)
+      <= limits.trip_climb.units * 1000
+  }
+
   // A trip with no flag can't strand her anywhere, and one with a flag says why.
   claim @survey.is_flagged(junction) != result.risks.is_empty()
 
   there = @route(junction, :away)
   back = @route(junction, :toward)
 
-  // The search for the shortest route isn't proved, so its answers are checked.
-  open = if @survey.is_flagged(junction) {
-    access.usable_legs(@survey.city.value, @survey.conditions)
-  } else {
-    @survey.secure_legs
-  }
-
+  // The choice of routes isn't proved, so its answers are checked.
+  open = access.usable_legs(@survey.city.value, @survey.conditions)
   streets = @survey.city.network
   if not streets.leads(open, there, @survey.start, junction)
       or not streets.leads(open, back, junction, @survey.start) {
     panic("the route that was found isn't one that she can use")
   }
 
-  var risks = List<Risk>()
-  for lost in 0..@survey.city.elevators.size {
-    invariant every earlier in 0..@survey.city.elevators.size {
-      risks.any(risk => risk.elevator == earlier)
-        == (earlier < lost
-          and (strands(@survey, there, earlier) or strands(@survey, back, earlier)))
-    }
-
-    // The way back begins at the place, so that's named if she'd be stranded there.
-    stranded_at = first_stranding(@survey, back, lost) else first_stranding(@survey, there, lost)
-    if stranded_at is some(at) { risks.push(Risk { elevator: lost, junction: at }) }
+  legs = there + back
+  climbed = running_climbs(@survey.city.value, legs)
+  if @survey.conditions.limits.budget() is some(budget) and climbed[legs.size] > budget {
+    panic("the trip that was found climbs more than her limit")
   }
 
-  proof flag_has_a_reason(@survey, junction, there, back)
+  risks = risks_of(@survey, legs, there.size, climbed)
+  if not risks.is_empty() and not @survey.is_flagged(junction) {
+    panic("the trip that was found could strand her, and has no flag")
+  }
+
   Trip { there, back, risks }
 }
 
 pub spec fn leads_there_and_back(found: Survey, junction: Size, trip: Trip) -> Bool {
-  edges = found.city.network.edges
-  within_limits = usable(found.city.value, found.conditions)
-  is_path(edges, within_limits, trip.there, found.start, junction)
-    and is_path(edges, within_limits, trip.back, junction, found.start)
+  is_round_trip(found.city.value, found.conditions, found.start, junction, trip.there, trip.back)
 }
 
-// She's warned of each elevator whose loss would strand her at some point of these routes, and each
-// warning names such a point.
 pub spec fn has_right_warnings(found: Survey, trip: Trip) -> Bool {
+  are_right_warnings(found, trip.there + trip.back, trip.there.size, trip.risks)
+}
+
+// She's warned of each elevator whose loss would strand her at some point of these legs, and each
+// warning is right. The way back begins at the position `turn`.
+spec fn are_right_warnings(found: Survey, legs: [Size], turn: Int, risks: [Risk]) -> Bool {
   (every lost in 0..found.city.elevators.size {
-    trip.risks.any(risk => risk.elevator == lost)
-      == (strands(found, trip.there, lost) or strands(found, trip.back, lost))
-  })
-    and every risk in trip.risks {
-      is_real(found, trip.there, risk) or is_real(found, trip.back, risk)
+    risks.any(risk => risk.elevator == lost) == strands(found, legs, lost)
+  }) and every risk in risks { is_right_warning(found, legs, turn, risk) }
+}
+
+spec fn strands(found: Survey, legs: [Size], lost: Size) -> Bool {
+  any at in 0..legs.size {
+    strands_at(found.city.value, found.conditions, found.start, legs, at, lost)
+  }
+}
+
+// It names a point at which she really would be stranded, which is the place if that's one.
+spec fn is_right_warning(found: Survey, legs: [Size], turn: Int, risk: Risk) -> Bool {
+  (any at in 0..legs.size { is_real(found, legs, at, risk) })
+    and (not strands_at(found.city.value, found.conditions, found.start, legs, turn, risk.elevator)
+      or found.city.network.edges[legs[turn]].from == risk.junction)
+}
+
+// Whether she'd be stranded at that position, for the reason that the risk gives.
+spec fn is_real(found: Survey, legs: [Size], at: Int, risk: Risk) -> Bool {
+  city = found.city.value
+  strands_at(city, found.conditions, found.start, legs, at, risk.elevator)
+    and city.network.edges[legs[at]].from == risk.junction
+    and if risk.total is some(total) {
+      rest = total - climbing(city, legs[..at])
+      is_least_climb(city, found.conditions, found.start, risk.junction, risk.elevator, rest)
+    } else {
+      is_cut_off(city, found.conditions, found.start, risk.junction, risk.elevator)
     }
 }
 
-// Whether the route passes the risk's junction, and she really would be stranded there.
-spec fn is_real(found: Survey, route: [Size], risk: Risk) -> Bool {
-  edges = found.city.network.edges
-  is_cut_off(found.city.value, found.conditions, found.start, risk.junction, risk.elevator)
-    and any leg in route { leg < edges.size and edges[leg].from == risk.junction }
-}
+// What she has climbed before each leg, and after the last.
+fn running_climbs(city: City, legs: [Size]) -> List<Climbing> {
+  claim are_running_climbs(result, city, legs)
 
-// Each junction of a round trip begins one of its legs.
-spec fn strands(found: Survey, route: [Size], lost: Size) -> Bool {
-  edges = found.city.network.edges
-  any leg in route {
-    leg < edges.size
-      and is_cut_off(found.city.value, found.conditions, found.start, edges[leg].from, lost)
-  }
-}
-
-// The route's first junction from which she'd have no way back without this elevator.
-fn first_stranding(found: Survey, route: [Size], lost: Size) -> Size? {
-  require lost < found.city.elevators.size, route.all(leg => leg < found.city.legs.size)
-
-  claim (result is not none) == strands(found, route, lost)
-  claim if result is some(junction) { is_real(found, route, Risk { elevator: lost, junction }) }
-
-  for leg in route {
-    junction = found.city.network.edges[leg].from
-    if found.would_strand(junction, lost) { return junction }
+  var climbed: List<Climbing> = [0]
+  for at, leg in legs {
+    climb = city.legs[leg].way.climbing() else panic("a route has no unrecorded slope")
+    climbed.push(climbed[at] + climb)
   }
 
-  none
+  climbed
 }
 
-// If no elevator could strand her on some round trip, that trip is by secure junctions alone.
-proof fn flag_has_a_reason(found: Survey, junction: Size, there: [Size], back: [Size]) {
-  spec edges = found.city.network.edges
-  spec within_limits = usable(found.city.value, found.conditions)
-
-  require is_path(edges, within_limits, there, found.start, junction)
-  require is_path(edges, within_limits, back, junction, found.start)
-
-  claim if never_strands(found, there) and never_strands(found, back) {
-    has_safe_trip(found.city.value, found.conditions, found.start, junction)
-  }
-
-  if never_strands(found, there) and never_strands(found, back) {
-    survey.start_is_secure(found)
-    uses_secure_legs(found, back, junction, found.start)
-    uses_secure_legs(found, there, found.start, junction)
-  }
+spec fn are_running_climbs(climbed: [Climbing], city: City, legs: [Size]) -> Bool {
+  climbed.size == legs.size + 1
+    and every at, total in climbed { total == climbing(city, legs[..at]) }
 }
 
-spec fn never_strands(found: Survey, route: [Size]) -> Bool {
-  every lost in 0..found.city.elevators.size { not strands(found, route, lost) }
+fn risks_of(found: Survey, legs: [Size], turn: Size, climbed: [Climbing]) -> List<Risk> {
+  require turn <= legs.size
+  proved require are_running_climbs(climbed, found.city.value, legs)
+
+  claim are_right_warnings(found, legs, turn, result)
+
+  var risks = List<Risk>()
+  for lost in 0..found.city.elevators.size {
+    if risk_of(found, legs, turn, climbed, lost) is some(risk) { risks.push(risk) }
+  }
+
+  risks
 }
 
-proof fn uses_secure_legs(found: Survey, route: [Size], from: Size, to: Size) {
-  spec edges = found.city.network.edges
+fn risk_of(found: Survey, legs: [Size], turn: Size, climbed: [Climbing], lost: Size) -> Risk? {
+  require turn <= legs.size, lost < found.city.elevators.size
+  proved require are_running_climbs(climbed, found.city.value, legs)
 
-  require is_path(edges, usable(found.city.value, found.conditions), route, from, to)
-  require never_strands(found, route),
-    is_secure(found.city.value, found.conditions, found.start, to)
-
-  claim is_secure(found.city.value, found.conditions, found.start, from)
-  claim connects(edges, found.secure_legs, from, to)
-
-  prove every leg in route {
-    is_secure(found.city.value, found.conditions, found.start, edges[leg].from)
+  claim (result is not none) == strands(found, legs, lost)
+  claim if result is some(risk) {
+    risk.elevator == lost and is_right_warning(found, legs, turn, risk)
   }
+
+  junctions = legs.map(leg => found.city.network.edges[leg].from)
+  stranded = List.filled_by(legs.size, at => found.would_strand(junctions[at], climbed[at], lost))
+
+  // The way back begins at the place, so that's named if she'd be stranded there.
+  var at = try (stranded[turn..].find(true).map(later => turn + later) else stranded.find(true))
+  junction = junctions[at]
+
+  // If she'd be stranded at that junction on the way there too, she'd have climbed less by then.
+  if junctions.find(junction) is some(first) and stranded[first] { at = first }
+  total = found.climb_home(junction, lost).map(climb => climbed[at] + climb)
+  Risk { elevator: lost, junction, total }
 }

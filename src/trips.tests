@@ -118,3 +118,44 @@ test "she keeps her usual routes just when the model allows them, and else gets 
       == plan.allows(junction, moves_of(usual.there + usual.back, links, plan))
   }
 }
+
+test "a warning gives what the climbing would come to, unless there'd be no way back at all" {
+  links = [hill(0, 1, 160, 50), hill(1, 2, 200, -50), link(1, 2, :lift(0)), link(2, 3, :lift(1))]
+  expect planner_of(links, Traveler { trip_climb: 179 }).trip(3).risks
+    == [Risk { elevator: 0, junction: 3, total: 180_000 }, Risk { elevator: 1, junction: 3 }]
+}
+
+test "a junction that she passes twice has the total for the first time that she'd be stranded" {
+  // She rides past junction 1 each way, and climbs 1 m in between. From that stop it's 10 m up to
+  // the start. From the others, a second elevator would take her home.
+  links = [
+    hill(0, 1, 200, -50),
+    link(1, 0, :lift(0)),
+    link(1, 2, :lift(0)),
+    hill(2, 3, 20, 50),
+    link(3, 0, :lift(1), 255),
+  ]
+  (tenths, total) = each((99, 100_000), (100, 110_000))
+  found = Survey.new(Frozen.of(town(links)), Traveler { trip_climb: tenths }.conditions(), 0)
+  legs: List<Size> = [3, 4, 6, 7, 5, 2]
+  expect risks_of(found, legs, 3, running_climbs(found.city.value, legs))
+    == [Risk { elevator: 0, junction: 1, total }]
+}
+
+test "the warnings within a limit on climbing are the model's" (_run: u64) {
+  (links, her) = (any_hills(), any_climber())
+  (planner, plan) = (planner_of(links, her), Plan(links, her))
+  for junction in 0..towns.junction_count {
+    if not planner.survey.is_reachable(junction) { continue }
+    trip = planner.trip(junction)
+    (there, back) = (moves_of(trip.there, links, plan), moves_of(trip.back, links, plan))
+    for lost in 0..towns.elevator_count {
+      allowed = plan.warnings(there, back, lost).map(((at, total)) => {
+        Risk { elevator: lost, junction: at, total: total.map(millimeters => millimeters * 10) }
+      })
+
+      given = trip.risks.filter(risk => risk.elevator == lost)
+      expect given.size == min(allowed.size, 1) and given.all(risk => allowed.has(risk))
+    }
+  }
+}

@@ -111,7 +111,13 @@ fn warnings(streets: City, risks: [Risk]) {
   if risks.is_empty() { ui.text("You'd have a way back if any one elevator failed.") }
   for risk in risks {
     (elevator, junction) = (streets.elevators[risk.elevator], streets.junctions[risk.junction])
-    ui.text("! If {elevator} fails, there's no way back from {junction}.", style: look.warning)
+    harm = if risk.total is some(total) {
+      "getting back from {junction} would bring the trip's climbing to {climbed(total)}, over your limit"
+    } else {
+      "there's no way back from {junction}"
+    }
+
+    ui.text("! If {elevator} fails, {harm}.", style: look.warning)
   }
 }
 
