@@ -71,7 +71,7 @@ pub fn Limits.budget(self) -> Climbing? {
 }
 
 // The limits that are numbers.
-pub type Measure = climb | descent | curb_up | curb_down
+pub type Measure = climb | descent | curb_up | curb_down | trip_climb
 
 pub fn Limits.measure(self, which: Measure) -> edit Amount {
   match which {
@@ -79,18 +79,23 @@ pub fn Limits.measure(self, which: Measure) -> edit Amount {
     :descent => @descent
     :curb_up => @curb_up
     :curb_down => @curb_down
+    :trip_climb => @trip_climb
   }
 }
 
-// A limit stops at zero, and at the largest figure that a city can have.
+// A limit stops at zero, and at the largest figure that a city can have. One that's off keeps its
+// figure.
 pub fn Limits.adjust(edit self, which: Measure, change: Tenths) {
   spec before = old self
   claim @climb == adjusted(before.climb, which == :climb, change)
   claim @descent == adjusted(before.descent, which == :descent, change)
   claim @curb_up == adjusted(before.curb_up, which == :curb_up, change)
   claim @curb_down == adjusted(before.curb_down, which == :curb_down, change)
-  claim @surfaces == before.surfaces
+  claim @trip_climb
+    == adjusted(before.trip_climb, which == :trip_climb and before.is_trip_climb_on, change)
+  claim @surfaces == before.surfaces and @is_trip_climb_on == before.is_trip_climb_on
 
+  if which == :trip_climb and not @is_trip_climb_on { return }
   edit amount = @measure(which)
   amount = (amount + change).clamp(0, ways.max_measure)
 }

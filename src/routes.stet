@@ -51,13 +51,10 @@ fn Streets.new(city: City, open: [Bool]) -> Streets {
 }
 
 fn Streets.tree(self, start: Size, direction: Direction) -> Tree {
-  paths = if direction == :away {
-    // allow(slow-guard): the loop is over the starts, and there's only one.
-    @network.shortest_paths([start], @lengths)
-  } else {
-    @network.reversed().shortest_paths([start], @lengths)
-  }
+  network = if direction == :away { @network } else { @network.reversed() }
 
+  // allow(slow-guard): the loop is over the starts, and there's only one.
+  paths = network.shortest_paths([start], @lengths)
   Tree { legs: @legs, paths }
 }
 

@@ -13,18 +13,20 @@ const rows: List<Row> = Measure.all.map(measure => Row.measure(measure))
   + Surface.all.filter(surface => surface != :steps).map(surface => Row.surface(surface))
 
 table wording(measure: Measure) -> (Str, Str) {
-  :climb     => ("Steepest slope up", "%")
-  :descent   => ("Steepest slope down", "%")
-  :curb_up   => ("Highest curb up", " cm")
-  :curb_down => ("Highest curb down", " cm")
+  :climb      => ("Steepest slope up", "%")
+  :descent    => ("Steepest slope down", "%")
+  :curb_up    => ("Highest curb up", " cm")
+  :curb_down  => ("Highest curb down", " cm")
+  :trip_climb => ("Most climbing in a trip", " m")
 }
 
 pub fn show(edit state: App) {
   :guiding(trips) = edit state.stage else return
   ui.panel("Set your limits", height: :fill, padding: (1, 0), () => {
     limits = trips.guide.conditions().limits
-    ui.with_size((_, height) => {
-      state.limit_row = ui.list("limits", rows.size, state.limit_row, at => line(rows[at], limits))
+    ui.with_size((width, height) => {
+      state.limit_row =
+        ui.list("limits", rows.size, state.limit_row, at => line(rows[at], limits, width))
       look.notes(height, () => {
         count = trips.guide.reachable_count()
         ui.text("Within these you can get to {look.places(count)} and back.")
@@ -35,37 +37,52 @@ pub fn show(edit state: App) {
     handle_keys(edit trips, rows[state.limit_row])
   })
 
-  change = if rows[state.limit_row] is :measure(_) {
-    ("←→ - +", "change")
-  } else {
-    ("Space", "change")
-  }
-
-  look.key_line([("↑↓", "choose"), change, ("Enter", "see places")])
+  changes = keys_for(rows[state.limit_row], trips.guide.conditions().limits)
+  look.key_line([("↑↓", "choose")] + changes + [("Enter", "see places")])
   if ui.is_pressed(:enter) { state.turn_to(:places) }
 }
 
-fn line(row: Row, limits: Limits) {
+fn keys_for(row: Row, limits: Limits) -> List<(Str, Str)> {
   match row {
+    :measure(:trip_climb) if limits.is_trip_climb_on => [("←→ - +", "set"), ("Space", "off")]
+    :measure(:trip_climb) => [("Space", "on")]
+    :measure(_) => [("←→ - +", "change")]
+    :surface(_) => [("Space", "change")]
+  }
+}
+
+fn line(row: Row, limits: Limits, width: Size) {
+  (title, value, unit) = match row {
     :measure(measure) => {
       (title, unit) = wording(measure)
-      ui.text("{title.pad_end(20)}{limits.measure(measure).text().pad_start(5)}{unit}")
+      is_off = measure == :trip_climb and not limits.is_trip_climb_on
+      if is_off {
+        (Text(title), Text("no limit"), "")
+      } else {
+        (Text(title), limits.measure(measure).text(), unit)
+      }
     }
-    :surface(surface) => {
-      answer = if limits.surfaces.has(surface) { "yes" } else { "no" }
-      ui.text("{"Roll on {surface.name}".pad_end(20)}{answer.pad_start(5)}")
-    }
+    :surface(surface) =>
+      ("Roll on {surface.name}", Text(if limits.surfaces.has(surface) { "yes" } else { "no" }), "")
   }
+
+  // Lining the others up with the longest title would make them wrap on a narrow screen.
+  column = if width >= 36 { 24 } else { 19 }
+  ui.text("{title.pad_end(column)} {value.pad_start(5)}{unit}")
 }
 
 fn handle_keys(edit trips: Outing, row: Row) {
   var limits = copy trips.guide.conditions().limits
   match row {
     :measure(measure) => {
-      if ui.is_pressed(:right) { limits.adjust(measure, 0.5) }
-      if ui.is_pressed(:left) { limits.adjust(measure, -0.5) }
+      step: Tenths = if measure == :trip_climb { 1 } else { 0.5 }
+      if ui.is_pressed(:right) { limits.adjust(measure, step) }
+      if ui.is_pressed(:left) { limits.adjust(measure, -step) }
       if ui.is_pressed(:char('+')) { limits.adjust(measure, 0.1) }
       if ui.is_pressed(:char('-')) { limits.adjust(measure, -0.1) }
+      if measure == :trip_climb and ui.is_pressed(:char(' ')) {
+        limits.is_trip_climb_on = not limits.is_trip_climb_on
+      }
     }
     :surface(surface) => if ui.is_pressed(:char(' '))
         or ui.is_pressed(:right)

@@ -16,12 +16,16 @@ test "she's shown her limits before any place" {
 
 test "each row changes its own limit" {
   var her = at_rossio(Conditions {})
-  _ = her.types("\t{right}{down}{left}-{down}+{down}{right}{right}{down} {down}{down}{down} ")
+  _ = her.types(
+    "\t{right}{down}{left}-{down}+{down}{right}{right}{down} {left}+{down} {down}{down}{down} "
+  )
   expect her.limits() == Limits {
     climb: 5.5,
     descent: 4.4,
     curb_up: 2.1,
     curb_down: 3,
+    trip_climb: 19.1,
+    is_trip_climb_on: true,
     surfaces: [:concrete, :paving, :calcada],
   }
 }
@@ -54,6 +58,24 @@ test "a limit stops at zero" {
   var her = at_rossio()
   _ = her.types("\t{left.repeat(20)}")
   expect her.limits().climb == 0
+}
+
+test "the limit on climbing begins off, comes on at 20 m, and keeps its figure while it's off" {
+  var her = User.new(Conditions {})
+  _ = her.types("rossio\r")
+  her.choose_row("Most climbing")
+  for (keys, figure, heading) in [
+    ("{right}+", "no limit", "Slopes"),
+    (" ", "20.0 m", "Climb 20 m · Slopes"),
+    ("{right}{right}-", "21.9 m", "Climb 21.9 m · Slopes"),
+    (" {left}-", "no limit", "Slopes"),
+    (" ", "21.9 m", "Climb 21.9 m · Slopes"),
+    ("{left.repeat(22)}-", "0.0 m", "Climb 0 m · Slopes"),
+  ] {
+    shown = her.types(keys)
+    expect line_with(shown, "Most climbing") == "Most climbing in a trip {figure}"
+    expect line_with(shown, "Slopes") == "{heading} ↑5% ↓5% · curbs ↑2 ↓2 cm · from Rossio"
+  }
 }
 
 test "a place is listed from the very tenth at which she could climb back" {

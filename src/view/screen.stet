@@ -55,11 +55,14 @@ fn heading(edit state: App) {
 fn summary(found: Guide) {
   limits = found.conditions().limits
   start = found.planner.survey.city.junctions[found.start()]
+
+  // This comes first, so that a narrow screen has room for it.
+  climb = if limits.is_trip_climb_on { "Climb {figure(limits.trip_climb)} m · " } else { "" }
   slopes = "Slopes ↑{figure(limits.climb)}% ↓{figure(limits.descent)}%"
   curbs = "curbs ↑{figure(limits.curb_up)} ↓{figure(limits.curb_down)} cm"
   closed = found.conditions().closed.size
   ui.row(gap: 1, padding: (1, 0), () => {
-    ui.label("{slopes} · {curbs} · from {start}", style: look.muted, width: :fill)
+    ui.label("{climb}{slopes} · {curbs} · from {start}", style: look.muted, width: :fill)
     if closed > 0 {
       ui.label("{closed.with_noun("elevator", "elevators")} closed", style: look.warning)
     }

@@ -62,7 +62,8 @@ test "she can read the name of each place that drops off" {
 }
 
 test "she can read all of the start, the limit or the elevator that she has chosen" {
-  (keys, rows) = each(("", 5), ("rossio\r", 10), ("rossio\r\t ", 5))
+  (keys, rows) =
+    each(("", 5), ("rossio\r", 11), ("rossio\r{down.repeat(4)} ", 2), ("rossio\r\t ", 5))
   var her = after(keys, any_size()), other = after(keys, huge)
   for _ in 0..rows {
     expect words_in(chosen_row(edit her)).sorted() == words_in(chosen_row(edit other)).sorted()

@@ -195,6 +195,7 @@ fn Trial.check_limits(edit self) {
     "Steepest slope down {exact(@her.descent)}%",
     "Highest curb up {exact(@her.curb_up)} cm",
     "Highest curb down {exact(@her.curb_down)} cm",
+    "Most climbing in a trip no limit",
   ]
   for surface in offered {
     expected.push("Roll on {surface.name} {if @her.surfaces.has(surface) { "yes" } else { "no" }}")
