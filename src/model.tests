@@ -82,7 +82,7 @@ pub fn reach(links: [Link], her: Traveler, junction: Junction) -> Reach {
 }
 
 // Whether she'd have no way at all from the junction, if she had to close that elevator too.
-pub fn is_cut_off(links: [Link], her: Traveler, junction: Junction, lost: Elevator) -> Bool {
+fn is_cut_off(links: [Link], her: Traveler, junction: Junction, lost: Elevator) -> Bool {
   shortest(moves(links, Traveler { ..her, closed: her.closed + [lost] }), junction, her.start)
     is none
 }
@@ -155,9 +155,27 @@ pub fn Plan.length(self, from: Junction, to: Junction) -> Int {
 }
 
 // Each route that she might be given with no limit on climbing, since the rules don't say which.
-pub fn Plan.routes(self, from: Junction, to: Junction) -> List<List<Move>> {
+fn Plan.routes(self, from: Junction, to: Junction) -> List<List<Move>> {
   allowed = if shortest(@secure, from, to) is none { @usable } else { @secure }
   routes_of(allowed, from, to).filter(route => length(route) == @length(from, to))
+}
+
+// The routes there and back that she may be given, among those of these lengths. She only gets
+// other than her usual routes if those might not be allowed.
+pub fn Plan.trips(self, junction: Junction, lengths: (Int, Int)) -> List<(List<Move>, List<Move>)> {
+  usual = pairs(@routes(@her.start, junction), @routes(junction, @her.start))
+  if usual.all(((there, back)) => @allows(junction, there + back)) {
+    return usual.filter(((there, back)) => (length(there), length(back)) == lengths)
+  }
+
+  pairs(
+    routes_of(@usable, @her.start, junction).filter(there => length(there) == lengths.0),
+    routes_of(@usable, junction, @her.start).filter(back => length(back) == lengths.1),
+  ).filter(((there, back)) => @allows(junction, there + back))
+}
+
+fn pairs(theres: [List<Move>], backs: [List<Move>]) -> List<(List<Move>, List<Move>)> {
+  theres.flat_map(there => backs.map(back => (copy there, copy back)))
 }
 
 // Whether she may be given a trip of these moves: it fits, and it's safe unless there's a flag.

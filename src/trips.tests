@@ -88,6 +88,19 @@ test "usual routes that fit are passed over if they aren't safe, but only if oth
   expect links_to(1, links, each(199, 100)) == ([0], [0])
 }
 
+test "what she has climbed on the way to an elevator counts against the way home from it" {
+  // She climbs 2.5 m, and then rolls down 5 m to the first elevator.
+  links = [
+    hill(0, 1, 50, 50),
+    hill(1, 2, 100, -50),
+    link(2, 3, :lift(0)),
+    link(3, 0, :steep_down),
+    link(0, 3, :lift(1), 255),
+  ]
+  expect links_to(3, links, 75) == ([0, 1, 2], [3])
+  expect links_to(3, links, 74) == ([4], [3])
+}
+
 // A link's two legs are numbered together, with the forward one first. This fails if she can't use
 // one.
 fn moves_of(route: [Size], links: [Link], plan: Plan) -> List<Move> {

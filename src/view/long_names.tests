@@ -3,7 +3,7 @@ import sim
 import extra/term_ui as ui
 import ../city { City, Place }
 import ../city_files
-import ../limits { Conditions }
+import ../limits { Conditions, Limits }
 import ../towns
 import ./user { User, down, escape, page_up, panel_rows, up }
 
@@ -121,7 +121,10 @@ test "from 80x24 up, she can read all of whichever start she has chosen" (_run: 
 
 test "from 80x24 up, she can read all of whichever place she has chosen" (_run: u8) {
   streets = any_street(sim.one_of([2, 20]))
-  var her = User.new(streets: streets)
+
+  // With a limit on climbing, the heading takes another row.
+  limits = Limits { is_trip_climb_on: sim.one_of([false, true]) }
+  var her = User.new(Conditions { limits }, streets)
   _ = her.types("\r\r")
   for _ in 0..20 {
     shown = ui.highlighted_text(her.frame())

@@ -1,5 +1,6 @@
 // The whole screen: a heading, and under it the page that she's on.
 import extra/term_ui as ui
+import extra/tui { Run }
 import ../app { App, Page }
 import ../guide { Guide }
 import ./elevators_page
@@ -48,11 +49,13 @@ fn heading(edit state: App) {
     }
   })
 
-  if state.stage is :guiding(trips) { summary(trips.guide) }
+  if state.stage is :guiding(trips) {
+    ui.with_size(height: :fit, (width, _) => summary(trips.guide, width))
+  }
 }
 
 // What the list rests on, so that it's in sight on every page.
-fn summary(found: Guide) {
+fn summary(found: Guide, width: Size) {
   limits = found.conditions().limits
   start = found.planner.survey.city.junctions[found.start()]
 
@@ -61,8 +64,19 @@ fn summary(found: Guide) {
   slopes = "Slopes ↑{figure(limits.climb)}% ↓{figure(limits.descent)}%"
   curbs = "curbs ↑{figure(limits.curb_up)} ↓{figure(limits.curb_down)} cm"
   closed = found.conditions().closed.size
+
+  // The limit on climbing mustn't push her start out of sight. A narrow screen has no row to spare.
+  max_rows = if limits.is_trip_climb_on and look.is_wide(width) { 2 } else { 1 }
   ui.row(gap: 1, padding: (1, 0), () => {
-    ui.label("{climb}{slopes} · {curbs} · from {start}", style: look.muted, width: :fill)
+    line = "{climb}{slopes} · {curbs} · from {start}"
+    ui.column(width: :fill, () => {
+      look.wrap_if_cut(
+        [Run { text: line, style: look.muted }],
+        max_rows,
+        () => ui.label(line, style: look.muted),
+      )
+    })
+
     if closed > 0 {
       ui.label("{closed.with_noun("elevator", "elevators")} closed", style: look.warning)
     }

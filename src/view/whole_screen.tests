@@ -55,38 +55,75 @@ fn rarely_unknown<T>(take figure: T) -> T? {
   if Sim.below(25) == 24 { none } else { figure }
 }
 
+// A listed place, with the lengths there and back that the list gives.
+data Entry { spot: Spot, lengths: (Int, Int) }
+
 // The program, beside what she believes that she has told it.
 type Trial {
   links: List<Link>,
   user: User,
   her: Traveler = Traveler { climb: 50, descent: 50 },
+  // The figure of her limit on climbing while that's off.
+  kept_climb: Int = 200,
   query: Text = "",
   // What she had chosen until her last change, if that was to an elevator.
   before_closure: Traveler? = none,
   // The place whose routes she left on the screen.
-  opened: Spot? = none,
+  opened: Entry? = none,
 }
 
 test "whatever she changes, every page says what the model does" (_run: u8) {
   set_time_limit(120s)
+  var trial = Trial.new()
+  for _ in 0..10 {
+    trial.change_something()
+    trial.check_pages()
+  }
+}
+
+test "with a limit on climbing too, every page says what the model does" (_run: u8) {
+  set_time_limit(120s)
+  var trial = Trial.new()
+  trial.switch_climb()
+  trial.change_climb(left, -10, sim.one_of([18, 16, 19, 13]))
+  for _ in 0..8 {
+    match Sim.below(8) {
+      0..=3 => trial.change_something()
+      4..=6 => {
+        (keys, tenths) = sim.one_of([(right, 10), (left, -10), ("+", 1), ("-", -1)])
+        trial.change_climb(keys, tenths, sim.one_of([1, 2]))
+      }
+      else => trial.switch_climb()
+    }
+
+    trial.check_pages()
+  }
+}
+
+fn Trial.new() -> Trial {
   links = any_links()
   var trial = Trial { links, user: User.new(Conditions {}, town_files.load(links, spots)) }
   trial.user.session.resize((80, 40))  // The longest trip fits without scrolling.
   trial.move_start()
-  for _ in 0..10 {
-    match Sim.below(8) {
-      0..=2 => trial.change_figure()
-      3 => trial.toggle_surface()
-      4 | 5 => trial.toggle_elevator()
-      6 => trial.move_start()
-      else => trial.find()
-    }
+  trial
+}
 
-    trial.check_limits()
-    trial.check_elevators()
-    trial.check_places()
-    trial.open_a_place()
+fn Trial.change_something(edit self) {
+  match Sim.below(8) {
+    0..=2 => @change_figure()
+    3 => @toggle_surface()
+    4 | 5 => @toggle_elevator()
+    6 => @move_start()
+    else => @find()
   }
+}
+
+fn Trial.check_pages(edit self) {
+  @check_limits()
+  @check_elevators()
+  if @opened is some(entry) { return @check_trip(entry) }
+  listed = @check_places()
+  @open_one_of(listed)
 }
 
 fn Trial.move_start(edit self) {
@@ -114,6 +151,28 @@ fn Trial.change_figure(edit self) {
   if limit == 0 and tenths < 0 { return }
   limit = max(limit + tenths * times, 0)
   (@before_closure, @opened) = (none, none)
+}
+
+fn Trial.switch_climb(edit self) {
+  _ = @user.turn_to(:limits)
+  @user.choose_row("Most climbing")
+  _ = @user.types(" ")
+  if @her.trip_climb.take() is some(tenths) {
+    @kept_climb = tenths
+  } else {
+    @her.trip_climb = @kept_climb
+  }
+
+  (@before_closure, @opened) = (none, none)
+}
+
+fn Trial.change_climb(edit self, key: Str, tenths: Int, times: Size) {
+  _ = @user.turn_to(:limits)
+  @user.choose_row("Most climbing")
+  _ = @user.types(key.repeat(times))
+  limit = @her.trip_climb else return
+  if limit == 0 and tenths < 0 { return }
+  (@her.trip_climb, @before_closure, @opened) = (max(limit + tenths * times, 0), none, none)
 }
 
 fn Trial.toggle_surface(edit self) {
@@ -185,7 +244,13 @@ fn Trial.look_at(edit self, page: app.Page) -> Text {
     ["", " 1 elevator closed", " 2 elevators closed", " 3 elevators closed"][@her.closed.size]
   slopes = "Slopes ↑{brief(@her.climb)}% ↓{brief(@her.descent)}%"
   curbs = "curbs ↑{brief(@her.curb_up)} ↓{brief(@her.curb_down)} cm"
-  expect line_with(shown, "Slopes") == "{slopes} · {curbs} · from Corner {@her.start}{closed}"
+  climb = @her.trip_climb.map(tenths => "Climb {brief(tenths)} m · ") else ""
+
+  // The count of closures is at the end of the first row, even if the rest takes two.
+  expect line_with(shown, "Slopes").ends_with(closed)
+  heading = shown.cut_text("╭").0.lines()[1..].join(" ").words().list().join(" ")
+  (before, after) = if closed.is_empty() { (heading[..], none) } else { heading.cut_text(closed) }
+  expect "{before}{after else ""}" == "{climb}{slopes} · {curbs} · from Corner {@her.start}"
   shown
 }
 
@@ -195,7 +260,7 @@ fn Trial.check_limits(edit self) {
     "Steepest slope down {exact(@her.descent)}%",
     "Highest curb up {exact(@her.curb_up)} cm",
     "Highest curb down {exact(@her.curb_down)} cm",
-    "Most climbing in a trip no limit",
+    "Most climbing in a trip {@her.trip_climb.map(tenths => "{exact(tenths)} m") else "no limit"}",
   ]
   for surface in offered {
     expected.push("Roll on {surface.name} {if @her.surfaces.has(surface) { "yes" } else { "no" }}")
@@ -244,26 +309,32 @@ fn Trial.matches(self) -> List<Spot> {
   )
 }
 
-fn Trial.listed(self, plan: Plan) -> List<Spot> {
-  @matches().filter(spot => @can_visit(@her, spot)).sorted_by(spot => {
-    plan.length(@her.start, spot.junction) + plan.length(spot.junction, @her.start)
+// The rules leave some choice of routes, so their lengths are read from the screen, and then
+// checked.
+fn Trial.listed(self, plan: Plan, shown: Str) -> List<Entry> {
+  entries = @matches().filter(spot => @can_visit(@her, spot)).map(spot => {
+    [there, back] = line_with(shown, "{spot.name} ").words().filter_map(word => word.to_int())
+      else panic("{spot.name} hasn't two distances in:\n{shown}")
+    Entry { spot, lengths: (there, back) }
   })
+
+  expect entries.all(entry => not plan.trips(entry.spot.junction, entry.lengths).is_empty())
+  entries.sorted_by(entry => entry.lengths.0 + entry.lengths.1)
 }
 
-fn Trial.check_places(edit self) {
-  if @opened is some(spot) { return @check_trip(spot) }
+fn Trial.check_places(edit self) -> List<Entry> {
   shown = @look_at(:places)
   plan = Plan(@links, @her)
-  listed = @listed(plan)
-  var expected = listed.map(spot => {
-    (there, back) = (plan.length(@her.start, spot.junction), plan.length(spot.junction, @her.start))
+  listed = @listed(plan, shown)
+  var expected = listed.map(entry => {
+    Entry { spot, lengths: (there, back) } = entry
     flag = if plan.is_flagged(spot.junction) { " ! elevator risk" } else { "" }
     "{spot.name} {spot.kind} {there} m {back} m{flag}"
   })
 
   var reasons = List<Text>()
   for reason in ["no way back", "no way there"] {
-    count = @matches().count(spot => not listed.has(spot) and @why_not(spot) == reason)
+    count = @matches().count(spot => not @can_visit(@her, spot) and @why_not(spot) == reason)
     if count > 0 { reasons.push("{count} with {reason}") }
   }
 
@@ -274,20 +345,21 @@ fn Trial.check_places(edit self) {
 
   // The first two rows are what she typed, and the titles of the columns.
   expect panel_rows(shown)[2..] == expected
+  listed
 }
 
 // She leaves it open, so that the next change has to close it.
-fn Trial.open_a_place(edit self) {
-  listed = @listed(Plan(@links, @her))
-  if listed.is_empty() or @opened is not none { return }
-  spot = sim.one_of(listed)
-  @user.choose_row(spot.name)
+fn Trial.open_one_of(edit self, listed: [Entry]) {
+  if listed.is_empty() { return }
+  entry = sim.one_of(listed)
+  @user.choose_row(entry.spot.name)
   _ = @user.types("\r")
-  @opened = spot
-  @check_trip(spot)
+  @opened = entry
+  @check_trip(entry)
 }
 
-fn Trial.check_trip(edit self, spot: Spot) {
+fn Trial.check_trip(edit self, entry: Entry) {
+  spot = entry.spot
   shown = @look_at(:places)
   expect shown.contains(" {spot.name} · {spot.kind} ")
   rows = panel_rows(shown)
@@ -298,20 +370,16 @@ fn Trial.check_trip(edit self, spot: Spot) {
 
   plan = Plan(@links, @her)
   expect rows.any(row => row.starts_with("! If")) == plan.is_flagged(spot.junction)
-  ways_back = plan.routes(spot.junction, @her.start)
-  if not plan.routes(@her.start, spot.junction)
-      .any(there => ways_back.any(back => @describes(rows, there, back))) {
+  if not plan.trips(spot.junction, entry.lengths)
+      .any(((there, back)) => @describes(plan, rows, there, back)) {
     panic("these aren't the model's routes and warnings:\n{shown}")
   }
 }
 
 // Whether a trip's page has the warnings, the figures and the steps of these two routes.
-fn Trial.describes(self, rows: [Text], there: [Move], back: [Move]) -> Bool {
-  // A warning may name any junction of the trip at which she'd be stranded.
+fn Trial.describes(self, plan: Plan, rows: [Text], there: [Move], back: [Move]) -> Bool {
   var warnings = @elevators().map(lost => {
-    (there + back)
-      .filter(move => model.is_cut_off(@links, @her, move.from, lost))
-      .map(move => "! If Elevator {lost} fails, there's no way back from Corner {move.from}.")
+    plan.warnings(there, back, lost).map(((junction, total)) => warning(lost, junction, total))
   })
 
   warnings.retain(wordings => not wordings.is_empty())
@@ -319,8 +387,16 @@ fn Trial.describes(self, rows: [Text], there: [Move], back: [Move]) -> Bool {
     warnings.push(["You'd have a way back if any one elevator failed."])
   }
 
-  for row, wordings in warnings {
-    if not wordings.has(rows[row]) { return false }
+  // A warning that gives a total takes two rows.
+  var done = 0
+  for wordings in warnings {
+    if wordings.has(rows[done]) {
+      done += 1
+    } else if wordings.has("{rows[done]} {rows[done + 1]}") {
+      done += 2
+    } else {
+      return false
+    }
   }
 
   (outward, homeward) = (steps(there), steps(back))
@@ -331,15 +407,23 @@ fn Trial.describes(self, rows: [Text], there: [Move], back: [Move]) -> Bool {
   // The profiles are between the figures and the steps, and end with their lowest height.
   last_of_profiles = rows[rows.size - side_by_side.size - 1]
   climbing = "{climbed(there)} there, {climbed(back)} back, {climbed(there + back)} in all"
-  rows[warnings.size] == "Climbing: {climbing}"
-    and rows[warnings.size + 1] == "There: {length(there)} m Back: {length(back)} m"
-    and rows[warnings.size + 2] == "{hardest(there)} {hardest(back)}"
+  rows[done] == "Climbing: {climbing}"
+    and rows[done + 1] == "There: {length(there)} m Back: {length(back)} m"
+    and rows[done + 2] == "{hardest(there)} {hardest(back)}"
     and rows.last_items(side_by_side.size) == side_by_side
     and not last_of_profiles.contains("Link")
     and not last_of_profiles.contains("Elevator")
 }
 
-fn climbed(route: [Move]) -> Text { "{exact((model.climbing(route) + 99) / 100)} m" }
+fn warning(lost: Elevator, junction: Junction, total: Int?) -> Text {
+  millimeters =
+    total else return "! If Elevator {lost} fails, there's no way back from Corner {junction}."
+  "! If Elevator {lost} fails, getting back from Corner {junction} would bring the trip's climbing to {rounded_up(millimeters)}, over your limit."
+}
+
+fn rounded_up(millimeters: Int) -> Text { "{exact((millimeters + 99) / 100)} m" }
+
+fn climbed(route: [Move]) -> Text { rounded_up(model.climbing(route)) }
 
 fn hardest(route: [Move]) -> Text {
   curb = route.map(move => if move.by is :rolling(_, height) { height } else { 0 }).max() else 0
