@@ -1,5 +1,4 @@
 // The shortest routes between one start and every junction, in both directions.
-import arrays
 import graph
 import ./city { City }
 import ./network { Direction }
@@ -9,7 +8,7 @@ import ./ways { Tenths }
 pub type Routes { away: Tree, toward: Tree }
 
 // The graph library only sees the open legs. `legs` has the city's number for each.
-type Tree { legs: List<Size>, paths: graph.ShortestPaths }
+type Tree { legs: Frozen<List<Size>>, paths: graph.ShortestPaths }
 
 pub fn Routes.new(city: City, open: [Bool], start: Size) -> Routes {
   streets = Streets.new(city, open)
@@ -24,16 +23,19 @@ pub fn Routes.cheapest(
   start: Size,
   budget: Cost,
 ) -> Routes {
-  [away, toward] = arrays.map([Direction.away, :toward], direction => {
-    search = Search { root: start, direction, budget }
-    prices = search.prices(city.network, open, charges)
-    Streets.new(city, search.best_edges(city.network, open, charges, prices)).tree(start, direction)
-  })
-
-  Routes { away, toward }
+  Routes {
+    away: cheapest_tree(city, open, charges, Search { root: start, direction: :away, budget }),
+    toward: cheapest_tree(city, open, charges, Search { root: start, direction: :toward, budget }),
+  }
 }
 
-type Streets { legs: List<Size>, lengths: List<u32>, network: graph.Network }
+fn cheapest_tree(city: City, open: [Bool], charges: [Toll], search: Search) -> Tree {
+  prices = search.prices(city.network, open, charges)
+  best = search.best_edges(city.network, open, charges, prices)
+  Streets.new(city, best).tree(search.root, search.direction)
+}
+
+type Streets { legs: Frozen<List<Size>>, lengths: List<u32>, network: graph.Network }
 
 fn Streets.new(city: City, open: [Bool]) -> Streets {
   var legs = List<Size>()
@@ -46,7 +48,7 @@ fn Streets.new(city: City, open: [Bool]) -> Streets {
     lengths: legs.map(id => u32(city.legs[id].way.length().units)),
     network: graph.Network.from_edges(city.junctions.size, ends)
       else panic("a city that fits in memory has fewer than 2^30 legs"),
-    legs,
+    legs: Frozen.of(legs),
   }
 }
 

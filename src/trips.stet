@@ -106,7 +106,12 @@ pub fn Planner.trip(self, junction: Size) -> Trip {
   back = @route(junction, :toward)
 
   // The choice of routes isn't proved, so its answers are checked.
-  open = access.usable_legs(@survey.city.value, @survey.conditions)
+  open = if @survey.is_flagged(junction) {
+    access.usable_legs(@survey.city.value, @survey.conditions)
+  } else {
+    @survey.secure_legs
+  }
+
   streets = @survey.city.network
   if not streets.leads(open, there, @survey.start, junction)
       or not streets.leads(open, back, junction, @survey.start) {

@@ -2,6 +2,7 @@
 """Takes the built program, $PROGRAM, through a city of 100,000 junctions and 100 elevators.
 
 The lower town is a grid. Each elevator is the only way up to a terrace with one cafe on it.
+A trip to the corner x/y climbs x m on the way there, and 1.5 y m on the way back.
 """
 import fcntl
 import os
@@ -65,6 +66,9 @@ try:
     press("0/0\r", "Within these you can get to 51,300 places and back.")
     press("\rview 99\r", "If Lift 99 fails, there's no way back from Terrace 99.")
     press("\t\t ", "51,299 places still on it")
+    within = sum(x % 2 == 0 and 2 * x + 3 * y <= 40 for x, y in corners)
+    press("\x1b[Z" + "\x1b[B" * 4 + " ", f"Within these you can get to {within} places and back.")
+    press("\x1b[D", "Climb 19 m")
     os.write(keyboard, b"\x11")
     try:
         while os.read(keyboard, 65536):
