@@ -2,7 +2,7 @@
 import ./city { City }
 import ./limits { Conditions, fits, respects }
 import ./network { AnyPath, Network, connects, is_path }
-import ./tolls { Cost, Search, Toll, affords_round_trip }
+import ./tolls { Cost, Search, Toll, affords_path, affords_round_trip }
 
 // A flag for each leg, which is set if it's within her limits.
 pub spec fn usable(city: City, conditions: Conditions) -> [Bool] {
@@ -10,9 +10,15 @@ pub spec fn usable(city: City, conditions: Conditions) -> [Bool] {
 }
 
 // The sum of length times slope over the route's uphill sidewalks.
-pub spec fn climbing(city: City, route: [Size]) -> Int { route.sum(leg => climbing_of(city, leg)) }
+pub spec fn climbing(city: City, route: [Size]) -> Int {
+  claim result >= 0
+
+  route.sum(leg => climbing_of(city, leg))
+}
 
 pub spec fn climbing_of(city: City, leg: Size) -> Int {
+  claim result >= 0
+
   if leg < city.legs.size
       and city.legs[leg].way is :sidewalk(sidewalk)
       and sidewalk.slope is some(slope)
@@ -93,7 +99,9 @@ pub fn reach(city: City, conditions: Conditions, start: Size) -> List<Reach> {
 
   open = usable_legs(city, conditions)
   if conditions.limits.budget() is some(budget) {
-    return reach_within(city.network, open, climbing_tolls(city), start, budget)
+    charges = climbing_tolls(city)
+    proof affordable_is_within_limits(city, conditions, charges, start, budget)
+    return reach_within(city.network, open, charges, start, budget)
   }
 
   reach_along(city.network, open, start)
@@ -136,15 +144,13 @@ pub fn reach_within(
   }
 
   claim every junction, found in result {
-    (found != :no_way_there) == any route: AnyPath {
-      is_path(streets.edges, open, route.ids, start, junction)
-        and tolls.need(charges, route.ids) <= budget
-    }
+    (found != :no_way_there) == affords_path(streets.edges, open, charges, start, junction, budget)
   }
 
   there = Search { root: start, direction: :away, budget }.prices(streets, open, charges)
   back = Search { root: start, direction: :toward, budget }.prices(streets, open, charges)
   List.filled_by(there.size, junction => {
+    proof tolls.prices_add_up(streets.edges, open, charges, start, budget, there, back, junction)
     spent = there[junction] else return Reach.no_way_there
     reach_of(true, back[junction] is some(needed) and needed <= budget - spent)
   })
@@ -154,4 +160,62 @@ table reach_of(can_get_there: Bool, can_get_back: Bool) -> Reach {
   true  | true  => :there_and_back
   true  | false => :no_way_back
   false | _     => :no_way_there
+}
+
+pub proof fn climbing_joins(city: City, first: [Size], second: [Size]) {
+  claim climbing(city, first + second) == climbing(city, first) + climbing(city, second)
+}
+
+pub proof fn cost_is_climbing(city: City, charges: [Toll], route: [Size]) {
+  require charges.size == city.legs.size,
+    every leg, toll in charges { toll.cost == climbing_of(city, leg) }
+
+  claim tolls.cost(charges, route) == climbing(city, route)
+}
+
+pub proof fn need_is_climbing(city: City, charges: [Toll], route: [Size]) {
+  require are_climbing_tolls(charges, city)
+
+  claim tolls.need(charges, route) == climbing(city, route)
+
+  if route.size > 0 {
+    prove route == [route[0]] + route[1..]
+    climbing_joins(city, [route[0]], route[1..])
+    need_is_climbing(city, charges, route[1..])
+  }
+}
+
+proof fn affordable_is_within_limits(
+  city: City,
+  conditions: Conditions,
+  charges: [Toll],
+  start: Int,
+  budget: Cost,
+) {
+  spec edges = city.network.edges
+  spec open = usable(city, conditions)
+
+  require are_climbing_tolls(charges, city), conditions.limits.budget() == budget
+
+  claim every junction in 0..city.junctions.size {
+    affords_path(edges, open, charges, start, junction, budget)
+      == can_travel(city, conditions, start, junction)
+  }
+
+  claim every junction in 0..city.junctions.size {
+    affords_round_trip(edges, open, charges, start, junction, budget)
+      == has_round_trip(city, conditions, start, junction)
+  }
+
+  prove every route: AnyPath { tolls.need(charges, route.ids) == climbing(city, route.ids) } by {
+    need_is_climbing(city, charges, route.ids)
+  }
+
+  prove every there: AnyPath {
+    every back: AnyPath {
+      tolls.need(charges, there.ids + back.ids) == climbing(city, there.ids + back.ids)
+    }
+  } by {
+    need_is_climbing(city, charges, there.ids + back.ids)
+  }
 }

@@ -1,10 +1,12 @@
 // How much climbing she has to keep in hand at each junction, in case one elevator fails.
-import ./access { climbing }
+part proofs/reserves
+
+import ./access { are_climbing_tolls, climbing, climbing_of, is_round_trip, usable }
 import ./city { City }
-import ./limits { Conditions }
+import ./limits { Conditions, fits, respects }
 import ./network { AnyPath, is_path }
-import ./survey { usable_without }
-import ./tolls { Cost, Search, Toll }
+import ./survey { has_safe_trip, is_cut_off, is_safe, is_stranded, strands_at, usable_without }
+import ./tolls { Cost, Search, Toll, are_least }
 
 // For each elevator, the least climbing of a way to the start without it, from each junction.
 pub fn climbs_home(city: City, conditions: Conditions, start: Size) -> List<List<Cost?>> {
@@ -15,6 +17,7 @@ pub fn climbs_home(city: City, conditions: Conditions, start: Size) -> List<List
   if city.elevators.is_empty() { return [] }
   home = Homeward {
     city,
+    conditions,
     search: Search { root: start, direction: :toward, budget: none },
     open: access.usable_legs(city, conditions),
     climbs: access.climbing_tolls(city),
@@ -32,10 +35,19 @@ pub spec fn are_climbs_home(
   conditions: Conditions,
   start: Int,
 ) -> Bool {
-  found.size == city.elevators.size and every lost, climbs in found {
-    climbs.size == city.junctions.size and every junction, climb in climbs {
-      is_least_climb(city, conditions, start, junction, lost, climb)
-    }
+  found.size == city.elevators.size
+    and every lost, climbs in found { are_least_climbs(climbs, city, conditions, start, lost) }
+}
+
+spec fn are_least_climbs(
+  climbs: [Cost?],
+  city: City,
+  conditions: Conditions,
+  start: Int,
+  lost: Size,
+) -> Bool {
+  climbs.size == city.junctions.size and every junction, climb in climbs {
+    is_least_climb(city, conditions, start, junction, lost, climb)
   }
 }
 
@@ -62,12 +74,27 @@ pub spec fn is_least_climb(
 }
 
 // What all the searches for a way home share.
-data Homeward {
+type Homeward {
   city: read City,
+  conditions: read Conditions,
   search: Search,
   open: List<Bool>,
   climbs: List<Toll>,
   rides: List<Size>,
+}
+  claim @search.root < @city.junctions.size
+    and @search.direction == :toward
+    and @search.budget is none
+  claim @open == usable(@city, @conditions) and are_climbing_tolls(@climbs, @city)
+  claim every id in @rides { id < @city.legs.size }
+  claim every id, leg in @city.legs { @rides.has(id) or leg.way is not :ride(_) }
+
+// The usable legs, apart from the rides of the elevators `first..end`.
+spec fn usable_except(city: City, conditions: Conditions, first: Int, end: Int) -> [Bool] {
+  city.legs.map(
+    leg => respects(leg.way, conditions)
+      and not (leg.way is :ride(ride) and first <= ride.elevator < end)
+  )
 }
 
 // Searches without each of the elevators `first..end`. `known` is what a search found along `fewer`
@@ -82,16 +109,44 @@ fn Homeward.without_each(
   known: [Cost?],
   fewer: [Bool],
 ) -> List<List<Cost?>> {
+  require first < end, end <= @city.elevators.size
+  require known.size == @city.junctions.size, fewer.size == @open.size
+  proved require are_least(known, @city.network.edges, fewer, @climbs, @search)
+  proved require every id, is_open in usable_except(@city, @conditions, first, end) {
+    if fewer[id] { is_open } else { @rides.has(id) or not is_open }
+  }
+
+  claim result.size == end - first
+  claim every at, climbs in result {
+    are_least_climbs(climbs, @city, @conditions, @search.root, first + at)
+  }
+
   open = @open_without(first, end)
   least = @search.lower_prices(@city.network, open, @climbs, known, fewer, @rides)
-  if end - first == 1 { return [least] }
+  if end - first == 1 {
+    prove open == usable_without(@city, @conditions, first)
+    proof least_prices_are_climbs(@city, @conditions, @search.root, first, @climbs, least)
+    return [least]
+  }
+
   middle = (first + end) / 2
   @without_each(first, middle, least, open) + @without_each(middle, end, least, open)
 }
 
 fn Homeward.open_without(self, first: Size, end: Size) -> List<Bool> {
+  claim result == usable_except(@city, @conditions, first, end)
+
   var remaining = copy @open
-  for id in @rides {
+  for done, id in @rides {
+    invariant remaining.size == @open.size
+    invariant every other, is_open in remaining {
+      is_open
+        == (@open[other]
+          and not (@rides[..done].has(other)
+            and @city.legs[other].way is :ride(ride)
+            and first <= ride.elevator < end))
+    }
+
     if @city.legs[id].way is :ride(ride) and first <= ride.elevator < end { remaining[id] = false }
   }
 
@@ -101,9 +156,29 @@ fn Homeward.open_without(self, first: Size, end: Size) -> List<Bool> {
 // Tolls by which she may only begin a leg with enough left to get home, whichever elevator is lost.
 // Where a loss would leave no way home, that's more than her whole budget.
 pub fn safe_tolls(city: City, climbs: [List<Cost?>], budget: Cost) -> List<Toll> {
+  require climbs.all(without_one => without_one.size == city.junctions.size)
+
+  claim are_safe_tolls(result, city, climbs, budget)
+
   var reserves: List<Cost> = List.filled(city.junctions.size, 0)
-  for without_one in climbs {
+  for lost, without_one in climbs {
+    invariant reserves.size == city.junctions.size
+    invariant every junction, reserve in reserves {
+      is_reserve(reserve, climbs[..lost], junction, budget)
+    }
+
+    spec before = reserves
     for junction, climb in without_one {
+      invariant reserves.size == city.junctions.size
+      invariant every other, reserve in reserves {
+        reserve
+          == if other < junction {
+            max(before[other], asked(without_one, other, budget))
+          } else {
+            before[other]
+          }
+      }
+
       reserves[junction] = max(reserves[junction], climb else (budget + 1))
     }
   }
@@ -112,4 +187,22 @@ pub fn safe_tolls(city: City, climbs: [List<Cost?>], budget: Cost) -> List<Toll>
   List.filled_by(plain.size, id => {
     Toll { cost: plain[id].cost, need: reserves[city.network.edges[id].from] }
   })
+}
+
+pub spec fn are_safe_tolls(found: [Toll], city: City, climbs: [List<Cost?>], budget: Int) -> Bool {
+  found.size == city.legs.size and every id, edge in city.network.edges {
+    found[id].cost == climbing_of(city, id)
+      and is_reserve(found[id].need, climbs, edge.from, budget)
+  }
+}
+
+// Whether it's the most that any elevator's loss would ask of her at the junction.
+spec fn is_reserve(reserve: Int, climbs: [List<Cost?>], junction: Int, budget: Int) -> Bool {
+  (every without_one in climbs { asked(without_one, junction, budget) <= reserve })
+    and (reserve == 0
+      or any without_one in climbs { asked(without_one, junction, budget) == reserve })
+}
+
+spec fn asked(without_one: [Cost?], junction: Int, budget: Int) -> Int {
+  if without_one.get(junction) is some(some(climb)) { climb } else { budget + 1 }
 }

@@ -6,12 +6,14 @@
 //
 // A junction is *secure* if she'd have some way back from it, however much that climbs, whichever
 // one elevator was lost. With no limit on climbing, the safe trips are those by secure junctions.
+part proofs/survey
+
 import ./access { Reach, can_travel, climbing, has_round_trip, is_round_trip, usable }
 import ./city { City }
 import ./limits { Conditions, fits, respects }
 import ./network { AnyPath, connects, is_path }
 import ./reserves { are_climbs_home, is_least_climb }
-import ./tolls { Cost, Toll }
+import ./tolls { Cost, Toll, affords_round_trip }
 import ./ways { Climbing }
 
 pub type Survey {
@@ -39,6 +41,10 @@ pub type Survey {
 
   claim are_ways_back(@back_without, @city.value, @conditions, @start)
   claim are_secure_legs(@secure_legs, @city.value, @conditions, @start)
+  claim @strength.map(limited => limited.budget) == @conditions.limits.budget()
+  claim if @strength is some(limited) {
+    are_climbs_home(limited.climbs_home, @city.value, @conditions, @start)
+  }
   claim every junction, has_trip in @has_safe_trip {
     has_trip == has_safe_trip(@city.value, @conditions, @start, junction)
   }
@@ -151,18 +157,20 @@ pub fn Survey.new(city: Frozen<City>, conditions: Conditions, start: Size) -> Su
   edges = city.network.edges
   secure_legs =
     List.filled_by(edges.size, id => open[id] and secure[edges[id].from] and secure[edges[id].to])
-  strength = conditions.limits.budget().map(budget => {
-    climbs_home = reserves.climbs_home(city.value, conditions, start)
-    Strength {
-      budget,
-      safe_tolls: reserves.safe_tolls(city.value, climbs_home, budget),
-      climbs_home,
-    }
-  })
-
+  prove are_secure_legs(secure_legs, city.value, conditions, start)
+  strength =
+    conditions.limits.budget().map(budget => Strength.new(city.value, conditions, start, budget))
   safely = if strength is some(limited) {
     access.reach_within(city.network, open, limited.safe_tolls, start, limited.budget)
   } else {
+    prove every junction in 0..city.junctions.size {
+      has_safe_trip(city.value, conditions, start, junction)
+        == (connects(edges, secure_legs, start, junction)
+          and connects(edges, secure_legs, junction, start))
+    } by {
+      secure_trips_are_safe(city.value, conditions, start, secure_legs, junction)
+    }
+
     access.reach_along(city.network, secure_legs, start)
   }
 
@@ -176,6 +184,30 @@ pub fn Survey.new(city: Frozen<City>, conditions: Conditions, start: Size) -> Su
     back_without,
     strength,
   }
+}
+
+fn Strength.new(city: City, conditions: Conditions, start: Size, budget: Cost) -> Strength {
+  require start < city.junctions.size, conditions.limits.budget() == budget
+
+  claim result.budget == budget and are_climbs_home(result.climbs_home, city, conditions, start)
+  claim result.safe_tolls.size == city.legs.size
+  claim every junction in 0..city.junctions.size {
+    has_safe_trip(city, conditions, start, junction) == affords_round_trip(
+      city.network.edges,
+      usable(city, conditions),
+      result.safe_tolls,
+      start,
+      junction,
+      budget,
+    )
+  } by {
+    reserves.affordable_trips_are_safe(
+      city, conditions, start, result.climbs_home, budget, result.safe_tolls, junction,
+    )
+  }
+
+  climbs_home = reserves.climbs_home(city, conditions, start)
+  Strength { budget, safe_tolls: reserves.safe_tolls(city, climbs_home, budget), climbs_home }
 }
 
 // Most of a city usually has a way back with no elevator at all. That part is searched once, and
@@ -226,7 +258,13 @@ pub fn Survey.is_flagged(self, junction: Size) -> Bool {
   claim result == not has_safe_trip(@city.value, @conditions, @start, junction)
 
   // With no flag, she can get back from there whichever elevator is lost.
-  claim result or is_secure(@city.value, @conditions, @start, junction)
+  claim every lost in 0..@city.elevators.size {
+    if not result {
+      not is_stranded(@city.value, @conditions, @start, junction, 0, lost)
+    }
+  } by {
+    safe_at_the_place(@city.value, @conditions, @start, junction, lost)
+  }
 
   not @has_safe_trip[junction]
 }
@@ -236,8 +274,16 @@ pub fn Survey.would_strand(self, junction: Size, climbed: Climbing, lost: Size) 
 
   claim result == is_stranded(@city.value, @conditions, @start, junction, climbed, lost)
 
-  limited = @strength else return not @back_without[lost][junction]
-  limited.climbs_home[lost][junction] is not some(climb) or climb > limited.budget - climbed
+  limited = @strength else {
+    proof unlimited_stranding(@city.value, @conditions, @start, junction, climbed, lost)
+    return not @back_without[lost][junction]
+  }
+
+  least = limited.climbs_home[lost][junction]
+  proof reserves.stranding_by_least_climb(
+    @city.value, @conditions, @start, junction, climbed, lost, least,
+  )
+  least is not some(climb) or climb > limited.budget - climbed
 }
 
 // The least climbing of a way back without that elevator, if there is one and she limits her
@@ -252,18 +298,4 @@ pub fn Survey.climb_home(self, junction: Size, lost: Size) -> Climbing? {
   }
 
   (try @strength).climbs_home[lost][junction]
-}
-
-pub proof fn start_is_secure(found: Survey) {
-  claim is_secure(found.city.value, found.conditions, found.start, found.start)
-
-  prove every lost in 0..found.city.elevators.size {
-    not is_cut_off(found.city.value, found.conditions, found.start, found.start, lost)
-  } by {
-    network.connects_itself(
-      found.city.network.edges,
-      usable_without(found.city.value, found.conditions, lost),
-      found.start,
-    )
-  }
 }

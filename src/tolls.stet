@@ -2,6 +2,8 @@
 //
 // An edge may also ask that more is left than it uses. So a path has a *cost*, which is what it
 // uses up, and a *need*, which is the smallest budget that gets a traveler through it.
+part proofs/tolls
+
 import ./network { AnyPath, Direction, Edge, Network, far_end, is_path, near_end }
 
 pub type Cost = Int where it >= 0
@@ -73,7 +75,7 @@ pub spec fn are_least(
   }
 }
 
-pub spec fn are_real(
+spec fn are_real(
   prices: [Cost?],
   edges: [Edge],
   open: [Bool],
@@ -81,12 +83,21 @@ pub spec fn are_real(
   search: Search,
 ) -> Bool {
   every node, found in prices {
-    if found is some(amount) {
-      any path: AnyPath {
-        qualifies(edges, open, tolls, search, node, path.ids)
-          and price(tolls, search, path.ids) == amount
-      }
-    }
+    if found is some(amount) { has_price(edges, open, tolls, search, node, amount) }
+  }
+}
+
+pub spec fn has_price(
+  edges: [Edge],
+  open: [Bool],
+  tolls: [Toll],
+  search: Search,
+  node: Int,
+  amount: Int,
+) -> Bool {
+  any path: AnyPath {
+    qualifies(edges, open, tolls, search, node, path.ids)
+      and price(tolls, search, path.ids) == amount
   }
 }
 
@@ -98,6 +109,7 @@ pub fn Search.prices(self, streets: Network, open: [Bool], tolls: [Toll]) -> Lis
 
   var prices: List<Cost?> = List.filled(streets.node_count(), none)
   prices[@root] = 0
+  proof path_has_price(streets.edges, open, tolls, self, @root, [])
   var waiting = Heap<Offer>()
   waiting.push(Offer { node: @root, price: 0 }, is_cheaper)
   @settle(streets, open, tolls, prices, waiting)
@@ -125,13 +137,33 @@ pub fn Search.lower_prices(
   claim result.size == streets.node_count()
   claim are_least(result, streets.edges, open, tolls, self)
 
+  // The earlier search settled all of its own edges, so only the added ones are left.
+  proof least_are_settled(streets.edges, fewer, tolls, self, known)
+  proof stay_real(streets.edges, fewer, open, tolls, self, known)
   var waiting = Heap<Offer>()
-  for id in added {
+  for done, id in added {
+    invariant every earlier in added[..done] {
+      is_waiting(waiting.items(), known, near_end(streets.edges[earlier], @direction))
+    }
+
     node = near_end(streets.edges[id], @direction)
     if known[node] is some(price) { waiting.push(Offer { node, price }, is_cheaper) }
   }
 
   @settle(streets, open, tolls, known, waiting)
+}
+
+pub spec fn affords_path(
+  edges: [Edge],
+  open: [Bool],
+  tolls: [Toll],
+  from: Int,
+  to: Int,
+  budget: Int,
+) -> Bool {
+  any path: AnyPath {
+    is_path(edges, open, path.ids, from, to) and need(tolls, path.ids) <= budget
+  }
 }
 
 // Whether one budget is enough for some path from the root to the node, and then some path back.
@@ -183,25 +215,89 @@ fn Search.settle(
   take prices: List<Cost?>,
   take waiting: Heap<Offer>,
 ) -> List<Cost?> {
+  require open.size == streets.edges.size, tolls.size == open.size
+  require prices.size == streets.node_count(), @root < prices.size, prices[@root] == 0
+  proved require are_real(prices, streets.edges, open, tolls, self)
+  proved require every id, edge in streets.edges {
+    is_settled(edge, open[id], tolls[id], self, prices)
+      or is_waiting(waiting.items(), prices, near_end(edge, @direction))
+  }
+
+  claim result.size == streets.node_count()
+  claim are_least(result, streets.edges, open, tolls, self)
+
   while waiting.pop(is_cheaper) is some(offer) {
+    invariant prices.size == streets.node_count() and prices[@root] == 0
+    invariant are_real(prices, streets.edges, open, tolls, self)
+
+    // This is why nothing is missed: once no node is waiting, every edge is settled.
+    invariant every id, edge in streets.edges {
+      is_settled(edge, open[id], tolls[id], self, prices)
+        or is_waiting(waiting.items(), prices, near_end(edge, @direction))
+    }
+
     if prices[offer.node] != offer.price { continue }
-    for id in streets.edges_at(offer.node, @direction) {
+    ids = streets.edges_at(offer.node, @direction)
+    for done, id in ids {
+      invariant prices.size == streets.node_count() and prices[@root] == 0
+      invariant prices[offer.node] == offer.price
+      invariant are_real(prices, streets.edges, open, tolls, self)
+      invariant every other, edge in streets.edges {
+        is_settled(edge, open[other], tolls[other], self, prices)
+          or is_waiting(waiting.items(), prices, near_end(edge, @direction))
+          or ids[done..].has(other)
+      }
+
       if not open[id] { continue }
       price = @price_beyond(offer.price, tolls[id]) else continue
       node = far_end(streets.edges[id], @direction)
       if prices[node] is some(known) and known <= price { continue }
+      proof extend_price(streets.edges, open, tolls, self, id, offer.price)
       prices[node] = price
       waiting.push(Offer { node, price }, is_cheaper)
     }
   }
 
+  proof settled_are_least(streets.edges, open, tolls, self, prices)
   prices
 }
 
 // The price of a path with one more edge at its far end, or none if that's over the budget.
 fn Search.price_beyond(self, price: Cost, toll: Toll) -> Cost? {
+  claim (result is not none) == is_affordable(self, price, toll)
+  claim if result is some(next) { next == next_price(self, price, toll) }
+
   spent = price + toll.cost
   needed = max(spent, if @direction == :away { price + toll.need } else { toll.need })
   if @budget is some(budget) and needed > budget { return none }
   if @direction == :away { spent } else { needed }
+}
+
+spec fn next_price(search: Search, amount: Int, toll: Toll) -> Int {
+  if search.direction == :away { amount + toll.cost } else { max(toll.need, amount + toll.cost) }
+}
+
+spec fn is_affordable(search: Search, amount: Int, toll: Toll) -> Bool {
+  search.budget is not some(budget)
+    or (next_price(search, amount, toll) <= budget
+      and (search.direction == :toward or amount + toll.need <= budget))
+}
+
+// Whether following the edge wouldn't lower the price at its far end.
+spec fn is_settled(edge: Edge, is_open: Bool, toll: Toll, search: Search, prices: [Cost?]) -> Bool {
+  edge.from < prices.size
+    and edge.to < prices.size
+    and if is_open
+        and prices[near_end(edge, search.direction)] is some(near)
+        and is_affordable(search, near, toll) {
+          prices[far_end(edge, search.direction)] is some(far)
+            and far <= next_price(search, near, toll)
+        } else {
+          true
+        }
+}
+
+// Whether the node is waiting at its latest price, if it has one.
+spec fn is_waiting(offers: [Offer], prices: [Cost?], node: Size) -> Bool {
+  node < prices.size and (prices[node] is not some(price) or offers.has(Offer { node, price }))
 }

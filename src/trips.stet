@@ -5,7 +5,7 @@ import ./city { City }
 import ./network { Direction }
 import ./reserves { is_least_climb }
 import ./routes { Routes }
-import ./survey { Strength, Survey, is_cut_off, strands_at }
+import ./survey { Strength, Survey, is_cut_off, is_safe, strands_at }
 import ./ways { Climbing, Tenths }
 
 // Without this elevator, she'd be stranded at this junction of the trip. If only her limit on
@@ -99,7 +99,11 @@ pub fn Planner.trip(self, junction: Size) -> Trip {
       <= limits.trip_climb.units * 1000
   }
 
-  // A trip with no flag can't strand her anywhere, and one with a flag says why.
+  // With no flag, wherever one elevator fails, she can get home without going over that limit.
+  claim @survey.is_flagged(junction)
+    or is_safe(@survey.city.value, @survey.conditions, @survey.start, result.there + result.back)
+
+  // A trip with no flag has no warning, and one with a flag says why.
   claim @survey.is_flagged(junction) != result.risks.is_empty()
 
   there = @route(junction, :away)

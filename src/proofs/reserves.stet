@@ -1,0 +1,159 @@
+// Why a budget that's enough for the safe tolls is one that no elevator's loss would overdraw.
+part of reserves
+
+proof fn least_prices_are_climbs(
+  city: City,
+  conditions: Conditions,
+  start: Size,
+  lost: Size,
+  charges: [Toll],
+  prices: [Cost?],
+) {
+  spec edges = city.network.edges
+  spec open = usable_without(city, conditions, lost)
+  spec search = Search { root: start, direction: :toward, budget: none }
+
+  require are_climbing_tolls(charges, city), prices.size == city.junctions.size
+  require are_least(prices, edges, open, charges, search)
+
+  claim are_least_climbs(prices, city, conditions, start, lost)
+
+  prove every route: AnyPath {
+    tolls.price(charges, search, route.ids) == climbing(city, route.ids)
+  } by {
+    access.need_is_climbing(city, charges, route.ids)
+  }
+
+  prove every junction in 0..prices.size {
+    every route: AnyPath {
+      tolls.qualifies(edges, open, charges, search, junction, route.ids)
+        == is_path(edges, open, route.ids, junction, start)
+    }
+  }
+}
+
+pub proof fn stranding_by_least_climb(
+  city: City,
+  conditions: Conditions,
+  start: Int,
+  junction: Int,
+  climbed: Int,
+  lost: Size,
+  climb: Int?,
+) {
+  require is_least_climb(city, conditions, start, junction, lost, climb)
+
+  claim is_cut_off(city, conditions, start, junction, lost) == (climb is none)
+  claim is_stranded(city, conditions, start, junction, climbed, lost)
+    == (climb is not some(least) or not fits(conditions.limits, climbed + least))
+}
+
+proof fn reserve_is_enough(
+  city: City,
+  conditions: Conditions,
+  start: Int,
+  climbs: [List<Cost?>],
+  budget: Cost,
+  junction: Size,
+  reserve: Int,
+  climbed: Int,
+) {
+  require conditions.limits.budget() == budget, are_climbs_home(climbs, city, conditions, start)
+  require junction < city.junctions.size,
+    is_reserve(reserve, climbs, junction, budget),
+    0 <= climbed <= budget
+
+  claim (climbed + reserve <= budget) == every lost in 0..city.elevators.size {
+    not is_stranded(city, conditions, start, junction, climbed, lost)
+  }
+
+  prove every lost in 0..city.elevators.size {
+    is_stranded(city, conditions, start, junction, climbed, lost)
+      == (climbed + asked(climbs[lost], junction, budget) > budget)
+  } by {
+    stranding_by_least_climb(
+      city,
+      conditions,
+      start,
+      junction,
+      climbed,
+      lost,
+      climbs[lost][junction],
+    )
+  }
+}
+
+proof fn need_is_safety(
+  city: City,
+  conditions: Conditions,
+  start: Int,
+  climbs: [List<Cost?>],
+  budget: Cost,
+  charges: [Toll],
+  legs: [Size],
+) {
+  spec edges = city.network.edges
+
+  require conditions.limits.budget() == budget, are_climbs_home(climbs, city, conditions, start)
+  require are_safe_tolls(charges, city, climbs, budget), every leg in legs { leg < edges.size }
+
+  claim (tolls.need(charges, legs) <= budget)
+    == (fits(conditions.limits, climbing(city, legs)) and is_safe(city, conditions, start, legs))
+
+  access.cost_is_climbing(city, charges, legs)
+  tolls.need_by_edges(charges, legs, budget)
+  if climbing(city, legs) <= budget {
+    prove every at, leg in legs {
+      (tolls.cost(charges, legs[..at]) + charges[leg].need <= budget)
+        == every lost in 0..city.elevators.size {
+          not strands_at(city, conditions, start, legs, at, lost)
+        }
+    } by {
+      prove legs == legs[..at] + legs[at..]
+      access.climbing_joins(city, legs[..at], legs[at..])
+      access.cost_is_climbing(city, charges, legs[..at])
+      reserve_is_enough(
+        city,
+        conditions,
+        start,
+        climbs,
+        budget,
+        edges[leg].from,
+        charges[leg].need,
+        climbing(city, legs[..at]),
+      )
+    }
+  }
+}
+
+pub proof fn affordable_trips_are_safe(
+  city: City,
+  conditions: Conditions,
+  start: Int,
+  climbs: [List<Cost?>],
+  budget: Cost,
+  charges: [Toll],
+  junction: Int,
+) {
+  spec edges = city.network.edges
+  spec open = usable(city, conditions)
+
+  require conditions.limits.budget() == budget, are_climbs_home(climbs, city, conditions, start)
+  require are_safe_tolls(charges, city, climbs, budget)
+
+  claim has_safe_trip(city, conditions, start, junction)
+    == tolls.affords_round_trip(edges, open, charges, start, junction, budget)
+
+  prove every there: AnyPath {
+    every back: AnyPath {
+      if is_path(edges, open, there.ids, start, junction)
+          and is_path(edges, open, back.ids, junction, start) {
+        (tolls.need(charges, there.ids + back.ids) <= budget)
+          == (is_round_trip(city, conditions, start, junction, there.ids, back.ids)
+            and is_safe(city, conditions, start, there.ids + back.ids))
+      }
+    }
+  } by {
+    need_is_safety(city, conditions, start, climbs, budget, charges, there.ids + back.ids)
+  }
+}
