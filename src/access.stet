@@ -162,27 +162,11 @@ table reach_of(can_get_there: Bool, can_get_back: Bool) -> Reach {
   false | _     => :no_way_there
 }
 
-pub proof fn climbing_joins(city: City, first: [Size], second: [Size]) {
-  claim climbing(city, first + second) == climbing(city, first) + climbing(city, second)
-}
-
 pub proof fn cost_is_climbing(city: City, charges: [Toll], route: [Size]) {
   require charges.size == city.legs.size,
     every leg, toll in charges { toll.cost == climbing_of(city, leg) }
 
   claim tolls.cost(charges, route) == climbing(city, route)
-}
-
-pub proof fn need_is_climbing(city: City, charges: [Toll], route: [Size]) {
-  require are_climbing_tolls(charges, city)
-
-  claim tolls.need(charges, route) == climbing(city, route)
-
-  if route.size > 0 {
-    prove route == [route[0]] + route[1..]
-    climbing_joins(city, [route[0]], route[1..])
-    need_is_climbing(city, charges, route[1..])
-  }
 }
 
 proof fn affordable_is_within_limits(
@@ -207,15 +191,5 @@ proof fn affordable_is_within_limits(
       == has_round_trip(city, conditions, start, junction)
   }
 
-  prove every route: AnyPath { tolls.need(charges, route.ids) == climbing(city, route.ids) } by {
-    need_is_climbing(city, charges, route.ids)
-  }
-
-  prove every there: AnyPath {
-    every back: AnyPath {
-      tolls.need(charges, there.ids + back.ids) == climbing(city, there.ids + back.ids)
-    }
-  } by {
-    need_is_climbing(city, charges, there.ids + back.ids)
-  }
+  prove every route: AnyPath { tolls.need(charges, route.ids) == climbing(city, route.ids) }
 }

@@ -233,20 +233,6 @@ pub proof fn connects_itself(edges: [Edge], open: [Bool], node: Int) {
   prove is_path(edges, open, AnyPath { ids: [] }.ids, node, node)
 }
 
-pub proof fn path_ends_with(edges: [Edge], open: [Bool], path: [Size], id: Size, from: Int) {
-  require id < edges.size, id < open.size
-
-  claim is_path(edges, open, path + [id], from, edges[id].to)
-    == (open[id] and is_path(edges, open, path, from, edges[id].from))
-}
-
-pub proof fn path_begins_with(edges: [Edge], open: [Bool], id: Size, path: [Size], to: Int) {
-  require id < edges.size, id < open.size
-
-  claim is_path(edges, open, [id] + path, edges[id].from, to)
-    == (open[id] and is_path(edges, open, path, edges[id].to, to))
-}
-
 proof fn joins_one_more(edges: [Edge], open: [Bool], root: Int, id: Size, direction: Direction) {
   require id < edges.size, id < open.size, open[id]
   require joins(edges, open, root, near_end(edges[id], direction), direction)

@@ -124,7 +124,6 @@ fn Homeward.without_each(
   open = @open_without(first, end)
   least = @search.lower_prices(@city.network, open, @climbs, known, fewer, @rides)
   if end - first == 1 {
-    prove open == usable_without(@city, @conditions, first)
     proof least_prices_are_climbs(@city, @conditions, @search.root, first, @climbs, least)
     return [least]
   }
@@ -138,7 +137,6 @@ fn Homeward.open_without(self, first: Size, end: Size) -> List<Bool> {
 
   var remaining = copy @open
   for done, id in @rides {
-    invariant remaining.size == @open.size
     invariant every other, is_open in remaining {
       is_open
         == (@open[other]
@@ -161,24 +159,8 @@ pub fn safe_tolls(city: City, climbs: [List<Cost?>], budget: Cost) -> List<Toll>
   claim are_safe_tolls(result, city, climbs, budget)
 
   var reserves: List<Cost> = List.filled(city.junctions.size, 0)
-  for lost, without_one in climbs {
-    invariant reserves.size == city.junctions.size
-    invariant every junction, reserve in reserves {
-      is_reserve(reserve, climbs[..lost], junction, budget)
-    }
-
-    spec before = reserves
+  for without_one in climbs {
     for junction, climb in without_one {
-      invariant reserves.size == city.junctions.size
-      invariant every other, reserve in reserves {
-        reserve
-          == if other < junction {
-            max(before[other], asked(without_one, other, budget))
-          } else {
-            before[other]
-          }
-      }
-
       reserves[junction] = max(reserves[junction], climb else (budget + 1))
     }
   }

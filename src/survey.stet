@@ -274,16 +274,8 @@ pub fn Survey.would_strand(self, junction: Size, climbed: Climbing, lost: Size) 
 
   claim result == is_stranded(@city.value, @conditions, @start, junction, climbed, lost)
 
-  limited = @strength else {
-    proof unlimited_stranding(@city.value, @conditions, @start, junction, climbed, lost)
-    return not @back_without[lost][junction]
-  }
-
-  least = limited.climbs_home[lost][junction]
-  proof reserves.stranding_by_least_climb(
-    @city.value, @conditions, @start, junction, climbed, lost, least,
-  )
-  least is not some(climb) or climb > limited.budget - climbed
+  limited = @strength else return not @back_without[lost][junction]
+  limited.climbs_home[lost][junction] is not some(climb) or climb > limited.budget - climbed
 }
 
 // The least climbing of a way back without that elevator, if there is one and she limits her

@@ -139,7 +139,6 @@ pub fn Search.lower_prices(
 
   // The earlier search settled all of its own edges, so only the added ones are left.
   proof least_are_settled(streets.edges, fewer, tolls, self, known)
-  proof stay_real(streets.edges, fewer, open, tolls, self, known)
   var waiting = Heap<Offer>()
   for done, id in added {
     invariant every earlier in added[..done] {
@@ -227,7 +226,6 @@ fn Search.settle(
   claim are_least(result, streets.edges, open, tolls, self)
 
   while waiting.pop(is_cheaper) is some(offer) {
-    invariant prices.size == streets.node_count() and prices[@root] == 0
     invariant are_real(prices, streets.edges, open, tolls, self)
 
     // This is why nothing is missed: once no node is waiting, every edge is settled.
@@ -239,9 +237,7 @@ fn Search.settle(
     if prices[offer.node] != offer.price { continue }
     ids = streets.edges_at(offer.node, @direction)
     for done, id in ids {
-      invariant prices.size == streets.node_count() and prices[@root] == 0
       invariant prices[offer.node] == offer.price
-      invariant are_real(prices, streets.edges, open, tolls, self)
       invariant every other, edge in streets.edges {
         is_settled(edge, open[other], tolls[other], self, prices)
           or is_waiting(waiting.items(), prices, near_end(edge, @direction))

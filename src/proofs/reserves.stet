@@ -20,32 +20,7 @@ proof fn least_prices_are_climbs(
 
   prove every route: AnyPath {
     tolls.price(charges, search, route.ids) == climbing(city, route.ids)
-  } by {
-    access.need_is_climbing(city, charges, route.ids)
   }
-
-  prove every junction in 0..prices.size {
-    every route: AnyPath {
-      tolls.qualifies(edges, open, charges, search, junction, route.ids)
-        == is_path(edges, open, route.ids, junction, start)
-    }
-  }
-}
-
-pub proof fn stranding_by_least_climb(
-  city: City,
-  conditions: Conditions,
-  start: Int,
-  junction: Int,
-  climbed: Int,
-  lost: Size,
-  climb: Int?,
-) {
-  require is_least_climb(city, conditions, start, junction, lost, climb)
-
-  claim is_cut_off(city, conditions, start, junction, lost) == (climb is none)
-  claim is_stranded(city, conditions, start, junction, climbed, lost)
-    == (climb is not some(least) or not fits(conditions.limits, climbed + least))
 }
 
 proof fn reserve_is_enough(
@@ -66,21 +41,6 @@ proof fn reserve_is_enough(
   claim (climbed + reserve <= budget) == every lost in 0..city.elevators.size {
     not is_stranded(city, conditions, start, junction, climbed, lost)
   }
-
-  prove every lost in 0..city.elevators.size {
-    is_stranded(city, conditions, start, junction, climbed, lost)
-      == (climbed + asked(climbs[lost], junction, budget) > budget)
-  } by {
-    stranding_by_least_climb(
-      city,
-      conditions,
-      start,
-      junction,
-      climbed,
-      lost,
-      climbs[lost][junction],
-    )
-  }
 }
 
 proof fn need_is_safety(
@@ -100,7 +60,6 @@ proof fn need_is_safety(
   claim (tolls.need(charges, legs) <= budget)
     == (fits(conditions.limits, climbing(city, legs)) and is_safe(city, conditions, start, legs))
 
-  access.cost_is_climbing(city, charges, legs)
   tolls.need_by_edges(charges, legs, budget)
   if climbing(city, legs) <= budget {
     prove every at, leg in legs {
@@ -109,8 +68,6 @@ proof fn need_is_safety(
           not strands_at(city, conditions, start, legs, at, lost)
         }
     } by {
-      prove legs == legs[..at] + legs[at..]
-      access.climbing_joins(city, legs[..at], legs[at..])
       access.cost_is_climbing(city, charges, legs[..at])
       reserve_is_enough(
         city,

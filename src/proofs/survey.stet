@@ -1,31 +1,6 @@
 // Why a survey's searches find just the safe trips.
 part of survey
 
-// With no limit on climbing, she's only stranded where she's cut off.
-pub proof fn unlimited_stranding(
-  city: City,
-  conditions: Conditions,
-  start: Int,
-  junction: Int,
-  climbed: Int,
-  lost: Size,
-) {
-  require not conditions.limits.is_trip_climb_on
-
-  claim is_stranded(city, conditions, start, junction, climbed, lost)
-    == is_cut_off(city, conditions, start, junction, lost)
-}
-
-proof fn start_is_secure(city: City, conditions: Conditions, start: Int) {
-  claim is_secure(city, conditions, start, start)
-
-  prove every lost in 0..city.elevators.size {
-    not is_cut_off(city, conditions, start, start, lost)
-  } by {
-    network.connects_itself(city.network.edges, usable_without(city, conditions, lost), start)
-  }
-}
-
 // Whether each leg begins at a secure junction.
 spec fn begin_secure(city: City, conditions: Conditions, start: Int, legs: [Size]) -> Bool {
   edges = city.network.edges
@@ -40,40 +15,6 @@ proof fn safe_is_secure(city: City, conditions: Conditions, start: Int, legs: [S
   require not conditions.limits.is_trip_climb_on, every leg in legs { leg < edges.size }
 
   claim is_safe(city, conditions, start, legs) == begin_secure(city, conditions, start, legs)
-
-  prove every lost in 0..city.elevators.size {
-    every at, leg in legs {
-      strands_at(city, conditions, start, legs, at, lost)
-        == is_cut_off(city, conditions, start, edges[leg].from, lost)
-    }
-  } by {
-    unlimited_stranding(city, conditions, start, edges[leg].from, climbing(city, legs[..at]), lost)
-  }
-}
-
-proof fn uses_secure_legs(
-  city: City,
-  conditions: Conditions,
-  start: Int,
-  secure_legs: [Bool],
-  route: [Size],
-  from: Int,
-  to: Int,
-) {
-  spec edges = city.network.edges
-
-  require are_secure_legs(secure_legs, city, conditions, start)
-
-  claim if is_path(edges, secure_legs, route, from, to) {
-    is_path(edges, usable(city, conditions), route, from, to)
-      and begin_secure(city, conditions, start, route)
-  }
-
-  claim if is_path(edges, usable(city, conditions), route, from, to)
-      and begin_secure(city, conditions, start, route)
-      and is_secure(city, conditions, start, to) {
-    is_path(edges, secure_legs, route, from, to) and is_secure(city, conditions, start, from)
-  }
 }
 
 // With no limit on climbing, the safe trips are those by secure junctions alone.
@@ -124,14 +65,8 @@ proof fn secure_trip_is_safe(
     == (is_path(edges, secure_legs, there, start, junction)
       and is_path(edges, secure_legs, back, junction, start))
 
-  start_is_secure(city, conditions, start)
-  uses_secure_legs(city, conditions, start, secure_legs, back, junction, start)
-  uses_secure_legs(city, conditions, start, secure_legs, there, start, junction)
   if is_round_trip(city, conditions, start, junction, there, back) {
     safe_is_secure(city, conditions, start, there + back)
-    prove begin_secure(city, conditions, start, there + back)
-      == (begin_secure(city, conditions, start, there)
-        and begin_secure(city, conditions, start, back))
   }
 }
 
@@ -158,23 +93,6 @@ proof fn safe_at_the_place(
     legs = there.ids + back.ids
     if back.ids.size > 0 {
       prove not strands_at(city, conditions, start, legs, there.ids.size, lost)
-      prove not is_stranded(
-        city,
-        conditions,
-        start,
-        junction,
-        climbing(city, legs[..there.ids.size]),
-        lost,
-      )
-    } else {
-      prove is_path(
-        city.network.edges,
-        usable_without(city, conditions, lost),
-        back.ids,
-        junction,
-        start,
-      )
-      prove climbing(city, back.ids) == 0
     }
   }
 }

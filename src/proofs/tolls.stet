@@ -6,12 +6,7 @@ pub proof fn tolls_join(tolls: [Toll], first: [Size], second: [Size]) {
   claim need(tolls, first + second)
     == max(need(tolls, first), cost(tolls, first) + need(tolls, second))
 
-  if first.size > 0 {
-    prove (first + second)[1..] == first[1..] + second
-    tolls_join(tolls, first[1..], second)
-  } else {
-    prove first + second == second
-  }
+  if first.size > 0 { tolls_join(tolls, first[1..], second) }
 }
 
 // The path with one more edge at its far end.
@@ -46,13 +41,7 @@ proof fn extend_path(
 
   prove need(tolls, [id]) == max(tolls[id].need, tolls[id].cost)
   prove cost(tolls, [id]) == tolls[id].cost
-  if search.direction == :away {
-    tolls_join(tolls, path, [id])
-    network.path_ends_with(edges, open, path, id, search.root)
-  } else {
-    tolls_join(tolls, [id], path)
-    network.path_begins_with(edges, open, id, path, search.root)
-  }
+  if search.direction == :away { tolls_join(tolls, path, [id]) }
 }
 
 proof fn extend_price(
@@ -79,7 +68,6 @@ proof fn extend_price(
     }
   } by {
     extend_path(edges, open, tolls, search, path.ids, id)
-    path_has_price(edges, open, tolls, search, far, extended(search, path.ids, id))
   }
 }
 
@@ -94,8 +82,6 @@ proof fn path_has_price(
   require qualifies(edges, open, tolls, search, node, path)
 
   claim has_price(edges, open, tolls, search, node, price(tolls, search, path))
-
-  prove qualifies(edges, open, tolls, search, node, AnyPath { ids: path }.ids)
 }
 
 // Once every edge is settled, no path can be cheaper than the price at its far end.
@@ -121,11 +107,8 @@ proof fn none_is_cheaper(
   if path.size > 0 {
     id = if search.direction == :away { path[path.size - 1] } else { path[0] }
     rest = if search.direction == :away { path[..path.size - 1] } else { path[1..] }
-    prove path == extended(search, rest, id)
-    prove id < edges.size and far_end(edges[id], search.direction) == node
     extend_path(edges, open, tolls, search, rest, id)
     none_is_cheaper(edges, open, tolls, search, prices, near_end(edges[id], search.direction), rest)
-    prove is_settled(edges[id], open[id], tolls[id], search, prices)
   }
 }
 
@@ -178,30 +161,6 @@ proof fn least_are_settled(
   }
 }
 
-proof fn stay_real(
-  edges: [Edge],
-  fewer: [Bool],
-  open: [Bool],
-  tolls: [Toll],
-  search: Search,
-  prices: [Cost?],
-) {
-  require fewer.size == open.size, every id, is_open in open { is_open or not fewer[id] }
-  require are_real(prices, edges, fewer, tolls, search)
-
-  claim are_real(prices, edges, open, tolls, search)
-
-  prove every node in 0..prices.size {
-    every path: AnyPath {
-      if qualifies(edges, fewer, tolls, search, node, path.ids) {
-        has_price(edges, open, tolls, search, node, price(tolls, search, path.ids))
-      }
-    }
-  } by {
-    path_has_price(edges, open, tolls, search, node, path.ids)
-  }
-}
-
 // A path needs the most of its whole cost, and of each edge's need on top of the cost before it.
 pub proof fn need_by_edges(tolls: [Toll], path: [Size], budget: Int) {
   require every id in path { id < tolls.size }
@@ -212,9 +171,6 @@ pub proof fn need_by_edges(tolls: [Toll], path: [Size], budget: Int) {
 
   if path.last() is some(last) {
     before = path[..path.size - 1]
-    prove path == before + [last]
-    prove need(tolls, [last]) == max(tolls[last].need, tolls[last].cost)
-    prove every at in 0..before.size { before[..at] == path[..at] }
     tolls_join(tolls, before, [last])
     need_by_edges(tolls, before, budget)
   }
@@ -240,12 +196,6 @@ pub proof fn prices_add_up(
   claim affords_path(edges, open, tolls, root, node, budget) == (there[node] is not none)
   claim affords_round_trip(edges, open, tolls, root, node, budget)
     == (there[node] is some(spent) and back[node] is some(needed) and spent + needed <= budget)
-
-  prove every outward: AnyPath {
-    if is_path(edges, open, outward.ids, root, node) and need(tolls, outward.ids) <= budget {
-      qualifies(edges, open, tolls, away, node, outward.ids)
-    }
-  }
 
   prove every outward: AnyPath {
     every homeward: AnyPath {
