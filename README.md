@@ -2,7 +2,7 @@
 
 A terminal program that filters a hilly city's cafes, shops and museums to those that a wheelchair
 user can both reach and return from, within her own limits. It flags a trip on which one failed
-elevator could leave her with no way back.
+elevator could leave her with no way back, or with more climbing than she can do.
 
     stet build -o tmp/there-and-back
     tmp/there-and-back lisbon
@@ -17,6 +17,7 @@ type `muralhas` and press Enter:
     │ ! If Elevador da Baixa fails, there's no way back from Castelo.            ┃ │
     │ ! If Elevador do Castelo fails, there's no way back from Castelo.          ┃ │
     │ ───────────────────────────────────────────────────────────────────────────┃ │
+    │ Climbing: 12.1 m there, 3.1 m back, 15.2 m in all                          ┃ │
     │ There: 780 m                           Back: 780 m                         ┃ │
     │ Steepest ↑3.8% ↓1.7%, curbs 1 cm       Steepest ↑1.7% ↓3.8%, curbs 1 cm    ┃ │
     │ +59 m                     ↑▂▂▃▄▅▅▆▇█   +59 m █▇▆▅▅▄▃▂▂↓                    ┃ │
@@ -32,13 +33,32 @@ Tab and Shift-Tab go through the pages, ↑ and ↓ choose a row, and Ctrl-Q qui
 | Page | Keys |
 |-|-|
 | Places | Type to narrow the list, and Esc to clear it. Enter opens the routes, ↑ and ↓ scroll them, and Esc closes them. |
-| Limits | ← and → change a figure by 0.5, and - and + by 0.1. Space accepts or refuses a surface. |
+| Limits | ← and → change a figure by 0.5, and - and + by 0.1. Space accepts or refuses a surface. It also switches the limit on a trip's climbing on and off, and ← and → change that one by 1. |
 | Elevators | Space closes or reopens one. → moves to the places that dropped off, and ← back. |
 | Start | Type to find a junction or a place, and Enter to start there. |
 
 If a name is cut short in a list, choose its row, and on a screen of 80x24 or more it wraps to show
 up to 100 characters. From 30x12 up, an opened place has its whole name, though you may have to
 scroll.
+
+## A limit on climbing
+"Most climbing in a trip" limits the height that she pushes herself up, there and back together.
+That's length times slope over the uphill sidewalks. Going down gives nothing back, and a ride
+counts for nothing. With the limit on, a way home after an elevator fails only counts if it keeps
+the whole outing within the limit. A trip is *safe* if she'd have one at each of its junctions,
+whichever one elevator failed, and a place is flagged if no safe trip to it is within her limits.
+
+Her routes are chosen like this:
+1. She keeps the two that she'd have with the limit off, if together they fit, and are safe or the
+   place is flagged anyway.
+2. Otherwise, for a flagged place, she gets the route that climbs least in each direction, and the
+   shortest of those if several tie.
+3. For a place with no flag, she gets the way there that climbs least among those on which no
+   elevator could strand her. The way back is the one that needs the least climbing in hand, from
+   each of its junctions, to get home whether or not an elevator fails. Ties go to the shorter.
+
+So once her usual routes won't do, she may be sent a long way round, even if a shorter one would
+just fit.
 
 ## A city's files
 A city is a folder of CSV files in UTF-8, each with a header. A junction is any name that's used in
@@ -64,30 +84,34 @@ a name of its own if they're two sidewalks, like the two sides of a street. She 
 either of those, so one sidewalk under two different names can't be caught.
 
 ## What's proved, and what isn't
-Proved, for any city once it's loaded, and any limits, start and closed elevators:
-- A place is listed only if there's a route to it and a route back, each within all her limits. With
-  nothing typed, every such place is listed.
+Proved, for any city once it's loaded, and any limits, start and closed elevators, with the limit on
+climbing on or off:
+- A place is listed only if there's a route to it and a route back that are within all her limits,
+  and together within her limit on climbing. With nothing typed, every such place is listed.
 - A segment with no recorded slope is never within her limits, and nor is a closed elevator.
 - "No way there" and "no way back" are never mixed up, and the counts of all the places that she can
   visit, and of those that are flagged, are right.
 - The places that have dropped off her list are exactly those that she could visit if every elevator
   was open, and now can't. After a closure, those marked as just dropped are the ones that she could
   visit before it.
-- A trip is flagged exactly when every way of making it passes a point from which the loss of one
-  elevator would leave her no way back. With no flag, she could close any one more elevator and
+- A place is flagged exactly when every trip to it within her limits passes a point at which the
+  loss of one elevator would strand her. That means no way back, or only ways that would take what
+  she has climbed so far over her limit. With no flag, she could close any one more elevator and
   still get back from the place.
 - An opened trip warns of just the elevators that could strand her on its routes, and each warning
-  names a point of them where it would. A flagged trip always has a warning.
+  names a point of them where it would, which is the place if that's one. It says "no way back" only
+  if there's none at all. Otherwise its figure is what she'd have climbed by that point, plus the
+  least climbing of a way home. A flagged trip always has a warning.
 - An opened trip, with its warnings, is the one that she'd get by opening the place again. So it's
   never left over from other limits, closures or another start.
 - Changing one limit, her start or one elevator leaves her other choices as they were. Narrowing the
   list or opening a place changes none of them.
 - A slope counts as near her limit just when it's over four fifths of her limit for that direction.
 
-Checked each time a place is opened: that its two routes are unbroken and within her limits, and
-that no elevator could strand her on them if the trip isn't flagged. The program panics rather than
-show others. That this check never fails is only tested, and the proofs about an opened trip assume
-that it passed.
+Checked each time a place is opened: that its two routes are unbroken and within her limits, that
+together they climb no more than her limit, and that no elevator could strand her on them if the
+trip isn't flagged. The program panics rather than show others. That this check never fails is only
+tested, and the proofs about an opened trip assume that it passed.
 
 The proofs stop at the program's state. These are only tested:
 - Reading the files, including which rows are one elevator. The flags rest on that: an elevator
@@ -95,8 +119,11 @@ The proofs stop at the program's state. These are only tested:
 - Refusing a sidewalk whose rows disagree. Random files of repeated rows are compared with a
   separate model.
 - Matching what she types, and which junction a row of the Start page stands for.
-- That the routes are the shortest, and the distances, the order of the list, the steps and the
-  height profiles.
+- Which routes she's given: that they're the shortest, that she keeps them under a limit on climbing
+  just when she should, and that none passes a junction twice. That other routes climb least is only
+  tested on examples.
+- The distances, the order of the list, the steps, the height profiles, an opened trip's three
+  figures of climbing, and the rounding of any figure that's shown.
 - Which change each key makes, and all that's drawn, including labels and colors.
 
 For those, random towns are written to files and loaded, and her limits, start and closures are
@@ -106,4 +133,6 @@ junctions and up to three elevators. The drawn profiles are only tested on examp
 screens on the sample city. That a long name can be read is tested on random names and sizes.
 
 In a city of 100,000 junctions, 50,000 places and 100 elevators, a change of limits or a closure
-takes about 0.3 s, and a typed letter about 10 ms.
+takes 0.2 to 0.3 s, and a typed letter about 10 ms. With the limit on climbing on, a change takes
+about 0.5 s, and the program's memory peaks at about 560 MB, up from 230 MB. If nearly all of such a
+city is within the limit, and every elevator eases the way home, a change takes about 1 s.
