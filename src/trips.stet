@@ -1,11 +1,11 @@
 // The routes to a place and back, and the elevators that could strand her on them.
-import arrays
 import ./access { climbing, is_round_trip }
 import ./city { City }
 import ./network { Direction }
 import ./reserves { is_least_climb }
 import ./routes { Routes }
 import ./survey { Strength, Survey, is_cut_off, is_safe, strands_at }
+import ./tolls { Toll }
 import ./ways { Climbing, Tenths }
 
 // Without this elevator, she'd be stranded at this junction of the trip. If only her limit on
@@ -38,12 +38,8 @@ pub fn Planner.new(take found: Survey) -> Planner {
 
 fn Detours.find(found: Survey, open: [Bool], secure: Routes, shortest: Routes) -> Detours? {
   Strength { budget, safe_tolls, .. } = try found.strength
-  [there, back] = arrays.map([Direction.away, :toward], direction => {
-    preferred = secure.tolls(safe_tolls, found.start, direction)
-    otherwise = shortest.tolls(safe_tolls, found.start, direction)
-    List.filled_by(preferred.size, junction => preferred[junction] else otherwise[junction])
-  })
-
+  there = usual_tolls(secure, shortest, safe_tolls, found.start, :away)
+  back = usual_tolls(secure, shortest, safe_tolls, found.start, :toward)
   is_needed = List.filled_by(there.size, junction => {
     (some(outward), some(homeward)) = (there[junction], back[junction]) else return false
     usual = outward.then(homeward)
@@ -56,6 +52,18 @@ fn Detours.find(found: Survey, open: [Bool], secure: Routes, shortest: Routes) -
     safe: Routes.cheapest(city, open, safe_tolls, found.start, budget),
     flagged: Routes.cheapest(city, open, access.climbing_tolls(city), found.start, budget),
   }
+}
+
+fn usual_tolls(
+  secure: Routes,
+  shortest: Routes,
+  charges: [Toll],
+  start: Size,
+  direction: Direction,
+) -> List<Toll?> {
+  preferred = secure.tolls(charges, start, direction)
+  otherwise = shortest.tolls(charges, start, direction)
+  List.filled_by(preferred.size, junction => preferred[junction] else otherwise[junction])
 }
 
 // Without a detour, a longer route that can't strand her is better than a shorter one that can.
