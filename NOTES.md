@@ -26,7 +26,8 @@ None.
 - Her limits are on the steepest slope and the highest curb, each up and down, and on surfaces.
   There's none on a trip's length.
 - She may also limit a trip's climbing, there and back together. That limit begins off, first comes
-  on at 20 m, and keeps its figure while it's off. While it's on, it comes first in the heading.
+  on at 20 m, and keeps its figure while it's off. While it's on, it comes first in the heading,
+  which takes a second row if it would be cut, on a screen of 70 columns or more.
 - Climbing is length times slope, added up over the uphill sidewalks. Going down gives nothing back,
   and a ride counts for nothing. It's compared exactly, and each figure is rounded up to a tenth by
   itself, so there and back may seem to add up to more than the whole.
