@@ -1,7 +1,9 @@
 # Notes
 
 ## Open questions about the spec
-None.
+- Should r retrace a trip to a place with no flag, if a failed elevator could then take her over her
+  limit on climbing? For now it's refused, because she chose the place as one with no flag, and rule
+  10 holds for those. The other choice is to retrace it and show a warning.
 
 ## Rules that must always hold
 1. A place is on my list only if I can get there and get back within all my limits.
@@ -17,6 +19,8 @@ None.
    is left off.
 10. On a trip with no flag, wherever one elevator fails, I can get home without the whole outing
     going over my limit.
+11. When a trip says "Back the way you came", its way back is exactly its way there, reversed.
+12. Pressing r twice gives me the routes that I had before.
 
 ## Other rules
 - A trip begins and ends at the start that she picks. No place is listed until she has picked one,
@@ -43,13 +47,20 @@ None.
   bars the way home, it gives the least that the trip's climbing would come to. If she passes that
   junction twice, the figure is for the first time that she'd be stranded there.
 - Nothing is saved, so limits and closures last until she quits.
-- She's given the shortest route on which no one elevator could strand her, even if a risky one is
-  shorter. If a direction has no such route, she's given its shortest. Those two are chosen without
-  the limit on climbing. She keeps them if together they fit it, and are safe or the place is
-  flagged anyway. Otherwise she's given two that fit, and that are safe unless the place is flagged.
-  Neither passes a junction twice.
-- The list is in order of the round trips that she's given, shortest first. A ride counts as the
-  height that it covers.
+- A place opens with the shortest route on which no one elevator could strand her, even if a risky
+  one is shorter. If a direction has no such route, she's given its shortest. Those two are chosen
+  without the limit on climbing. She keeps them if together they fit it, and are safe or the place
+  is flagged anyway. Otherwise she's given two that fit, and that are safe unless the place is
+  flagged. Neither passes a junction twice.
+- In an opened trip, r makes the way back retrace the way there, and all that the trip shows follows
+  that, including its warnings. It lasts until she presses r again or the trip closes. At a place
+  right at the start, r does nothing.
+- Rules 6, 9 and 10 outrank r. It's refused if a sidewalk is outside her limits in the other
+  direction, if the trip would climb more than her limit, or if the place has no flag and the trip
+  wouldn't be safe. She keeps her routes, and the trip gives the first of those reasons under its
+  warnings, and scrolls to it. Pressing r again takes the reason away.
+- The list gives the routes that each place opens with, and has the shortest round trip first. A
+  ride counts as the height that it covers.
 - An opened trip shows its climbing there, back and in all, whether the limit is on or off. A place
   right at the start has no routes, and so no figures.
 - Typing keeps the places whose name or kind has every typed word, whatever the case or accents.
