@@ -50,6 +50,14 @@ pub fn City.link(edit self, from: Size, to: Size, leg: Leg) {
   @legs.push(Leg { ..leg, way: leg.way.reversed() })
 }
 
+// The leg that goes back along this one. `link` numbers the two together.
+fn opposite(leg: Size) -> Size {
+  if leg % 2 == 0 { leg + 1 } else { leg - 1 }
+}
+
+// The same sidewalks and rides, from the route's end to its beginning.
+pub fn backwards(route: [Size]) -> List<Size> { route.reversed().map(leg => opposite(leg)) }
+
 pub fn City.add_place(edit self, take place: Place) {
   require place.junction < @junctions.size
 

@@ -184,6 +184,18 @@ pub fn Plan.allows(self, junction: Junction, trip: [Move]) -> Bool {
     and (elevators.all(lost => @strandings(trip, lost).is_empty()) or @is_flagged(junction))
 }
 
+// The move along the same link from its other end, if she can make it.
+pub fn Plan.undo(self, move: Move) -> Move? {
+  @usable.first_where(other => other.number == move.number and other.from == move.to)
+}
+
+// The same links in the opposite order, if she can use them all in that direction.
+pub fn Plan.retraced(self, there: [Move]) -> List<Move>? {
+  var back = List<Move>()
+  for move in there { back.insert(0, try @undo(move)) }
+  back
+}
+
 // The positions of the moves before which the loss of that elevator would strand her.
 pub fn Plan.strandings(self, trip: [Move], lost: Elevator) -> List<Size> {
   List

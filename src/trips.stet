@@ -1,6 +1,6 @@
 // The routes to a place and back, and the elevators that could strand her on them.
 import ./access { climbing, is_round_trip }
-import ./city { City }
+import ./city { City, backwards }
 import ./network { Direction }
 import ./reserves { is_least_climb }
 import ./routes { Routes }
@@ -141,6 +141,33 @@ pub fn Planner.trip(self, junction: Size) -> Trip {
     panic("the trip that was found could strand her, and has no flag")
   }
 
+  Trip { there, back, risks }
+}
+
+// Why she can't come back the way she went.
+pub type Obstacle =
+  | leg(Size)           // the first leg of that way back that's outside her limits
+  | climbing(Climbing)  // what the trip would climb, which is over her limit
+  | risk(Risk)          // how she could be stranded, though the place has no flag
+
+// The trip that goes to the junction by `there`, and comes back along it. This fails with an
+// Obstacle if that isn't a trip that she may be given.
+pub fn retrace(found: Survey, junction: Size, there: [Size]) -> Trip {
+  require junction < found.city.junctions.size
+
+  back = backwards(there)
+  for leg in back {
+    if not found.conditions.allow(found.city.legs[leg].way) { fail Obstacle.leg(leg) }
+  }
+
+  legs = there + back
+  climbed = running_climbs(found.city.value, legs)
+  if found.conditions.limits.budget() is some(budget) and climbed[legs.size] > budget {
+    fail Obstacle.climbing(climbed[legs.size])
+  }
+
+  risks = risks_of(found, legs, there.size, climbed)
+  if risks.first() is some(risk) and not found.is_flagged(junction) { fail Obstacle.risk(risk) }
   Trip { there, back, risks }
 }
 
