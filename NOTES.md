@@ -57,7 +57,7 @@
   right at the start, r does nothing.
 - Rules 6, 9 and 10 outrank r. It's refused if a sidewalk is outside her limits in the other
   direction, if the trip would climb more than her limit, or if the place has no flag and the trip
-  wouldn't be safe. She keeps her routes, and the trip gives the first of those reasons under its
+  wouldn't be safe. She keeps her routes, and the trip gives the first of those reasons above its
   warnings, and scrolls to it. Pressing r again takes the reason away.
 - The list gives the routes that each place opens with, and has the shortest round trip first. A
   ride counts as the height that it covers.

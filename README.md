@@ -32,7 +32,7 @@ Tab and Shift-Tab go through the pages, ↑ and ↓ choose a row, and Ctrl-Q qui
 
 | Page | Keys |
 |-|-|
-| Places | Type to narrow the list, and Esc to clear it. Enter opens the routes, ↑ and ↓ scroll them, and Esc closes them. |
+| Places | Type to narrow the list, and Esc to clear it. Enter opens the routes, ↑ and ↓ scroll them, and Esc closes them. While they're open, r makes the way back retrace the way there, and r again brings back the usual one. |
 | Limits | ← and → change a figure by 0.5, and - and + by 0.1. Space accepts or refuses a surface. It also switches the limit on a trip's climbing on and off, and ← and → change that one by 1. |
 | Elevators | Space closes or reopens one. → moves to the places that dropped off, and ← back. |
 | Start | Type to find a junction or a place, and Enter to start there. |

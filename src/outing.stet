@@ -3,10 +3,25 @@ import ./closures { is_dropped }
 import ./guide { Guide, can_visit, has_safe_trip }
 import ./limits { Conditions, Limits }
 import ./survey { Survey }
-import ./trips { Trip, has_right_warnings, leads_there_and_back }
+import ./trips { Obstacle, Planner, Trip, has_right_warnings, leads_there_and_back }
 
-// A place that she has opened.
-pub data Visit { place: Size, trip: Trip }
+// A place that she has opened, and the trip that she's shown.
+pub data Visit { place: Size, trip: Trip, way_back: WayBack = :usual }
+
+// If she's refused the way she came, she keeps her usual way back.
+pub type WayBack = usual | retraced | refused(Obstacle)
+
+fn Visit.new(planner: Planner, place: Size) -> Visit {
+  Visit { place, trip: planner.trip(planner.survey.city.places[place].junction) }
+}
+
+fn Visit.retraced(self, found: Survey) -> Visit {
+  trip = trips.retrace(found, found.city.places[@place].junction, @trip.there) catch obstacle {
+    return Visit { ..self, way_back: :refused(obstacle) }
+  }
+
+  Visit { ..self, trip, way_back: :retraced }
+}
 
 pub type Outing {
   pub readonly guide: Guide,
@@ -65,7 +80,16 @@ pub fn Outing.open_selected(edit self) {
   }
 
   place = @guide.listed.get(@selected) else return
-  @visit = Frozen.of(Visit { place, trip: @guide.planner.trip(@guide.place(place).junction) })
+  @visit = Frozen.of(Visit.new(@guide.planner.value, place))
+}
+
+// Asks to come back the way she went, or takes that back.
+pub fn Outing.toggle_way_back(edit self) {
+  opened = @visit else return
+  if opened.trip.there.is_empty() { return }
+  usual = Visit.new(@guide.planner.value, opened.place)
+  @visit =
+    Frozen.of(if opened.way_back is :usual { usual.retraced(@guide.planner.survey) } else { usual })
 }
 
 pub fn Outing.close_visit(edit self) {

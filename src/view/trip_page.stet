@@ -6,7 +6,8 @@ import ../city { City, Leg, Place }
 import ../directions { Effort, Step }
 import ../heights { Profile }
 import ../outing { Outing }
-import ../trips { Risk }
+import ../trips { Obstacle, Risk }
+import ../ways { Climbing }
 import ./chart { Scale }
 import ./look { climbed, figure, meters }
 
@@ -36,11 +37,18 @@ pub fn show(edit state: Outing) {
         for part in rows[row] {
           ui.column(width: :fill, () => match part {
             :verdict => {
+              if visit.way_back is :refused(obstacle) { refusal(streets.value, obstacle) }
               warnings(streets.value, visit.trip.risks)
               if is_name_cut(place, width) { whole_name(place) }
             }
             :rule => ui.separator()
-            :climbing => climbing(there, back)
+            :climbing => {
+              if visit.way_back is :retraced {
+                ui.text("Back the way you came", style: look.strong)
+              }
+
+              climbing(there, back)
+            }
             :heading(title, effort) => heading(title, effort)
             :profile(profile) => chart.show(profile, scale, limits, (height / 3).clamp(3, 10))
             :step(step) => step_line(step)
@@ -51,7 +59,14 @@ pub fn show(edit state: Outing) {
     })
   })
 
-  look.key_line([("↑↓", "scroll"), ("Esc", "back to the list")])
+  look.key_line([("↑↓", "scroll"), ("r", "retrace"), ("Esc", "back to the list")])
+  if ui.is_pressed(:char('r')) {
+    state.toggle_way_back()
+
+    // If she missed a refusal, she'd take her usual way back for the way she came.
+    if state.visit?.way_back is some(:refused(_)) { ui.scroll_to("trip", 0) }
+  }
+
   if ui.is_pressed(:escape) { state.close_visit() }
 }
 
@@ -110,15 +125,30 @@ fn arrange(there: Section, back: Section, width: Size) -> List<List<Part>> {
 fn warnings(streets: City, risks: [Risk]) {
   if risks.is_empty() { ui.text("You'd have a way back if any one elevator failed.") }
   for risk in risks {
-    (elevator, junction) = (streets.elevators[risk.elevator], streets.junctions[risk.junction])
-    harm = if risk.total is some(total) {
-      "getting back from {junction} would bring the trip's climbing to {climbed(total)}, over your limit"
-    } else {
-      "there's no way back from {junction}"
-    }
-
-    ui.text("! If {elevator} fails, {harm}.", style: look.warning)
+    ui.text("! If {failure(streets, risk)}.", style: look.warning)
   }
+}
+
+// Says which elevator fails, and what that does to her.
+fn failure(streets: City, risk: Risk) -> Text {
+  (elevator, junction) = (streets.elevators[risk.elevator], streets.junctions[risk.junction])
+  total = risk.total else return "{elevator} fails, there's no way back from {junction}"
+  "{elevator} fails, getting back from {junction} {too_much(total)}"
+}
+
+fn too_much(total: Climbing) -> Text {
+  "would bring the trip's climbing to {climbed(total)}, over your limit"
+}
+
+fn refusal(streets: City, obstacle: Obstacle) {
+  reason = match obstacle {
+    :leg(leg) => "{streets.legs[leg].name} is outside your limits in the other direction"
+    :climbing(total) => "that {too_much(total)}"
+    :risk(risk) => "if you do and {failure(streets, risk)}"
+  }
+
+  ui.text("You can't retrace the way there: {reason}.", style: look.warning)
+  ui.separator()
 }
 
 fn climbing(there: [Leg], back: [Leg]) {
