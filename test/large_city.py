@@ -65,6 +65,7 @@ try:
     press("", "Where do you start?")
     press("0/0\r", "Within these you can get to 51,300 places and back.")
     press("\rview 99\r", "If Lift 99 fails, there's no way back from Terrace 99.")
+    press("r", "Back the way you came")
     press("\t\t ", "51,299 places still on it")
     within = sum(x % 2 == 0 and 2 * x + 3 * y <= 40 for x, y in corners)
     press("\x1b[Z" + "\x1b[B" * 4 + " ", f"Within these you can get to {within} places and back.")

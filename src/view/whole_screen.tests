@@ -70,6 +70,8 @@ type Trial {
   before_closure: Traveler? = none,
   // The place whose routes she left on the screen.
   opened: Entry? = none,
+  // If she has asked to come back the way she went, the rows that the trip had before.
+  before_r: List<Text>? = none,
 }
 
 test "whatever she changes, every page says what the model does" (_run: u8) {
@@ -121,9 +123,14 @@ fn Trial.change_something(edit self) {
 fn Trial.check_pages(edit self) {
   @check_limits()
   @check_elevators()
-  if @opened is some(entry) { return @check_trip(entry) }
-  listed = @check_places()
-  @open_one_of(listed)
+  if @opened is some(entry) {
+    @check_trip(entry)
+  } else {
+    listed = @check_places()
+    @open_one_of(listed)
+  }
+
+  for _ in 0..sim.one_of([1, 2, 0]) { @press_r() }
 }
 
 fn Trial.move_start(edit self) {
@@ -354,7 +361,14 @@ fn Trial.open_one_of(edit self, listed: [Entry]) {
   entry = sim.one_of(listed)
   @user.choose_row(entry.spot.name)
   _ = @user.types("\r")
-  @opened = entry
+  (@opened, @before_r) = (entry, none)
+  @check_trip(entry)
+}
+
+fn Trial.press_r(edit self) {
+  entry = @opened else return
+  (before, after) = (panel_rows(@user.types("")), panel_rows(@user.types("r")))
+  if @before_r.take() is some(usual) { expect after == usual } else { @before_r = before }
   @check_trip(entry)
 }
 
@@ -370,10 +384,50 @@ fn Trial.check_trip(edit self, entry: Entry) {
 
   plan = Plan(@links, @her)
   expect rows.any(row => row.starts_with("! If")) == plan.is_flagged(spot.junction)
-  if not plan.trips(spot.junction, entry.lengths)
-      .any(((there, back)) => @describes(plan, rows, there, back)) {
+  is_right = plan.trips(spot.junction, entry.lengths).any(((there, back)) => {
+    usual = @before_r else return @describes(plan, rows, there, back)
+    @describes(plan, usual, there, back) and @answers_r(plan, usual, rows, spot.junction, there)
+  })
+
+  if not is_right {
     panic("these aren't the model's routes and warnings:\n{shown}")
   }
+}
+
+// Whether the page retraces the way there if the model allows that, and otherwise only says why
+// not.
+fn Trial.answers_r(
+  self,
+  plan: Plan,
+  usual: [Text],
+  rows: [Text],
+  junction: Junction,
+  there: [Move],
+) -> Bool {
+  if plan.retraced(there) is some(back) and plan.allows(junction, there + back) {
+    others = rows.filter(row => row != "Back the way you came")
+    return others.size == rows.size - 1 and @describes(plan, others, there, back)
+  }
+
+  rows.last_items(usual.size) == usual and @reasons_against(plan, there).any(reason => {
+    rows[..rows.size - usual.size].join(" ") == "You can't retrace the way there: {reason}"
+  })
+}
+
+// Each reason that she may be given for not coming back along this route.
+fn Trial.reasons_against(self, plan: Plan, there: [Move]) -> List<Text> {
+  if there.last_where(move => plan.undo(move) is none) is some(barred) {
+    return ["{name_of(barred)} is outside your limits in the other direction."]
+  }
+
+  back = plan.retraced(there) else panic("she can undo every move")
+  if @her.trip_climb is some(tenths) and model.climbing(there + back) > tenths * 100 {
+    return ["that would bring the trip's climbing to {climbed(there + back)}, over your limit."]
+  }
+
+  @elevators().flat_map(lost => plan.warnings(there, back, lost).map(((junction, total)) => {
+    warning(lost, junction, total).replace("! If", "if you do and")
+  }))
 }
 
 // Whether a trip's page has the warnings, the figures and the steps of these two routes.
