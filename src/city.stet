@@ -1,5 +1,5 @@
 // A city's junctions, the legs that join them, and its places.
-import ./network { Edge, Network }
+import ./network { Edge, Network, is_path }
 import ./ways { Way }
 
 // A sidewalk segment or an elevator ride, in one direction.
@@ -20,6 +20,9 @@ pub type City {
   claim every leg in @legs {
     if leg.way is :ride(ride) { ride.elevator < @elevators.size }
   }
+
+  claim @legs.size % 2 == 0
+  claim every id in 0..@legs.size { goes_back_along(@network.edges, @legs, opposite(id), id) }
 
 pub fn City.new() -> City { City {} }
 
@@ -56,7 +59,44 @@ fn opposite(leg: Size) -> Size {
 }
 
 // The same sidewalks and rides, from the route's end to its beginning.
-pub fn backwards(route: [Size]) -> List<Size> { route.reversed().map(leg => opposite(leg)) }
+pub fn City.backwards(self, route: [Size]) -> List<Size> {
+  require every leg in route { leg < @legs.size }
+
+  claim retraces(self, result, route)
+
+  route.reversed().map(leg => opposite(leg))
+}
+
+pub spec fn retraces(city: City, back: [Size], there: [Size]) -> Bool {
+  back.size == there.size and every at, leg in back {
+    goes_back_along(city.network.edges, city.legs, leg, there[there.size - 1 - at])
+  }
+}
+
+// Whether two legs are one sidewalk or ride, met from its two ends.
+spec fn goes_back_along(edges: [Edge], legs: [Leg], back: Size, there: Size) -> Bool {
+  max(back, there) < min(edges.size, legs.size)
+    and back != there
+    and back / 2 == there / 2
+    and edges[back].from == edges[there].to
+    and edges[back].to == edges[there].from
+    and legs[back].name == legs[there].name
+    and legs[back].way == legs[there].way.reversed()
+}
+
+pub proof fn retracing_leads_back(
+  city: City,
+  open: [Bool],
+  there: [Size],
+  back: [Size],
+  from: Int,
+  to: Int,
+) {
+  require is_path(city.network.edges, open, there, from, to), retraces(city, back, there)
+  require every leg in back { leg < open.size and open[leg] }
+
+  claim is_path(city.network.edges, open, back, to, from)
+}
 
 pub fn City.add_place(edit self, take place: Place) {
   require place.junction < @junctions.size

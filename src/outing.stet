@@ -1,9 +1,10 @@
 // What she's looking at once she has picked a start. This knows nothing about the screen.
+import ./city { City, retraces }
 import ./closures { is_dropped }
 import ./guide { Guide, can_visit, has_safe_trip }
 import ./limits { Conditions, Limits }
 import ./survey { Survey }
-import ./trips { Obstacle, Planner, Trip, has_right_warnings, leads_there_and_back }
+import ./trips { Obstacle, Planner, Trip, has_right_warnings, may_be_given }
 
 // A place that she has opened, and the trip that she's shown.
 pub data Visit { place: Size, trip: Trip, way_back: WayBack = :usual }
@@ -16,6 +17,8 @@ fn Visit.new(planner: Planner, place: Size) -> Visit {
 }
 
 fn Visit.retraced(self, found: Survey) -> Visit {
+  proved require is_right(self, found)
+
   trip = trips.retrace(found, found.city.places[@place].junction, @trip.there) catch obstacle {
     return Visit { ..self, way_back: :refused(obstacle) }
   }
@@ -39,25 +42,46 @@ pub type Outing {
   }
 
   // An opened trip is never left over from other limits, closures or another start. It's the one
-  // that she'd get by opening the place again.
+  // that she'd get by opening the place again, apart from a way back that retraces the way there.
   claim if @visit is some(opened) {
     can_visit(@guide.planner.survey, opened.place)
-      and opened.trip
-        == @guide.planner.trip(@guide.planner.survey.city.places[opened.place].junction)
+      and follows(
+        opened.value,
+        @guide.planner.trip(@guide.planner.survey.city.places[opened.place].junction),
+        @guide.planner.survey.city.value,
+      )
   }
 
   // So its routes, its warnings and its place's flag are right for what she has now.
   claim if @visit is some(opened) { is_right(opened.value, @guide.planner.survey) }
+
+  // She's only refused a way back that she mustn't be given.
+  claim if @visit is some(opened) and opened.way_back is :refused(_) {
+    not may_retrace(opened.value, @guide.planner.survey)
+  }
   claim every method {
     identical(@guide.planner.survey.city, (old @guide).planner.survey.city)
   }
 
+spec fn follows(opened: Visit, usual: Trip, city: City) -> Bool {
+  if opened.way_back is :retraced {
+    opened.trip.there == usual.there and retraces(city, opened.trip.back, usual.there)
+  } else {
+    opened.trip == usual
+  }
+}
+
 spec fn is_right(opened: Visit, found: Survey) -> Bool {
   if opened.place >= found.city.places.size { return false }
   junction = found.city.places[opened.place].junction
-  leads_there_and_back(found, junction, opened.trip)
+  may_be_given(found, junction, opened.trip.there, opened.trip.back)
     and has_right_warnings(found, opened.trip)
     and has_safe_trip(found, junction) == opened.trip.risks.is_empty()
+}
+
+spec fn may_retrace(opened: Visit, found: Survey) -> Bool {
+  there = opened.trip.there
+  may_be_given(found, found.city.places[opened.place].junction, there, found.city.backwards(there))
 }
 
 pub fn Outing.new(take first: Guide) -> Outing {
@@ -85,11 +109,55 @@ pub fn Outing.open_selected(edit self) {
 
 // Asks to come back the way she went, or takes that back.
 pub fn Outing.toggle_way_back(edit self) {
+  claim identical(@guide, old @guide)
+  claim if (old @visit) is some(before) {
+    @visit is some(after) and is_toggled(before.value, after.value, @guide.planner.survey)
+  } else {
+    @visit is none
+  }
+
   opened = @visit else return
   if opened.trip.there.is_empty() { return }
   usual = Visit.new(@guide.planner.value, opened.place)
   @visit =
     Frozen.of(if opened.way_back is :usual { usual.retraced(@guide.planner.survey) } else { usual })
+}
+
+// A place right at the start has no routes to change.
+spec fn is_toggled(before: Visit, after: Visit, found: Survey) -> Bool {
+  there = before.trip.there
+  if there.is_empty() { return after == before }
+  if after.place != before.place or after.trip.there != there { return false }
+  if before.way_back is not :usual { return after.way_back is :usual }
+  if may_retrace(before, found) {
+    after.way_back is :retraced and after.trip.back == found.city.backwards(there)
+  } else {
+    after.way_back is :refused(_) and after.trip == before.trip
+  }
+}
+
+// Nothing calls this. It's here for its claim, which can't make calls that edit.
+pub fn toggling_twice_restores_the_routes(take state: Outing) -> Bool {
+  claim result
+
+  before = state.visit else return true
+  prove if before.way_back is :retraced {
+    before.trip.back == state.guide.planner.survey.city.backwards(before.trip.there)
+  }
+
+  state.toggle_way_back()
+  state.toggle_way_back()
+  prove if before.way_back is :retraced {
+    state.visit is some(last) and last.trip.back == before.trip.back
+  }
+
+  prove if before.way_back is :usual {
+    state.visit is some(last) and last.trip.back == before.trip.back
+  }
+
+  state.visit is some(after)
+    and after.trip.there == before.trip.there
+    and after.trip.back == before.trip.back
 }
 
 pub fn Outing.close_visit(edit self) {

@@ -1,10 +1,10 @@
 // The routes to a place and back, and the elevators that could strand her on them.
-import ./access { climbing, is_round_trip }
-import ./city { City, backwards }
-import ./network { Direction }
+import ./access { climbing, is_round_trip, usable }
+import ./city { City, retracing_leads_back }
+import ./network { Direction, is_path }
 import ./reserves { is_least_climb }
 import ./routes { Routes }
-import ./survey { Strength, Survey, is_cut_off, is_safe, strands_at }
+import ./survey { Strength, Survey, has_safe_trip, is_cut_off, is_safe, strands_at }
 import ./tolls { Toll }
 import ./ways { Climbing, Tenths }
 
@@ -153,13 +153,38 @@ pub type Obstacle =
 // The trip that goes to the junction by `there`, and comes back along it. This fails with an
 // Obstacle if that isn't a trip that she may be given.
 pub fn retrace(found: Survey, junction: Size, there: [Size]) -> Trip {
-  require junction < found.city.junctions.size
+  spec city = found.city.value
 
-  back = backwards(there)
+  require junction < found.city.junctions.size
+  proved require is_path(
+    city.network.edges,
+    usable(city, found.conditions),
+    there,
+    found.start,
+    junction,
+  )
+
+  claim succeeds == may_be_given(found, junction, there, city.backwards(there))
+  claim if succeeds {
+    result.there == there and result.back == city.backwards(there)
+  }
+
+  claim if succeeds { has_right_warnings(found, result) }
+  claim if succeeds { found.is_flagged(junction) != result.risks.is_empty() }
+
+  back = found.city.backwards(there)
   for leg in back {
     if not found.conditions.allow(found.city.legs[leg].way) { fail Obstacle.leg(leg) }
   }
 
+  proof retracing_leads_back(
+    city,
+    usable(city, found.conditions),
+    there,
+    back,
+    found.start,
+    junction,
+  )
   legs = there + back
   climbed = running_climbs(found.city.value, legs)
   if found.conditions.limits.budget() is some(budget) and climbed[legs.size] > budget {
@@ -167,8 +192,18 @@ pub fn retrace(found: Survey, junction: Size, there: [Size]) -> Trip {
   }
 
   risks = risks_of(found, legs, there.size, climbed)
+  prove is_round_trip(city, found.conditions, found.start, junction, there, back)
+  prove risks.is_empty() == is_safe(city, found.conditions, found.start, there + back)
   if risks.first() is some(risk) and not found.is_flagged(junction) { fail Obstacle.risk(risk) }
   Trip { there, back, risks }
+}
+
+// Whether two routes are within all her limits, and are safe unless the place is flagged.
+pub spec fn may_be_given(found: Survey, junction: Size, there: [Size], back: [Size]) -> Bool {
+  city = found.city.value
+  is_round_trip(city, found.conditions, found.start, junction, there, back)
+    and (is_safe(city, found.conditions, found.start, there + back)
+      or not has_safe_trip(city, found.conditions, found.start, junction))
 }
 
 pub spec fn leads_there_and_back(found: Survey, junction: Size, trip: Trip) -> Bool {
