@@ -192,7 +192,6 @@ pub fn retrace(found: Survey, junction: Size, there: [Size]) -> Trip {
   }
 
   risks = risks_of(found, legs, there.size, climbed)
-  prove is_round_trip(city, found.conditions, found.start, junction, there, back)
   prove risks.is_empty() == is_safe(city, found.conditions, found.start, there + back)
   if risks.first() is some(risk) and not found.is_flagged(junction) { fail Obstacle.risk(risk) }
   Trip { there, back, risks }

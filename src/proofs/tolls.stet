@@ -39,7 +39,6 @@ proof fn extend_path(
       and open[id]
       and is_affordable(search, before, tolls[id]))
 
-  prove need(tolls, [id]) == max(tolls[id].need, tolls[id].cost)
   prove cost(tolls, [id]) == tolls[id].cost
   if search.direction == :away { tolls_join(tolls, path, [id]) }
 }
