@@ -41,6 +41,18 @@ If a name is cut short in a list, choose its row, and on a screen of 80x24 or mo
 up to 100 characters. From 30x12 up, an opened place has its whole name, though you may have to
 scroll.
 
+## Coming back the way she went
+In an opened trip, r makes the way back retrace the way there: the same sidewalks and rides, in the
+opposite order. The trip then says "Back the way you came", and its figures, profile, steps and
+warnings are for that way back. That lasts until she presses r again or the trip closes. The list
+keeps its distances and its order.
+
+Her limits come first. She keeps her usual way back, and is told why, if retracing would:
+- use a sidewalk that's outside her limits in the other direction, such as a hill that she can only
+  roll down
+- take the trip over her limit on climbing
+- let one failed elevator strand her, on a trip to a place that has no flag
+
 ## A limit on climbing
 "Most climbing in a trip" limits the height that she pushes herself up, there and back together.
 That's length times slope over the uphill sidewalks. Going down gives nothing back, and a ride
@@ -48,7 +60,7 @@ counts for nothing. With the limit on, a way home after an elevator fails only c
 the whole outing within the limit. A trip is *safe* if she'd have one at each of its junctions,
 whichever one elevator failed, and a place is flagged if no safe trip to it is within her limits.
 
-Her routes are chosen like this:
+The routes that a place opens with are chosen like this:
 1. She keeps the two that she'd have with the limit off, if together they fit, and are safe or the
    place is flagged anyway.
 2. Otherwise, for a flagged place, she gets the route that climbs least in each direction, and the
@@ -102,8 +114,12 @@ climbing on or off:
   names a point of them where it would, which is the place if that's one. It says "no way back" only
   if there's none at all. Otherwise its figure is what she'd have climbed by that point, plus the
   least climbing of a way home. A flagged trip always has a warning.
-- An opened trip, with its warnings, is the one that she'd get by opening the place again. So it's
-  never left over from other limits, closures or another start.
+- An opened trip, with its warnings, is the one that she'd get by opening the place again, or else
+  has that way there and retraces it. So it's never left over from other limits, closures or another
+  start.
+- A retraced way back is exactly the way there, reversed. The trip is within all her limits, and is
+  safe unless the place is flagged. Retracing is refused just when that wouldn't be so.
+- Asking twice to retrace gives her the routes that she had before. It never changes the list.
 - Changing one limit, her start or one elevator leaves her other choices as they were. Narrowing the
   list or opening a place changes none of them.
 - A slope counts as near her limit just when it's over four fifths of her limit for that direction.
@@ -124,13 +140,15 @@ The proofs stop at the program's state. These are only tested:
   tested on examples.
 - The distances, the order of the list, the steps, the height profiles, an opened trip's three
   figures of climbing, and the rounding of any figure that's shown.
+- The reason that she's given when retracing is refused.
 - Which change each key makes, and all that's drawn, including labels and colors.
 
 For those, random towns are written to files and loaded, and her limits, start and closures are
 changed by keys. After each change, the heading, the limits, the list, the dropped places and an
-opened trip's warnings, figures and steps are compared with a separate model. Those towns have six
-junctions and up to three elevators. The drawn profiles are only tested on examples, and small
-screens on the sample city. That a long name can be read is tested on random names and sizes.
+opened trip's warnings, figures and steps are compared with a separate model, and so is the trip
+after each press of r. Those towns have six junctions and up to three elevators. The drawn profiles
+and small screens are only tested on examples. That a long name can be read is tested on random
+names and sizes.
 
 In a city of 100,000 junctions, 50,000 places and 100 elevators, a change of limits or a closure
 takes 0.2 to 0.3 s, and a typed letter about 10 ms. With the limit on climbing on, a change takes
