@@ -96,52 +96,62 @@ a name of its own if they're two sidewalks, like the two sides of a street. She 
 either of those, so one sidewalk under two different names can't be caught.
 
 ## What's proved, and what isn't
-Proved, for any city once it's loaded, and any limits, start and closed elevators, with the limit on
-climbing on or off:
-- A place is listed only if there's a route to it and a route back that are within all her limits,
-  and together within her limit on climbing. With nothing typed, every such place is listed.
+These rules are proved for any city once it's loaded, and for any limits, start and closed
+elevators. "Her limits" include the one on climbing, if it's on. A failed elevator *strands* her if
+it leaves no way home, or only ways that would take the whole outing over that limit.
+
+The list:
+- A place is listed only if she can get there and back within all her limits. With nothing typed,
+  every such place is listed.
 - A segment with no recorded slope is never within her limits, and nor is a closed elevator.
-- "No way there" and "no way back" are never mixed up, and the counts of all the places that she can
-  visit, and of those that are flagged, are right.
+- A place that she can't visit has "no way there" if no route there is within her limits, and "no
+  way back" otherwise.
+- A place is flagged exactly when one failed elevator could strand her on every trip to it that's
+  within her limits. With no flag, she could close any one more elevator and still get back from the
+  place.
+- The count of all the places that she can visit is right, and so is the count of those with a flag.
 - The places that have dropped off her list are exactly those that she could visit if every elevator
   was open, and now can't. After a closure, those marked as just dropped are the ones that she could
   visit before it.
-- A place is flagged exactly when every trip to it within her limits passes a point at which the
-  loss of one elevator would strand her. That means no way back, or only ways that would take what
-  she has climbed so far over her limit. With no flag, she could close any one more elevator and
-  still get back from the place.
-- An opened trip warns of just the elevators that could strand her on its routes, and each warning
-  names a point of them where it would, which is the place if that's one. It says "no way back" only
-  if there's none at all. Otherwise its figure is what she'd have climbed by that point, plus the
-  least climbing of a way home. A flagged trip always has a warning.
-- An opened trip, with its warnings, is the one that she'd get by opening the place again, or else
-  has that way there and retraces it. So it's never left over from other limits, closures or another
-  start.
-- A retraced way back is exactly the way there, reversed. The trip is within all her limits, and is
-  safe unless the place is flagged. Retracing is refused just when that wouldn't be so.
-- Asking twice to retrace gives her the routes that she had before. It never changes the list.
-- Changing one limit, her start or one elevator leaves her other choices as they were. Narrowing the
-  list or opening a place changes none of them.
-- A slope counts as near her limit just when it's over four fifths of her limit for that direction.
+- Changing a limit's figure, a surface, her start or one elevator leaves the rest of those as they
+  were. Narrowing the list or opening a place changes none of them.
 
-Checked each time a place is opened: that its two routes are unbroken and within her limits, that
-together they climb no more than her limit, and that no elevator could strand her on them if the
-trip isn't flagged. The program panics rather than show others. That this check never fails is only
-tested, and the proofs about an opened trip assume that it passed.
+An opened trip:
+- It warns of exactly the elevators that could strand her on its routes. A flagged trip always has a
+  warning.
+- A warning names one point at which she'd be stranded, and that's the place itself if she would be
+  there. It says "no way back" if there's none from that point. Otherwise it gives what she'd have
+  climbed by then, plus the least climbing of a way home. That point needn't be the worst: the same
+  elevator may leave her with no way back at all from another.
+- It's never left over from other limits, closures or another start. It's the trip that she'd get by
+  opening the place again, or that trip retraced.
+- A retraced way back is exactly the way there, reversed. Retracing is refused exactly when the trip
+  would be outside her limits, or could strand her though the place has no flag.
+- Asking twice to retrace gives her the routes that she had before. Retracing never changes the list.
+- A slope counts as near her limit, for the profile's colors, exactly when it's over four fifths of
+  her limit for that direction.
 
-The proofs stop at the program's state. These are only tested:
-- Reading the files, including which rows are one elevator. The flags rest on that: an elevator
-  that's listed under two different names counts as its own spare.
+The routes that a place opens with are checked each time, rather than proved. They have to be
+unbroken and within her limits, and no elevator may strand her on them unless the place is flagged.
+The program panics rather than show others, and the proofs about an opened trip assume that this
+check passed.
+
+These are only tested:
+- That the check never fails, and that nothing else panics.
+- Reading the files, including that an empty slope is read as not recorded, and which rows are one
+  elevator. The flags rest on that: an elevator that's listed under two different names counts as
+  its own spare.
 - Refusing a sidewalk whose rows disagree. Random files of repeated rows are compared with a
   separate model.
 - Matching what she types, and which junction a row of the Start page stands for.
 - Which routes she's given: that they're the shortest, that she keeps them under a limit on climbing
   just when she should, and that none passes a junction twice. That other routes climb least is only
   tested on examples.
-- The distances, the order of the list, the steps, the height profiles, an opened trip's three
-  figures of climbing, and the rounding of any figure that's shown.
+- The distances, the order of the list, the other counts, the steps, the height profiles, an opened
+  trip's three figures of climbing, and the rounding of any figure that's shown.
 - The reason that she's given when retracing is refused.
-- Which change each key makes, and all that's drawn, including labels and colors.
+- Which change each key makes, including switching the limit on climbing on and off.
+- All that's drawn, including labels and colors.
 
 For those, random towns are written to files and loaded, and her limits, start and closures are
 changed by keys. After each change, the heading, the limits, the list, the dropped places and an
