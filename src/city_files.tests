@@ -76,6 +76,12 @@ test "a new survey's row isn't hidden by the old one" {
   expect mistake_in(rows).starts_with(disagreement(4, 2, "slope_percent"))
 }
 
+test "a missing space doesn't let a sidewalk be downhill both ways" {
+  (name, other) = each(("Rua D. Pedro V", "Rua D.Pedro V"), ("Baixa-Chiado", "Baixa - Chiado"))
+  rows = "{name},Home,Top,100,-8,paving,0,0\n{other},Top,Home,100,-8,paving,0,0\n"
+  expect mistake_in(rows).starts_with(disagreement(3, 2, "slope_percent"))
+}
+
 test "a row from the other end has to turn the curbs around" {
   rows = "Rua Alta,Home,Top,100,4,paving,2,1\nRua Alta,Top,Home,100.0,-3.91,paving,2,1\n"
   expect mistake_in(rows).starts_with(disagreement(3, 2, "curb_up_cm"))

@@ -1,7 +1,7 @@
 import ../city_files
 import ../limits { Conditions }
-import ../towns { link, town }
-import ./user { User, at_rossio, down, left, line_with, right, shift_tab, up }
+import ../towns { view_at_top }
+import ./user { User, at_home, at_rossio, down, left, line_with, panel_rows, right, shift_tab, up }
 
 const to_elevators = "\t\t"
 const to_places = "\t\t"
@@ -50,6 +50,21 @@ test "closing an elevator flags the trips for which it was the spare" {
     and shown.contains("10 of those with elevator risk")
   expect her.types(to_places).contains("! elevator risk")
   expect her.types("\r").contains("! If Elevador de Santa Justa fails")
+}
+
+test "an elevator isn't its own spare for want of a space, and closes as one" {
+  (name, other) = each(("Elevador S. Justa", "Elevador S.Justa"), ("Lift 1", "Lift1"))
+  var her =
+    at_home(view_at_top(["Rua,Home,Foot,100,0"], ["{name},Foot,Top,30", "{other},Top,Foot,-30"]))
+  expect line_with(her.types(""), "View") == "View cafe 130 m 130 m ! elevator risk"
+  expect her.types("\r").contains("! If {name} fails, there's no way back from Top.")
+  shown = her.types("{to_elevators} ")
+  expect panel_rows(shown) == ["{name} CLOSED"] and panel_rows(shown, 1)[0] == "• View no way there"
+}
+
+test "elevators with different numbers are each other's spares" {
+  streets = view_at_top(["Rua,Home,Foot,100,0"], ["Lift 1,Foot,Top,30", "Lift 2,Top,Foot,-30"])
+  expect line_with(at_home(streets).types(""), "View") == "View cafe 130 m 130 m"
 }
 
 test "Enter closes an elevator too, but no key does while she's among the dropped places" {

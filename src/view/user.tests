@@ -30,6 +30,13 @@ pub fn at_rossio(conditions: Conditions = hers()) -> User {
   user
 }
 
+// She starts at Home, and is looking at the list of places.
+pub fn at_home(take streets: City, conditions: Conditions = Conditions {}) -> User {
+  var user = User.new(conditions, streets)
+  _ = user.types("Home\r\r")
+  user
+}
+
 pub fn User.frame(edit self) -> Frame {
   @session.render((edit provider) => with ui.View = edit provider { screen.show(edit @app) })
 }
