@@ -27,17 +27,20 @@ fn Dialect.figure(self, tenths: Int?) -> Text {
   "{if known < 0 { "-" } else { "" }}{known.abs() / 10}{@point}{known.abs() % 10}"
 }
 
-// The name as someone else might type it: in another case, with other accents, or with spacing that
-// can't be told apart on a screen.
+// The name as someone else might type it: in another case, with other accents, and with spaces of
+// any kind added or left out anywhere.
 pub fn respelled(name: Str) -> Text {
+  gaps = [" ", "", "  ", "\u{a0}", "\u{2009}", "\u{3000}", "\u{200b}", " \u{200b}"]
   var spelling = ""
   for letter in name.chars {
     spelling.add(match letter {
-      ' ' => sim.one_of([" ", "  ", "\u{a0}", " \u{200b}"])
+      ' ' => sim.one_of(gaps)
       'E' | 'e' => sim.one_of(["e", "E", "é", "E\u{302}"])
       'o' => sim.one_of(["o", "O", "ó", "o\u{ad}"])
       else => "{letter}"
     })
+
+    if Sim.below(8) == 7 { spelling.add(sim.one_of(gaps)) }
   }
 
   spelling
