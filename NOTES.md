@@ -77,8 +77,9 @@
   the selected row wraps, as far as the list has room, but a place doesn't on a narrow screen. From
   80x24 up, that shows all of a name of up to 100 characters, and of a start's junction.
 - If an opened place's title cuts its name, the whole name comes after the warnings.
-- Losing an elevator means losing all its stops. Names that differ only in case, accents or spacing
-  are one elevator, but junctions' names have to match exactly.
+- Losing an elevator means losing all its stops. Names that differ only in case, accents or spaces,
+  like "Lift 1" and "lift1", are one elevator, which is shown by the name in its first row.
+  Junctions' names have to match exactly.
 - A sidewalk that's listed more than once counts once, and is shown by the name in its first row. A
   name with nothing visible in it counts as an empty one. If a sidewalk ends where it begins, its
   rows may agree in either direction.

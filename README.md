@@ -88,7 +88,7 @@ steps. Leave a slope, surface or curb empty if it isn't known, and that segment 
 elevator with several stops has several rows with one name.
 
 Two rows of segments.csv are the same sidewalk if they have the same name and join the same two
-junctions, in either order. Case, accents and spacing in the name don't count, and an empty name is
+junctions, in either order. Case, accents and spaces in the name don't count, and an empty name is
 "Unnamed sidewalk". Such rows have to agree, to a tenth, on length, slope, surface and both curbs
 when they're read in the same direction. An empty cell agrees only with an empty cell. The first row
 that disagrees stops the program, which gives both lines and a column. Correct one row, or give each

@@ -44,7 +44,7 @@ fn Builder.junction(edit self, name: Str) -> Size {
 // seem to be a spare for the other. If it made one sidewalk two, she'd be given the easier.
 fn loose_name(name: Str) -> Text {
   visible = unicode.split_where(name, letter => unicode.is_default_ignorable(letter)).join("")
-  unicode.words(text_search.fold(unicode.name_key(visible))).join(" ")
+  unicode.words(text_search.fold(unicode.name_key(visible))).join("")
 }
 
 fn Builder.elevator(edit self, name: Str) -> Size {

@@ -39,9 +39,9 @@ test "rows with one elevator's name are one elevator" {
   expect loaded.legs.count(leg => leg.way.rides(0)) == 4
 }
 
-test "a sign or a digit tells elevators apart" {
+test "a sign or a digit tells elevators apart, but a space doesn't" {
   names: List<Text> = ["Metro 1", "Metro -1", "Metro 11", "Metro 1 1"]
-  expect city_of(street, names.map(name => "{name},A,B,5\n").join("")).elevators == names
+  expect city_of(street, names.map(name => "{name},A,B,5\n").join("")).elevators == names[..3]
 }
 
 test "a junction is the same however its accent is encoded, but not in another case" {
