@@ -1,6 +1,6 @@
 // She limits her climbing by keys, in the sample and in towns that have one cafe.
 import ../city_files
-import ../limits { Conditions }
+import ../limits { Conditions, Limits }
 import ../towns
 import ../ways { Tenths }
 import ./user { User, at_rossio, down, left, line_with, panel_rows, right }
@@ -173,4 +173,26 @@ test "at 30x12 she can switch the limit on, and read it and a trip's climbing" {
   expect panel_rows(her.types(down.repeat(6)))
     .join(" ")
     .contains("Climbing: 16.9 m there, 3.1 m back, 19.9 m in all")
+}
+
+// She rolls down to Pit and rides up to View, from which there's a long way home that climbs 25 m.
+fn above_the_pit(others: [Str] = []) -> User {
+  sidewalks: List<Str> = [
+    "Drop,Home,Pit,100,-7", "Exit,Mid,Home,100,-7", "Long,Top,Dip,500,-7", "Rise,Dip,Home,500,5",
+  ]
+  streets = towns.view_at_top(sidewalks + others, ["Lift,Pit,Mid,14", "Lift,Mid,Top,3"])
+  user.at_home(streets, Conditions { limits: Limits { descent: 7 } })
+}
+
+test "a warning about climbing doesn't hide that she could be trapped on the way" {
+  var her = above_the_pit()
+  if each(false, true) { her.set_limit(20) }
+  expect her.cafe() == "View cafe 117 m 103 m ! elevator risk"
+  expect her.opens().starts_with("! If Lift fails, there's no way back from Pit. Climbing:")
+}
+
+test "if she couldn't be trapped anywhere, the warning is about climbing from the place" {
+  var her = above_the_pit(["Out,Pit,Home,140,5"])
+  her.set_limit(20)
+  expect her.opens().starts_with("{warning("25.0", junction: "Top")} Climbing:")
 }
