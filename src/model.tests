@@ -204,12 +204,14 @@ pub fn Plan.strandings(self, trip: [Move], lost: Elevator) -> List<Size> {
 }
 
 // Each warning that she may be given about an elevator, as a junction and any total of climbing.
-// The junction is the place's own if she'd be stranded there, and the total is the least for that
-// junction.
+// Junctions with no way back at all come before the others, and then the place's own does. The
+// total is the least for that junction.
 pub fn Plan.warnings(self, there: [Move], back: [Move], lost: Elevator) -> List<(Junction, Int?)> {
   trip = there + back
   points = @strandings(trip, lost)
-  named = if points.has(there.size) { [there.size] } else { points }
+  traps = points.filter(at => @climbs_home[lost][trip[at].from] is none)
+  worst = if traps.is_empty() { points } else { traps }
+  named = if worst.has(there.size) { [there.size] } else { worst }
   named.map(at => {
     junction = trip[at].from
     totals = points

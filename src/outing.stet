@@ -3,7 +3,7 @@ import ./city { City, retraces }
 import ./closures { is_dropped }
 import ./guide { Guide, can_visit, has_safe_trip }
 import ./limits { Conditions, Limits }
-import ./survey { Survey }
+import ./survey { Survey, is_cut_off }
 import ./trips { Obstacle, Planner, Trip, has_right_warnings, may_be_given }
 
 // A place that she has opened, and the trip that she's shown.
@@ -55,6 +55,9 @@ pub type Outing {
   // So its routes, its warnings and its place's flag are right for what she has now.
   claim if @visit is some(opened) { is_right(opened.value, @guide.planner.survey) }
 
+  // If one failed elevator could trap her anywhere on its routes, it says so.
+  claim if @visit is some(opened) { hides_no_trap(opened.trip, @guide.planner.survey) }
+
   // She's only refused a way back that she mustn't be given.
   claim if @visit is some(opened) and opened.way_back is :refused(_) {
     not may_retrace(opened.value, @guide.planner.survey)
@@ -77,6 +80,18 @@ spec fn is_right(opened: Visit, found: Survey) -> Bool {
   may_be_given(found, junction, opened.trip.there, opened.trip.back)
     and has_right_warnings(found, opened.trip)
     and has_safe_trip(found, junction) == opened.trip.risks.is_empty()
+}
+
+// Each junction of a round trip begins one of its legs. A risk with no total reads "no way back".
+spec fn hides_no_trap(trip: Trip, found: Survey) -> Bool {
+  every lost in 0..found.city.elevators.size {
+    every leg in trip.there + trip.back {
+      if found.city.network.edges.get(leg) is some(edge)
+          and is_cut_off(found.city.value, found.conditions, found.start, edge.from, lost) {
+        trip.risks.any(risk => risk.elevator == lost and risk.total is none)
+      }
+    }
+  }
 }
 
 spec fn may_retrace(opened: Visit, found: Survey) -> Bool {

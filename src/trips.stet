@@ -227,11 +227,27 @@ spec fn strands(found: Survey, legs: [Size], lost: Size) -> Bool {
   }
 }
 
-// It names a point at which she really would be stranded, which is the place if that's one.
+// It tells of the worst that the loss could do to her, and names a point at which that really would
+// happen, which is the place if that's one.
 spec fn is_right_warning(found: Survey, legs: [Size], turn: Int, risk: Risk) -> Bool {
+  could_be_cut_off = any at in 0..legs.size { cuts_off_at(found, legs, at, risk.elevator) }
+  is_worst_at_the_place = if could_be_cut_off {
+    cuts_off_at(found, legs, turn, risk.elevator)
+  } else {
+    strands_at(found.city.value, found.conditions, found.start, legs, turn, risk.elevator)
+  }
+
   (any at in 0..legs.size { is_real(found, legs, at, risk) })
-    and (not strands_at(found.city.value, found.conditions, found.start, legs, turn, risk.elevator)
-      or found.city.network.edges[legs[turn]].from == risk.junction)
+    and (risk.total is none) == could_be_cut_off
+    and (not is_worst_at_the_place or found.city.network.edges[legs[turn]].from == risk.junction)
+}
+
+// Whether the loss would leave her no way back at all, just before the leg at that position.
+spec fn cuts_off_at(found: Survey, legs: [Size], at: Int, lost: Size) -> Bool {
+  edges = found.city.network.edges
+  0 <= at < legs.size
+    and legs[at] < edges.size
+    and is_cut_off(found.city.value, found.conditions, found.start, edges[legs[at]].from, lost)
 }
 
 // Whether she'd be stranded at that position, for the reason that the risk gives.
