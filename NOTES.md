@@ -21,6 +21,8 @@
     going over my limit.
 11. When a trip says "Back the way you came", its way back is exactly its way there, reversed.
 12. Pressing r twice gives me the routes that I had before.
+13. If one failed elevator could leave me with no way back from some point of my routes, the opened
+    trip says so.
 
 ## Other rules
 - A trip begins and ends at the start that she picks. No place is listed until she has picked one,
@@ -43,9 +45,11 @@
 - A trip is safe if no one elevator could strand her at any point of either route, and not just at
   the place. That includes an elevator's stop that she only rides past. A place is flagged if no
   safe trip to it is within her limits.
-- A warning names the place's own junction if she'd be stranded there. If only the limit on climbing
-  bars the way home, it gives the least that the trip's climbing would come to. If she passes that
-  junction twice, the figure is for the first time that she'd be stranded there.
+- If an elevator's loss could leave her with no way back at all from a junction of her routes, its
+  warning says "no way back" and names such a junction. Otherwise it names one at which the limit on
+  climbing would strand her, and gives the least that the trip's climbing would come to. Either way,
+  it's the place's own junction if that's one of them. If she passes the junction twice, the figure
+  is for the first time that she'd be stranded there.
 - Nothing is saved, so limits and closures last until she quits.
 - A place opens with the shortest route on which no one elevator could strand her, even if a risky
   one is shorter. If a direction has no such route, she's given its shortest. Those two are chosen

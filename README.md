@@ -119,10 +119,10 @@ The list:
 An opened trip:
 - It warns of exactly the elevators that could strand her on its routes. A flagged trip always has a
   warning.
-- A warning names one point at which she'd be stranded, and that's the place itself if she would be
-  there. It says "no way back" if there's none from that point. Otherwise it gives what she'd have
-  climbed by then, plus the least climbing of a way home. That point needn't be the worst: the same
-  elevator may leave her with no way back at all from another.
+- An elevator's warning says "no way back" exactly when its loss would leave none at all from some
+  junction of the routes, and it names such a junction. Any other warning names one at which she'd
+  be stranded, and gives what she'd have climbed by then, plus the least climbing of a way home.
+  Either kind names the place itself, if it's true there.
 - It's never left over from other limits, closures or another start. It's the trip that she'd get by
   opening the place again, or that trip retraced.
 - A retraced way back is exactly the way there, reversed. Retracing is refused exactly when the trip

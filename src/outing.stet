@@ -84,6 +84,8 @@ spec fn is_right(opened: Visit, found: Survey) -> Bool {
 
 // Each junction of a round trip begins one of its legs. A risk with no total reads "no way back".
 spec fn hides_no_trap(trip: Trip, found: Survey) -> Bool {
+  claim if has_right_warnings(found, trip) { result }
+
   every lost in 0..found.city.elevators.size {
     every leg in trip.there + trip.back {
       if found.city.network.edges.get(leg) is some(edge)

@@ -269,12 +269,20 @@ pub fn Survey.is_flagged(self, junction: Size) -> Bool {
   not @has_safe_trip[junction]
 }
 
+pub fn Survey.would_cut_off(self, junction: Size, lost: Size) -> Bool {
+  require junction < @city.junctions.size, lost < @city.elevators.size
+
+  claim result == is_cut_off(@city.value, @conditions, @start, junction, lost)
+
+  not @back_without[lost][junction]
+}
+
 pub fn Survey.would_strand(self, junction: Size, climbed: Climbing, lost: Size) -> Bool {
   require junction < @city.junctions.size, lost < @city.elevators.size
 
   claim result == is_stranded(@city.value, @conditions, @start, junction, climbed, lost)
 
-  limited = @strength else return not @back_without[lost][junction]
+  limited = @strength else return @would_cut_off(junction, lost)
   limited.climbs_home[lost][junction] is not some(climb) or climb > limited.budget - climbed
 }
 

@@ -305,14 +305,26 @@ fn risk_of(found: Survey, legs: [Size], turn: Size, climbed: [Climbing], lost: S
   }
 
   junctions = legs.map(leg => found.city.network.edges[leg].from)
-  stranded = List.filled_by(legs.size, at => found.would_strand(junctions[at], climbed[at], lost))
 
-  // The way back begins at the place, so that's named if she'd be stranded there.
-  var at = try (stranded[turn..].find(true).map(later => turn + later) else stranded.find(true))
+  // She might accept more climbing, so that mustn't hide a junction with no way back at all.
+  cut_off = junctions.map(junction => found.would_cut_off(junction, lost))
+  if position_to_name(cut_off, turn) is some(trap) {
+    return Risk { elevator: lost, junction: junctions[trap] }
+  }
+
+  stranded = List.filled_by(legs.size, at => found.would_strand(junctions[at], climbed[at], lost))
+  var at = try position_to_name(stranded, turn)
   junction = junctions[at]
 
   // If she'd be stranded at that junction on the way there too, she'd have climbed less by then.
   if junctions.find(junction) is some(first) and stranded[first] { at = first }
   total = found.climb_home(junction, lost).map(climb => climbed[at] + climb)
   Risk { elevator: lost, junction, total }
+}
+
+// The way back begins at the place, so that's named if it's one of the points at risk.
+fn position_to_name(is_at_risk: [Bool], turn: Size) -> Size? {
+  require turn <= is_at_risk.size
+
+  is_at_risk[turn..].find(true).map(later => turn + later) else is_at_risk.find(true)
 }
