@@ -92,6 +92,13 @@ test "rows with no name are one sidewalk, and an empty cell doesn't agree with a
   expect mistake_in(rows).starts_with(disagreement(3, 2, "slope_percent"))
 }
 
+test "a row has to agree with a chain of earlier ones, and one that goes nowhere can't rise" {
+  (row, rise) = each(("Foot,Top,21", 20), ("Top,Top,0.01", 0), ("Roof,Roof,-3", 0))
+  mistake = mistake_in(street, "Lift,Foot,Mid,10\nLift,Mid,Top,10\nLIFT,{row}\n")
+  expect mistake.starts_with("elevators.csv:4: ")
+  expect mistake.contains("for Lift, which give a rise of {rise} from")
+}
+
 // Describes each leg by names alone, since numbers depend on the order of the rows.
 fn described(streets: City) -> List<Text> {
   var lines = List<Text>()

@@ -58,6 +58,16 @@ test "a sidewalk that's downhill both ways stops the program before any page is 
   ]
 }
 
+test "an elevator that goes up both ways stops the program before any page is shown" {
+  put_city(elevators: "name,from,to,rise_m\nLift,Foot,Top,10\nLift,Top,Foot,{each(9, 10)}\n")
+  Stdin.after(1s, quit)
+  expect main() == 1 and Stdout.out.is_empty()
+  expect Log.lines == [
+    "there-and-back: elevators.csv, line 3: rise_m disagrees with the heights known so far for "
+      + `Lift, which give a rise of -10 from "Top" to "Foot"`,
+  ]
+}
+
 test "a missing file is named" {
   expect main() == 1 and Log.lines.any(line => line.contains("segments.csv"))
 }

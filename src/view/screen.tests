@@ -45,6 +45,13 @@ test "an elevator that's spelled in two ways isn't its own spare" {
   expect line_with(shown, "Mirante") == "Mirante cafe 9 m 9 m ! elevator risk"
 }
 
+test "an elevator's rows need only agree to a tenth" {
+  back = "Lift,Top,Foot,{each("-10", "-9.91")}"
+  streets = towns.view_at_top(["Rua,Home,Foot,100,0"], ["Lift,Foot,Top,10", back])
+  expect line_with(user.at_home(streets).types(""), "View")
+    == "View cafe 110 m 110 m ! elevator risk"
+}
+
 // She starts at Home, and these segments lead to a cafe at Top. Returns the list and the trip.
 fn trip_to_top(rows: Str) -> (Text, Text) {
   segments = "{towns.lisbon_segments.lines()[0]}\n{rows}"
