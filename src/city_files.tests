@@ -1,3 +1,4 @@
+import ./model
 import ./town_files
 import ./towns { Link, link, town }
 import ./ways { Amount, Tenths }
@@ -116,7 +117,7 @@ fn described(streets: City) -> List<Text> {
 }
 
 test "any town that's written to files is read back as the same town" (others: List<Link>) {
-  links = [link(0, 1, :flat)] + others  // A city has to have a segment.
+  links = [link(0, 1, :flat)] + model.corrected(others)  // A city has to have a segment.
   expect described(town_files.load(links)) == described(town(links))
 }
 

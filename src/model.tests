@@ -5,6 +5,36 @@ import ./towns { Elevator, Junction, Link, Street, Traveler, elevator_count, jun
 
 const elevators: List<Elevator> = [0, 1, 2]
 
+// How far one junction is above another, if any chain of the elevator's links joins them.
+pub fn rise(links: [Link], elevator: Elevator, from: Junction, to: Junction) -> Int? {
+  var heights: List<Int?> = List.filled(junction_count, none)
+  heights[from] = 0
+  rows = links.filter(row => row.kind == :lift(elevator))
+  for _ in 1..junction_count {
+    for row in rows {
+      if heights[row.from] is some(lower) { heights[row.to] = lower + row.length }
+      if heights[row.to] is some(upper) { heights[row.from] = upper - row.length }
+    }
+  }
+
+  heights[to]
+}
+
+// Corrects each lift that disagrees with the earlier ones, so that the town's files would load. One
+// that would then be too long for a Link is left out.
+pub fn corrected(links: [Link]) -> List<Link> {
+  var agreed = List<Link>()
+  for row in links {
+    if row.kind is :lift(elevator) and rise(agreed, elevator, row.from, row.to) is some(implied) {
+      if implied.abs() <= 255 { agreed.push(towns.lift(elevator, row.from, row.to, implied)) }
+    } else {
+      agreed.push(row)
+    }
+  }
+
+  agreed
+}
+
 // A link that she can use, as she meets it in one direction. `number` is its place among the links.
 pub data Move { number: Size, from: Junction, to: Junction, length: Int, by: Means }
 

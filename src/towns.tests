@@ -32,6 +32,11 @@ pub fn link(from: Junction, to: Junction, kind: Kind, length: u8 = 10) -> Link {
   Link { from, to, kind, length }
 }
 
+pub fn lift(elevator: Elevator, from: Junction, to: Junction, rise: Int) -> Link {
+  (lower, upper) = if rise < 0 { (to, from) } else { (from, to) }
+  link(lower, upper, :lift(elevator), u8(rise.abs()))
+}
+
 pub fn figures(kind: Kind) -> Street {
   match kind {
     :flat => Street {}

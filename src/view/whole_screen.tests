@@ -48,7 +48,7 @@ fn any_links() -> List<Link> {
     links.push(link(sim.one_of(corners), sim.one_of(corners), kind, u8(Sim.below(100))))
   }
 
-  links
+  model.corrected(links)
 }
 
 fn rarely_unknown<T>(take figure: T) -> T? {
