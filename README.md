@@ -84,8 +84,7 @@ A city is a folder of CSV files in UTF-8, each with a header. A junction is any 
 
 A row serves both directions. Its figures are for going from `from` to `to`, so a slope or a rise is
 negative if that's downhill. A surface is asphalt, concrete, paving, calcada, cobbles, gravel or
-steps. Leave a slope, surface or curb empty if it isn't known, and that segment is never used. An
-elevator with several stops has several rows with one name.
+steps. Leave a slope, surface or curb empty if it isn't known, and that segment is never used.
 
 Two rows of segments.csv are the same sidewalk if they have the same name and join the same two
 junctions, in either order. Case, accents and spaces in the name don't count, and an empty name is
@@ -94,6 +93,11 @@ when they're read in the same direction. An empty cell agrees only with an empty
 that disagrees stops the program, which gives both lines and a column. Correct one row, or give each
 a name of its own if they're two sidewalks, like the two sides of a street. She may be routed along
 either of those, so one sidewalk under two different names can't be caught.
+
+An elevator with several stops has several rows with one name, in which case, accents and spaces
+don't count either. Its rows give the heights of the stops that they link, and have to agree to a
+tenth. A row from a stop to itself agrees only if its rise is 0. The first row that disagrees stops
+the program, which gives the rise that the earlier rows imply.
 
 ## What's proved, and what isn't
 These rules are proved for any city once it's loaded, and for any limits, start and closed
@@ -141,8 +145,8 @@ These are only tested:
 - Reading the files, including that an empty slope is read as not recorded, and which rows are one
   elevator. The flags rest on that: an elevator that's listed under two different names counts as
   its own spare.
-- Refusing a sidewalk whose rows disagree. Random files of repeated rows are compared with a
-  separate model.
+- Refusing a sidewalk or an elevator whose rows disagree. Random files are compared with separate
+  models.
 - Matching what she types, and which junction a row of the Start page stands for.
 - Which routes she's given: that they're the shortest, that she keeps them under a limit on climbing
   just when she should, and that none passes a junction twice. That other routes climb least is only

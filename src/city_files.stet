@@ -2,6 +2,7 @@
 import text_search
 import unicode
 import ./city { City, Leg, Place }
+import ./shafts { Shafts }
 import ./sheets { Sheet }
 import ./ways { Ride, Sidewalk, Surface }
 
@@ -138,10 +139,19 @@ fn surface_in(sheet: Sheet) -> Surface? {
 
 fn Builder.add_elevators(edit self, text: Str) {
   var sheet = Sheet.new("elevators.csv", text, ["name", "from", "to", "rise_m"])
+  var stops = Shafts.new()
   while sheet.next() {
     name = sheet.text("name")
     rise = sheet.change("rise_m") else fail sheet.blank("rise_m")
     elevator = @elevator(name)
+    (near, far) = (sheet.text("from"), sheet.text("to"))
+    stops.add_row(near, far, Ride { elevator, rise }) catch e {
+      fail sheet.mistake(
+        "rise_m disagrees with the heights known so far for {@city.elevators[elevator]}, which "
+          + "give a rise of {e.implied.text().without_trailing_zeros()} from \"{near}\" to \"{far}\""
+      )
+    }
+
     (from, to) = @from_and_to(sheet)
     @city.link(from, to, Leg {
       name: @city.elevators[elevator],
