@@ -1,0 +1,41 @@
+// She rides an elevator that has several stops.
+import ../limits { Conditions, Limits }
+import ../towns { view_at_top }
+import ./user { at_home, line_with, panel_rows }
+
+test "a stop that she rides past is flagged, whichever pairs the rows give" {
+  (lower, upper, whole) = ("Lift,Foot,Mid,10", "Lift,Mid,Top,10", "Lift,Foot,Top,20")
+  rows: List<Str> = each([lower, whole], [lower, whole, upper], [upper, whole], [lower, upper])
+  streets = view_at_top(["Rua,Home,Foot,100,0", "Ramp,Top,Home,400,-5"], rows)
+  var her = at_home(streets, Conditions { limits: Limits { climb: 4.5 } })
+  expect line_with(her.types(""), "View") == "View cafe 120 m 400 m ! elevator risk"
+  expect her.types("\r").contains("! If Lift fails, there's no way back from Mid.")
+}
+
+test "a ride between two upper stops doesn't go by way of the bottom" {
+  streets = view_at_top(
+    ["Rua,Home,Mid,100,0", "Ramp,Mid,Top,60,5"],
+    ["Lift,Foot,Mid,30", "Lift,Foot,Top,33"],
+  )
+  var her = at_home(streets, Conditions { limits: Limits { climb: each(4.5, 5) } })
+  expect line_with(her.types(""), "View") == "View cafe 103 m 103 m"
+  shown = her.types("\r")
+  [.., last_of_profiles, first_steps, second_steps] = panel_rows(shown) else panic("{shown}")
+  expect last_of_profiles.starts_with("0 m ") and last_of_profiles.contains(" 0 m ")
+  expect first_steps == "Rua 100 m 0% Lift down 3 m" and second_steps == "Lift up 3 m Rua 100 m 0%"
+}
+
+test "stops that no rows link have no ride between them, but close together" {
+  (street, rows) = ("Rua,Home,A,100,0", ["Lift,A,B,10", "Lift,C,Top,10"])
+  expect at_home(view_at_top([street], rows)).types("").contains("Left out: 1 with no way there.")
+
+  var her = at_home(view_at_top([street, "Ponte,B,C,50,0"], rows))
+  expect line_with(her.types(""), "View") == "View cafe 170 m 170 m ! elevator risk"
+  expect panel_rows(her.types("\r")).last_items(4) == [
+    "Rua 100 m 0% Lift down 10 m",
+    "Lift up 10 m Ponte 50 m 0%",
+    "Ponte 50 m 0% Lift down 10 m",
+    "Lift up 10 m Rua 100 m 0%",
+  ]
+  expect panel_rows(her.types("\t\t ")) == ["Lift CLOSED"]
+}
