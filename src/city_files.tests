@@ -117,8 +117,8 @@ fn described(streets: City) -> List<Text> {
 }
 
 test "any town that's written to files is read back as the same town" (others: List<Link>) {
-  links = [link(0, 1, :flat)] + model.corrected(others)  // A city has to have a segment.
-  expect described(town_files.load(links)) == described(town(links))
+  rows = [link(0, 1, :flat)] + model.corrected(others)  // A city has to have a segment.
+  expect described(town_files.load(rows)) == described(town(model.as_loaded(rows)))
 }
 
 test "a segment counts as unrecorded if it lacks any one figure" {

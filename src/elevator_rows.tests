@@ -1,9 +1,14 @@
 // Writes random files of elevators, and compares what's loaded with the heights that they give.
 import sim
 import unicode
+import ./city { City }
+import ./limits { Conditions, Limits }
 import ./model
+import ./survey { Survey }
 import ./town_files { respelled }
 import ./towns { Link, junction_count, view_at_top }
+import ./trips { Planner }
+import ./ways { Tenths }
 
 const stops = ["Home", "Top", "Foot", "Mid", "mid", "Água"]
 
@@ -37,4 +42,109 @@ fn check_random_rows() {
   }
 
   expect view_at_top([cliff], [lines.join("\n")]).elevators == names.values()
+}
+
+type Stop { name: Text, height: Tenths }
+
+// Some stops of one elevator that its rows link.
+type Shaft { elevator: Text, stops: List<Stop> }
+
+// There are few heights, so that stops are often level and routes often tie.
+fn any_stops() -> List<Stop> {
+  stops.map(name => Stop { name, height: Tenths.units(sim.one_of([0, 100, 200, 300, -1])) })
+}
+
+fn any_shafts(elevator: Str, junctions: [Stop]) -> List<Shaft> {
+  var shafts = List.filled(3, Shaft { elevator, stops: [] })
+  for stop in junctions { shafts[sim.one_of([0, 0, 0, 1, 2])].stops.push(stop) }
+  shafts
+}
+
+fn shuffled<T: Copy>(items: [T]) -> List<T> {
+  var mixed = List<T>()
+  for item in items { mixed.insert(Sim.below(mixed.size + 1), item) }
+  mixed
+}
+
+// Any rows that give these shafts. Each stop is tied to an earlier one, and some rows add nothing.
+fn any_rows(shafts: [Shaft]) -> Text {
+  var rows = List<Text>()
+  for shaft in shafts {
+    order = shuffled(shaft.stops)
+    for at, stop in order {
+      rows.push(any_row(shaft.elevator, stop, sim.one_of(order[..max(at, 1)])))
+      if Sim.below(3) == 2 { rows.push(any_row(shaft.elevator, stop, sim.one_of(order))) }
+    }
+  }
+
+  shuffled(rows).join("\n")
+}
+
+fn any_row(elevator: Str, one: Stop, other: Stop) -> Text {
+  (from, to) = if Sim.below(2) == 0 { (one, other) } else { (other, one) }
+  "{respelled(elevator)},{from.name},{to.name},{to.height - from.height}"
+}
+
+fn number_of(streets: City, name: Str) -> Size {
+  streets.junctions.find_where(other => other == name) else panic("every stop is a junction")
+}
+
+// The junction at the end of each leg.
+fn passed(streets: City, route: [Size]) -> List<Text> {
+  route.map(leg => streets.junctions[streets.network.edges[leg].to])
+}
+
+test "a ride covers the height between its ends, and passes just the stops between" (_run: u8) {
+  shafts = any_shafts("Elevador", any_stops())
+  streets = Frozen.of(view_at_top([cliff], [any_rows(shafts)]))
+  for shaft in shafts {
+    for from in shaft.stops {
+      planner = Planner.new(Survey.new(streets, Conditions {}, number_of(streets.value, from.name)))
+      expect planner.survey.reach.count(reach => reach == :there_and_back) == shaft.stops.size
+      for to in shaft.stops { check_ride(planner, shaft, from, to) }
+    }
+  }
+}
+
+fn check_ride(planner: Planner, shaft: Shaft, from: Stop, to: Stop) {
+  streets = planner.survey.city.value
+  (low, high) = (min(from.height, to.height), max(from.height, to.height))
+  end = number_of(streets, to.name)
+  expect planner.length(end, :away) == high - low
+  names = passed(streets, planner.trip(end).there)
+  for stop in shaft.stops {
+    if low < stop.height < high { expect names.has(stop.name) }
+    if stop.height < low or stop.height > high { expect not names.has(stop.name) }
+  }
+}
+
+test "the same stops give the same trips, however their rows are written" (_run: u8) {
+  junctions = any_stops()
+  shafts = any_shafts("Elevador 1", junctions) + any_shafts("Elevador 2", junctions)
+  sidewalks = List.filled_by(sim.one_of([2, 4, 8]), at => {
+    ends = "{sim.one_of(stops)},{sim.one_of(stops)}"
+    "Rua {at},{ends},{sim.one_of([10, 20])},{sim.one_of([0, 5, -5, 8])}"
+  })
+
+  rows = sidewalks.map(sidewalk => sidewalk[..])
+  (one, other) = (view_at_top(rows, [any_rows(shafts)]), view_at_top(rows, [any_rows(shafts)]))
+  for is_trip_climb_on in [false, true] {
+    conditions = Conditions { limits: Limits { descent: 8, trip_climb: 0.5, is_trip_climb_on } }
+    for start in stops {
+      expect trips_from(one, conditions, start) == trips_from(other, conditions, start)
+    }
+  }
+}
+
+// This has the routes too. If a tie between two went another way, that could decide whether her
+// usual routes fit her limit on climbing, and so change her distances.
+fn trips_from(streets: City, conditions: Conditions, start: Str) -> List<Text> {
+  planner = Planner.new(Survey.new(Frozen.of(streets), conditions, number_of(streets, start)))
+  stops.map(name => {
+    end = number_of(streets, name)
+    if not planner.survey.is_reachable(end) { return "{planner.survey.reach[end]}" }
+    trip = planner.trip(end)
+    lengths = (planner.length(end, :away), planner.length(end, :toward))
+    "{lengths} by {passed(streets, trip.there + trip.back)}, {planner.survey.is_flagged(end)}"
+  })
 }

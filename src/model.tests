@@ -35,6 +35,27 @@ pub fn corrected(links: [Link]) -> List<Link> {
   agreed
 }
 
+// The town that files with these rows describe: its streets, and then a lift from each stop to the
+// next one up. Stops at one height are in the order of their names, which is that of their numbers.
+pub fn as_loaded(rows: [Link]) -> List<Link> {
+  var links = rows.filter(row => row.kind is not :lift(_))
+  for elevator in elevators {
+    for stop in 0..junction_count {
+      var above = List<(Int, Junction)>()
+      for other in 0..junction_count {
+        height = rise(rows, elevator, stop, other) else continue
+        if height > 0 or (height == 0 and other > stop) { above.push((height, other)) }
+      }
+
+      if above.min() is some((height, next)) {
+        links.push(towns.lift(elevator, stop, next, height))
+      }
+    }
+  }
+
+  links
+}
+
 // A link that she can use, as she meets it in one direction. `number` is its place among the links.
 pub data Move { number: Size, from: Junction, to: Junction, length: Int, by: Means }
 

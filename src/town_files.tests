@@ -46,7 +46,8 @@ pub fn respelled(name: Str) -> Text {
   spelling
 }
 
-// Things have the same names as in `towns.town`. A junction only exists if a link touches it.
+// Things have the names that `towns.town` gives to `model.as_loaded(links)`. A junction only exists
+// if a link touches it.
 pub fn load(links: [Link], spots: [Spot] = []) -> City {
   dialect = any_dialect()
   var segments = dialect.row([
@@ -54,7 +55,7 @@ pub fn load(links: [Link], spots: [Spot] = []) -> City {
   ])
   var elevators = dialect.row(["name", "from", "to", "rise_m"])
   var named = List<Elevator>()
-  for number, given in links {
+  for number, given in links.sorted_by(row => row.kind is :lift(_)) {
     (from, to) = ("Corner {given.from}", "Corner {given.to}")
     if given.kind is :lift(elevator) {
       // An elevator is shown by the name in its first row.

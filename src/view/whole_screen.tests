@@ -60,6 +60,8 @@ data Entry { spot: Spot, lengths: (Int, Int) }
 
 // The program, beside what she believes that she has told it.
 type Trial {
+  // What her files say, and the town that they describe.
+  rows: List<Link>,
   links: List<Link>,
   user: User,
   her: Traveler = Traveler { climb: 50, descent: 50 },
@@ -103,8 +105,13 @@ test "with a limit on climbing too, every page says what the model does" (_run: 
 }
 
 fn Trial.new() -> Trial {
-  links = any_links()
-  var trial = Trial { links, user: User.new(Conditions {}, town_files.load(links, spots)) }
+  rows = any_links()
+  var trial = Trial {
+    rows,
+    links: model.as_loaded(rows),
+    user: User.new(Conditions {}, town_files.load(rows, spots)),
+  }
+
   trial.user.session.resize((80, 40))  // The longest trip fits without scrolling.
   trial.move_start()
   trial
@@ -215,7 +222,7 @@ fn Trial.find(edit self) {
 // In the order of the file.
 fn Trial.elevators(self) -> List<Elevator> {
   var found = List<Elevator>()
-  for given in @links {
+  for given in @rows {
     if given.kind is :lift(elevator) { found.push_unique(elevator) }
   }
 
