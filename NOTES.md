@@ -23,6 +23,8 @@
 12. Pressing r twice gives me the routes that I had before.
 13. If one failed elevator could leave me with no way back from some point of my routes, the opened
     trip says so.
+14. Files that give an elevator the same linked stops at the same heights give me the same places,
+    flags and distances, however its rows are paired, ordered, turned round or spaced.
 
 ## Other rules
 - A trip begins and ends at the start that she picks. No place is listed until she has picked one,
@@ -69,7 +71,8 @@
   right at the start has no routes, and so no figures.
 - Typing keeps the places whose name or kind has every typed word, whatever the case or accents.
   The list says how many matches were left out, and why. On the Start page, a name that's typed in
-  full comes first.
+  full comes first. With nothing typed, the junctions that only elevators touch follow the other
+  junctions, in the order of their names.
 - Heights are measured from the start, by adding up slopes and rides. Both profiles share a scale of
   at least 10 m, and are yellow where a slope is over four fifths of her limit. A stretch that's too
   short for a column of its own colors the nearest ground after it, or else before it. Each ride has

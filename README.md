@@ -99,6 +99,12 @@ don't count either. Its rows give the heights of the stops that they link, and h
 tenth. A row from a stop to itself agrees only if its rise is 0. The first row that disagrees stops
 the program, which gives the rise that the earlier rows imply.
 
+A ride covers the difference in height between its ends, and passes every linked stop between them,
+whichever pairs the rows give. Stops at one height count as stacked 0 m apart, in the order of their
+names, with the first name lowest. That order is Unicode's, so `Z` comes before `a`, and `a` before
+`Á`. If East and West are level, a ride up to West passes East, and a ride down to East passes West.
+Stops that no chain of rows links have no ride between them, but still close and fail together.
+
 ## What's proved, and what isn't
 These rules are proved for any city once it's loaded, and for any limits, start and closed
 elevators. "Her limits" include the one on climbing, if it's on. A failed elevator *strands* her if
@@ -145,6 +151,8 @@ These are only tested:
 - Reading the files, including that an empty slope is read as not recorded, and which rows are one
   elevator. The flags rest on that: an elevator that's listed under two different names counts as
   its own spare.
+- Which stops a ride passes, which the flags rest on too, and that it makes no difference how an
+  elevator's rows are written.
 - Refusing a sidewalk or an elevator whose rows disagree. Random files are compared with separate
   models.
 - Matching what she types, and which junction a row of the Start page stands for.

@@ -56,10 +56,6 @@ fn Builder.elevator(edit self, name: Str) -> Size {
   added
 }
 
-fn Builder.from_and_to(edit self, sheet: Sheet) -> (Size, Size) {
-  (@junction(sheet.text("from")), @junction(sheet.text("to")))
-}
-
 fn Builder.add_segments(edit self, text: Str) {
   columns = [
     "name", "from", "to", "length_m", "slope_percent", "surface", "curb_up_cm", "curb_down_cm",
@@ -75,7 +71,7 @@ fn Builder.add_segments(edit self, text: Str) {
     }
 
     name = sheet.optional_text("name") else unnamed
-    (from, to) = @from_and_to(sheet)
+    (from, to) = (@junction(sheet.text("from")), @junction(sheet.text("to")))
     row = Listing { line: sheet.line(), leg: @city.legs.size }
     first = @first_listing(name, (min(from, to), max(from, to)), row)
     if first == row {
@@ -144,19 +140,28 @@ fn Builder.add_elevators(edit self, text: Str) {
     name = sheet.text("name")
     rise = sheet.change("rise_m") else fail sheet.blank("rise_m")
     elevator = @elevator(name)
-    (near, far) = (sheet.text("from"), sheet.text("to"))
-    stops.add_row(near, far, Ride { elevator, rise }) catch e {
+    (from, to) = (sheet.text("from"), sheet.text("to"))
+    stops.add_row(from, to, Ride { elevator, rise }) catch e {
+      implied = e.implied.text().without_trailing_zeros()
       fail sheet.mistake(
         "rise_m disagrees with the heights known so far for {@city.elevators[elevator]}, which "
-          + "give a rise of {e.implied.text().without_trailing_zeros()} from \"{near}\" to \"{far}\""
+          + "give a rise of {implied} from \"{from}\" to \"{to}\""
       )
     }
+  }
 
-    (from, to) = @from_and_to(sheet)
-    @city.link(from, to, Leg {
-      name: @city.elevators[elevator],
-      way: :ride(Ride { elevator, rise }),
-    })
+  @add_rides(stops)
+}
+
+// Ties between routes go by the numbers of junctions and legs. So both are added in the order of
+// the stops' names, which is the same however the rows were written.
+fn Builder.add_rides(edit self, stops: Shafts) {
+  for name in stops.junctions().sorted() { _ = @junction(name) }
+  var hops = stops.hops()
+  hops.sort_by(hop => (hop.from[..], hop.to[..], hop.ride.rise, hop.ride.elevator))
+  for hop in hops {
+    (from, to) = (@junction(hop.from), @junction(hop.to))
+    @city.link(from, to, Leg { name: @city.elevators[hop.ride.elevator], way: :ride(hop.ride) })
   }
 }
 

@@ -39,3 +39,23 @@ test "stops that no rows link have no ride between them, but close together" {
   ]
   expect panel_rows(her.types("\t\t ")) == ["Lift CLOSED"]
 }
+
+test "stops at one height are stacked by name, and she can ride to each" {
+  (other, flag) = each(("Terrace", " ! elevator risk"), ("Tower", ""))
+  rows = ["Lift,Foot,Top,20", "Lift,Foot,{other},20"]
+  streets = view_at_top(
+    ["Rua,Home,Foot,100,0", "Ramp,Top,Home,100,-5"],
+    [each(rows.join("\n"), rows.reversed().join("\n"))],
+  )
+  var her = at_home(streets, Conditions { limits: Limits { climb: 4.5 } })
+  expect line_with(her.types(""), "View") == "View cafe 120 m 100 m{flag}"
+}
+
+test "the order of the rows doesn't decide a tie between routes, and so her distances" {
+  // East and West both make it 130 m, but Steep is over her limit, and would have her sent by Long.
+  sidewalks = ["Steep,Home,A,100,5", "Gentle,Home,B,100,2", "Long,Home,C,500,0"]
+  rows = ["East,A,X,10", "East,X,C,10", "West,B,Y,10", "West,Y,C,10", "Tower,C,Top,10"]
+  conditions = Conditions { limits: Limits { trip_climb: 3, is_trip_climb_on: true } }
+  expect at_home(view_at_top(sidewalks, rows), conditions).types("")
+    == at_home(view_at_top(sidewalks, rows.reversed()), conditions).types("")
+}
