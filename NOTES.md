@@ -76,7 +76,8 @@
 - Heights are measured from the start, by adding up slopes and rides. Both profiles share a scale of
   at least 10 m, and are yellow where a slope is over four fifths of her limit. A stretch that's too
   short for a column of its own colors the nearest ground after it, or else before it. Each ride has
-  one column, if there's room.
+  one column if there's room, however many stops it passes. A route that's only a ride may fill its
+  profile's width.
 - On a screen of 30x12 or more, every list has room for a row, and she can scroll through all of a
   trip. The notes under a list are cut short first. On a narrow screen, routes and panels go one
   above the other.

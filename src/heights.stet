@@ -6,15 +6,24 @@ import ./ways { Change, Way }
 // a column, so that a steep ramp can't hide.
 pub type Column = ground(height: F64, slopes: List<Change>) | shaft(from: F64, to: F64)
 
-// `heights` has the height before each way, and after the last.
+// `heights` has the height before each way, and after the last. A ride's first leg stands for all
+// of it, however many stops she passes.
 pub type Profile { ways: List<Way>, heights: List<F64> }
   claim @heights.size == @ways.size + 1
 
 // The route's first junction is at height 0.
 pub fn Profile.leaving(route: [Leg]) -> Profile {
-  ways = route.map(leg => leg.way)
-  var heights: List<F64> = [0.0]
-  for at, way in ways { heights.push(heights[at] + rise(way)) }
+  var ways = List<Way>(), heights: List<F64> = [0.0]
+  for leg in route {
+    height = heights[ways.size] + rise(leg.way)
+    if ways.last() is some(:ride(ride)) and leg.way.rides(ride.elevator) {
+      heights[ways.size] = height
+    } else {
+      ways.push(leg.way)
+      heights.push(height)
+    }
+  }
+
   Profile { ways, heights }
 }
 

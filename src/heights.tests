@@ -14,6 +14,17 @@ test "sidewalks are drawn to scale, and a ride takes one column" {
     == [:ground(2.5, [5]), :ground(7.5, [5]), :shaft(10.0, 40.0), :ground(36.0, [-8])]
 }
 
+test "a ride takes one column, however many stops she passes" {
+  route = [
+    street("Up", 200, 5),
+    ride("Lift", 10),
+    ride("Lift", 0),
+    ride("Lift", 20),
+    street("Down", 100, -8),
+  ]
+  expect Profile.leaving(route).columns(4) == Profile.leaving(over_the_hill()).columns(4)
+}
+
 test "a route that's only a ride, or has no length, still has a profile" {
   expect Profile.leaving([ride("Lift", -9)]).columns(2) == [:shaft(0.0, -9.0), :shaft(0.0, -9.0)]
   expect Profile.leaving([street("Door", 0, 3)]).columns(2).is_empty()
@@ -25,7 +36,7 @@ test "a profile fills its width, stays between its ends, and leaves nothing out"
 ) {
   route = [street("First", 1, 0)] + parts.map(((length, change, is_ride)) => {
     if is_ride {
-      ride("Lift", ways.Tenths(change))
+      ride("Lift {length % 2}", ways.Tenths(change), elevator: length % 2)
     } else {
       street("Street", ways.Tenths(length), ways.Tenths(change))
     }
@@ -39,7 +50,7 @@ test "a profile fills its width, stays between its ends, and leaves nothing out"
   }
 
   // Once there's room for any ground, every ride and every slope shows.
-  rides = route.count(leg => leg.way is :ride(_))
+  rides = route.chunks_by(leg => leg.name[..]).count(legs => legs[0].way is :ride(_))
   if width <= rides { return }
   expect columns.count(column => column is :shaft(_, _)) == rides
   for leg in route {
@@ -62,7 +73,7 @@ test "each ride has one column, wherever it falls" {
           street("Below", ways.Tenths(below * 10), 1),
           ride("Lift", 10),
           street("Above", ways.Tenths(above * 10), 1),
-          ride("Tower", -3),
+          ride("Tower", -3, elevator: 1),
         ]
         shafts = Profile.leaving(route).columns(width).filter(column => column is :shaft(_, _))
         expect shafts.map(column => column is :shaft(from, to) and to > from) == [true, false]

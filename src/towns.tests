@@ -148,7 +148,9 @@ pub fn street(name: Str, length: Amount, slope: Change) -> Leg {
   }
 }
 
-pub fn ride(name: Str, rise: Change) -> Leg { Leg { name, way: :ride(Ride { elevator: 0, rise }) } }
+pub fn ride(name: Str, rise: Change, elevator: Size = 0) -> Leg {
+  Leg { name, way: :ride(Ride { elevator, rise }) }
+}
 
 pub const lisbon_segments: Str = embed "../lisbon/segments.csv"
 pub const lisbon_elevators: Str = embed "../lisbon/elevators.csv"
