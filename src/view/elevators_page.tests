@@ -83,6 +83,16 @@ test "she can tell apart two elevators whose long names differ at the end" {
   expect shown.contains("Norte") and shown.contains("Sul")
 }
 
+test "at 30x12, she can read which of those she has closed" {
+  name = "Elevador da Estação Baixa-Chiado"
+  var her = at_home(view_at_top(["Rua,Home,A,10,0"], ["{name} Norte,A,Top,9", "{name} Sul,A,C,9"]))
+  her.session.resize((30, 12))
+  expect panel_rows(her.types("{to_elevators}{down} "))
+    == ["Elevador da Estação CLOSED", "Baixa-Chiado Sul"]
+  expect panel_rows(her.types("{up} "))
+    == ["Elevador da Estação CLOSED", "Baixa-Chiado Norte", "• View no way there"]
+}
+
 test "a city with no elevators says so" {
   var her = User.new(streets: city_files.parse(towns.lisbon_segments, none, towns.lisbon_places))
   expect her.types("\r\r{to_elevators} ").contains("This city has none.")
