@@ -157,6 +157,40 @@ test "from 30x12 up, both lists have a row and she can read all of an opened pla
   }
 }
 
+fn chosen_elevator(her: User) -> Size {
+  :guiding(trips) = her.app.stage else panic("she has picked a start")
+  trips.elevator_row
+}
+
+test "from 30x12 up, she can read all of whichever elevator she has chosen" (_run: u8) {
+  var streets = any_street(2)
+  for _ in 0..sim.one_of([2, 1, 4]) { _ = streets.add_elevator(any_name(0)) }
+  limits = Limits { is_trip_climb_on: sim.one_of([false, true]) }
+  var her = User.new(Conditions { limits }, streets)
+  her.session.resize((30 + sim.one_of([0, 40, Sim.below(80)]), 12 + sim.one_of([0, Sim.below(20)])))
+  _ = her.types("\r\t")
+
+  // The last is the wheel, over the list's second row.
+  scroll = sim.one_of([down, "\x1b[6~", "\x1b[<65;5;5M"])
+  for elevator, name in streets.elevators {
+    expect chosen_elevator(her) == elevator
+    (keys, status) = sim.one_of([(" ", "CLOSED"), ("", "open")])
+    _ = her.types(keys)
+    var unseen = letters_in(name)
+    for _ in 0..60 {
+      shown = highlighted(edit her)
+      expect chosen_elevator(her) == elevator and shown.contains(status)
+      expect shown.contains("…") == (letters_in(shown) != letters_in(name))
+      unseen.retain(letter => not shown.contains("{letter}"))
+      if unseen.is_empty() { break }
+      her.session.send_keys(scroll)
+    }
+
+    expect unseen == []
+    _ = her.types(down)
+  }
+}
+
 test "choosing a name that isn't cut moves no row" {
   var her = User.new()
   before = her.types(each("", "rossio\r\r"))
