@@ -39,7 +39,8 @@ Tab and Shift-Tab go through the pages, ↑ and ↓ choose a row, and Ctrl-Q qui
 
 If a name is cut short in a list, choose its row, and on a screen of 80x24 or more it wraps to show
 up to 100 characters. From 30x12 up, an opened place has its whole name, though you may have to
-scroll.
+scroll. So does the chosen elevator. If its row shows `… ↓`, then ↓, Page Down and the wheel scroll
+through the rest of its name before they move on.
 
 ## Coming back the way she went
 In an opened trip, r makes the way back retrace the way there: the same sidewalks and rides, in the

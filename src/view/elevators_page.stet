@@ -1,5 +1,7 @@
 // The page on which she marks elevators as closed, and sees what drops off her list.
+import bytes { Bytes, encode_to, try_decode }
 import extra/term_ui as ui
+import extra/tui { Run }
 import ../outing { Outing }
 import ./look
 
@@ -10,9 +12,10 @@ pub fn show(edit trips: Outing) {
   }
 
   ui.with_size((width, height) => if look.is_wide(width) {
-    ui.row(height: :fill, () => panels(edit trips, :percent(45), :fill))
+    ui.row(height: :fill, () => panels(edit trips, :percent(45), :fill, margin: 1))
   } else {
-    panels(edit trips, :fill, :fixed(height.ceil_div(2)))
+    // On the narrowest screens, the names need the margins' columns.
+    panels(edit trips, :fill, :fixed(height.ceil_div(2)), margin: if width < 36 { 0 } else { 1 })
   })
 
   look.key_line([("↑↓", "choose"), ("Space", "close or reopen"), ("←→", "side")])
@@ -20,14 +23,14 @@ pub fn show(edit trips: Outing) {
   if ui.is_pressed(:right) { ui.focus("dropped") }
 }
 
-// The size is that of the elevators' panel. The other one has the rest.
-fn panels(edit trips: Outing, width: ui.Length, height: ui.Length) {
+// The size and the margin are those of the elevators' panel. The other one has the rest.
+fn panels(edit trips: Outing, width: ui.Length, height: ui.Length, margin: Size) {
   ui.panel(
     "Elevators",
     width: width,
     height: height,
-    padding: (1, 0),
-    () => elevator_list(edit trips),
+    padding: (margin, 0),
+    () => ui.with_size((_, rows) => elevator_list(edit trips, rows)),
   )
   title = "{look.places(trips.dropped.size)} off your list"
   ui.panel(title, width: :fill, padding: (1, 0), () => ui.with_size((_, rows) => {
@@ -36,17 +39,76 @@ fn panels(edit trips: Outing, width: ui.Length, height: ui.Length) {
   }))
 }
 
-fn elevator_list(edit trips: Outing) {
+fn elevator_list(edit trips: Outing, rows: Size) {
   names = trips.guide.planner.survey.city.elevators
-  row = ui.list("elevators", names.size, trips.elevator_row, elevator => ui.row(gap: 1, () => {
+  has_focus = ui.has_focus("elevators")
+  row = ui.list("elevators", names.size, trips.elevator_row, elevator => {
     is_closed = trips.guide.conditions().closed.has(elevator)
-    style = if is_closed { look.warning } else { look.plain }
-    ui.text(names[elevator], style: style, width: :fill)
-    ui.label(if is_closed { "CLOSED" } else { "open" }, style: style)
-  }))
+    elevator_item(names[elevator], is_closed, has_focus and elevator == trips.elevator_row, rows)
+  })
 
   trips.elevator_row = row
   if ui.is_pressed(:char(' ')) or ui.is_pressed(:enter) { trips.toggle_elevator(row) }
+}
+
+// The list only moves by whole items, so a name that's taller than it scrolls inside its item.
+fn elevator_item(name: Str, is_closed: Bool, takes_keys: Bool, max_rows: Size) {
+  (status, style) = if is_closed { ("CLOSED", look.warning) } else { ("open", look.plain) }
+  ui.with_size(height: :fit, (width, _) => ui.row(gap: 1, () => {
+    lines = tui.wrap([Run { text: look.one_line(name), style }], max(width - status.size - 1, 1))
+    rows = min(lines.size, max_rows)
+    hidden = lines.size - rows
+    first = if takes_keys { scrolled_past(hidden, rows) } else { 0 }
+    ui.column(width: :fill, () => {
+      for line in lines[first..first + rows] { name_line(line) }
+    })
+
+    ui.column(() => {
+      ui.label(status, style: style)
+      if hidden > 0 {
+        ui.label(if first < hidden { "… ↓" } else { "… ↑" }, align: :right)
+      }
+    })
+  }))
+}
+
+fn name_line(take line: List<Run>) {
+  tui.trim_row_end(edit line)
+  ui.styled_text(line, wraps: false)
+}
+
+type Scroll { skipped: Size = 0 }
+
+Scroll is Bytes
+
+// Returns how many of a name's hidden lines she has scrolled past. At either end of the name, a key
+// goes on to the list.
+fn scrolled_past(hidden: Size, page: Size) -> Size {
+  var skipped: Size = 0
+  ui.with_state("scroll", "name", Scroll {}, try_decode<Scroll>, encode_to<Scroll>, (edit at) => {
+    ui.intercept_keys(event => at.move(lines_moved(event, page), hidden))
+    ui.on_event(event => event is :mouse(_) and at.move(lines_moved(event, page), hidden))
+    skipped = min(at.skipped, hidden)
+  })
+
+  skipped
+}
+
+// Returns false if there's no further to go. A name has fewer lines if its room grows.
+fn Scroll.move(edit self, lines: Int, hidden: Size) -> Bool {
+  before = min(@skipped, hidden)
+  @skipped = (before + lines).clamp(0, hidden)
+  @skipped != before
+}
+
+fn lines_moved(event: tui.Event, page: Size) -> Int {
+  match event {
+    :key(:down, :plain) | :mouse(tui.MouseEvent { act: :scroll_down, .. }) => 1
+    :key(:up, :plain) | :mouse(tui.MouseEvent { act: :scroll_up, .. }) => -1
+    :key(:page_down, :plain) => page
+    :key(:page_up, :plain) => -page
+    else => 0
+  }
 }
 
 fn dropped_list(trips: Outing) {

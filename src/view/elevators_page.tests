@@ -1,7 +1,9 @@
 import ../city_files
 import ../limits { Conditions }
 import ../towns { view_at_top }
-import ./user { User, at_home, at_rossio, down, left, line_with, panel_rows, right, shift_tab, up }
+import ./user {
+  User, at_home, at_rossio, down, left, line_with, page_up, panel_rows, right, shift_tab, up,
+}
 
 const to_elevators = "\t\t"
 const to_places = "\t\t"
@@ -91,6 +93,19 @@ test "at 30x12, she can read which of those she has closed" {
     == ["Elevador da Estação CLOSED", "Baixa-Chiado Sul"]
   expect panel_rows(her.types("{up} "))
     == ["Elevador da Estação CLOSED", "Baixa-Chiado Norte", "• View no way there"]
+}
+
+test "a long name scrolls back up too, but not while she's among the dropped places" {
+  name = "Elevador da Estação Baixa-Chiado, junto à Rua do Crucifixo"
+  var her = at_home(view_at_top(["Rua,Home,A,10,0"], ["Lift,A,C,9", "\"{name}\",A,Top,9"]))
+  her.session.resize((30, 12))
+  beginning = her.types("{to_elevators}{down} ")
+  expect panel_rows(beginning)[..2] == ["Elevador da Estação CLOSED", "Baixa-Chiado, junto … ↓"]
+  expect panel_rows(her.types(down))[..2]
+    == ["Baixa-Chiado, junto CLOSED", "à Rua do Crucifixo … ↑"]
+  expect her.types(each(up, page_up, "\x1b[<64;5;5M")) == beginning  // The last is the wheel.
+  expect her.types("{right}{down}") == beginning
+  expect panel_rows(her.types("{left}{up}"))[0] == "Lift open"
 }
 
 test "a city with no elevators says so" {

@@ -178,7 +178,8 @@ test "from 30x12 up, she can read all of whichever elevator she has chosen" (_ru
     _ = her.types(keys)
     var unseen = letters_in(name)
     for _ in 0..60 {
-      shown = highlighted(edit her)
+      // The first line is the page's name, which may be cut.
+      shown = ui.highlighted_text(her.frame()).lines()[1..].join(" ")
       expect chosen_elevator(her) == elevator and shown.contains(status)
       expect shown.contains("…") == (letters_in(shown) != letters_in(name))
       unseen.retain(letter => not shown.contains("{letter}"))
@@ -213,4 +214,12 @@ test "tabs don't hide the end of a name, wherever they fall" {
   her.session.resize((30, 12))
   _ = her.types("\r")
   expect her.types(down).contains("Z")
+}
+
+test "a soft hyphen doesn't hide a letter of an elevator's name" {
+  streets =
+    towns.view_at_top(["Rua,Home,A,10,0"], ["Eleva\u{ad}{"a".repeat(each(10..30))}Z,A,Top,9"])
+  var her = user.at_home(streets)
+  her.session.resize((30, 12))
+  expect her.types("\t\t ").contains("Z")
 }

@@ -50,9 +50,10 @@ pub fn wrap_if_cut(parts: [Run], max_rows: Size, one_row: fn()) {
   })
 }
 
-// A cell of a file may have tabs and line breaks, which would take rows that the letters need.
+// A cell of a file may have tabs and line breaks, which would take rows that the letters need. A
+// soft hyphen is drawn in a column that wrapping doesn't allow for, and would push a letter out.
 pub fn one_line(text: Str) -> Text {
-  unicode.split_where(text, letter => letter.is_space()).join(" ")
+  unicode.split_where(text, letter => letter.is_space()).join(" ").replace("\u{ad}", "")
 }
 
 // A line of keys, each with what it does.
