@@ -13,7 +13,7 @@ import subprocess
 import termios
 import time
 
-SIDE, ELEVATORS, ALLEYS = 320, 100, 100_000
+SIDE, ELEVATORS, ALLEYS, FLOORS = 320, 100, 100_000, 50_000
 
 
 def write(name, header, rows):
@@ -35,7 +35,9 @@ write(
 write(
     "elevators",
     "name,from,to,rise_m",
-    [f"Lift {n},{SIDE - 1}/{SIDE - 1 - n},Terrace {n},20" for n in range(ELEVATORS)],
+    [f"Lift {n},{SIDE - 1}/{SIDE - 1 - n},Terrace {n},20" for n in range(ELEVATORS)]
+    # These would be slow too, if each moved all the earlier stops, or had a ride to every other.
+    + [f"Lift 0,Floor {n},Terrace 0,{-3 * n}" for n in range(FLOORS)],
 )
 write(
     "places",
