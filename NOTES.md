@@ -1,9 +1,7 @@
 # Notes
 
 ## Open questions about the spec
-- Should r retrace a trip to a place with no flag, if a failed elevator could then take her over her
-  limit on climbing? For now it's refused, because she chose the place as one with no flag, and rule
-  10 holds for those. The other choice is to retrace it and show a warning.
+None.
 
 ## Rules that must always hold
 1. A place is on my list only if I can get there and get back within all my limits.
