@@ -1,5 +1,4 @@
 // The page on which she marks elevators as closed, and sees what drops off her list.
-import bytes { Bytes, encode_to, try_decode }
 import extra/term_ui as ui
 import extra/tui { Run }
 import ../outing { Outing }
@@ -77,28 +76,29 @@ fn name_line(take line: List<Run>) {
   ui.styled_text(line, wraps: false)
 }
 
-type Scroll { skipped: Size = 0 }
-
-Scroll is Bytes
-
 // Returns how many of a name's hidden lines she has scrolled past. At either end of the name, a key
 // goes on to the list.
-fn scrolled_past(hidden: Size, page: Size) -> Size {
-  var skipped: Size = 0
-  ui.with_state("scroll", "name", Scroll {}, try_decode<Scroll>, encode_to<Scroll>, (edit at) => {
-    ui.intercept_keys(event => at.move(lines_moved(event, page), hidden))
-    ui.on_event(event => event is :mouse(_) and at.move(lines_moved(event, page), hidden))
-    skipped = min(at.skipped, hidden)
+fn scrolled_past(hidden: Size, page: Size) -> Int {
+  var first = 0
+  ui.with_state("scroll", "name", 0, kept => kept.to_int(), keep_count, (edit skipped) => {
+    skipped = min(skipped, hidden)  // The name has fewer lines if its room has grown.
+    ui.intercept_keys(event => scroll(edit skipped, lines_moved(event, page), hidden))
+    ui.on_event(
+      event => event is :mouse(_) and scroll(edit skipped, lines_moved(event, page), hidden)
+    )
+    first = skipped
   })
 
-  skipped
+  first
 }
 
-// Returns false if there's no further to go. A name has fewer lines if its room grows.
-fn Scroll.move(edit self, lines: Int, hidden: Size) -> Bool {
-  before = min(@skipped, hidden)
-  @skipped = (before + lines).clamp(0, hidden)
-  @skipped != before
+fn keep_count(count: Int, edit kept: List<u8>) { kept.extend("{count}") }
+
+// Returns false if there's no further to go.
+fn scroll(edit skipped: Int, lines: Int, hidden: Size) -> Bool {
+  before = skipped
+  skipped = (before + lines).clamp(0, hidden)
+  skipped != before
 }
 
 fn lines_moved(event: tui.Event, page: Size) -> Int {
