@@ -95,8 +95,8 @@ that disagrees stops the program, which gives both lines and a column. Correct o
 a name of its own if they're two sidewalks, like the two sides of a street. She may be routed along
 either of those, so one sidewalk under two different names can't be caught.
 
-An elevator with several stops has several rows with one name, in which case, accents and spaces
-don't count either. Its rows give the heights of the stops that they link, and have to agree to a
+An elevator with several stops has several rows with one name. Case, accents and spaces don't
+count there either. Its rows give the heights of the stops that they link, and have to agree to a
 tenth. A row from a stop to itself agrees only if its rise is 0. The first row that disagrees stops
 the program, which gives the rise that the earlier rows imply.
 
