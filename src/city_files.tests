@@ -1,27 +1,18 @@
+import ./city_rows { city_of, places_header, segments_header }
 import ./model
 import ./town_files
 import ./towns { Link, link, town }
 import ./ways { Amount, Tenths }
 
-const segment_header = "name,from,to,length_m,slope_percent,surface,curb_up_cm,curb_down_cm\n"
-
-fn city_of(segments: Str, elevators: Str = "", places: Str = "") -> City {
-  parse(
-    segment_header + segments,
-    "name,from,to,rise_m\n{elevators}",
-    "name,kind,junction\n{places}",
-  )
-}
-
-fn mistake_in(segments: Str, elevators: Str = "", places: Str = "") -> Text {
+fn mistake_in(segments: [Str], elevators: [Str] = [], places: [Str] = []) -> Text {
   _ = city_of(segments, elevators, places) catch e { return "{e.file}:{e.line}: {e.message}" }
   "none"
 }
 
-const street = "Rua,A,B,100,-4.5,Calçada,1,3\n"
+const street = "Rua,A,B,100,-4.5,Calçada,1,3"
 
 test "a segment can be traveled both ways, with its slope and its curbs turned around" {
-  loaded = city_of(street)
+  loaded = city_of([street])
   down = Sidewalk { length: 100, slope: -4.5, surface: :calcada, curb_up: 1, curb_down: 3 }
   up = Sidewalk { ..down, slope: 4.5, curb_up: 3, curb_down: 1 }
   expect loaded.legs.map(leg => leg.way) == [:sidewalk(down), :sidewalk(up)]
@@ -30,36 +21,37 @@ test "a segment can be traveled both ways, with its slope and its curbs turned a
 
 test "an empty cell stays unknown, and doesn't become 0" {
   unknown = Sidewalk { length: 9, slope: none, surface: none, curb_up: none, curb_down: none }
-  expect city_of(",A,B,9,,,,\n").legs[0]
+  expect city_of([",A,B,9,,,,"]).legs[0]
     == Leg { name: "Unnamed sidewalk", way: :sidewalk(unknown) }
 }
 
 test "rows with one elevator's name are one elevator" {
-  loaded = city_of(street, "Metro,A,C,10\nTorre,A,B,-4\nMETRO,C,D,5\n")
+  loaded = city_of([street], ["Metro,A,C,10", "Torre,A,B,-4", "METRO,C,D,5"])
   expect loaded.elevators == ["Metro", "Torre"]
   expect loaded.legs.count(leg => leg.way.rides(0)) == 4
 }
 
 test "a sign or a digit tells elevators apart, but a space doesn't" {
   names: List<Text> = ["Metro 1", "Metro -1", "Metro 11", "Metro 1 1"]
-  expect city_of(street, names.map(name => "{name},A,B,5\n").join("")).elevators == names[..3]
+  rows = names.map(name => "{name},A,B,5")
+  expect city_of([street], rows.map(row => row[..])).elevators == names[..3]
 }
 
 test "a junction is the same however its accent is encoded, but not in another case" {
-  loaded = city_of("Rua,S\u{e9},se,1,0,asphalt,0,0\n", places: "Bar,cafe, Se\u{301} \n")
+  loaded = city_of(["Rua,S\u{e9},se,1,0,asphalt,0,0"], places: ["Bar,cafe, Se\u{301} "])
   expect loaded.junctions.size == 2
     and loaded.places == [Place { name: "Bar", kind: "cafe", junction: 0 }]
 }
 
 test "a mistake is refused, with its file and line" {
-  expect mistake_in("") == "segments.csv:1: there are no segments"
-  expect mistake_in("Rua,A,,1,0,asphalt,0,0\n") == "segments.csv:2: to is empty"
-  expect mistake_in("Rua,A,B,,0,asphalt,0,0\n") == "segments.csv:2: length_m is empty"
-  expect mistake_in("Rua,A,B,1,0,asphalt,-9,0\n") == "segments.csv:2: curb_up_cm can't be negative"
-  expect mistake_in(street + "Rua,A,B,1,0,ice,0,0\n")
+  expect mistake_in([]) == "segments.csv:1: there are no segments"
+  expect mistake_in(["Rua,A,,1,0,asphalt,0,0"]) == "segments.csv:2: to is empty"
+  expect mistake_in(["Rua,A,B,,0,asphalt,0,0"]) == "segments.csv:2: length_m is empty"
+  expect mistake_in(["Rua,A,B,1,0,asphalt,-9,0"]) == "segments.csv:2: curb_up_cm can't be negative"
+  expect mistake_in([street, "Rua,A,B,1,0,ice,0,0"])
     .starts_with("segments.csv:3: surface should be one of asphalt,")
-  expect mistake_in(street, "Metro,A,B,\n") == "elevators.csv:2: rise_m is empty"
-  expect mistake_in(street, places: "Bar,cafe,Z\n")
+  expect mistake_in([street], ["Metro,A,B,"]) == "elevators.csv:2: rise_m is empty"
+  expect mistake_in([street], places: ["Bar,cafe,Z"])
     == "places.csv:2: no segment or elevator touches \"Z\""
 }
 
@@ -69,33 +61,33 @@ fn disagreement(line: Size, first_line: Size, column: Str) -> Text {
 }
 
 test "a new survey's row isn't hidden by the old one" {
-  rows = """
-    Rua Alta,Home,Top,100,2,paving,0,0
-    Rua Baixa,Home,Quay,50,0,paving,0,0
-    rua  álta,Home,Top,100,12,paving,0,0
-    """
+  rows = [
+    "Rua Alta,Home,Top,100,2,paving,0,0",
+    "Rua Baixa,Home,Quay,50,0,paving,0,0",
+    "rua  álta,Home,Top,100,12,paving,0,0",
+  ]
   expect mistake_in(rows).starts_with(disagreement(4, 2, "slope_percent"))
 }
 
 test "a missing space doesn't let a sidewalk be downhill both ways" {
   (name, other) = each(("Rua D. Pedro V", "Rua D.Pedro V"), ("Baixa-Chiado", "Baixa - Chiado"))
-  rows = "{name},Home,Top,100,-8,paving,0,0\n{other},Top,Home,100,-8,paving,0,0\n"
+  rows = ["{name},Home,Top,100,-8,paving,0,0", "{other},Top,Home,100,-8,paving,0,0"]
   expect mistake_in(rows).starts_with(disagreement(3, 2, "slope_percent"))
 }
 
 test "a row from the other end has to turn the curbs around" {
-  rows = "Rua Alta,Home,Top,100,4,paving,2,1\nRua Alta,Top,Home,100.0,-3.91,paving,2,1\n"
+  rows = ["Rua Alta,Home,Top,100,4,paving,2,1", "Rua Alta,Top,Home,100.0,-3.91,paving,2,1"]
   expect mistake_in(rows).starts_with(disagreement(3, 2, "curb_up_cm"))
 }
 
 test "rows with no name are one sidewalk, and an empty cell doesn't agree with a figure" {
-  rows = ",Home,Top,100,2,paving,0,0\n,Home,Top,100,,paving,0,0\n"
+  rows = [",Home,Top,100,2,paving,0,0", ",Home,Top,100,,paving,0,0"]
   expect mistake_in(rows).starts_with(disagreement(3, 2, "slope_percent"))
 }
 
 test "a row has to agree with a chain of earlier ones, and one that goes nowhere can't rise" {
   (row, rise) = each(("Foot,Top,21", 20), ("Top,Top,0.01", 0), ("Roof,Roof,-3", 0))
-  mistake = mistake_in(street, "Lift,Foot,Mid,10\nLift,Mid,Top,10\nLIFT,{row}\n")
+  mistake = mistake_in([street], ["Lift,Foot,Mid,10", "Lift,Mid,Top,10", "LIFT,{row}"])
   expect mistake.starts_with("elevators.csv:4: ")
   expect mistake.contains("for Lift, which give a rise of {rise} from")
 }
@@ -125,14 +117,14 @@ test "a segment counts as unrecorded if it lacks any one figure" {
   rows = [
     "1,,asphalt,0,0", "1,0,,0,0", "1,0,asphalt,,0", "1,0,asphalt,0,", "1,,,,", "1,0,steps,0,0",
   ]
-  expect rows.map(row => city_of("Rua,A,B,{row}\n").unrecorded_count()) == [1, 1, 1, 1, 1, 0]
+  expect rows.map(row => city_of(["Rua,A,B,{row}"]).unrecorded_count()) == [1, 1, 1, 1, 1, 0]
 }
 
 test "a slope can't be taken from the wrong cell" {
-  expect mistake_in("Rua,A,B,1,asphalt,0,0\n")
+  expect mistake_in(["Rua,A,B,1,asphalt,0,0"])
     == "segments.csv:2: a row has a different number of cells than the header"
-  twice = segment_header.replace("\n", ",Slope_Percent\nRua,A,B,1,9,asphalt,0,0,0\n")
-  expect parse(twice, none, "name,kind,junction\n") fails sheets.Mistake {
+  twice = segments_header.replace("\n", ",Slope_Percent\nRua,A,B,1,9,asphalt,0,0,0\n")
+  expect parse(twice, none, places_header) fails sheets.Mistake {
     line: 1,
     message: "two columns have the same name",
     ..,
@@ -141,8 +133,8 @@ test "a slope can't be taken from the wrong cell" {
 
 // The length of each segment, in a file with this separator. The rows are written with bars.
 fn lengths_in(separator: Str, rows: Str) -> List<Amount> {
-  segments = segment_header.replace(",", separator) + rows.replace("|", separator)
-  parse(segments, none, "name,kind,junction\n").legs.chunks(2).map(pair => pair[0].way.length())
+  segments = segments_header.replace(",", separator) + rows.replace("|", separator)
+  parse(segments, none, places_header).legs.chunks(2).map(pair => pair[0].way.length())
 }
 
 test "an avenue of 1,200 m isn't taken for one of 1.2 m" {

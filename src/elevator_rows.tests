@@ -2,11 +2,12 @@
 import sim
 import unicode
 import ./city { City }
+import ./city_rows { paved_city }
 import ./limits { Conditions, Limits }
 import ./model
 import ./survey { Survey }
 import ./town_files { respelled }
-import ./towns { Link, junction_count, view_at_top }
+import ./towns { Link, junction_count }
 import ./trips { Planner }
 import ./ways { Tenths }
 
@@ -29,7 +30,7 @@ fn check_random_rows() {
     first_name = names.get_or_insert(elevator, unicode.nfc(unicode.trim(name)))
     lines.push("{name},{stops[from]},{stops[to]},{rise}")
     if model.rise(links, elevator, from, to) is some(implied) and implied != rise {
-      _ = view_at_top([cliff], [lines.join("\n")]) catch e {
+      _ = paved_city([cliff], [lines.join("\n")]) catch e {
         expect (e.file, e.line) == ("elevators.csv", at + 2)
         expect e.message.contains(first_name) and e.message.contains("a rise of {implied} from")
         return
@@ -41,7 +42,7 @@ fn check_random_rows() {
     links.push(towns.lift(elevator, from, to, rise))
   }
 
-  expect view_at_top([cliff], [lines.join("\n")]).elevators == names.values()
+  expect paved_city([cliff], [lines.join("\n")]).elevators == names.values()
 }
 
 type Stop { name: Text, height: Tenths }
@@ -96,7 +97,7 @@ fn passed(streets: City, route: [Size]) -> List<Text> {
 
 test "a ride covers the height between its ends, and passes just the stops between" (_run: u8) {
   shafts = any_shafts("Elevador", any_stops())
-  streets = Frozen.of(view_at_top([cliff], [any_rows(shafts)]))
+  streets = Frozen.of(paved_city([cliff], [any_rows(shafts)]))
   for shaft in shafts {
     for from in shaft.stops {
       planner = Planner.new(Survey.new(streets, Conditions {}, number_of(streets.value, from.name)))
@@ -127,7 +128,7 @@ test "the same stops give the same trips, however their rows are written" (_run:
   })
 
   rows = sidewalks.map(sidewalk => sidewalk[..])
-  (one, other) = (view_at_top(rows, [any_rows(shafts)]), view_at_top(rows, [any_rows(shafts)]))
+  (one, other) = (paved_city(rows, [any_rows(shafts)]), paved_city(rows, [any_rows(shafts)]))
   for is_trip_climb_on in [false, true] {
     conditions = Conditions { limits: Limits { descent: 8, trip_climb: 0.5, is_trip_climb_on } }
     for start in stops {

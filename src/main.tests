@@ -3,6 +3,7 @@ import file_details
 import sockets { FakeSignals }
 import system { FakeDisk, FakeEnv, FakeLog, FakeStdin, FakeStdout }
 import unix { FakeTerminal }
+import ./city_rows { elevators_header, places_header, segments_header }
 import ./towns { lisbon_elevators, lisbon_places, lisbon_segments }
 
 with Env = FakeEnv { vars: Map(), arguments: ["lisbon"] },
@@ -39,16 +40,16 @@ test "a city needn't have elevators, and its files may begin with a byte-order m
 }
 
 test "a mistake is reported with its file and line" {
-  put_city(places: "name,kind,junction\nCafé,cafe,Atlantis\n")
+  put_city(places: "{places_header}Café,cafe,Atlantis\n")
   expect main() == 1
   expect Log.lines
     == [`there-and-back: places.csv, line 2: no segment or elevator touches "Atlantis"`]
 }
 
 test "a sidewalk that's downhill both ways stops the program before any page is shown" {
-  put_city(elevators: none, places: "name,kind,junction\nCafe,cafe,Top\n")
+  put_city(elevators: none, places: "{places_header}Cafe,cafe,Top\n")
   rows = "Rua Alta,Home,Top,100,-8,paving,0,0\nRua Alta,Top,Home,100,-8,paving,0,0\n"
-  io.save("lisbon/segments.csv", "{lisbon_segments.lines()[0]}\n{rows}")
+  io.save("lisbon/segments.csv", segments_header + rows)
   Stdin.after(1s, quit)
   expect main() == 1 and Stdout.out.is_empty()
   expect Log.lines == [
@@ -59,7 +60,7 @@ test "a sidewalk that's downhill both ways stops the program before any page is 
 }
 
 test "an elevator that goes up both ways stops the program before any page is shown" {
-  put_city(elevators: "name,from,to,rise_m\nLift,Foot,Top,10\nLift,Top,Foot,{each(9, 10)}\n")
+  put_city(elevators: "{elevators_header}Lift,Foot,Top,10\nLift,Top,Foot,{each(9, 10)}\n")
   Stdin.after(1s, quit)
   expect main() == 1 and Stdout.out.is_empty()
   expect Log.lines == [

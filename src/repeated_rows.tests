@@ -2,7 +2,7 @@
 // spelling, and compares what's loaded with a model that checks each row against every earlier one.
 import sim
 import ./city { City }
-import ./city_files
+import ./city_rows { city_of }
 import ./town_files { respelled }
 
 const columns: List<Text> = ["length_m", "slope_percent", "surface", "curb_up_cm", "curb_down_cm"]
@@ -86,10 +86,7 @@ fn Row.line(self) -> Text {
   "{name},{@from},{@to},{cells.join(",")}"
 }
 
-fn load(lines: [Text]) -> City {
-  segments = "name,from,to,{columns.join(",")}\n{lines.join("\n")}"
-  city_files.parse(segments, none, "name,kind,junction\n")
-}
+fn load(lines: [Text]) -> City { city_of(lines.map(line => line[..])) }
 
 test "a file is refused at its first contradiction, or else gives each sidewalk once" (_run: u8) {
   for _ in 0..20 {

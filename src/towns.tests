@@ -161,15 +161,3 @@ pub fn lisbon() -> City {
     panic("{e.message}")
   }
 }
-
-// Loads a city whose one place is View, at Top. A sidewalk is "name,from,to,length,slope", and an
-// elevator's row is "name,from,to,rise".
-pub fn view_at_top(sidewalks: [Str], elevators: [Str]) -> City {
-  var segments = "{lisbon_segments.lines()[0]}\n"
-  for sidewalk in sidewalks { segments.add("{sidewalk},paving,0,0\n") }
-  city_files.parse(
-    segments,
-    "name,from,to,rise_m\n{elevators.join("\n")}",
-    "name,kind,junction\nView,cafe,Top\n",
-  )
-}

@@ -1,19 +1,12 @@
 // She limits her climbing by keys, in the sample and in towns that have one cafe.
-import ../city_files
+import ../city_rows { paved_city }
 import ../limits { Conditions, Limits }
-import ../towns
 import ../ways { Tenths }
-import ./user { User, at_rossio, down, left, line_with, panel_rows, right }
+import ./user { User, at_home, at_rossio, down, left, line_with, panel_rows, right }
 
-// She starts at Home. A sidewalk is "from,to,length,slope", and a ride of Lift is "from,to,rise".
-fn at_home(sidewalks: [Str], rides: [Str] = []) -> User {
-  var segments = "{towns.lisbon_segments.lines()[0]}\n", elevators = "name,from,to,rise_m\n"
-  for at, sidewalk in sidewalks { segments.add("Rua {at},{sidewalk},paving,0,0\n") }
-  for ride in rides { elevators.add("Lift,{ride}\n") }
-  streets = city_files.parse(segments, elevators, "name,kind,junction\nBica,cafe,Cafe\n")
-  var her = User.new(Conditions {}, streets)
-  _ = her.types("Home\r\r")
-  her
+// She starts at Home, and the one place is Bica, at Cafe.
+fn bound_for_bica(sidewalks: [Str], elevators: [Str] = []) -> User {
+  at_home(paved_city(sidewalks, elevators, ["Bica,cafe,Cafe"]))
 }
 
 // Presses the keys on the limit's row, and returns what that then reads.
@@ -83,7 +76,7 @@ test "from Príncipe Real, she can't climb back from the Cantina do Cais" {
 }
 
 test "the climb back counts too, and the figure stays put while the limit is off" {
-  var her = at_home(["Home,Top,200,5", "Top,Cafe,100,-4"])
+  var her = bound_for_bica(["Up,Home,Top,200,5", "Down,Top,Cafe,100,-4"])
   her.set_limit(14)
   expect her.cafe() == "Bica cafe 300 m 300 m"
   expect her.opens() == "{safe} Climbing: 10.0 m there, 4.0 m back, 14.0 m in all"
@@ -97,11 +90,11 @@ test "the climb back counts too, and the figure stays put while the limit is off
 }
 
 test "sidewalks aren't rounded before they're added up" {
-  var her = at_home(["Home,A,33,1", "A,B,33,1", "B,Cafe,34,1"])
+  var her = bound_for_bica(["Rua,Home,A,33,1", "Beco,A,B,33,1", "Largo,B,Cafe,34,1"])
   her.set_limit(1)
   expect her.opens().ends_with(" 1.0 m in all")
 
-  her = at_home(["Home,A,33,1", "A,B,33,1", "B,Cafe,35,1"])
+  her = bound_for_bica(["Rua,Home,A,33,1", "Beco,A,B,33,1", "Largo,B,Cafe,35,1"])
   her.set_limit(1)
   expect her.cafe() == no_way_there
   her.set_limit(1.1)
@@ -109,7 +102,7 @@ test "sidewalks aren't rounded before they're added up" {
 }
 
 test "she goes around a hill once she can't go over it" {
-  var her = at_home(["Home,Top,100,5", "Top,Cafe,100,-5", "Home,Cafe,600,0"])
+  var her = bound_for_bica(["Up,Home,Top,100,5", "Down,Top,Cafe,100,-5", "Around,Home,Cafe,600,0"])
   if each(true, false) { her.set_limit(10) }
   expect her.cafe() == "Bica cafe 200 m 200 m"
   expect her.opens().ends_with(" 10.0 m in all")
@@ -119,7 +112,7 @@ test "she goes around a hill once she can't go over it" {
 }
 
 fn above_the_lift() -> User {
-  at_home(["Home,Top,160,5", "Top,Cafe,400,-5"], ["Top,Cafe,-20"])
+  bound_for_bica(["Up,Home,Top,160,5", "Down,Top,Cafe,400,-5"], ["Lift,Top,Cafe,-20"])
 }
 
 test "a way home that she hasn't the strength left for is no way home" {
@@ -143,7 +136,7 @@ test "a closure drops a place if the way around climbs too much" {
 }
 
 test "her routes change with the limit, to stay safe for as long as any are" {
-  var her = at_home(["Home,Cafe,250,-4", "Cafe,Foot,100,-5"], ["Foot,Home,15"])
+  var her = bound_for_bica(["Rua,Home,Cafe,250,-4", "Beco,Cafe,Foot,100,-5"], ["Lift,Foot,Home,15"])
   cases: List<(Tenths, Str, Text, Str)> = [
     (20, "115 m 115 m", safe, "5.0"),
     (10, "250 m 250 m", safe, "10.0"),
@@ -180,8 +173,8 @@ fn above_the_pit(others: [Str] = []) -> User {
   sidewalks: List<Str> = [
     "Drop,Home,Pit,100,-7", "Exit,Mid,Home,100,-7", "Long,Top,Dip,500,-7", "Rise,Dip,Home,500,5",
   ]
-  streets = towns.view_at_top(sidewalks + others, ["Lift,Pit,Mid,14", "Lift,Mid,Top,3"])
-  user.at_home(streets, Conditions { limits: Limits { descent: 7 } })
+  streets = paved_city(sidewalks + others, ["Lift,Pit,Mid,14", "Lift,Mid,Top,3"])
+  at_home(streets, Conditions { limits: Limits { descent: 7 } })
 }
 
 test "a warning about climbing doesn't hide that she could be trapped on the way" {

@@ -1,6 +1,7 @@
 import ../city_files
+import ../city_rows { elevators_header, paved_city }
 import ../limits { Conditions }
-import ../towns { view_at_top }
+import ../towns
 import ./user {
   User, at_home, at_rossio, down, left, line_with, page_up, panel_rows, right, shift_tab, up,
 }
@@ -57,7 +58,7 @@ test "closing an elevator flags the trips for which it was the spare" {
 test "an elevator isn't its own spare for want of a space, and closes as one" {
   (name, other) = each(("Elevador S. Justa", "Elevador S.Justa"), ("Lift 1", "Lift1"))
   var her =
-    at_home(view_at_top(["Rua,Home,Foot,100,0"], ["{name},Foot,Top,30", "{other},Top,Foot,-30"]))
+    at_home(paved_city(["Rua,Home,Foot,100,0"], ["{name},Foot,Top,30", "{other},Top,Foot,-30"]))
   expect line_with(her.types(""), "View") == "View cafe 130 m 130 m ! elevator risk"
   expect her.types("\r").contains("! If {name} fails, there's no way back from Top.")
   shown = her.types("{to_elevators} ")
@@ -65,7 +66,7 @@ test "an elevator isn't its own spare for want of a space, and closes as one" {
 }
 
 test "elevators with different numbers are each other's spares" {
-  streets = view_at_top(["Rua,Home,Foot,100,0"], ["Lift 1,Foot,Top,30", "Lift 2,Top,Foot,-30"])
+  streets = paved_city(["Rua,Home,Foot,100,0"], ["Lift 1,Foot,Top,30", "Lift 2,Top,Foot,-30"])
   expect line_with(at_home(streets).types(""), "View") == "View cafe 130 m 130 m"
 }
 
@@ -78,7 +79,7 @@ test "Enter closes an elevator too, but no key does while she's among the droppe
 
 test "she can tell apart two elevators whose long names differ at the end" {
   name = "Elevador da Estação Baixa-Chiado"
-  elevators = "name,from,to,rise_m\n{name} Norte,Rossio,Sé,9\n{name} Sul,Rossio,Graça,9\n"
+  elevators = "{elevators_header}{name} Norte,Rossio,Sé,9\n{name} Sul,Rossio,Graça,9\n"
   var her =
     User.new(streets: city_files.parse(towns.lisbon_segments, elevators, towns.lisbon_places))
   shown = her.types("rossio\r\r{to_elevators}")
@@ -87,7 +88,7 @@ test "she can tell apart two elevators whose long names differ at the end" {
 
 test "at 30x12, she can read which of those she has closed" {
   name = "Elevador da Estação Baixa-Chiado"
-  var her = at_home(view_at_top(["Rua,Home,A,10,0"], ["{name} Norte,A,Top,9", "{name} Sul,A,C,9"]))
+  var her = at_home(paved_city(["Rua,Home,A,10,0"], ["{name} Norte,A,Top,9", "{name} Sul,A,C,9"]))
   her.session.resize((30, 12))
   expect panel_rows(her.types("{to_elevators}{down} "))
     == ["Elevador da Estação CLOSED", "Baixa-Chiado Sul"]
@@ -97,7 +98,7 @@ test "at 30x12, she can read which of those she has closed" {
 
 test "a long name scrolls back up too, but not while she's among the dropped places" {
   name = "Elevador da Estação Baixa-Chiado, junto à Rua do Crucifixo"
-  var her = at_home(view_at_top(["Rua,Home,A,10,0"], ["Lift,A,C,9", "\"{name}\",A,Top,9"]))
+  var her = at_home(paved_city(["Rua,Home,A,10,0"], ["Lift,A,C,9", "\"{name}\",A,Top,9"]))
   her.session.resize((30, 12))
   beginning = her.types("{to_elevators}{down} ")
   expect panel_rows(beginning)[..2] == ["Elevador da Estação CLOSED", "Baixa-Chiado, junto … ↓"]

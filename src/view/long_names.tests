@@ -2,10 +2,10 @@
 import sim
 import extra/term_ui as ui
 import ../city { City, Place }
-import ../city_files
+import ../city_rows { paved_city }
 import ../limits { Conditions, Limits }
 import ../towns
-import ./user { User, down, escape, page_up, panel_rows, up }
+import ./user { User, at_home, down, escape, page_up, panel_rows, up }
 
 const north = "Avenida Infante Dom Henrique / Rua do Terreiro do Trigo (north)"
 const south = "Avenida Infante Dom Henrique / Rua do Terreiro do Trigo (south)"
@@ -13,11 +13,10 @@ const rio = "Pastelaria e Confeitaria Nacional do Rio"
 const cais = "Pastelaria e Confeitaria Nacional do Cais"
 
 fn riverside() -> City {
-  city_files.parse(
-    "{towns.lisbon_segments.lines()[0]}\nAvenida,{north},{south},10,0,paving,0,0\n",
-    none,
-    "name,kind,junction\n{rio},cafe,{north}\n{cais},cafe,{south}\n",
-  )
+  paved_city(["Avenida,{north},{south},10,0"], places: [
+    "{rio},cafe,{north}",
+    "{cais},cafe,{south}",
+  ])
 }
 
 fn at_the_north_end() -> User {
@@ -217,9 +216,8 @@ test "tabs don't hide the end of a name, wherever they fall" {
 }
 
 test "a soft hyphen doesn't hide a letter of an elevator's name" {
-  streets =
-    towns.view_at_top(["Rua,Home,A,10,0"], ["Eleva\u{ad}{"a".repeat(each(10..30))}Z,A,Top,9"])
-  var her = user.at_home(streets)
+  streets = paved_city(["Rua,Home,A,10,0"], ["Eleva\u{ad}{"a".repeat(each(10..30))}Z,A,Top,9"])
+  var her = at_home(streets)
   her.session.resize((30, 12))
   expect her.types("\t\t ").contains("Z")
 }

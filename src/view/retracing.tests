@@ -1,25 +1,24 @@
 // She presses r in an opened trip, in the sample and in towns that have one place.
-import ../city_files
+import ../city_rows { paved_city }
 import ../limits { Conditions }
 import ../towns { Traveler }
-import ./user { User, at_rossio, down, escape, line_with, panel_rows, right }
+import ./user { User, at_home, at_rossio, down, escape, line_with, panel_rows, right }
 
 const words = "Back the way you came"
 const safe = "You'd have a way back if any one elevator failed."
 const cut_off = "! If Lift fails, there's no way back from Terrace."
 
-// She starts at Home, and has opened the place. A sidewalk is "name,from,to,length,slope", and a
-// ride is "name,from,to,rise". Her limit on climbing is in tenths.
-fn opened(sidewalks: [Str], rides: Str = "", place: Str = "Cafe", trip_climb: Int? = none) -> User {
-  var segments = "{towns.lisbon_segments.lines()[0]}\n"
-  for sidewalk in sidewalks { segments.add("{sidewalk},paving,0,0\n") }
-  streets = city_files.parse(
-    segments,
-    "name,from,to,rise_m\n{rides}",
-    "name,kind,junction\nBica,cafe,{place}\n",
-  )
-  var her = User.new(Traveler { climb: 50, descent: 70, trip_climb }.conditions(), streets)
-  _ = her.types("Home\r\r\r")
+// She starts at Home, and has opened the one place, at that junction. Her limit on climbing is in
+// tenths.
+fn opened(
+  sidewalks: [Str],
+  elevators: [Str] = [],
+  junction: Str = "Cafe",
+  trip_climb: Int? = none,
+) -> User {
+  conditions = Traveler { climb: 50, descent: 70, trip_climb }.conditions()
+  var her = at_home(paved_city(sidewalks, elevators, ["Bica,cafe,{junction}"]), conditions)
+  _ = her.types("\r")
   her
 }
 
@@ -103,7 +102,7 @@ test "the climbing and the profile are those of the way she came" {
 }
 
 test "she rides back down the elevator that she rode up, and is warned of it as before" {
-  var her = opened(uphill, "Lift,Cafe,Terrace,10", "Terrace")
+  var her = opened(uphill, ["Lift,Cafe,Terrace,10"], "Terrace")
   before = figures(her.types(""))
   expect before[0] == cut_off and before[2] == "There: 210 m Back: 110 m"
   after = figures(her.types("r"))
@@ -117,14 +116,14 @@ test "she rides back down the elevator that she rode up, and is warned of it as 
 
 test "a warning that only the usual way back called for goes with it" {
   sidewalks = [uphill[0], uphill[1], "Chute,Cafe,Pit,100,-7"]
-  var her = opened(sidewalks, "Lift,Cafe,Terrace,10\nHoist,Pit,Home,1", "Terrace")
+  var her = opened(sidewalks, ["Lift,Cafe,Terrace,10", "Hoist,Pit,Home,1"], "Terrace")
   expect figures(her.types(""))[..2] == [cut_off, "! If Hoist fails, there's no way back from Pit."]
   expect figures(her.types("r"))[..2] == [cut_off, words]
 }
 
 test "a flagged trip is retraced, with any new warning that it calls for" {
-  rides = "Lift,Cafe,Terrace,10\nHoist,Home,Bend,3"
-  var her = opened([uphill[1], hill], rides, "Terrace", trip_climb: 79)
+  elevators = ["Lift,Cafe,Terrace,10", "Hoist,Home,Bend,3"]
+  var her = opened([uphill[1], hill], elevators, "Terrace", trip_climb: 79)
   expect not her.types("").contains("If Hoist")
   expect figures(her.types("r"))
     .join(" ")
@@ -181,10 +180,10 @@ test "she isn't sent back the way she came if that climbs more than her limit" {
 }
 
 test "she isn't sent back to an elevator that could strand her, on a trip with no flag" {
-  (sidewalks, ride) = (["Lane,Bend,Cafe,100,4", hill], "Lift,Home,Bend,3")
-  expect opened(sidewalks, ride, trip_climb: 80).types("r").contains(words)
+  (sidewalks, elevators) = (["Lane,Bend,Cafe,100,4", hill], ["Lift,Home,Bend,3"])
+  expect opened(sidewalks, elevators, trip_climb: 80).types("r").contains(words)
   expect_refusal(
-    opened(sidewalks, ride, trip_climb: 79),
+    opened(sidewalks, elevators, trip_climb: 79),
     "if you do and Lift fails, getting back from Bend would bring the trip's climbing to 8.0 m, over your limit",
   )
 }

@@ -1,19 +1,19 @@
 // She rides an elevator that has several stops.
+import ../city_rows { paved_city }
 import ../limits { Conditions, Limits }
-import ../towns { view_at_top }
 import ./user { at_home, line_with, panel_rows }
 
 test "a stop that she rides past is flagged, whichever pairs the rows give" {
   (lower, upper, whole) = ("Lift,Foot,Mid,10", "Lift,Mid,Top,10", "Lift,Foot,Top,20")
   rows: List<Str> = each([lower, whole], [lower, whole, upper], [upper, whole], [lower, upper])
-  streets = view_at_top(["Rua,Home,Foot,100,0", "Ramp,Top,Home,400,-5"], rows)
+  streets = paved_city(["Rua,Home,Foot,100,0", "Ramp,Top,Home,400,-5"], rows)
   var her = at_home(streets, Conditions { limits: Limits { climb: 4.5 } })
   expect line_with(her.types(""), "View") == "View cafe 120 m 400 m ! elevator risk"
   expect her.types("\r").contains("! If Lift fails, there's no way back from Mid.")
 }
 
 test "a ride between two upper stops doesn't go by way of the bottom" {
-  streets = view_at_top(
+  streets = paved_city(
     ["Rua,Home,Mid,100,0", "Ramp,Mid,Top,60,5"],
     ["Lift,Foot,Mid,30", "Lift,Foot,Top,33"],
   )
@@ -27,9 +27,9 @@ test "a ride between two upper stops doesn't go by way of the bottom" {
 
 test "stops that no rows link have no ride between them, but close together" {
   (street, rows) = ("Rua,Home,A,100,0", ["Lift,A,B,10", "Lift,C,Top,10"])
-  expect at_home(view_at_top([street], rows)).types("").contains("Left out: 1 with no way there.")
+  expect at_home(paved_city([street], rows)).types("").contains("Left out: 1 with no way there.")
 
-  var her = at_home(view_at_top([street, "Ponte,B,C,50,0"], rows))
+  var her = at_home(paved_city([street, "Ponte,B,C,50,0"], rows))
   expect line_with(her.types(""), "View") == "View cafe 170 m 170 m ! elevator risk"
   expect panel_rows(her.types("\r")).last_items(4) == [
     "Rua 100 m 0% Lift down 10 m",
@@ -43,7 +43,7 @@ test "stops that no rows link have no ride between them, but close together" {
 test "stops at one height are stacked by name, and she can ride to each" {
   (other, flag) = each(("Terrace", " ! elevator risk"), ("Tower", ""))
   rows = ["Lift,Foot,Top,20", "Lift,Foot,{other},20"]
-  streets = view_at_top(
+  streets = paved_city(
     ["Rua,Home,Foot,100,0", "Ramp,Top,Home,100,-5"],
     [each(rows.join("\n"), rows.reversed().join("\n"))],
   )
@@ -56,6 +56,6 @@ test "the order of the rows doesn't decide a tie between routes, and so her dist
   sidewalks = ["Steep,Home,A,100,5", "Gentle,Home,B,100,2", "Long,Home,C,500,0"]
   rows = ["East,A,X,10", "East,X,C,10", "West,B,Y,10", "West,Y,C,10", "Tower,C,Top,10"]
   conditions = Conditions { limits: Limits { trip_climb: 3, is_trip_climb_on: true } }
-  expect at_home(view_at_top(sidewalks, rows), conditions).types("")
-    == at_home(view_at_top(sidewalks, rows.reversed()), conditions).types("")
+  expect at_home(paved_city(sidewalks, rows), conditions).types("")
+    == at_home(paved_city(sidewalks, rows.reversed()), conditions).types("")
 }

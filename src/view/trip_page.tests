@@ -1,6 +1,7 @@
 import extra/tui { Color }
 import ../city { Place }
 import ../city_files
+import ../city_rows { elevators_header, places_header }
 import ../limits { Conditions }
 import ../towns { Street, link, town }
 import ./user { User, at_rossio, down, escape, line_with, right }
@@ -27,13 +28,13 @@ test "a flagged trip names each elevator that could strand her" {
 }
 
 test "many warnings don't push the routes out of her reach" {
-  var elevators = "name,from,to,rise_m\n", below = "Rossio"
+  var elevators = Text(elevators_header), below = "Rossio"
   for floor in 1..=9 {
     elevators.add("Elevador da Estação Baixa-Chiado {floor},{below},Estação piso {floor},5\n")
     below = "Estação piso {floor}"
   }
 
-  places = "name,kind,junction\nMirante,cafe,{below}\n"
+  places = "{places_header}Mirante,cafe,{below}\n"
   var her = User.new(streets: city_files.parse(towns.lisbon_segments, elevators, places))
   _ = her.types("rossio\r\r\r")
   expect her.types(down.repeat(8)).contains("There: 45 m")
