@@ -4,6 +4,7 @@ import ../limits { Conditions }
 import ../towns
 import ./user {
   User, at_home, at_rossio, down, left, line_with, page_up, panel_rows, right, shift_tab, up,
+  wheel_up,
 }
 
 const to_elevators = "\t\t"
@@ -104,7 +105,7 @@ test "a long name scrolls back up too, but not while she's among the dropped pla
   expect panel_rows(beginning)[..2] == ["Elevador da Estação CLOSED", "Baixa-Chiado, junto … ↓"]
   expect panel_rows(her.types(down))[..2]
     == ["Baixa-Chiado, junto CLOSED", "à Rua do Crucifixo … ↑"]
-  expect her.types(each(up, page_up, "\x1b[<64;5;5M")) == beginning  // The last is the wheel.
+  expect her.types(each(up, page_up, wheel_up)) == beginning
   expect her.types("{right}{down}") == beginning
   expect panel_rows(her.types("{left}{up}"))[0] == "Lift open"
 }

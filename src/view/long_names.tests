@@ -5,7 +5,7 @@ import ../city { City, Place }
 import ../city_rows { paved_city }
 import ../limits { Conditions, Limits }
 import ../towns
-import ./user { User, at_home, down, escape, page_up, panel_rows, up }
+import ./user { User, at_home, down, escape, page_down, page_up, panel_rows, up, wheel_down }
 
 const north = "Avenida Infante Dom Henrique / Rua do Terreiro do Trigo (north)"
 const south = "Avenida Infante Dom Henrique / Rua do Terreiro do Trigo (south)"
@@ -102,7 +102,7 @@ fn wander(edit her: User) {
   if Sim.below(6) == 5 {
     her.session.resize(any_roomy_size())
   } else {
-    her.session.send_keys(sim.one_of([down, down, up, "\x1b[6~", "\x1b[6~", page_up]))
+    her.session.send_keys(sim.one_of([down, down, up, page_down, page_down, page_up]))
   }
 }
 
@@ -142,16 +142,10 @@ test "from 30x12 up, both lists have a row and she can read all of an opened pla
 
   // The first place is right where she starts.
   for place in streets.places {
-    var unseen = letters_in(place.name)
-    expect letters_in(highlighted(edit her)).first() == unseen.first()
-    var shown = her.types("\r")
-    for _ in 0..60 {
-      unseen.retain(letter => not shown.contains("{letter}"))
-      if unseen.is_empty() { break }
-      shown = her.types(down)
-    }
-
-    expect unseen == []
+    letters = letters_in(place.name)
+    expect letters_in(highlighted(edit her)).first() == letters.first()
+    _ = her.types("\r")
+    expect her.unseen_by_scrolling(letters, down, (edit user) => letters_in(user.types(""))) == []
     _ = (her.types(escape), her.types(down))
   }
 }
@@ -169,22 +163,18 @@ test "from 30x12 up, she can read all of whichever elevator she has chosen" (_ru
   her.session.resize((30 + sim.one_of([0, 40, Sim.below(80)]), 12 + sim.one_of([0, Sim.below(20)])))
   _ = her.types("\r\t")
 
-  // The last is the wheel, over the list's second row.
-  scroll = sim.one_of([down, "\x1b[6~", "\x1b[<65;5;5M"])
+  scroll = sim.one_of([down, page_down, wheel_down])
   for elevator, name in streets.elevators {
     expect chosen_elevator(her) == elevator
     (keys, status) = sim.one_of([(" ", "CLOSED"), ("", "open")])
     _ = her.types(keys)
-    var unseen = letters_in(name)
-    for _ in 0..60 {
+    unseen = her.unseen_by_scrolling(letters_in(name), scroll, (edit user) => {
       // The first line is the page's name, which may be cut.
-      shown = ui.highlighted_text(her.frame()).lines()[1..].join(" ")
-      expect chosen_elevator(her) == elevator and shown.contains(status)
+      shown = ui.highlighted_text(user.frame()).lines()[1..].join(" ")
+      expect chosen_elevator(user) == elevator and shown.contains(status)
       expect shown.contains("…") == (letters_in(shown) != letters_in(name))
-      unseen.retain(letter => not shown.contains("{letter}"))
-      if unseen.is_empty() { break }
-      her.session.send_keys(scroll)
-    }
+      letters_in(shown)
+    })
 
     expect unseen == []
     _ = her.types(down)

@@ -27,20 +27,8 @@ fn words_in(shown: Str) -> List<Text> {
 }
 
 // The words inside the panels.
-fn words_of_page(shown: Str) -> List<Text> {
-  shown.lines().filter(line => line.starts_with("│")).flat_map(line => words_in(line))
-}
-
-fn unseen_by_scrolling(edit her: User, wanted: [Text]) -> List<Text> {
-  var unseen = copy wanted, shown = her.types("")
-  for _ in 0..100 {
-    seen = words_of_page(shown)
-    unseen.retain(word => not seen.has(word))
-    if unseen.is_empty() { break }
-    shown = her.types(down)
-  }
-
-  unseen
+fn words_of_page(edit her: User) -> List<Text> {
+  her.types("").lines().filter(line => line.starts_with("│")).flat_map(line => words_in(line))
 }
 
 // Once she has a start, the page's name is highlighted too.
@@ -51,14 +39,14 @@ fn chosen_row(edit her: User) -> Text {
 
 test "she can read all of a trip, on a screen of any size" {
   keys = "rossio\r\r{each("muralhas", "miradouro")}\r"
-  var her = after(keys, any_size())
-  expect unseen_by_scrolling(edit her, words_of_page(after(keys, huge).types(""))) == []
+  var her = after(keys, any_size()), other = after(keys, huge)
+  expect her.unseen_by_scrolling(words_of_page(edit other), down, words_of_page) == []
 }
 
 test "she can read the name of each place that drops off" {
   var her = after("rossio\r\t{down}{down} {right}", any_size())
   wanted = words_in("Esplanada do Sol Retrosaria Madalena Museu das Muralhas Casa do Azulejo")
-  expect unseen_by_scrolling(edit her, wanted) == []
+  expect her.unseen_by_scrolling(wanted, down, words_of_page) == []
 }
 
 test "she can read all of the start, the limit or the elevator that she has chosen" {

@@ -12,8 +12,13 @@ pub const down = "\x1b[B"
 pub const right = "\x1b[C"
 pub const left = "\x1b[D"
 pub const page_up = "\x1b[5~"
+pub const page_down = "\x1b[6~"
 pub const shift_tab = "\x1b[Z"
 pub const escape = "\x1b"
+
+// The pointer is at the fifth row and column, which is over the list of elevators.
+pub const wheel_up = "\x1b[<64;5;5M"
+pub const wheel_down = "\x1b[<65;5;5M"
 
 pub type User { pub app: App, pub session: ui.Session }
 
@@ -66,6 +71,24 @@ pub fn User.choose_row(edit self, text: Str) {
   }
 
   panic("no row has {text} in:\n{@frame().text()}")
+}
+
+// Presses the key until all that's wanted has been in sight, and returns whatever never was.
+pub fn User.unseen_by_scrolling<T: Equal + Copy>(
+  edit self,
+  wanted: [T],
+  key: Str,
+  in_sight: fn(edit User) -> List<T>,
+) -> List<T> {
+  var unseen = copy wanted
+  for _ in 0..60 {
+    seen = in_sight(edit self)
+    unseen.retain(item => not seen.has(item))
+    if unseen.is_empty() { break }
+    @session.send_keys(key)
+  }
+
+  unseen
 }
 
 // The words of the first line that has this text, without borders and with one space between them.
