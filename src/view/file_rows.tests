@@ -2,7 +2,7 @@
 import ../city_files
 import ../city_rows { city_of, elevators_header, paved_city, places_header }
 import ../towns
-import ./user { User, at_home, line_with }
+import ./user { User, at_home, line_with, panel_rows }
 
 test "an elevator that's spelled in two ways isn't its own spare" {
   respelled = each("Elevador da Gloria", "Elevador  da Glória", "Elevador\u{a0}da Glória")
@@ -48,4 +48,26 @@ test "a street's rows needn't agree if they join different junctions" {
   (list, _) =
     trip_to_top(["Rua Alta,Home,Mid,100,2,paving,0,0", "Rua Alta,Mid,Top,60,4,asphalt,1,1"])
   expect line_with(list, "Cafe") == "Cafe cafe 160 m 160 m"
+}
+
+test "the second sidewalk between two junctions may be repeated, but not contradicted" {
+  rows: List<Str> = ["East,Home,Top,100,2", "West,Home,Top,120,2", "WEST,Top,Home,120,-2"]
+  var her = at_home(paved_city(rows))
+  expect line_with(her.types(""), "View") == "View cafe 100 m 100 m"
+  expect line_with(her.types("\r"), "East") == "East 100 m ↑2% East 100 m ↓2%"
+
+  _ = paved_city(rows + ["we st,Home,Top,121,2"]) catch mistake {
+    expect mistake.line == 5 and mistake.message.contains("on line 3, and length_m differs")
+    return
+  }
+
+  panic("the last row was accepted")
+}
+
+test "an elevator whose only row goes nowhere loads, and closing it drops no place" {
+  var her = at_home(paved_city(["Rua,Home,Foot,100,0"], ["Lift,Top,Top,0"]))
+  expect her.types("").contains("Left out: 1 with no way there.")
+  _ = her.turn_to(:elevators)
+  shown = her.types(" ")
+  expect panel_rows(shown) == ["Lift CLOSED"] and shown.contains(" 0 places off your list ")
 }

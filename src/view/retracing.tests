@@ -1,6 +1,6 @@
 // She presses r in an opened trip, in the sample and in towns that have one place.
 import ../city_rows { paved_city }
-import ../limits { Conditions }
+import ../limits { Conditions, Limits }
 import ../towns { Traveler }
 import ./user { User, at_home, at_rossio, down, escape, line_with, panel_rows, right }
 
@@ -132,6 +132,20 @@ test "a flagged trip is retraced, with any new warning that it calls for" {
     )
 }
 
+test "a warning about a stop that she rides past stays when she passes it twice" {
+  city = paved_city(
+    ["Rua,Home,Foot,100,0", "Ramp,Top,Home,60,-5"],
+    ["Lift,Foot,Mid,1", "Lift,Foot,Top,3"],
+  )
+  var her = at_home(city, Conditions { limits: Limits { climb: 4.5 } })
+  warning = "! If Lift fails, there's no way back from Mid."
+  before = figures(her.types("\r"))
+  expect before[0] == warning and before[2] == "There: 103 m Back: 60 m"
+  after = figures(her.types("r"))
+  expect after[..2] == [warning, words] and after[3] == "There: 103 m Back: 103 m"
+  expect after[5..] == ["Rua 100 m 0% Lift down 3 m", "Lift up 3 m Rua 100 m 0%"]
+}
+
 test "at 30x12 she can scroll to the words, and to both steps of the way back" {
   var her = opened(uphill)
   her.session.resize((30, 12))
@@ -196,4 +210,31 @@ test "she sees a refusal, however far she had scrolled" {
     .starts_with(
       "You can't retrace the way there: Hill is outside your limits in the other direction."
     )
+}
+
+test "a refusal, a warning, a cut name and the climbing come in that order, with rules between" {
+  city = paved_city(
+    ["Hill,Home,Foot,100,-7", "Ramp,Foot,Home,200,3.5"],
+    ["Lift,Foot,Top,10"],
+    ["Pastelaria e Confeitaria Nacional do Cais,cafe,Top"],
+  )
+  var her = at_home(city, Conditions { limits: Limits { descent: 7 } })
+  her.session.resize((40, 40))
+  before = her.types("\r")
+  parts = parts_between_rules(her.types("r"))
+  expect parts[..4] == [
+    "You can't retrace the way there: Hill is outside your limits in the other direction.",
+    "! If Lift fails, there's no way back from Top.",
+    "Pastelaria e Confeitaria Nacional do Cais",
+    "Climbing: 0.0 m there, 7.0 m back, 7.0 m in all",
+  ]
+  expect her.types("r") == before
+}
+
+// The words of each part of the panel.
+fn parts_between_rules(shown: Str) -> List<Text> {
+  lines = shown.lines()
+  lines
+    .split_where(line => line.starts_with("│ ─"))
+    .map(part => panel_rows(part.join("\n")).join(" "))
 }

@@ -59,3 +59,33 @@ test "the order of the rows doesn't decide a tie between routes, and so her dist
   expect at_home(paved_city(sidewalks, rows), conditions).types("")
     == at_home(paved_city(sidewalks, rows.reversed()), conditions).types("")
 }
+
+test "a ride down passes a level stop only if its name comes later" {
+  (other, is_passed) = each(("Tower", true), ("Terrace", false))
+  city = paved_city(
+    ["Rua,Home,Roof,100,0", "Ramp,Top,Home,100,5"],
+    ["Lift,Roof,Top,-5", "Lift,Roof,{other},-5"],
+  )
+  var her = at_home(city, Conditions { limits: Limits { descent: 4.5 } })
+  flag = if is_passed { " ! elevator risk" } else { "" }
+  expect line_with(her.types(""), "View") == "View cafe 105 m 100 m{flag}"
+  expect her.types("\r").contains("! If Lift fails, there's no way back from {other}.") == is_passed
+}
+
+test "two elevators in a row each have a warning, a step and a column of the profile" {
+  var her = at_home(paved_city(["Rua,Home,Foot,100,0"], ["Lower,Foot,Mid,10", "Upper,Mid,Top,5"]))
+  expect line_with(her.types(""), "View") == "View cafe 115 m 115 m ! elevator risk"
+  shown = her.types("\r")
+  expect panel_rows(shown)[..2] == [
+    "! If Lower fails, there's no way back from Top.",
+    "! If Upper fails, there's no way back from Top.",
+  ]
+  expect panel_rows(shown).last_items(3)
+    == ["Rua 100 m 0% Upper down 5 m", "Lower up 10 m Lower down 10 m", "Upper up 5 m Rua 100 m 0%"]
+  expect shown.lines().map(line => Text(line))[9..13] == [
+    "│ +15 m                              ↑   +15 m ↓                               │",
+    "│                                    ↑         ↓                               │",
+    "│                                   ↑↑         ↓↓                              │",
+    "│                                   ↑│         │↓                              │",
+  ]
+}

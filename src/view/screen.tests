@@ -1,9 +1,12 @@
 import ../city { Place }
 import ../city_files
+import ../city_rows { paved_city }
 import ../limits { Conditions }
 import ../model { Plan }
 import ../towns { Elevator, Link, Traveler, junction_count, town }
-import ./user { User, at_rossio, down, escape, left, line_with, right, shift_tab, up }
+import ./user {
+  User, at_home, at_rossio, down, escape, left, line_with, panel_rows, right, shift_tab, up,
+}
 
 test "no place is listed until she has picked a start" {
   var her = User.new()
@@ -17,6 +20,13 @@ test "she can start from a junction, or from a place" {
   expect User.new().types("cantina\r").contains("from Cais do Sodré")
   expect User.new().types("{down}\r").contains("from Restauradores")
   expect User.new().types("castelo\r").contains("from Castelo")
+}
+
+test "junctions that only elevators touch come after the others, by name, and then places" {
+  elevators = ["Lift,Foot,Top,20", "Lift,Foot,Água,5", "Lift,Foot,Mid,10"]
+  var her = User.new(Conditions {}, paved_city(["Rua,Home,Foot,100,0"], elevators))
+  expect panel_rows(her.types(""))[1..]
+    == ["Home", "Foot", "Mid", "Top", "Água", "View cafe at Top"]
 }
 
 test "typing a junction's whole name starts there, and not at one with the same words" {
@@ -83,6 +93,12 @@ test "it says why a place that she typed isn't listed" {
   expect shown.contains("Left out: 1 with no way back.") and not shown.contains("Flores")
   expect at_rossio().types("padaria").contains("Left out: 1 with no way there.")
   expect at_rossio().types("zoo").contains("No place matches.")
+}
+
+test "in a city with no places, the list says so and Enter does nothing" {
+  var her = at_home(paved_city(["Rua,Home,Foot,100,0"], ["Lift,Top,Top,0"], places: []))
+  shown = her.types("")
+  expect shown.contains("No place matches.") and her.types("\r") == shown
 }
 
 test "Tab and Shift-Tab go around the pages, once she has a start" {

@@ -1,8 +1,9 @@
 // Someone who needs large type has few rows and columns. She has to scroll more, but can still read
 // her trips and her choices.
 import extra/term_ui as ui
+import ../city_rows { paved_city }
 import ../limits { Conditions }
-import ./user { User, down, right }
+import ./user { User, at_home, down, line_with, right }
 
 fn any_size() -> (Int, Int) { (each(30, 44, 69, 74, 80), each(12, 16, 24)) }
 
@@ -67,4 +68,32 @@ test "she can see which place she has chosen, and its flag" {
     expect chosen.contains("risk") == whole.contains("risk")
     _ = (her.types(down), other.types(down))
   }
+}
+
+fn below_the_lift(columns: Int) -> User {
+  var her = at_home(paved_city(["Rua,Home,Foot,100,0"], ["Lift,Foot,Top,10"]))
+  her.session.resize((columns, 24))
+  her
+}
+
+test "the list has a distance from 40 columns up" {
+  expect line_with(below_the_lift(40).types(""), "View") == "View 110 m ! risk"
+  expect line_with(below_the_lift(39).types(""), "View") == "View ! risk"
+}
+
+// The column in which the text first ends.
+fn end_of(shown: Str, text: Str) -> Int {
+  (before, some(_)) = shown.cut_text(text) else panic("no {text} in:\n{shown}")
+  (before.lines().last() else "").char_count() + text.char_count()
+}
+
+test "the limits' figures line up from 40 columns up" {
+  (wider, narrower) = (below_the_lift(40).turn_to(:limits), below_the_lift(39).turn_to(:limits))
+  expect end_of(wider, "5.0%") == end_of(wider, "no limit") - 2
+  expect end_of(narrower, "5.0%") == end_of(wider, "5.0%") - 5
+}
+
+test "the list of elevators has a margin from 36 columns up" {
+  expect below_the_lift(36).turn_to(:elevators).contains("│ Lift ")
+  expect below_the_lift(35).turn_to(:elevators).contains("│Lift ")
 }
