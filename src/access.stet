@@ -98,10 +98,10 @@ pub fn reach(city: City, conditions: Conditions, start: Size) -> List<Reach> {
   }
 
   open = usable_legs(city, conditions)
-  if conditions.limits.budget() is some(budget) {
+  if conditions.limits.climbing_limit() is some(climbing_limit) {
     charges = climbing_tolls(city)
-    proof affordable_is_within_limits(city, conditions, charges, start, budget)
-    return reach_within(city.network, open, charges, start, budget)
+    proof affordable_is_within_limits(city, conditions, charges, start, climbing_limit)
+    return reach_within(city.network, open, charges, start, climbing_limit)
   }
 
   reach_along(city.network, open, start)
@@ -127,32 +127,39 @@ pub fn reach_along(streets: Network, open: [Bool], start: Size) -> List<Reach> {
   List.filled_by(there.size, junction => reach_of(there[junction], back[junction]))
 }
 
-// Like `reach_along`, when the way there and the way back have to pay their tolls from one budget.
+// Like `reach_along`, when the tolls of the way there and the way back have to fit her limit
+// together.
 pub fn reach_within(
   streets: Network,
   open: [Bool],
   charges: [Toll],
   start: Size,
-  budget: Cost,
+  climbing_limit: Cost,
 ) -> List<Reach> {
   require open.size == streets.edges.size, charges.size == open.size, start < streets.node_count()
 
   claim result.size == streets.node_count()
   claim every junction, found in result {
     (found == :there_and_back)
-      == affords_round_trip(streets.edges, open, charges, start, junction, budget)
+      == affords_round_trip(streets.edges, open, charges, start, junction, climbing_limit)
   }
 
   claim every junction, found in result {
-    (found != :no_way_there) == affords_path(streets.edges, open, charges, start, junction, budget)
+    (found != :no_way_there)
+      == affords_path(streets.edges, open, charges, start, junction, climbing_limit)
   }
 
-  there = Search { root: start, direction: :away, budget }.prices(streets, open, charges)
-  back = Search { root: start, direction: :toward, budget }.prices(streets, open, charges)
+  there =
+    Search { root: start, direction: :away, budget: climbing_limit }.prices(streets, open, charges)
+  back = Search { root: start, direction: :toward, budget: climbing_limit }.prices(
+    streets, open, charges,
+  )
   List.filled_by(there.size, junction => {
-    proof tolls.prices_add_up(streets.edges, open, charges, start, budget, there, back, junction)
+    proof tolls.prices_add_up(
+      streets.edges, open, charges, start, climbing_limit, there, back, junction,
+    )
     spent = there[junction] else return Reach.no_way_there
-    reach_of(true, back[junction] is some(needed) and needed <= budget - spent)
+    reach_of(true, back[junction] is some(needed) and needed <= climbing_limit - spent)
   })
 }
 
@@ -174,20 +181,20 @@ proof fn affordable_is_within_limits(
   conditions: Conditions,
   charges: [Toll],
   start: Int,
-  budget: Cost,
+  climbing_limit: Cost,
 ) {
   spec edges = city.network.edges
   spec open = usable(city, conditions)
 
-  require are_climbing_tolls(charges, city), conditions.limits.budget() == budget
+  require are_climbing_tolls(charges, city), conditions.limits.climbing_limit() == climbing_limit
 
   claim every junction in 0..city.junctions.size {
-    affords_path(edges, open, charges, start, junction, budget)
+    affords_path(edges, open, charges, start, junction, climbing_limit)
       == can_travel(city, conditions, start, junction)
   }
 
   claim every junction in 0..city.junctions.size {
-    affords_round_trip(edges, open, charges, start, junction, budget)
+    affords_round_trip(edges, open, charges, start, junction, climbing_limit)
       == has_round_trip(city, conditions, start, junction)
   }
 

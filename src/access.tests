@@ -28,8 +28,8 @@ test "what she can reach agrees with the model" (links: List<Link>, closed: List
   }
 }
 
-fn reach_of_2(links: [Link], trip_climb: Int) -> Reach {
-  reach(town(links), Traveler { trip_climb }.conditions(), 0)[2]
+fn reach_of_2(links: [Link], max_climbing: Int) -> Reach {
+  reach(town(links), Traveler { max_climbing }.conditions(), 0)[2]
 }
 
 test "the way there and the way back share her limit on climbing, and may equal it" {

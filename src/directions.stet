@@ -5,9 +5,9 @@ import ./ways { Amount, Climbing, Tenths, Way }
 // What some legs ask of her.
 pub data Effort {
   length: Tenths = 0,
-  climb: Amount = 0,    // the steepest
-  descent: Amount = 0,  // the steepest
-  curb: Amount = 0,     // the highest, up or down
+  slope_up: Amount = 0,    // the steepest
+  slope_down: Amount = 0,  // the steepest
+  curb: Amount = 0,        // the highest, up or down
 }
 
 pub type Step = roll(Text, Effort) | ride(Text, Tenths)
@@ -19,8 +19,8 @@ fn Effort.add(edit self, way: Way) {
   slope = sidewalk.slope else panic("a route has no sidewalk with an unrecorded slope")
   curb_up = sidewalk.curb_up else panic("a route has no sidewalk with an unrecorded curb")
   curb_down = sidewalk.curb_down else panic("a route has no sidewalk with an unrecorded curb")
-  @climb = max(@climb, slope)
-  @descent = max(@descent, -slope)
+  @slope_up = max(@slope_up, slope)
+  @slope_down = max(@slope_down, -slope)
   @curb = max(@curb, max(curb_up, curb_down))
 }
 

@@ -129,8 +129,11 @@ test "the same stops give the same trips, however their rows are written" (_run:
 
   rows = sidewalks.map(sidewalk => sidewalk[..])
   (one, other) = (paved_city(rows, [any_rows(shafts)]), paved_city(rows, [any_rows(shafts)]))
-  for is_trip_climb_on in [false, true] {
-    conditions = Conditions { limits: Limits { descent: 8, trip_climb: 0.5, is_trip_climb_on } }
+  for has_climbing_limit in [false, true] {
+    conditions = Conditions {
+      limits: Limits { slope_down: 8, max_climbing: 0.5, has_climbing_limit },
+    }
+
     for start in stops {
       expect trips_from(one, conditions, start) == trips_from(other, conditions, start)
     }

@@ -3,13 +3,14 @@ import ./ways { Amount, Climbing, Sidewalk, Surface, Tenths, Way }
 
 // The defaults are cautious, and she's asked to review them before she sees any place.
 pub data Limits {
-  climb: Amount = 5,
-  descent: Amount = 5,
+  // The steepest slopes are in percent, and the highest curbs in centimeters.
+  slope_up: Amount = 5,
+  slope_down: Amount = 5,
   curb_up: Amount = 2,
   curb_down: Amount = 2,
   // The most climbing in a trip, in meters. The figure is kept while the limit is off.
-  trip_climb: Amount = 20,
-  is_trip_climb_on: Bool = false,
+  max_climbing: Amount = 20,
+  has_climbing_limit: Bool = false,
   surfaces: List<Surface> = [:asphalt, :concrete, :paving],
 }
 
@@ -22,7 +23,7 @@ pub spec fn respects(way: Way, conditions: Conditions) -> Bool {
   match way {
     :ride(ride) => every closed in conditions.closed { closed != ride.elevator }
     :sidewalk(sidewalk) => sidewalk.slope is some(slope)
-      and (if slope > 0 { slope <= limits.climb } else { -slope <= limits.descent })
+      and (if slope > 0 { slope <= limits.slope_up } else { -slope <= limits.slope_down })
       and sidewalk.curb_up is some(up)
       and up <= limits.curb_up
       and sidewalk.curb_down is some(down)
@@ -53,7 +54,7 @@ fn Limits.allow(self, sidewalk: Sidewalk) -> Bool {
   surface = sidewalk.surface else return false
   curb_up = sidewalk.curb_up else return false
   curb_down = sidewalk.curb_down else return false
-  -@descent <= slope <= @climb
+  -@slope_down <= slope <= @slope_up
     and curb_up <= @curb_up
     and curb_down <= @curb_down
     and surface != :steps
@@ -62,24 +63,24 @@ fn Limits.allow(self, sidewalk: Sidewalk) -> Bool {
 
 // Whether a trip may climb this much. A meter is 10,000 of Climbing's units.
 pub spec fn fits(limits: Limits, climbing: Int) -> Bool {
-  not limits.is_trip_climb_on or climbing * 10 <= limits.trip_climb.units * 10_000
+  not limits.has_climbing_limit or climbing * 10 <= limits.max_climbing.units * 10_000
 }
 
-// The most that a trip may climb, or none if that limit is off.
-pub fn Limits.budget(self) -> Climbing? {
-  if @is_trip_climb_on { @trip_climb.units * ways.climbing_per_tenth } else { none }
+// `max_climbing` in Climbing's units, or none if that limit is off.
+pub fn Limits.climbing_limit(self) -> Climbing? {
+  if @has_climbing_limit { @max_climbing.units * ways.climbing_per_tenth } else { none }
 }
 
 // The limits that are numbers.
-pub type Measure = climb | descent | curb_up | curb_down | trip_climb
+pub type Measure = slope_up | slope_down | curb_up | curb_down | max_climbing
 
 pub fn Limits.measure(self, which: Measure) -> edit Amount {
   match which {
-    :climb => @climb
-    :descent => @descent
+    :slope_up => @slope_up
+    :slope_down => @slope_down
     :curb_up => @curb_up
     :curb_down => @curb_down
-    :trip_climb => @trip_climb
+    :max_climbing => @max_climbing
   }
 }
 
@@ -87,15 +88,15 @@ pub fn Limits.measure(self, which: Measure) -> edit Amount {
 // figure.
 pub fn Limits.adjust(edit self, which: Measure, change: Tenths) {
   spec before = old self
-  claim @climb == adjusted(before.climb, which == :climb, change)
-  claim @descent == adjusted(before.descent, which == :descent, change)
+  claim @slope_up == adjusted(before.slope_up, which == :slope_up, change)
+  claim @slope_down == adjusted(before.slope_down, which == :slope_down, change)
   claim @curb_up == adjusted(before.curb_up, which == :curb_up, change)
   claim @curb_down == adjusted(before.curb_down, which == :curb_down, change)
-  claim @trip_climb
-    == adjusted(before.trip_climb, which == :trip_climb and before.is_trip_climb_on, change)
-  claim @surfaces == before.surfaces and @is_trip_climb_on == before.is_trip_climb_on
+  claim @max_climbing
+    == adjusted(before.max_climbing, which == :max_climbing and before.has_climbing_limit, change)
+  claim @surfaces == before.surfaces and @has_climbing_limit == before.has_climbing_limit
 
-  if which == :trip_climb and not @is_trip_climb_on { return }
+  if which == :max_climbing and not @has_climbing_limit { return }
   edit amount = @measure(which)
   amount = (amount + change).clamp(0, ways.max_measure)
 }

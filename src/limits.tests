@@ -1,7 +1,7 @@
 import ./ways { Change, Ride, max_measure }
 
 const flat = Sidewalk { length: 10, slope: 0, surface: :asphalt, curb_up: 0, curb_down: 0 }
-const hers = Limits { climb: 6, descent: 9, curb_up: 2, curb_down: 5 }
+const hers = Limits { slope_up: 6, slope_down: 9, curb_up: 2, curb_down: 5 }
 
 // Whether she can use it forward, and whether she can use it backward.
 fn both_ways(sidewalk: Sidewalk, limits: Limits = hers) -> (Bool, Bool) {
@@ -36,8 +36,8 @@ test "a surface has to be one that she accepts" {
 
 test "no limits allow steps, or anything that isn't recorded" {
   boundless = Limits {
-    climb: max_measure,
-    descent: max_measure,
+    slope_up: max_measure,
+    slope_down: max_measure,
     curb_up: max_measure,
     curb_down: max_measure,
     surfaces: Surface.all,

@@ -88,7 +88,7 @@ fn roll(street: Street, is_forward: Bool, her: Traveler) -> Means? {
   }
 
   surface = try street.surface
-  if slope > her.climb or -slope > her.descent { return none }
+  if slope > her.slope_up or -slope > her.slope_down { return none }
   if up > her.curb_up or down > her.curb_down { return none }
   if surface == :steps or not her.surfaces.has(surface) { return none }
   :rolling(slope, max(up, down))
@@ -117,7 +117,7 @@ fn shortest(usable: [Move], from: Junction, to: Junction) -> Int? {
 }
 
 fn fits(her: Traveler, millimeters: Int) -> Bool {
-  her.trip_climb is not some(tenths) or millimeters <= tenths * 100
+  her.max_climbing is not some(tenths) or millimeters <= tenths * 100
 }
 
 fn least_climbing(usable: [Move], from: Junction, to: Junction) -> Int? {
@@ -158,25 +158,25 @@ pub type Plan {
   pub usable: List<Move>,
   secure: List<Move>,
   // For each elevator, the least climbing from each junction to the start without it.
-  climbs_home: List<List<Int?>>,
+  climbing_home: List<List<Int?>>,
 }
 
 pub fn Plan.new(links: [Link], her: Traveler) -> Plan {
-  climbs_home = List.filled_by(elevator_count, lost => {
+  climbing_home = List.filled_by(elevator_count, lost => {
     remaining = moves(links, Traveler { ..her, closed: her.closed + [lost] })
     List.filled_by(junction_count, junction => least_climbing(remaining, junction, her.start))
   })
 
-  Plan { her, usable: moves(links, her), secure: secure_moves(links, her), climbs_home }
+  Plan { her, usable: moves(links, her), secure: secure_moves(links, her), climbing_home }
 }
 
 pub fn Plan.is_flagged(self, junction: Junction) -> Bool {
-  if @her.trip_climb is not none { return not @has_safe_trip(junction) }
+  if @her.max_climbing is not none { return not @has_safe_trip(junction) }
   shortest(@secure, @her.start, junction) is none or shortest(@secure, junction, @her.start) is none
 }
 
 fn Plan.is_stranded(self, junction: Junction, climbed: Int, lost: Elevator) -> Bool {
-  @climbs_home[lost][junction] is not some(home) or not fits(@her, climbed + home)
+  @climbing_home[lost][junction] is not some(home) or not fits(@her, climbed + home)
 }
 
 // Tries every trip, even one that goes around in circles. A state is where she is, what she has
@@ -260,14 +260,16 @@ pub fn Plan.strandings(self, trip: [Move], lost: Elevator) -> List<Size> {
 pub fn Plan.warnings(self, there: [Move], back: [Move], lost: Elevator) -> List<(Junction, Int?)> {
   trip = there + back
   points = @strandings(trip, lost)
-  traps = points.filter(at => @climbs_home[lost][trip[at].from] is none)
+  traps = points.filter(at => @climbing_home[lost][trip[at].from] is none)
   worst = if traps.is_empty() { points } else { traps }
   named = if worst.has(there.size) { [there.size] } else { worst }
   named.map(at => {
     junction = trip[at].from
     totals = points
       .filter(other => trip[other].from == junction)
-      .filter_map(other => @climbs_home[lost][junction].map(home => climbing(trip[..other]) + home))
+      .filter_map(
+        other => @climbing_home[lost][junction].map(home => climbing(trip[..other]) + home)
+      )
     (junction, totals.min())
   })
 }

@@ -9,10 +9,14 @@ import ./survey { has_safe_trip, is_cut_off, is_safe, is_stranded, strands_at, u
 import ./tolls { Cost, Search, Toll, are_least }
 
 // For each elevator, the least climbing of a way to the start without it, from each junction.
-pub fn climbs_home(city: City, conditions: Conditions, start: Size) -> List<List<Cost?>> {
+pub fn climbing_home_without_each(
+  city: City,
+  conditions: Conditions,
+  start: Size,
+) -> List<List<Cost?>> {
   require start < city.junctions.size
 
-  claim are_climbs_home(result, city, conditions, start)
+  claim is_climbing_home(result, city, conditions, start)
 
   if city.elevators.is_empty() { return [] }
   home = Homeward {
@@ -20,55 +24,56 @@ pub fn climbs_home(city: City, conditions: Conditions, start: Size) -> List<List
     conditions,
     search: Search { root: start, direction: :toward, budget: none },
     open: access.usable_legs(city, conditions),
-    climbs: access.climbing_tolls(city),
+    charges: access.climbing_tolls(city),
     rides: city.rides(),
   }
 
   sidewalks = home.open_without(0, city.elevators.size)
-  with_no_ride = home.search.prices(city.network, sidewalks, home.climbs)
+  with_no_ride = home.search.prices(city.network, sidewalks, home.charges)
   home.without_each(0, city.elevators.size, with_no_ride, sidewalks)
 }
 
-pub spec fn are_climbs_home(
-  found: [List<Cost?>],
+pub spec fn is_climbing_home(
+  climbing_home: [List<Cost?>],
   city: City,
   conditions: Conditions,
   start: Int,
 ) -> Bool {
-  found.size == city.elevators.size
-    and every lost, climbs in found { are_least_climbs(climbs, city, conditions, start, lost) }
+  climbing_home.size == city.elevators.size and every lost, without_one in climbing_home {
+    is_climbing_home_without(without_one, city, conditions, start, lost)
+  }
 }
 
-spec fn are_least_climbs(
-  climbs: [Cost?],
+spec fn is_climbing_home_without(
+  without_one: [Cost?],
   city: City,
   conditions: Conditions,
   start: Int,
   lost: Size,
 ) -> Bool {
-  climbs.size == city.junctions.size and every junction, climb in climbs {
-    is_least_climb(city, conditions, start, junction, lost, climb)
+  without_one.size == city.junctions.size and every junction, least in without_one {
+    is_least_climbing(city, conditions, start, junction, lost, least)
   }
 }
 
 // Whether that's the least climbing of any way to the start without the elevator, or none if
 // there's no such way.
-pub spec fn is_least_climb(
+pub spec fn is_least_climbing(
   city: City,
   conditions: Conditions,
   start: Int,
   junction: Int,
   lost: Size,
-  climb: Int?,
+  amount: Int?,
 ) -> Bool {
   open = usable_without(city, conditions, lost)
-  (climb is not some(least) or any route: AnyPath {
+  (amount is not some(least) or any route: AnyPath {
     is_path(city.network.edges, open, route.ids, junction, start)
       and climbing(city, route.ids) == least
   })
     and every route: AnyPath {
       if is_path(city.network.edges, open, route.ids, junction, start) {
-        climb is some(least) and least <= climbing(city, route.ids)
+        amount is some(least) and least <= climbing(city, route.ids)
       }
     }
 }
@@ -79,13 +84,13 @@ type Homeward {
   conditions: read Conditions,
   search: Search,
   open: List<Bool>,
-  climbs: List<Toll>,
+  charges: List<Toll>,
   rides: List<Size>,
 }
   claim @search.root < @city.junctions.size
     and @search.direction == :toward
     and @search.budget is none
-  claim @open == usable(@city, @conditions) and are_climbing_tolls(@climbs, @city)
+  claim @open == usable(@city, @conditions) and are_climbing_tolls(@charges, @city)
   claim every id in @rides { id < @city.legs.size }
   claim every id, leg in @city.legs { @rides.has(id) or leg.way is not :ride(_) }
 
@@ -111,20 +116,20 @@ fn Homeward.without_each(
 ) -> List<List<Cost?>> {
   require first < end, end <= @city.elevators.size
   require known.size == @city.junctions.size, fewer.size == @open.size
-  proved require are_least(known, @city.network.edges, fewer, @climbs, @search)
+  proved require are_least(known, @city.network.edges, fewer, @charges, @search)
   proved require every id, is_open in usable_except(@city, @conditions, first, end) {
     if fewer[id] { is_open } else { @rides.has(id) or not is_open }
   }
 
   claim result.size == end - first
-  claim every at, climbs in result {
-    are_least_climbs(climbs, @city, @conditions, @search.root, first + at)
+  claim every at, without_one in result {
+    is_climbing_home_without(without_one, @city, @conditions, @search.root, first + at)
   }
 
   open = @open_without(first, end)
-  least = @search.lower_prices(@city.network, open, @climbs, known, fewer, @rides)
+  least = @search.lower_prices(@city.network, open, @charges, known, fewer, @rides)
   if end - first == 1 {
-    proof least_prices_are_climbs(@city, @conditions, @search.root, first, @climbs, least)
+    proof least_prices_are_climbing(@city, @conditions, @search.root, first, @charges, least)
     return [least]
   }
 
@@ -152,16 +157,16 @@ fn Homeward.open_without(self, first: Size, end: Size) -> List<Bool> {
 }
 
 // Tolls by which she may only begin a leg with enough left to get home, whichever elevator is lost.
-// Where a loss would leave no way home, that's more than her whole budget.
-pub fn safe_tolls(city: City, climbs: [List<Cost?>], budget: Cost) -> List<Toll> {
-  require climbs.all(without_one => without_one.size == city.junctions.size)
+// Where a loss would leave no way home, that's more than her whole limit.
+pub fn safe_tolls_of(city: City, climbing_home: [List<Cost?>], climbing_limit: Cost) -> List<Toll> {
+  require climbing_home.all(without_one => without_one.size == city.junctions.size)
 
-  claim are_safe_tolls(result, city, climbs, budget)
+  claim are_safe_tolls(result, city, climbing_home, climbing_limit)
 
   var reserves: List<Cost> = List.filled(city.junctions.size, 0)
-  for without_one in climbs {
-    for junction, climb in without_one {
-      reserves[junction] = max(reserves[junction], climb else (budget + 1))
+  for without_one in climbing_home {
+    for junction, least in without_one {
+      reserves[junction] = max(reserves[junction], least else (climbing_limit + 1))
     }
   }
 
@@ -171,20 +176,31 @@ pub fn safe_tolls(city: City, climbs: [List<Cost?>], budget: Cost) -> List<Toll>
   })
 }
 
-pub spec fn are_safe_tolls(found: [Toll], city: City, climbs: [List<Cost?>], budget: Int) -> Bool {
+pub spec fn are_safe_tolls(
+  found: [Toll],
+  city: City,
+  climbing_home: [List<Cost?>],
+  climbing_limit: Int,
+) -> Bool {
   found.size == city.legs.size and every id, edge in city.network.edges {
     found[id].cost == climbing_of(city, id)
-      and is_reserve(found[id].need, climbs, edge.from, budget)
+      and is_reserve(found[id].need, climbing_home, edge.from, climbing_limit)
   }
 }
 
 // Whether it's the most that any elevator's loss would ask of her at the junction.
-spec fn is_reserve(reserve: Int, climbs: [List<Cost?>], junction: Int, budget: Int) -> Bool {
-  (every without_one in climbs { asked(without_one, junction, budget) <= reserve })
-    and (reserve == 0
-      or any without_one in climbs { asked(without_one, junction, budget) == reserve })
+spec fn is_reserve(
+  reserve: Int,
+  climbing_home: [List<Cost?>],
+  junction: Int,
+  climbing_limit: Int,
+) -> Bool {
+  (every without_one in climbing_home { asked(without_one, junction, climbing_limit) <= reserve })
+    and (reserve == 0 or any without_one in climbing_home {
+      asked(without_one, junction, climbing_limit) == reserve
+    })
 }
 
-spec fn asked(without_one: [Cost?], junction: Int, budget: Int) -> Int {
-  if without_one.get(junction) is some(some(climb)) { climb } else { budget + 1 }
+spec fn asked(without_one: [Cost?], junction: Int, climbing_limit: Int) -> Int {
+  if without_one.get(junction) is some(some(least)) { least } else { climbing_limit + 1 }
 }

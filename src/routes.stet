@@ -21,11 +21,19 @@ pub fn Routes.cheapest(
   open: [Bool],
   charges: [Toll],
   start: Size,
-  budget: Cost,
+  climbing_limit: Cost,
 ) -> Routes {
   Routes {
-    away: cheapest_tree(city, open, charges, Search { root: start, direction: :away, budget }),
-    toward: cheapest_tree(city, open, charges, Search { root: start, direction: :toward, budget }),
+    away: cheapest_tree(city, open, charges, Search {
+      root: start,
+      direction: :away,
+      budget: climbing_limit,
+    }),
+    toward: cheapest_tree(city, open, charges, Search {
+      root: start,
+      direction: :toward,
+      budget: climbing_limit,
+    }),
   }
 }
 

@@ -12,7 +12,10 @@ import ./access { Reach, can_travel, climbing, has_round_trip, is_round_trip, us
 import ./city { City }
 import ./limits { Conditions, fits, respects }
 import ./network { AnyPath, connects, is_path }
-import ./reserves { are_climbs_home, is_least_climb }
+import ./reserves {
+  affordable_trips_are_safe, is_climbing_home, climbing_home_without_each, is_least_climbing,
+  safe_tolls_of,
+}
 import ./tolls { Cost, Toll, affords_round_trip }
 import ./ways { Climbing }
 
@@ -27,7 +30,7 @@ pub type Survey {
   // For each elevator, the junctions that would have a way back without it.
   back_without: List<List<Bool>>,
   // This is none unless she limits her climbing.
-  pub readonly strength: Strength?,
+  pub readonly reserves: Reserves?,
 }
   claim @start < @city.junctions.size
   claim @reach.size == @city.junctions.size and @has_safe_trip.size == @city.junctions.size
@@ -41,20 +44,20 @@ pub type Survey {
 
   claim are_ways_back(@back_without, @city.value, @conditions, @start)
   claim are_secure_legs(@secure_legs, @city.value, @conditions, @start)
-  claim @strength.map(limited => limited.budget) == @conditions.limits.budget()
-  claim if @strength is some(limited) {
-    are_climbs_home(limited.climbs_home, @city.value, @conditions, @start)
+  claim @reserves.map(reserves => reserves.climbing_limit) == @conditions.limits.climbing_limit()
+  claim if @reserves is some(reserves) {
+    is_climbing_home(reserves.climbing_home, @city.value, @conditions, @start)
   }
   claim every junction, has_trip in @has_safe_trip {
     has_trip == has_safe_trip(@city.value, @conditions, @start, junction)
   }
 
 // What her limit on climbing asks of a trip.
-pub data Strength {
-  budget: Cost,
+pub data Reserves {
+  climbing_limit: Cost,
   // For each elevator, the least climbing of a way back without it, from each junction.
-  climbs_home: List<List<Cost?>>,
-  // A trip fits and is safe just when her budget is enough for these.
+  climbing_home: List<List<Cost?>>,
+  // A trip fits and is safe just when her limit is enough for these.
   safe_tolls: List<Toll>,
 }
 
@@ -158,10 +161,10 @@ pub fn Survey.new(city: Frozen<City>, conditions: Conditions, start: Size) -> Su
   secure_legs =
     List.filled_by(edges.size, id => open[id] and secure[edges[id].from] and secure[edges[id].to])
   prove are_secure_legs(secure_legs, city.value, conditions, start)
-  strength =
-    conditions.limits.budget().map(budget => Strength.new(city.value, conditions, start, budget))
-  safely = if strength is some(limited) {
-    access.reach_within(city.network, open, limited.safe_tolls, start, limited.budget)
+  reserves = conditions.limits.climbing_limit()
+    .map(climbing_limit => Reserves.new(city.value, conditions, start, climbing_limit))
+  safely = if reserves is some(Reserves { climbing_limit, safe_tolls, .. }) {
+    access.reach_within(city.network, open, safe_tolls, start, climbing_limit)
   } else {
     prove every junction in 0..city.junctions.size {
       has_safe_trip(city.value, conditions, start, junction)
@@ -182,14 +185,15 @@ pub fn Survey.new(city: Frozen<City>, conditions: Conditions, start: Size) -> Su
     secure_legs,
     has_safe_trip: safely.map(found => found == :there_and_back),
     back_without,
-    strength,
+    reserves,
   }
 }
 
-fn Strength.new(city: City, conditions: Conditions, start: Size, budget: Cost) -> Strength {
-  require start < city.junctions.size, conditions.limits.budget() == budget
+fn Reserves.new(city: City, conditions: Conditions, start: Size, climbing_limit: Cost) -> Reserves {
+  require start < city.junctions.size, conditions.limits.climbing_limit() == climbing_limit
 
-  claim result.budget == budget and are_climbs_home(result.climbs_home, city, conditions, start)
+  claim result.climbing_limit == climbing_limit
+    and is_climbing_home(result.climbing_home, city, conditions, start)
   claim result.safe_tolls.size == city.legs.size
   claim every junction in 0..city.junctions.size {
     has_safe_trip(city, conditions, start, junction) == affords_round_trip(
@@ -198,16 +202,20 @@ fn Strength.new(city: City, conditions: Conditions, start: Size, budget: Cost) -
       result.safe_tolls,
       start,
       junction,
-      budget,
+      climbing_limit,
     )
   } by {
-    reserves.affordable_trips_are_safe(
-      city, conditions, start, result.climbs_home, budget, result.safe_tolls, junction,
+    affordable_trips_are_safe(
+      city, conditions, start, result.climbing_home, climbing_limit, result.safe_tolls, junction,
     )
   }
 
-  climbs_home = reserves.climbs_home(city, conditions, start)
-  Strength { budget, safe_tolls: reserves.safe_tolls(city, climbs_home, budget), climbs_home }
+  climbing_home = climbing_home_without_each(city, conditions, start)
+  Reserves {
+    climbing_limit,
+    safe_tolls: safe_tolls_of(city, climbing_home, climbing_limit),
+    climbing_home,
+  }
 }
 
 // Most of a city usually has a way back with no elevator at all. That part is searched once, and
@@ -282,20 +290,21 @@ pub fn Survey.would_strand(self, junction: Size, climbed: Climbing, lost: Size) 
 
   claim result == is_stranded(@city.value, @conditions, @start, junction, climbed, lost)
 
-  limited = @strength else return @would_cut_off(junction, lost)
-  limited.climbs_home[lost][junction] is not some(climb) or climb > limited.budget - climbed
+  reserves = @reserves else return @would_cut_off(junction, lost)
+  reserves.climbing_home[lost][junction] is not some(least)
+    or least > reserves.climbing_limit - climbed
 }
 
 // The least climbing of a way back without that elevator, if there is one and she limits her
 // climbing.
-pub fn Survey.climb_home(self, junction: Size, lost: Size) -> Climbing? {
+pub fn Survey.climbing_home(self, junction: Size, lost: Size) -> Climbing? {
   require junction < @city.junctions.size, lost < @city.elevators.size
 
-  claim if @conditions.limits.is_trip_climb_on {
-    is_least_climb(@city.value, @conditions, @start, junction, lost, result)
+  claim if @conditions.limits.has_climbing_limit {
+    is_least_climbing(@city.value, @conditions, @start, junction, lost, result)
   } else {
     result is none
   }
 
-  (try @strength).climbs_home[lost][junction]
+  (try @reserves).climbing_home[lost][junction]
 }

@@ -56,8 +56,8 @@ test "the flags agree with closing each elevator in the model" (
   }
 }
 
-fn is_flagged_at(links: [Link], trip_climb: Int, junction: Size) -> Bool {
-  found = Survey.new(Frozen.of(town(links)), Traveler { trip_climb }.conditions(), 0)
+fn is_flagged_at(links: [Link], max_climbing: Int, junction: Size) -> Bool {
+  found = Survey.new(Frozen.of(town(links)), Traveler { max_climbing }.conditions(), 0)
   expect found.is_reachable(junction)
   found.is_flagged(junction)
 }

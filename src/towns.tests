@@ -50,11 +50,11 @@ pub fn figures(kind: Kind) -> Street {
 // All that she chooses. Her limits are in tenths.
 pub data Traveler {
   start: Junction = 0,
-  climb: Int = 60,
-  descent: Int = 90,
+  slope_up: Int = 60,
+  slope_down: Int = 90,
   curb_up: Int = 20,
   curb_down: Int = 20,
-  trip_climb: Int? = none,
+  max_climbing: Int? = none,
   surfaces: List<Surface> = [:asphalt, :concrete, :paving],
   closed: List<Elevator> = [],
 }
@@ -63,8 +63,8 @@ pub data Traveler {
 pub fn any_traveler(closed: [Elevator] = []) -> Traveler {
   Traveler {
     start: sim.one_of([0, 1, 2, 3, 4, 5]),
-    climb: sim.one_of([60, 50, 55, 0, 80]),
-    descent: sim.one_of([90, 80, 100, 79, 50]),
+    slope_up: sim.one_of([60, 50, 55, 0, 80]),
+    slope_down: sim.one_of([90, 80, 100, 79, 50]),
     curb_up: sim.one_of([20, 15, 0, 40]),
     curb_down: sim.one_of([20, 25, 40, 10]),
     surfaces: Surface.all.filter(_ => Sim.below(8) < 7),
@@ -91,7 +91,7 @@ pub fn any_hills() -> List<Link> {
 pub fn any_climber() -> Traveler {
   Traveler {
     start: Sim.below(junction_count),
-    trip_climb: Sim.below(sim.one_of([12, 40])),
+    max_climbing: Sim.below(sim.one_of([12, 40])),
     closed: if Sim.below(3) == 2 { [0] } else { [] },
   }
 }
@@ -103,12 +103,12 @@ pub fn hill(from: Junction, to: Junction, length: u8, tenths: Slope) -> Link {
 pub fn Traveler.conditions(self) -> Conditions {
   Conditions {
     limits: Limits {
-      climb: Tenths.units(@climb),
-      descent: Tenths.units(@descent),
+      slope_up: Tenths.units(@slope_up),
+      slope_down: Tenths.units(@slope_down),
       curb_up: Tenths.units(@curb_up),
       curb_down: Tenths.units(@curb_down),
-      trip_climb: Tenths.units(@trip_climb else 200),
-      is_trip_climb_on: @trip_climb is not none,
+      max_climbing: Tenths.units(@max_climbing else 200),
+      has_climbing_limit: @max_climbing is not none,
       surfaces: @surfaces,
     },
     closed: @closed.map(elevator => Size(elevator)),

@@ -2,9 +2,9 @@
 import ./access { climbing, is_round_trip, usable }
 import ./city { City, retracing_leads_back }
 import ./network { Direction, is_path }
-import ./reserves { is_least_climb }
+import ./reserves { is_least_climbing }
 import ./routes { Routes }
-import ./survey { Strength, Survey, has_safe_trip, is_cut_off, is_safe, strands_at }
+import ./survey { Reserves, Survey, has_safe_trip, is_cut_off, is_safe, strands_at }
 import ./tolls { Toll }
 import ./ways { Climbing, Tenths }
 
@@ -37,20 +37,20 @@ pub fn Planner.new(take found: Survey) -> Planner {
 }
 
 fn Detours.find(found: Survey, open: [Bool], secure: Routes, shortest: Routes) -> Detours? {
-  Strength { budget, safe_tolls, .. } = try found.strength
+  Reserves { climbing_limit, safe_tolls, .. } = try found.reserves
   there = usual_tolls(secure, shortest, safe_tolls, found.start, :away)
   back = usual_tolls(secure, shortest, safe_tolls, found.start, :toward)
   is_needed = List.filled_by(there.size, junction => {
     (some(outward), some(homeward)) = (there[junction], back[junction]) else return false
     usual = outward.then(homeward)
-    usual.cost > budget or (usual.need > budget and not found.is_flagged(junction))
+    usual.cost > climbing_limit or (usual.need > climbing_limit and not found.is_flagged(junction))
   })
 
   city = found.city.value
   Detours {
     is_needed,
-    safe: Routes.cheapest(city, open, safe_tolls, found.start, budget),
-    flagged: Routes.cheapest(city, open, access.climbing_tolls(city), found.start, budget),
+    safe: Routes.cheapest(city, open, safe_tolls, found.start, climbing_limit),
+    flagged: Routes.cheapest(city, open, access.climbing_tolls(city), found.start, climbing_limit),
   }
 }
 
@@ -102,9 +102,9 @@ pub fn Planner.trip(self, junction: Size) -> Trip {
 
   // She's never given a trip that climbs more than her limit.
   spec limits = @survey.conditions.limits
-  claim if limits.is_trip_climb_on {
+  claim if limits.has_climbing_limit {
     climbing(@survey.city.value, result.there) + climbing(@survey.city.value, result.back)
-      <= limits.trip_climb.units * 1000
+      <= limits.max_climbing.units * 1000
   }
 
   // With no flag, wherever one elevator fails, she can get home without going over that limit.
@@ -131,8 +131,9 @@ pub fn Planner.trip(self, junction: Size) -> Trip {
   }
 
   legs = there + back
-  climbed = running_climbs(@survey.city.value, legs)
-  if @survey.conditions.limits.budget() is some(budget) and climbed[legs.size] > budget {
+  climbed = climbing_so_far(@survey.city.value, legs)
+  if @survey.conditions.limits.climbing_limit() is some(climbing_limit)
+      and climbed[legs.size] > climbing_limit {
     panic("the trip that was found climbs more than her limit")
   }
 
@@ -186,8 +187,9 @@ pub fn retrace(found: Survey, junction: Size, there: [Size]) -> Trip {
     junction,
   )
   legs = there + back
-  climbed = running_climbs(found.city.value, legs)
-  if found.conditions.limits.budget() is some(budget) and climbed[legs.size] > budget {
+  climbed = climbing_so_far(found.city.value, legs)
+  if found.conditions.limits.climbing_limit() is some(climbing_limit)
+      and climbed[legs.size] > climbing_limit {
     fail Obstacle.climbing(climbed[legs.size])
   }
 
@@ -257,33 +259,33 @@ spec fn is_real(found: Survey, legs: [Size], at: Int, risk: Risk) -> Bool {
     and city.network.edges[legs[at]].from == risk.junction
     and if risk.total is some(total) {
       rest = total - climbing(city, legs[..at])
-      is_least_climb(city, found.conditions, found.start, risk.junction, risk.elevator, rest)
+      is_least_climbing(city, found.conditions, found.start, risk.junction, risk.elevator, rest)
     } else {
       is_cut_off(city, found.conditions, found.start, risk.junction, risk.elevator)
     }
 }
 
 // What she has climbed before each leg, and after the last.
-fn running_climbs(city: City, legs: [Size]) -> List<Climbing> {
-  claim are_running_climbs(result, city, legs)
+fn climbing_so_far(city: City, legs: [Size]) -> List<Climbing> {
+  claim is_climbing_so_far(result, city, legs)
 
   var climbed: List<Climbing> = [0]
   for at, leg in legs {
-    climb = city.legs[leg].way.climbing() else panic("a route has no unrecorded slope")
-    climbed.push(climbed[at] + climb)
+    more = city.legs[leg].way.climbing() else panic("a route has no unrecorded slope")
+    climbed.push(climbed[at] + more)
   }
 
   climbed
 }
 
-spec fn are_running_climbs(climbed: [Climbing], city: City, legs: [Size]) -> Bool {
+spec fn is_climbing_so_far(climbed: [Climbing], city: City, legs: [Size]) -> Bool {
   climbed.size == legs.size + 1
     and every at, total in climbed { total == climbing(city, legs[..at]) }
 }
 
 fn risks_of(found: Survey, legs: [Size], turn: Size, climbed: [Climbing]) -> List<Risk> {
   require turn <= legs.size
-  proved require are_running_climbs(climbed, found.city.value, legs)
+  proved require is_climbing_so_far(climbed, found.city.value, legs)
 
   claim are_right_warnings(found, legs, turn, result)
 
@@ -297,7 +299,7 @@ fn risks_of(found: Survey, legs: [Size], turn: Size, climbed: [Climbing]) -> Lis
 
 fn risk_of(found: Survey, legs: [Size], turn: Size, climbed: [Climbing], lost: Size) -> Risk? {
   require turn <= legs.size, lost < found.city.elevators.size
-  proved require are_running_climbs(climbed, found.city.value, legs)
+  proved require is_climbing_so_far(climbed, found.city.value, legs)
 
   claim (result is not none) == strands(found, legs, lost)
   claim if result is some(risk) {
@@ -318,7 +320,7 @@ fn risk_of(found: Survey, legs: [Size], turn: Size, climbed: [Climbing], lost: S
 
   // If she'd be stranded at that junction on the way there too, she'd have climbed less by then.
   if junctions.find(junction) is some(first) and stranded[first] { at = first }
-  total = found.climb_home(junction, lost).map(climb => climbed[at] + climb)
+  total = found.climbing_home(junction, lost).map(rest => climbed[at] + rest)
   Risk { elevator: lost, junction, total }
 }
 

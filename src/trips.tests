@@ -70,8 +70,8 @@ test "each reachable junction has the model's shortest routes, and risks only if
 }
 
 // The numbers of the links there, and of those back.
-fn links_to(junction: Size, links: [Link], trip_climb: Int?) -> (List<Int>, List<Int>) {
-  trip = planner_of(links, Traveler { trip_climb }).trip(junction)
+fn links_to(junction: Size, links: [Link], max_climbing: Int?) -> (List<Int>, List<Int>) {
+  trip = planner_of(links, Traveler { max_climbing }).trip(junction)
   (trip.there.map(leg => Int(leg) / 2), trip.back.map(leg => Int(leg) / 2))
 }
 
@@ -116,7 +116,7 @@ test "she keeps her usual routes just when the model allows them, and else gets 
 ) {
   (links, her) = (any_hills(), any_climber())
   (planner, unlimited) =
-    (planner_of(links, her), planner_of(links, Traveler { ..her, trip_climb: none }))
+    (planner_of(links, her), planner_of(links, Traveler { ..her, max_climbing: none }))
   plan = Plan(links, her)
   for junction in 0..towns.junction_count {
     if not planner.survey.is_reachable(junction) { continue }
@@ -134,7 +134,7 @@ test "she keeps her usual routes just when the model allows them, and else gets 
 
 test "a warning gives what the climbing would come to, unless there'd be no way back at all" {
   links = [hill(0, 1, 160, 50), hill(1, 2, 200, -50), link(1, 2, :lift(0)), link(2, 3, :lift(1))]
-  expect planner_of(links, Traveler { trip_climb: 179 }).trip(3).risks
+  expect planner_of(links, Traveler { max_climbing: 179 }).trip(3).risks
     == [Risk { elevator: 0, junction: 3, total: 180_000 }, Risk { elevator: 1, junction: 3 }]
 }
 
@@ -149,9 +149,9 @@ test "a junction that she passes twice has the total for the first time that she
     link(3, 0, :lift(1), 255),
   ]
   (tenths, total) = each((99, 100_000), (100, 110_000))
-  found = Survey.new(Frozen.of(town(links)), Traveler { trip_climb: tenths }.conditions(), 0)
+  found = Survey.new(Frozen.of(town(links)), Traveler { max_climbing: tenths }.conditions(), 0)
   legs: List<Size> = [3, 4, 6, 7, 5, 2]
-  expect risks_of(found, legs, 3, running_climbs(found.city.value, legs))
+  expect risks_of(found, legs, 3, climbing_so_far(found.city.value, legs))
     == [Risk { elevator: 0, junction: 1, total }]
 }
 
@@ -178,7 +178,7 @@ fn check_warnings(trip: Trip, links: [Link], plan: Plan) {
 
 test "from anywhere in the sample, each trip passes its checks and passes no junction twice" {
   streets = Frozen.of(towns.lisbon())
-  conditions = Traveler { trip_climb: each(0, 50, 200, 400, 900) }.conditions()
+  conditions = Traveler { max_climbing: each(0, 50, 200, 400, 900) }.conditions()
   for start in 0..streets.junctions.size {
     planner = Planner.new(Survey.new(streets, conditions, start))
     for junction in 0..streets.junctions.size {
@@ -212,15 +212,15 @@ test "she isn't sent back up a slope or a curb that she could only get down" {
 
 test "a retraced trip may climb as much as her limit, and no more" {
   links = [hill(0, 1, 200, 50), hill(1, 2, 100, -30), link(2, 0, :steep_down)]
-  expect retrace_to(2, links, Traveler { trip_climb: 130 }).back == [3, 1]
-  expect retrace_to(2, links, Traveler { trip_climb: 129 }) fails Obstacle.climbing(130_000)
+  expect retrace_to(2, links, Traveler { max_climbing: 130 }).back == [3, 1]
+  expect retrace_to(2, links, Traveler { max_climbing: 129 }) fails Obstacle.climbing(130_000)
 }
 
 test "a trip with no flag isn't retraced if an elevator could then strand her" {
   // If she rolls back down to the elevator and finds it broken, she has to climb the 3 m again.
   links = [link(0, 1, :lift(0)), hill(1, 2, 100, 30), link(2, 0, :steep_down)]
-  expect retrace_to(2, links, Traveler { trip_climb: each(none, 60) }).risks == []
-  expect retrace_to(2, links, Traveler { trip_climb: 59 }) fails Obstacle.risk(Risk {
+  expect retrace_to(2, links, Traveler { max_climbing: each(none, 60) }).risks == []
+  expect retrace_to(2, links, Traveler { max_climbing: 59 }) fails Obstacle.risk(Risk {
     elevator: 0,
     junction: 1,
     total: 60_000,

@@ -1,7 +1,7 @@
-// Why a budget that's enough for the safe tolls is one that no elevator's loss would overdraw.
+// Why a limit that's enough for the safe tolls is one that no elevator's loss would take her over.
 part of reserves
 
-proof fn least_prices_are_climbs(
+proof fn least_prices_are_climbing(
   city: City,
   conditions: Conditions,
   start: Size,
@@ -16,7 +16,7 @@ proof fn least_prices_are_climbs(
   require are_climbing_tolls(charges, city), prices.size == city.junctions.size
   require are_least(prices, edges, open, charges, search)
 
-  claim are_least_climbs(prices, city, conditions, start, lost)
+  claim is_climbing_home_without(prices, city, conditions, start, lost)
 
   prove every route: AnyPath {
     tolls.price(charges, search, route.ids) == climbing(city, route.ids)
@@ -27,18 +27,19 @@ proof fn reserve_is_enough(
   city: City,
   conditions: Conditions,
   start: Int,
-  climbs: [List<Cost?>],
-  budget: Cost,
+  climbing_home: [List<Cost?>],
+  climbing_limit: Cost,
   junction: Size,
   reserve: Int,
   climbed: Int,
 ) {
-  require conditions.limits.budget() == budget, are_climbs_home(climbs, city, conditions, start)
+  require conditions.limits.climbing_limit() == climbing_limit,
+    is_climbing_home(climbing_home, city, conditions, start)
   require junction < city.junctions.size,
-    is_reserve(reserve, climbs, junction, budget),
-    0 <= climbed <= budget
+    is_reserve(reserve, climbing_home, junction, climbing_limit),
+    0 <= climbed <= climbing_limit
 
-  claim (climbed + reserve <= budget) == every lost in 0..city.elevators.size {
+  claim (climbed + reserve <= climbing_limit) == every lost in 0..city.elevators.size {
     not is_stranded(city, conditions, start, junction, climbed, lost)
   }
 }
@@ -47,23 +48,25 @@ proof fn need_is_safety(
   city: City,
   conditions: Conditions,
   start: Int,
-  climbs: [List<Cost?>],
-  budget: Cost,
+  climbing_home: [List<Cost?>],
+  climbing_limit: Cost,
   charges: [Toll],
   legs: [Size],
 ) {
   spec edges = city.network.edges
 
-  require conditions.limits.budget() == budget, are_climbs_home(climbs, city, conditions, start)
-  require are_safe_tolls(charges, city, climbs, budget), every leg in legs { leg < edges.size }
+  require conditions.limits.climbing_limit() == climbing_limit,
+    is_climbing_home(climbing_home, city, conditions, start)
+  require are_safe_tolls(charges, city, climbing_home, climbing_limit),
+    every leg in legs { leg < edges.size }
 
-  claim (tolls.need(charges, legs) <= budget)
+  claim (tolls.need(charges, legs) <= climbing_limit)
     == (fits(conditions.limits, climbing(city, legs)) and is_safe(city, conditions, start, legs))
 
-  tolls.need_by_edges(charges, legs, budget)
-  if climbing(city, legs) <= budget {
+  tolls.need_by_edges(charges, legs, climbing_limit)
+  if climbing(city, legs) <= climbing_limit {
     prove every at, leg in legs {
-      (tolls.cost(charges, legs[..at]) + charges[leg].need <= budget)
+      (tolls.cost(charges, legs[..at]) + charges[leg].need <= climbing_limit)
         == every lost in 0..city.elevators.size {
           not strands_at(city, conditions, start, legs, at, lost)
         }
@@ -73,8 +76,8 @@ proof fn need_is_safety(
         city,
         conditions,
         start,
-        climbs,
-        budget,
+        climbing_home,
+        climbing_limit,
         edges[leg].from,
         charges[leg].need,
         climbing(city, legs[..at]),
@@ -87,30 +90,39 @@ pub proof fn affordable_trips_are_safe(
   city: City,
   conditions: Conditions,
   start: Int,
-  climbs: [List<Cost?>],
-  budget: Cost,
+  climbing_home: [List<Cost?>],
+  climbing_limit: Cost,
   charges: [Toll],
   junction: Int,
 ) {
   spec edges = city.network.edges
   spec open = usable(city, conditions)
 
-  require conditions.limits.budget() == budget, are_climbs_home(climbs, city, conditions, start)
-  require are_safe_tolls(charges, city, climbs, budget)
+  require conditions.limits.climbing_limit() == climbing_limit,
+    is_climbing_home(climbing_home, city, conditions, start)
+  require are_safe_tolls(charges, city, climbing_home, climbing_limit)
 
   claim has_safe_trip(city, conditions, start, junction)
-    == tolls.affords_round_trip(edges, open, charges, start, junction, budget)
+    == tolls.affords_round_trip(edges, open, charges, start, junction, climbing_limit)
 
   prove every there: AnyPath {
     every back: AnyPath {
       if is_path(edges, open, there.ids, start, junction)
           and is_path(edges, open, back.ids, junction, start) {
-        (tolls.need(charges, there.ids + back.ids) <= budget)
+        (tolls.need(charges, there.ids + back.ids) <= climbing_limit)
           == (is_round_trip(city, conditions, start, junction, there.ids, back.ids)
             and is_safe(city, conditions, start, there.ids + back.ids))
       }
     }
   } by {
-    need_is_safety(city, conditions, start, climbs, budget, charges, there.ids + back.ids)
+    need_is_safety(
+      city,
+      conditions,
+      start,
+      climbing_home,
+      climbing_limit,
+      charges,
+      there.ids + back.ids,
+    )
   }
 }

@@ -12,7 +12,7 @@ spec fn begin_secure(city: City, conditions: Conditions, start: Int, legs: [Size
 proof fn safe_is_secure(city: City, conditions: Conditions, start: Int, legs: [Size]) {
   spec edges = city.network.edges
 
-  require not conditions.limits.is_trip_climb_on, every leg in legs { leg < edges.size }
+  require not conditions.limits.has_climbing_limit, every leg in legs { leg < edges.size }
 
   claim is_safe(city, conditions, start, legs) == begin_secure(city, conditions, start, legs)
 }
@@ -27,7 +27,7 @@ proof fn secure_trips_are_safe(
 ) {
   spec edges = city.network.edges
 
-  require not conditions.limits.is_trip_climb_on,
+  require not conditions.limits.has_climbing_limit,
     are_secure_legs(secure_legs, city, conditions, start)
 
   claim has_safe_trip(city, conditions, start, junction)
@@ -57,7 +57,7 @@ proof fn secure_trip_is_safe(
 ) {
   spec edges = city.network.edges
 
-  require not conditions.limits.is_trip_climb_on,
+  require not conditions.limits.has_climbing_limit,
     are_secure_legs(secure_legs, city, conditions, start)
 
   claim (is_round_trip(city, conditions, start, junction, there, back)

@@ -67,8 +67,8 @@ fn ground_style(slopes: [Change], limits: Limits) -> Style {
 
 // Whether a slope is more than four fifths of her limit.
 fn is_near_limit(slope: Change, limits: Limits) -> Bool {
-  claim result == (slope * 5 > limits.climb * 4 or slope * -5 > limits.descent * 4)
+  claim result == (slope * 5 > limits.slope_up * 4 or slope * -5 > limits.slope_down * 4)
 
-  limit = if slope > 0 { limits.climb } else { limits.descent }
+  limit = if slope > 0 { limits.slope_up } else { limits.slope_down }
   slope.abs() * 5 > limit * 4
 }

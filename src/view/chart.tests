@@ -2,7 +2,7 @@ import extra/tui { Color }
 import ../city { Leg }
 import ../towns { ride, street }
 
-const hers = Limits { climb: 5, descent: 10 }
+const hers = Limits { slope_up: 5, slope_down: 10 }
 
 // The colors along the bottom of a route's profile, from left to right, without repeats.
 fn colors(route: [Leg]) -> List<Color> {

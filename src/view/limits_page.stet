@@ -13,11 +13,11 @@ const rows: List<Row> = Measure.all.map(measure => Row.measure(measure))
   + Surface.all.filter(surface => surface != :steps).map(surface => Row.surface(surface))
 
 table wording(measure: Measure) -> (Str, Str) {
-  :climb      => ("Steepest slope up", "%")
-  :descent    => ("Steepest slope down", "%")
-  :curb_up    => ("Highest curb up", " cm")
-  :curb_down  => ("Highest curb down", " cm")
-  :trip_climb => ("Most climbing in a trip", " m")
+  :slope_up     => ("Steepest slope up", "%")
+  :slope_down   => ("Steepest slope down", "%")
+  :curb_up      => ("Highest curb up", " cm")
+  :curb_down    => ("Highest curb down", " cm")
+  :max_climbing => ("Most climbing in a trip", " m")
 }
 
 pub fn show(edit state: App) {
@@ -44,8 +44,8 @@ pub fn show(edit state: App) {
 
 fn keys_for(row: Row, limits: Limits) -> List<(Str, Str)> {
   match row {
-    :measure(:trip_climb) if limits.is_trip_climb_on => [("←→ - +", "set"), ("Space", "off")]
-    :measure(:trip_climb) => [("Space", "on")]
+    :measure(:max_climbing) if limits.has_climbing_limit => [("←→ - +", "set"), ("Space", "off")]
+    :measure(:max_climbing) => [("Space", "on")]
     :measure(_) => [("←→ - +", "change")]
     :surface(_) => [("Space", "change")]
   }
@@ -55,7 +55,7 @@ fn line(row: Row, limits: Limits, width: Size) {
   (title, value, unit) = match row {
     :measure(measure) => {
       (title, unit) = wording(measure)
-      is_off = measure == :trip_climb and not limits.is_trip_climb_on
+      is_off = measure == :max_climbing and not limits.has_climbing_limit
       if is_off {
         (Text(title), Text("no limit"), "")
       } else {
@@ -75,13 +75,13 @@ fn handle_keys(edit trips: Outing, row: Row) {
   var limits = copy trips.guide.conditions().limits
   match row {
     :measure(measure) => {
-      step: Tenths = if measure == :trip_climb { 1 } else { 0.5 }
+      step: Tenths = if measure == :max_climbing { 1 } else { 0.5 }
       if ui.is_pressed(:right) { limits.adjust(measure, step) }
       if ui.is_pressed(:left) { limits.adjust(measure, -step) }
       if ui.is_pressed(:char('+')) { limits.adjust(measure, 0.1) }
       if ui.is_pressed(:char('-')) { limits.adjust(measure, -0.1) }
-      if measure == :trip_climb and ui.is_pressed(:char(' ')) {
-        limits.is_trip_climb_on = not limits.is_trip_climb_on
+      if measure == :max_climbing and ui.is_pressed(:char(' ')) {
+        limits.has_climbing_limit = not limits.has_climbing_limit
       }
     }
     :surface(surface) => if ui.is_pressed(:char(' '))

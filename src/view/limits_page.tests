@@ -20,19 +20,19 @@ test "each row changes its own limit" {
     "\t{right}{down}{left}-{down}+{down}{right}{right}{down} {left}+{down} {down}{down}{down} "
   )
   expect her.limits() == Limits {
-    climb: 5.5,
-    descent: 4.4,
+    slope_up: 5.5,
+    slope_down: 4.4,
     curb_up: 2.1,
     curb_down: 3,
-    trip_climb: 19.1,
-    is_trip_climb_on: true,
+    max_climbing: 19.1,
+    has_climbing_limit: true,
     surfaces: [:concrete, :paving, :calcada],
   }
 }
 
 test "each limit is shown under its own name, on the page and in the heading" {
   shown = User.new(Conditions {
-    limits: Limits { climb: 6, descent: 9.5, curb_up: 1, curb_down: 4 },
+    limits: Limits { slope_up: 6, slope_down: 9.5, curb_up: 1, curb_down: 4 },
   }).types("rossio\r")
 
   expect line_with(shown, "Slopes") == "Slopes ↑6% ↓9.5% · curbs ↑1 ↓4 cm · from Rossio"
@@ -57,7 +57,7 @@ test "a curb that she can drop off is listed once she raises the limit called cu
 test "a limit stops at zero" {
   var her = at_rossio()
   _ = her.types("\t{left.repeat(20)}")
-  expect her.limits().climb == 0
+  expect her.limits().slope_up == 0
 }
 
 test "the limit on climbing begins off, comes on at 20 m, and keeps its figure while it's off" {

@@ -122,7 +122,7 @@ test "from 80x24 up, she can read all of whichever place she has chosen" (_run: 
   streets = any_street(sim.one_of([2, 20]))
 
   // With a limit on climbing, the heading takes another row.
-  limits = Limits { is_trip_climb_on: sim.one_of([false, true]) }
+  limits = Limits { has_climbing_limit: sim.one_of([false, true]) }
   var her = User.new(Conditions { limits }, streets)
   _ = her.types("\r\r")
   for _ in 0..20 {
@@ -158,7 +158,7 @@ fn chosen_elevator(her: User) -> Size {
 test "from 30x12 up, she can read all of whichever elevator she has chosen" (_run: u8) {
   var streets = any_street(2)
   for _ in 0..sim.one_of([2, 1, 4]) { _ = streets.add_elevator(any_name(0)) }
-  limits = Limits { is_trip_climb_on: sim.one_of([false, true]) }
+  limits = Limits { has_climbing_limit: sim.one_of([false, true]) }
   var her = User.new(Conditions { limits }, streets)
   her.session.resize((30 + sim.one_of([0, 40, Sim.below(80)]), 12 + sim.one_of([0, Sim.below(20)])))
   _ = her.types("\r\t")

@@ -14,9 +14,9 @@ fn opened(
   sidewalks: [Str],
   elevators: [Str] = [],
   junction: Str = "Cafe",
-  trip_climb: Int? = none,
+  max_climbing: Int? = none,
 ) -> User {
-  conditions = Traveler { climb: 50, descent: 70, trip_climb }.conditions()
+  conditions = Traveler { slope_up: 50, slope_down: 70, max_climbing }.conditions()
   var her = at_home(paved_city(sidewalks, elevators, ["Bica,cafe,{junction}"]), conditions)
   _ = her.types("\r")
   her
@@ -123,7 +123,7 @@ test "a warning that only the usual way back called for goes with it" {
 
 test "a flagged trip is retraced, with any new warning that it calls for" {
   elevators = ["Lift,Cafe,Terrace,10", "Hoist,Home,Bend,3"]
-  var her = opened([uphill[1], hill], elevators, "Terrace", trip_climb: 79)
+  var her = opened([uphill[1], hill], elevators, "Terrace", max_climbing: 79)
   expect not her.types("").contains("If Hoist")
   expect figures(her.types("r"))
     .join(" ")
@@ -137,7 +137,7 @@ test "a warning about a stop that she rides past stays when she passes it twice"
     ["Rua,Home,Foot,100,0", "Ramp,Top,Home,60,-5"],
     ["Lift,Foot,Mid,1", "Lift,Foot,Top,3"],
   )
-  var her = at_home(city, Conditions { limits: Limits { climb: 4.5 } })
+  var her = at_home(city, Conditions { limits: Limits { slope_up: 4.5 } })
   warning = "! If Lift fails, there's no way back from Mid."
   before = figures(her.types("\r"))
   expect before[0] == warning and before[2] == "There: 103 m Back: 60 m"
@@ -186,18 +186,18 @@ test "she isn't sent back up a hill that she can only roll down" {
 }
 
 test "she isn't sent back the way she came if that climbs more than her limit" {
-  expect opened(over_the_top, trip_climb: 130).types("r").contains(words)
+  expect opened(over_the_top, max_climbing: 130).types("r").contains(words)
   expect_refusal(
-    opened(over_the_top, trip_climb: 129),
+    opened(over_the_top, max_climbing: 129),
     "that would bring the trip's climbing to 13.0 m, over your limit",
   )
 }
 
 test "she isn't sent back to an elevator that could strand her, on a trip with no flag" {
   (sidewalks, elevators) = (["Lane,Bend,Cafe,100,4", hill], ["Lift,Home,Bend,3"])
-  expect opened(sidewalks, elevators, trip_climb: 80).types("r").contains(words)
+  expect opened(sidewalks, elevators, max_climbing: 80).types("r").contains(words)
   expect_refusal(
-    opened(sidewalks, elevators, trip_climb: 79),
+    opened(sidewalks, elevators, max_climbing: 79),
     "if you do and Lift fails, getting back from Bend would bring the trip's climbing to 8.0 m, over your limit",
   )
 }
@@ -218,7 +218,7 @@ test "a refusal, a warning, a cut name and the climbing come in that order, with
     ["Lift,Foot,Top,10"],
     ["Pastelaria e Confeitaria Nacional do Cais,cafe,Top"],
   )
-  var her = at_home(city, Conditions { limits: Limits { descent: 7 } })
+  var her = at_home(city, Conditions { limits: Limits { slope_down: 7 } })
   her.session.resize((40, 40))
   before = her.types("\r")
   parts = parts_between_rules(her.types("r"))

@@ -7,7 +7,7 @@ test "a stop that she rides past is flagged, whichever pairs the rows give" {
   (lower, upper, whole) = ("Lift,Foot,Mid,10", "Lift,Mid,Top,10", "Lift,Foot,Top,20")
   rows: List<Str> = each([lower, whole], [lower, whole, upper], [upper, whole], [lower, upper])
   streets = paved_city(["Rua,Home,Foot,100,0", "Ramp,Top,Home,400,-5"], rows)
-  var her = at_home(streets, Conditions { limits: Limits { climb: 4.5 } })
+  var her = at_home(streets, Conditions { limits: Limits { slope_up: 4.5 } })
   expect line_with(her.types(""), "View") == "View cafe 120 m 400 m ! elevator risk"
   expect her.types("\r").contains("! If Lift fails, there's no way back from Mid.")
 }
@@ -17,7 +17,7 @@ test "a ride between two upper stops doesn't go by way of the bottom" {
     ["Rua,Home,Mid,100,0", "Ramp,Mid,Top,60,5"],
     ["Lift,Foot,Mid,30", "Lift,Foot,Top,33"],
   )
-  var her = at_home(streets, Conditions { limits: Limits { climb: each(4.5, 5) } })
+  var her = at_home(streets, Conditions { limits: Limits { slope_up: each(4.5, 5) } })
   expect line_with(her.types(""), "View") == "View cafe 103 m 103 m"
   shown = her.types("\r")
   [.., last_of_profiles, first_steps, second_steps] = panel_rows(shown) else panic("{shown}")
@@ -47,7 +47,7 @@ test "stops at one height are stacked by name, and she can ride to each" {
     ["Rua,Home,Foot,100,0", "Ramp,Top,Home,100,-5"],
     [each(rows.join("\n"), rows.reversed().join("\n"))],
   )
-  var her = at_home(streets, Conditions { limits: Limits { climb: 4.5 } })
+  var her = at_home(streets, Conditions { limits: Limits { slope_up: 4.5 } })
   expect line_with(her.types(""), "View") == "View cafe 120 m 100 m{flag}"
 }
 
@@ -55,7 +55,7 @@ test "the order of the rows doesn't decide a tie between routes, and so her dist
   // East and West both make it 130 m, but Steep is over her limit, and would have her sent by Long.
   sidewalks = ["Steep,Home,A,100,5", "Gentle,Home,B,100,2", "Long,Home,C,500,0"]
   rows = ["East,A,X,10", "East,X,C,10", "West,B,Y,10", "West,Y,C,10", "Tower,C,Top,10"]
-  conditions = Conditions { limits: Limits { trip_climb: 3, is_trip_climb_on: true } }
+  conditions = Conditions { limits: Limits { max_climbing: 3, has_climbing_limit: true } }
   expect at_home(paved_city(sidewalks, rows), conditions).types("")
     == at_home(paved_city(sidewalks, rows.reversed()), conditions).types("")
 }
@@ -66,7 +66,7 @@ test "a ride down passes a level stop only if its name comes later" {
     ["Rua,Home,Roof,100,0", "Ramp,Top,Home,100,5"],
     ["Lift,Roof,Top,-5", "Lift,Roof,{other},-5"],
   )
-  var her = at_home(city, Conditions { limits: Limits { descent: 4.5 } })
+  var her = at_home(city, Conditions { limits: Limits { slope_down: 4.5 } })
   flag = if is_passed { " ! elevator risk" } else { "" }
   expect line_with(her.types(""), "View") == "View cafe 105 m 100 m{flag}"
   expect her.types("\r").contains("! If Lift fails, there's no way back from {other}.") == is_passed

@@ -60,15 +60,15 @@ fn summary(found: Guide, width: Size) {
   start = found.planner.survey.city.junctions[found.start()]
 
   // This comes first, so that a narrow screen has room for it.
-  climb = if limits.is_trip_climb_on { "Climb {figure(limits.trip_climb)} m · " } else { "" }
-  slopes = "Slopes ↑{figure(limits.climb)}% ↓{figure(limits.descent)}%"
+  climbing = if limits.has_climbing_limit { "Climb {figure(limits.max_climbing)} m · " } else { "" }
+  slopes = "Slopes ↑{figure(limits.slope_up)}% ↓{figure(limits.slope_down)}%"
   curbs = "curbs ↑{figure(limits.curb_up)} ↓{figure(limits.curb_down)} cm"
   closed = found.conditions().closed.size
 
   // The limit on climbing mustn't push her start out of sight. A narrow screen has no row to spare.
-  max_rows = if limits.is_trip_climb_on and look.is_wide(width) { 2 } else { 1 }
+  max_rows = if limits.has_climbing_limit and look.is_wide(width) { 2 } else { 1 }
   ui.row(gap: 1, padding: (1, 0), () => {
-    line = "{climb}{slopes} · {curbs} · from {start}"
+    line = "{climbing}{slopes} · {curbs} · from {start}"
     ui.column(width: :fill, () => {
       look.wrap_if_cut(
         [Run { text: line, style: look.muted }],

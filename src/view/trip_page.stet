@@ -178,7 +178,7 @@ fn step_line(step: Step) {
 
 fn slopes(effort: Effort) -> Text {
   var parts = List<Text>()
-  if effort.climb > 0 { parts.push("↑{figure(effort.climb)}%") }
-  if effort.descent > 0 { parts.push("↓{figure(effort.descent)}%") }
+  if effort.slope_up > 0 { parts.push("↑{figure(effort.slope_up)}%") }
+  if effort.slope_down > 0 { parts.push("↓{figure(effort.slope_down)}%") }
   if parts.is_empty() { "0%" } else { parts.join(" ") }
 }

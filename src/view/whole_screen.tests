@@ -64,9 +64,9 @@ type Trial {
   rows: List<Link>,
   links: List<Link>,
   user: User,
-  her: Traveler = Traveler { climb: 50, descent: 50 },
+  her: Traveler = Traveler { slope_up: 50, slope_down: 50 },
   // The figure of her limit on climbing while that's off.
-  kept_climb: Int = 200,
+  kept_max_climbing: Int = 200,
   query: Text = "",
   // What she had chosen until her last change, if that was to an elevator.
   before_closure: Traveler? = none,
@@ -88,16 +88,16 @@ test "whatever she changes, every page says what the model does" (_run: u8) {
 test "with a limit on climbing too, every page says what the model does" (_run: u8) {
   set_time_limit(120s)
   var trial = Trial.new()
-  trial.switch_climb()
-  trial.change_climb(left, -10, sim.one_of([18, 16, 19, 13]))
+  trial.switch_climbing_limit()
+  trial.change_climbing_limit(left, -10, sim.one_of([18, 16, 19, 13]))
   for _ in 0..8 {
     match Sim.below(8) {
       0..=3 => trial.change_something()
       4..=6 => {
         (keys, tenths) = sim.one_of([(right, 10), (left, -10), ("+", 1), ("-", -1)])
-        trial.change_climb(keys, tenths, sim.one_of([1, 2]))
+        trial.change_climbing_limit(keys, tenths, sim.one_of([1, 2]))
       }
-      else => trial.switch_climb()
+      else => trial.switch_climbing_limit()
     }
 
     trial.check_pages()
@@ -156,8 +156,8 @@ fn Trial.change_figure(edit self) {
   _ = @user.types(keys.repeat(times))
 
   edit limit = match label {
-    "slope up" => @her.climb
-    "slope down" => @her.descent
+    "slope up" => @her.slope_up
+    "slope down" => @her.slope_down
     "curb up" => @her.curb_up
     else => @her.curb_down
   }
@@ -167,26 +167,26 @@ fn Trial.change_figure(edit self) {
   (@before_closure, @opened) = (none, none)
 }
 
-fn Trial.switch_climb(edit self) {
+fn Trial.switch_climbing_limit(edit self) {
   _ = @user.turn_to(:limits)
   @user.choose_row("Most climbing")
   _ = @user.types(" ")
-  if @her.trip_climb.take() is some(tenths) {
-    @kept_climb = tenths
+  if @her.max_climbing.take() is some(tenths) {
+    @kept_max_climbing = tenths
   } else {
-    @her.trip_climb = @kept_climb
+    @her.max_climbing = @kept_max_climbing
   }
 
   (@before_closure, @opened) = (none, none)
 }
 
-fn Trial.change_climb(edit self, key: Str, tenths: Int, times: Size) {
+fn Trial.change_climbing_limit(edit self, key: Str, tenths: Int, times: Size) {
   _ = @user.turn_to(:limits)
   @user.choose_row("Most climbing")
   _ = @user.types(key.repeat(times))
-  limit = @her.trip_climb else return
+  limit = @her.max_climbing else return
   if limit == 0 and tenths < 0 { return }
-  (@her.trip_climb, @before_closure, @opened) = (max(limit + tenths * times, 0), none, none)
+  (@her.max_climbing, @before_closure, @opened) = (max(limit + tenths * times, 0), none, none)
 }
 
 fn Trial.toggle_surface(edit self) {
@@ -256,25 +256,25 @@ fn Trial.look_at(edit self, page: app.Page) -> Text {
   shown = @user.turn_to(page)
   closed =
     ["", " 1 elevator closed", " 2 elevators closed", " 3 elevators closed"][@her.closed.size]
-  slopes = "Slopes ↑{brief(@her.climb)}% ↓{brief(@her.descent)}%"
+  slopes = "Slopes ↑{brief(@her.slope_up)}% ↓{brief(@her.slope_down)}%"
   curbs = "curbs ↑{brief(@her.curb_up)} ↓{brief(@her.curb_down)} cm"
-  climb = @her.trip_climb.map(tenths => "Climb {brief(tenths)} m · ") else ""
+  climbing = @her.max_climbing.map(tenths => "Climb {brief(tenths)} m · ") else ""
 
   // The count of closures is at the end of the first row, even if the rest takes two.
   expect line_with(shown, "Slopes").ends_with(closed)
   heading = shown.cut_text("╭").0.lines()[1..].join(" ").words().list().join(" ")
   (before, after) = if closed.is_empty() { (heading[..], none) } else { heading.cut_text(closed) }
-  expect "{before}{after else ""}" == "{climb}{slopes} · {curbs} · from Corner {@her.start}"
+  expect "{before}{after else ""}" == "{climbing}{slopes} · {curbs} · from Corner {@her.start}"
   shown
 }
 
 fn Trial.check_limits(edit self) {
   var expected: List<Text> = [
-    "Steepest slope up {exact(@her.climb)}%",
-    "Steepest slope down {exact(@her.descent)}%",
+    "Steepest slope up {exact(@her.slope_up)}%",
+    "Steepest slope down {exact(@her.slope_down)}%",
     "Highest curb up {exact(@her.curb_up)} cm",
     "Highest curb down {exact(@her.curb_down)} cm",
-    "Most climbing in a trip {@her.trip_climb.map(tenths => "{exact(tenths)} m") else "no limit"}",
+    "Most climbing in a trip {@her.max_climbing.map(tenths => "{exact(tenths)} m") else "no limit"}",
   ]
   for surface in offered {
     expected.push("Roll on {surface.name} {if @her.surfaces.has(surface) { "yes" } else { "no" }}")
@@ -428,7 +428,7 @@ fn Trial.reasons_against(self, plan: Plan, there: [Move]) -> List<Text> {
   }
 
   back = plan.retraced(there) else panic("she can undo every move")
-  if @her.trip_climb is some(tenths) and model.climbing(there + back) > tenths * 100 {
+  if @her.max_climbing is some(tenths) and model.climbing(there + back) > tenths * 100 {
     return ["that would bring the trip's climbing to {climbed(there + back)}, over your limit."]
   }
 
@@ -493,10 +493,10 @@ fn hardest(route: [Move]) -> Text {
 
 fn steepest(route: [Move]) -> Text {
   slopes = route.map(move => if move.by is :rolling(slope, _) { slope } else { 0 })
-  (climb, descent) = (slopes.max() else 0, -(slopes.min() else 0))
-  if climb <= 0 and descent <= 0 { return "0%" }
-  up = if climb > 0 { "↑{brief(climb)}%" } else { "" }
-  down = if descent > 0 { "↓{brief(descent)}%" } else { "" }
+  (slope_up, slope_down) = (slopes.max() else 0, -(slopes.min() else 0))
+  if slope_up <= 0 and slope_down <= 0 { return "0%" }
+  up = if slope_up > 0 { "↑{brief(slope_up)}%" } else { "" }
+  down = if slope_down > 0 { "↓{brief(slope_down)}%" } else { "" }
   "{up} {down}".trim()
 }
 
