@@ -2,7 +2,7 @@
 import ./city { City }
 import ./limits { Conditions, fits, respects }
 import ./network { AnyPath, Network, connects, is_path }
-import ./tolls { Cost, Search, Toll, affords_path, affords_round_trip }
+import ./pricing { Cost, Search, Toll, affords_path, affords_round_trip }
 
 // A flag for each leg, which is set if it's within her limits.
 pub spec fn usable(city: City, conditions: Conditions) -> [Bool] {
@@ -76,8 +76,8 @@ pub fn climbing_tolls(city: City) -> List<Toll> {
   })
 }
 
-pub spec fn are_climbing_tolls(found: [Toll], city: City) -> Bool {
-  found.size == city.legs.size and every leg, toll in found {
+pub spec fn are_climbing_tolls(tolls: [Toll], city: City) -> Bool {
+  tolls.size == city.legs.size and every leg, toll in tolls {
     toll.cost == climbing_of(city, leg) and toll.need == toll.cost
   }
 }
@@ -99,64 +99,63 @@ pub fn reach(city: City, conditions: Conditions, start: Size) -> List<Reach> {
 
   open = usable_legs(city, conditions)
   if conditions.limits.climbing_limit() is some(climbing_limit) {
-    charges = climbing_tolls(city)
-    proof affordable_is_within_limits(city, conditions, charges, start, climbing_limit)
-    return reach_within(city.network, open, charges, start, climbing_limit)
+    tolls = climbing_tolls(city)
+    proof affordable_is_within_limits(city, conditions, tolls, start, climbing_limit)
+    return reach_within(city.network, open, tolls, start, climbing_limit)
   }
 
   reach_along(city.network, open, start)
 }
 
 // Like `reach`, along the open legs, with no limit on a whole trip.
-pub fn reach_along(streets: Network, open: [Bool], start: Size) -> List<Reach> {
-  require open.size == streets.edges.size, start < streets.node_count()
+pub fn reach_along(network: Network, open: [Bool], start: Size) -> List<Reach> {
+  require open.size == network.edges.size, start < network.node_count()
 
-  claim result.size == streets.node_count()
+  claim result.size == network.node_count()
   claim every junction, found in result {
     (found == :there_and_back)
-      == (connects(streets.edges, open, start, junction)
-        and connects(streets.edges, open, junction, start))
+      == (connects(network.edges, open, start, junction)
+        and connects(network.edges, open, junction, start))
   }
 
   claim every junction, found in result {
-    (found != :no_way_there) == connects(streets.edges, open, start, junction)
+    (found != :no_way_there) == connects(network.edges, open, start, junction)
   }
 
-  there = streets.reach(open, start, :away)
-  back = streets.reach(open, start, :toward)
+  there = network.reach(open, start, :away)
+  back = network.reach(open, start, :toward)
   List.filled_by(there.size, junction => reach_of(there[junction], back[junction]))
 }
 
 // Like `reach_along`, when the tolls of the way there and the way back have to fit her limit
 // together.
 pub fn reach_within(
-  streets: Network,
+  network: Network,
   open: [Bool],
-  charges: [Toll],
+  tolls: [Toll],
   start: Size,
   climbing_limit: Cost,
 ) -> List<Reach> {
-  require open.size == streets.edges.size, charges.size == open.size, start < streets.node_count()
+  require open.size == network.edges.size, tolls.size == open.size, start < network.node_count()
 
-  claim result.size == streets.node_count()
+  claim result.size == network.node_count()
   claim every junction, found in result {
     (found == :there_and_back)
-      == affords_round_trip(streets.edges, open, charges, start, junction, climbing_limit)
+      == affords_round_trip(network.edges, open, tolls, start, junction, climbing_limit)
   }
 
   claim every junction, found in result {
     (found != :no_way_there)
-      == affords_path(streets.edges, open, charges, start, junction, climbing_limit)
+      == affords_path(network.edges, open, tolls, start, junction, climbing_limit)
   }
 
   there =
-    Search { root: start, direction: :away, budget: climbing_limit }.prices(streets, open, charges)
-  back = Search { root: start, direction: :toward, budget: climbing_limit }.prices(
-    streets, open, charges,
-  )
+    Search { root: start, direction: :away, budget: climbing_limit }.prices(network, open, tolls)
+  back =
+    Search { root: start, direction: :toward, budget: climbing_limit }.prices(network, open, tolls)
   List.filled_by(there.size, junction => {
-    proof tolls.prices_add_up(
-      streets.edges, open, charges, start, climbing_limit, there, back, junction,
+    proof pricing.prices_add_up(
+      network.edges, open, tolls, start, climbing_limit, there, back, junction,
     )
     spent = there[junction] else return Reach.no_way_there
     reach_of(true, back[junction] is some(needed) and needed <= climbing_limit - spent)
@@ -169,34 +168,34 @@ table reach_of(can_get_there: Bool, can_get_back: Bool) -> Reach {
   false | _     => :no_way_there
 }
 
-pub proof fn cost_is_climbing(city: City, charges: [Toll], route: [Size]) {
-  require charges.size == city.legs.size,
-    every leg, toll in charges { toll.cost == climbing_of(city, leg) }
+pub proof fn cost_is_climbing(city: City, tolls: [Toll], route: [Size]) {
+  require tolls.size == city.legs.size,
+    every leg, toll in tolls { toll.cost == climbing_of(city, leg) }
 
-  claim tolls.cost(charges, route) == climbing(city, route)
+  claim pricing.cost(tolls, route) == climbing(city, route)
 }
 
 proof fn affordable_is_within_limits(
   city: City,
   conditions: Conditions,
-  charges: [Toll],
+  tolls: [Toll],
   start: Int,
   climbing_limit: Cost,
 ) {
   spec edges = city.network.edges
   spec open = usable(city, conditions)
 
-  require are_climbing_tolls(charges, city), conditions.limits.climbing_limit() == climbing_limit
+  require are_climbing_tolls(tolls, city), conditions.limits.climbing_limit() == climbing_limit
 
   claim every junction in 0..city.junctions.size {
-    affords_path(edges, open, charges, start, junction, climbing_limit)
+    affords_path(edges, open, tolls, start, junction, climbing_limit)
       == can_travel(city, conditions, start, junction)
   }
 
   claim every junction in 0..city.junctions.size {
-    affords_round_trip(edges, open, charges, start, junction, climbing_limit)
+    affords_round_trip(edges, open, tolls, start, junction, climbing_limit)
       == has_round_trip(city, conditions, start, junction)
   }
 
-  prove every route: AnyPath { tolls.need(charges, route.ids) == climbing(city, route.ids) }
+  prove every route: AnyPath { pricing.need(tolls, route.ids) == climbing(city, route.ids) }
 }

@@ -31,11 +31,11 @@ pub type App {
   pub limit_row: Size = 0,
 }
 
-pub fn App.new(take streets: City, conditions: Conditions) -> App {
+pub fn App.new(take city: City, conditions: Conditions) -> App {
   App {
-    unrecorded: streets.unrecorded_count(),
-    starts: Starts.new(streets),
-    city: Frozen.of(streets),
+    unrecorded: city.unrecorded_count(),
+    starts: Starts.new(city),
+    city: Frozen.of(city),
     stage: :choosing(conditions),
   }
 }

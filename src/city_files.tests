@@ -93,16 +93,16 @@ test "a row has to agree with a chain of earlier ones, and one that goes nowhere
 }
 
 // Describes each leg by names alone, since numbers depend on the order of the rows.
-fn described(streets: City) -> List<Text> {
+fn described(city: City) -> List<Text> {
   var lines = List<Text>()
-  for id, edge in streets.network.edges {
-    leg = streets.legs[id]
+  for id, edge in city.network.edges {
+    leg = city.legs[id]
     way = match leg.way {
       :sidewalk(sidewalk) => "{leg.name}: {sidewalk}"
-      :ride(ride) => "{streets.elevators[ride.elevator]}: {ride.rise}"
+      :ride(ride) => "{city.elevators[ride.elevator]}: {ride.rise}"
     }
 
-    lines.push("{streets.junctions[edge.from]} to {streets.junctions[edge.to]} by {way}")
+    lines.push("{city.junctions[edge.from]} to {city.junctions[edge.to]} by {way}")
   }
 
   lines.sorted()

@@ -86,21 +86,21 @@ fn any_row(elevator: Str, one: Stop, other: Stop) -> Text {
   "{respelled(elevator)},{from.name},{to.name},{to.height - from.height}"
 }
 
-fn number_of(streets: City, name: Str) -> Size {
-  streets.junctions.find_where(other => other == name) else panic("every stop is a junction")
+fn number_of(city: City, name: Str) -> Size {
+  city.junctions.find_where(other => other == name) else panic("every stop is a junction")
 }
 
 // The junction at the end of each leg.
-fn passed(streets: City, route: [Size]) -> List<Text> {
-  route.map(leg => streets.junctions[streets.network.edges[leg].to])
+fn passed(city: City, route: [Size]) -> List<Text> {
+  route.map(leg => city.junctions[city.network.edges[leg].to])
 }
 
 test "a ride covers the height between its ends, and passes just the stops between" (_run: u8) {
   shafts = any_shafts("Elevador", any_stops())
-  streets = Frozen.of(paved_city([cliff], [any_rows(shafts)]))
+  city = Frozen.of(paved_city([cliff], [any_rows(shafts)]))
   for shaft in shafts {
     for from in shaft.stops {
-      planner = Planner.new(Survey.new(streets, Conditions {}, number_of(streets.value, from.name)))
+      planner = Planner.new(Survey.new(city, Conditions {}, number_of(city.value, from.name)))
       expect planner.survey.reach.count(reach => reach == :there_and_back) == shaft.stops.size
       for to in shaft.stops { check_ride(planner, shaft, from, to) }
     }
@@ -108,11 +108,11 @@ test "a ride covers the height between its ends, and passes just the stops betwe
 }
 
 fn check_ride(planner: Planner, shaft: Shaft, from: Stop, to: Stop) {
-  streets = planner.survey.city.value
+  city = planner.survey.city.value
   (low, high) = (min(from.height, to.height), max(from.height, to.height))
-  end = number_of(streets, to.name)
+  end = number_of(city, to.name)
   expect planner.length(end, :away) == high - low
-  names = passed(streets, planner.trip(end).there)
+  names = passed(city, planner.trip(end).there)
   for stop in shaft.stops {
     if low < stop.height < high { expect names.has(stop.name) }
     if stop.height < low or stop.height > high { expect not names.has(stop.name) }
@@ -142,13 +142,13 @@ test "the same stops give the same trips, however their rows are written" (_run:
 
 // This has the routes too. If a tie between two went another way, that could decide whether her
 // usual routes fit her limit on climbing, and so change her distances.
-fn trips_from(streets: City, conditions: Conditions, start: Str) -> List<Text> {
-  planner = Planner.new(Survey.new(Frozen.of(streets), conditions, number_of(streets, start)))
+fn trips_from(city: City, conditions: Conditions, start: Str) -> List<Text> {
+  planner = Planner.new(Survey.new(Frozen.of(city), conditions, number_of(city, start)))
   stops.map(name => {
-    end = number_of(streets, name)
+    end = number_of(city, name)
     if not planner.survey.is_reachable(end) { return "{planner.survey.reach[end]}" }
     trip = planner.trip(end)
     lengths = (planner.length(end, :away), planner.length(end, :toward))
-    "{lengths} by {passed(streets, trip.there + trip.back)}, {planner.survey.is_flagged(end)}"
+    "{lengths} by {passed(city, trip.there + trip.back)}, {planner.survey.is_flagged(end)}"
   })
 }

@@ -37,14 +37,14 @@ pub spec fn has_safe_trip(found: Survey, junction: Int) -> Bool {
   survey.has_safe_trip(found.city.value, found.conditions, found.start, junction)
 }
 
-pub fn Guide.new(streets: Frozen<City>, conditions: Conditions, start: Size) -> Guide {
-  require start < streets.junctions.size
+pub fn Guide.new(city: Frozen<City>, conditions: Conditions, start: Size) -> Guide {
+  require start < city.junctions.size
 
   claim result.planner.survey.conditions == conditions and result.planner.survey.start == start
-  claim identical(result.planner.survey.city, streets)
+  claim identical(result.planner.survey.city, city)
 
-  index = Index.new(streets.places.map(place => "{place.name} {place.kind}"))
-  Guide.of(Frozen.of(Planner.new(Survey.new(streets, conditions, start))), Frozen.of(index), "")
+  index = Index.new(city.places.map(place => "{place.name} {place.kind}"))
+  Guide.of(Frozen.of(Planner.new(Survey.new(city, conditions, start))), Frozen.of(index), "")
 }
 
 fn Guide.of(planner: Frozen<Planner>, index: Frozen<Index>, query: Str) -> Guide {

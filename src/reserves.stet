@@ -5,8 +5,8 @@ import ./access { are_climbing_tolls, climbing, climbing_of, is_round_trip, usab
 import ./city { City }
 import ./limits { Conditions, fits, respects }
 import ./network { AnyPath, is_path }
+import ./pricing { Cost, Search, Toll, are_least }
 import ./survey { has_safe_trip, is_cut_off, is_safe, is_stranded, strands_at, usable_without }
-import ./tolls { Cost, Search, Toll, are_least }
 
 // For each elevator, the least climbing of a way to the start without it, from each junction.
 pub fn climbing_home_without_each(
@@ -24,12 +24,12 @@ pub fn climbing_home_without_each(
     conditions,
     search: Search { root: start, direction: :toward, budget: none },
     open: access.usable_legs(city, conditions),
-    charges: access.climbing_tolls(city),
+    tolls: access.climbing_tolls(city),
     rides: city.rides(),
   }
 
   sidewalks = home.open_without(0, city.elevators.size)
-  with_no_ride = home.search.prices(city.network, sidewalks, home.charges)
+  with_no_ride = home.search.prices(city.network, sidewalks, home.tolls)
   home.without_each(0, city.elevators.size, with_no_ride, sidewalks)
 }
 
@@ -84,13 +84,13 @@ type Homeward {
   conditions: read Conditions,
   search: Search,
   open: List<Bool>,
-  charges: List<Toll>,
+  tolls: List<Toll>,
   rides: List<Size>,
 }
   claim @search.root < @city.junctions.size
     and @search.direction == :toward
     and @search.budget is none
-  claim @open == usable(@city, @conditions) and are_climbing_tolls(@charges, @city)
+  claim @open == usable(@city, @conditions) and are_climbing_tolls(@tolls, @city)
   claim every id in @rides { id < @city.legs.size }
   claim every id, leg in @city.legs { @rides.has(id) or leg.way is not :ride(_) }
 
@@ -116,7 +116,7 @@ fn Homeward.without_each(
 ) -> List<List<Cost?>> {
   require first < end, end <= @city.elevators.size
   require known.size == @city.junctions.size, fewer.size == @open.size
-  proved require are_least(known, @city.network.edges, fewer, @charges, @search)
+  proved require are_least(known, @city.network.edges, fewer, @tolls, @search)
   proved require every id, is_open in usable_except(@city, @conditions, first, end) {
     if fewer[id] { is_open } else { @rides.has(id) or not is_open }
   }
@@ -127,9 +127,9 @@ fn Homeward.without_each(
   }
 
   open = @open_without(first, end)
-  least = @search.lower_prices(@city.network, open, @charges, known, fewer, @rides)
+  least = @search.lower_prices(@city.network, open, @tolls, known, fewer, @rides)
   if end - first == 1 {
-    proof least_prices_are_climbing(@city, @conditions, @search.root, first, @charges, least)
+    proof least_prices_are_climbing(@city, @conditions, @search.root, first, @tolls, least)
     return [least]
   }
 
@@ -177,14 +177,14 @@ pub fn safe_tolls_of(city: City, climbing_home: [List<Cost?>], climbing_limit: C
 }
 
 pub spec fn are_safe_tolls(
-  found: [Toll],
+  tolls: [Toll],
   city: City,
   climbing_home: [List<Cost?>],
   climbing_limit: Int,
 ) -> Bool {
-  found.size == city.legs.size and every id, edge in city.network.edges {
-    found[id].cost == climbing_of(city, id)
-      and is_reserve(found[id].need, climbing_home, edge.from, climbing_limit)
+  tolls.size == city.legs.size and every id, edge in city.network.edges {
+    tolls[id].cost == climbing_of(city, id)
+      and is_reserve(tolls[id].need, climbing_home, edge.from, climbing_limit)
   }
 }
 

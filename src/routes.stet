@@ -2,7 +2,7 @@
 import graph
 import ./city { City }
 import ./network { Direction }
-import ./tolls { Cost, Search, Toll }
+import ./pricing { Cost, Search, Toll }
 import ./ways { Tenths }
 
 pub type Routes { away: Tree, toward: Tree }
@@ -11,25 +11,25 @@ pub type Routes { away: Tree, toward: Tree }
 type Tree { legs: Frozen<List<Size>>, paths: graph.ShortestPaths }
 
 pub fn Routes.new(city: City, open: [Bool], start: Size) -> Routes {
-  streets = Streets.new(city, open)
-  Routes { away: streets.tree(start, :away), toward: streets.tree(start, :toward) }
+  open_legs = OpenLegs.new(city, open)
+  Routes { away: open_legs.tree(start, :away), toward: open_legs.tree(start, :toward) }
 }
 
 // Routes that have the least price in their direction, and are as short as those can be.
 pub fn Routes.cheapest(
   city: City,
   open: [Bool],
-  charges: [Toll],
+  tolls: [Toll],
   start: Size,
   climbing_limit: Cost,
 ) -> Routes {
   Routes {
-    away: cheapest_tree(city, open, charges, Search {
+    away: cheapest_tree(city, open, tolls, Search {
       root: start,
       direction: :away,
       budget: climbing_limit,
     }),
-    toward: cheapest_tree(city, open, charges, Search {
+    toward: cheapest_tree(city, open, tolls, Search {
       root: start,
       direction: :toward,
       budget: climbing_limit,
@@ -37,22 +37,23 @@ pub fn Routes.cheapest(
   }
 }
 
-fn cheapest_tree(city: City, open: [Bool], charges: [Toll], search: Search) -> Tree {
-  prices = search.prices(city.network, open, charges)
-  best = search.best_edges(city.network, open, charges, prices)
-  Streets.new(city, best).tree(search.root, search.direction)
+fn cheapest_tree(city: City, open: [Bool], tolls: [Toll], search: Search) -> Tree {
+  prices = search.prices(city.network, open, tolls)
+  best = search.best_edges(city.network, open, tolls, prices)
+  OpenLegs.new(city, best).tree(search.root, search.direction)
 }
 
-type Streets { legs: Frozen<List<Size>>, lengths: List<u32>, network: graph.Network }
+// The open legs, in the form that the graph library searches.
+type OpenLegs { legs: Frozen<List<Size>>, lengths: List<u32>, network: graph.Network }
 
-fn Streets.new(city: City, open: [Bool]) -> Streets {
+fn OpenLegs.new(city: City, open: [Bool]) -> OpenLegs {
   var legs = List<Size>()
   for id, is_open in open {
     if is_open { legs.push(id) }
   }
 
   ends = legs.map(id => (Int(city.network.edges[id].from), Int(city.network.edges[id].to)))
-  Streets {
+  OpenLegs {
     lengths: legs.map(id => u32(city.legs[id].way.length().units)),
     network: graph.Network.from_edges(city.junctions.size, ends)
       else panic("a city that fits in memory has fewer than 2^30 legs"),
@@ -60,7 +61,7 @@ fn Streets.new(city: City, open: [Bool]) -> Streets {
   }
 }
 
-fn Streets.tree(self, start: Size, direction: Direction) -> Tree {
+fn OpenLegs.tree(self, start: Size, direction: Direction) -> Tree {
   network = if direction == :away { @network } else { @network.reversed() }
 
   // allow(slow-guard): the loop is over the starts, and there's only one.
@@ -87,7 +88,7 @@ pub fn Routes.route(self, junction: Size, direction: Direction) -> List<Size>? {
 
 // The toll of each junction's whole route, or none if it has no route. Routes share their legs near
 // the start, and each leg is only added once.
-pub fn Routes.tolls(self, charges: [Toll], start: Size, direction: Direction) -> List<Toll?> {
+pub fn Routes.tolls(self, tolls: [Toll], start: Size, direction: Direction) -> List<Toll?> {
   tree = @tree(direction)
   var totals: List<Toll?> = List.filled(tree.paths.node_count, none)
   totals[start] = Toll { cost: 0, need: 0 }
@@ -95,7 +96,7 @@ pub fn Routes.tolls(self, charges: [Toll], start: Size, direction: Direction) ->
   for junction in 0..totals.size {
     var at: Size = junction
     while totals[at] is none and tree.paths.last_step(at) is some((nearer, edge)) {
-      pending.push((at, charges[tree.legs[edge]]))
+      pending.push((at, tolls[tree.legs[edge]]))
       at = nearer
     }
 

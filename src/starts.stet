@@ -14,11 +14,11 @@ pub type Starts {
   matches: Frozen<List<Size>>,
 }
 
-pub fn Starts.new(streets: City) -> Starts {
+pub fn Starts.new(city: City) -> Starts {
   var all = List<Start>()
-  for junction, name in streets.junctions { all.push(Start { name, detail: "", junction }) }
-  for place in streets.places {
-    detail = "{place.kind} at {streets.junctions[place.junction]}"
+  for junction, name in city.junctions { all.push(Start { name, detail: "", junction }) }
+  for place in city.places {
+    detail = "{place.kind} at {city.junctions[place.junction]}"
     all.push(Start { name: place.name, detail, junction: place.junction })
   }
 

@@ -4,9 +4,9 @@ const words: List<Text> = ["Sé", "Se", "sé", "1", "2", "12"]
 type Word = Int where 0 <= it < 6
 
 fn first_match(names: [Text], query: Str) -> Text {
-  var streets = City.new()
-  for name in names { _ = streets.add_junction(name) }
-  var starts = Starts.new(streets)
+  var city = City.new()
+  for name in names { _ = city.add_junction(name) }
+  var starts = Starts.new(city)
   starts.narrow(query)
   (starts.get(starts.selected) else panic("nothing matches {query}")).name
 }

@@ -12,11 +12,11 @@ import ./access { Reach, can_travel, climbing, has_round_trip, is_round_trip, us
 import ./city { City }
 import ./limits { Conditions, fits, respects }
 import ./network { AnyPath, connects, is_path }
+import ./pricing { Cost, Toll, affords_round_trip }
 import ./reserves {
   affordable_trips_are_safe, is_climbing_home, climbing_home_without_each, is_least_climbing,
   safe_tolls_of,
 }
-import ./tolls { Cost, Toll, affords_round_trip }
 import ./ways { Climbing }
 
 pub type Survey {

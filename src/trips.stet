@@ -2,10 +2,10 @@
 import ./access { climbing, is_round_trip, usable }
 import ./city { City, retracing_leads_back }
 import ./network { Direction, is_path }
+import ./pricing { Toll }
 import ./reserves { is_least_climbing }
 import ./routes { Routes }
 import ./survey { Reserves, Survey, has_safe_trip, is_cut_off, is_safe, strands_at }
-import ./tolls { Toll }
 import ./ways { Climbing, Tenths }
 
 // Without this elevator, she'd be stranded at this junction of the trip. If only her limit on
@@ -57,12 +57,12 @@ fn Detours.find(found: Survey, open: [Bool], secure: Routes, shortest: Routes) -
 fn usual_tolls(
   secure: Routes,
   shortest: Routes,
-  charges: [Toll],
+  tolls: [Toll],
   start: Size,
   direction: Direction,
 ) -> List<Toll?> {
-  preferred = secure.tolls(charges, start, direction)
-  otherwise = shortest.tolls(charges, start, direction)
+  preferred = secure.tolls(tolls, start, direction)
+  otherwise = shortest.tolls(tolls, start, direction)
   List.filled_by(preferred.size, junction => preferred[junction] else otherwise[junction])
 }
 
@@ -124,9 +124,9 @@ pub fn Planner.trip(self, junction: Size) -> Trip {
     @survey.secure_legs
   }
 
-  streets = @survey.city.network
-  if not streets.leads(open, there, @survey.start, junction)
-      or not streets.leads(open, back, junction, @survey.start) {
+  city = @survey.city.network
+  if not city.leads(open, there, @survey.start, junction)
+      or not city.leads(open, back, junction, @survey.start) {
     panic("the route that was found isn't one that she can use")
   }
 

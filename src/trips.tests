@@ -177,15 +177,15 @@ fn check_warnings(trip: Trip, links: [Link], plan: Plan) {
 }
 
 test "from anywhere in the sample, each trip passes its checks and passes no junction twice" {
-  streets = Frozen.of(towns.lisbon())
+  city = Frozen.of(towns.lisbon())
   conditions = Traveler { max_climbing: each(0, 50, 200, 400, 900) }.conditions()
-  for start in 0..streets.junctions.size {
-    planner = Planner.new(Survey.new(streets, conditions, start))
-    for junction in 0..streets.junctions.size {
+  for start in 0..city.junctions.size {
+    planner = Planner.new(Survey.new(city, conditions, start))
+    for junction in 0..city.junctions.size {
       if not planner.survey.is_reachable(junction) { continue }
       trip = planner.trip(junction)
       for (route, from) in [(trip.there, Size(start)), (trip.back, Size(junction))] {
-        passed = [from] + route.map(leg => streets.network.edges[leg].to)
+        passed = [from] + route.map(leg => city.network.edges[leg].to)
         expect Set.of(passed).size == passed.size
       }
     }

@@ -6,20 +6,20 @@ proof fn least_prices_are_climbing(
   conditions: Conditions,
   start: Size,
   lost: Size,
-  charges: [Toll],
+  tolls: [Toll],
   prices: [Cost?],
 ) {
   spec edges = city.network.edges
   spec open = usable_without(city, conditions, lost)
   spec search = Search { root: start, direction: :toward, budget: none }
 
-  require are_climbing_tolls(charges, city), prices.size == city.junctions.size
-  require are_least(prices, edges, open, charges, search)
+  require are_climbing_tolls(tolls, city), prices.size == city.junctions.size
+  require are_least(prices, edges, open, tolls, search)
 
   claim is_climbing_home_without(prices, city, conditions, start, lost)
 
   prove every route: AnyPath {
-    tolls.price(charges, search, route.ids) == climbing(city, route.ids)
+    pricing.price(tolls, search, route.ids) == climbing(city, route.ids)
   }
 }
 
@@ -50,28 +50,28 @@ proof fn need_is_safety(
   start: Int,
   climbing_home: [List<Cost?>],
   climbing_limit: Cost,
-  charges: [Toll],
+  tolls: [Toll],
   legs: [Size],
 ) {
   spec edges = city.network.edges
 
   require conditions.limits.climbing_limit() == climbing_limit,
     is_climbing_home(climbing_home, city, conditions, start)
-  require are_safe_tolls(charges, city, climbing_home, climbing_limit),
+  require are_safe_tolls(tolls, city, climbing_home, climbing_limit),
     every leg in legs { leg < edges.size }
 
-  claim (tolls.need(charges, legs) <= climbing_limit)
+  claim (pricing.need(tolls, legs) <= climbing_limit)
     == (fits(conditions.limits, climbing(city, legs)) and is_safe(city, conditions, start, legs))
 
-  tolls.need_by_edges(charges, legs, climbing_limit)
+  pricing.need_by_edges(tolls, legs, climbing_limit)
   if climbing(city, legs) <= climbing_limit {
     prove every at, leg in legs {
-      (tolls.cost(charges, legs[..at]) + charges[leg].need <= climbing_limit)
+      (pricing.cost(tolls, legs[..at]) + tolls[leg].need <= climbing_limit)
         == every lost in 0..city.elevators.size {
           not strands_at(city, conditions, start, legs, at, lost)
         }
     } by {
-      access.cost_is_climbing(city, charges, legs[..at])
+      access.cost_is_climbing(city, tolls, legs[..at])
       reserve_is_enough(
         city,
         conditions,
@@ -79,7 +79,7 @@ proof fn need_is_safety(
         climbing_home,
         climbing_limit,
         edges[leg].from,
-        charges[leg].need,
+        tolls[leg].need,
         climbing(city, legs[..at]),
       )
     }
@@ -92,7 +92,7 @@ pub proof fn affordable_trips_are_safe(
   start: Int,
   climbing_home: [List<Cost?>],
   climbing_limit: Cost,
-  charges: [Toll],
+  tolls: [Toll],
   junction: Int,
 ) {
   spec edges = city.network.edges
@@ -100,16 +100,16 @@ pub proof fn affordable_trips_are_safe(
 
   require conditions.limits.climbing_limit() == climbing_limit,
     is_climbing_home(climbing_home, city, conditions, start)
-  require are_safe_tolls(charges, city, climbing_home, climbing_limit)
+  require are_safe_tolls(tolls, city, climbing_home, climbing_limit)
 
   claim has_safe_trip(city, conditions, start, junction)
-    == tolls.affords_round_trip(edges, open, charges, start, junction, climbing_limit)
+    == pricing.affords_round_trip(edges, open, tolls, start, junction, climbing_limit)
 
   prove every there: AnyPath {
     every back: AnyPath {
       if is_path(edges, open, there.ids, start, junction)
           and is_path(edges, open, back.ids, junction, start) {
-        (tolls.need(charges, there.ids + back.ids) <= climbing_limit)
+        (pricing.need(tolls, there.ids + back.ids) <= climbing_limit)
           == (is_round_trip(city, conditions, start, junction, there.ids, back.ids)
             and is_safe(city, conditions, start, there.ids + back.ids))
       }
@@ -121,7 +121,7 @@ pub proof fn affordable_trips_are_safe(
       start,
       climbing_home,
       climbing_limit,
-      charges,
+      tolls,
       there.ids + back.ids,
     )
   }

@@ -173,8 +173,8 @@ fn above_the_pit(others: [Str] = []) -> User {
   sidewalks: List<Str> = [
     "Drop,Home,Pit,100,-7", "Exit,Mid,Home,100,-7", "Long,Top,Dip,500,-7", "Rise,Dip,Home,500,5",
   ]
-  streets = paved_city(sidewalks + others, ["Lift,Pit,Mid,14", "Lift,Mid,Top,3"])
-  at_home(streets, Conditions { limits: Limits { slope_down: 7 } })
+  city = paved_city(sidewalks + others, ["Lift,Pit,Mid,14", "Lift,Mid,Top,3"])
+  at_home(city, Conditions { limits: Limits { slope_down: 7 } })
 }
 
 test "a warning about climbing doesn't hide that she could be trapped on the way" {

@@ -67,8 +67,8 @@ test "an elevator isn't its own spare for want of a space, and closes as one" {
 }
 
 test "elevators with different numbers are each other's spares" {
-  streets = paved_city(["Rua,Home,Foot,100,0"], ["Lift 1,Foot,Top,30", "Lift 2,Top,Foot,-30"])
-  expect line_with(at_home(streets).types(""), "View") == "View cafe 130 m 130 m"
+  city = paved_city(["Rua,Home,Foot,100,0"], ["Lift 1,Foot,Top,30", "Lift 2,Top,Foot,-30"])
+  expect line_with(at_home(city).types(""), "View") == "View cafe 130 m 130 m"
 }
 
 test "Enter closes an elevator too, but no key does while she's among the dropped places" {
@@ -81,8 +81,7 @@ test "Enter closes an elevator too, but no key does while she's among the droppe
 test "she can tell apart two elevators whose long names differ at the end" {
   name = "Elevador da Estação Baixa-Chiado"
   elevators = "{elevators_header}{name} Norte,Rossio,Sé,9\n{name} Sul,Rossio,Graça,9\n"
-  var her =
-    User.new(streets: city_files.parse(towns.lisbon_segments, elevators, towns.lisbon_places))
+  var her = User.new(city: city_files.parse(towns.lisbon_segments, elevators, towns.lisbon_places))
   shown = her.types("rossio\r\r{to_elevators}")
   expect shown.contains("Norte") and shown.contains("Sul")
 }
@@ -111,6 +110,6 @@ test "a long name scrolls back up too, but not while she's among the dropped pla
 }
 
 test "a city with no elevators says so" {
-  var her = User.new(streets: city_files.parse(towns.lisbon_segments, none, towns.lisbon_places))
+  var her = User.new(city: city_files.parse(towns.lisbon_segments, none, towns.lisbon_places))
   expect her.types("\r\r{to_elevators} ").contains("This city has none.")
 }

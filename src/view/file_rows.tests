@@ -6,19 +6,19 @@ import ./user { User, at_home, line_with, panel_rows }
 
 test "an elevator that's spelled in two ways isn't its own spare" {
   respelled = each("Elevador da Gloria", "Elevador  da Glória", "Elevador\u{a0}da Glória")
-  streets = city_files.parse(
+  city = city_files.parse(
     towns.lisbon_segments,
     "{elevators_header}Elevador da Glória,Rossio,Top,9\n{respelled},Top,Rossio,-9\n",
     "{places_header}Mirante,cafe,Top\n",
   )
-  shown = User.new(streets: streets).types("rossio\r\r")
+  shown = User.new(city: city).types("rossio\r\r")
   expect line_with(shown, "Mirante") == "Mirante cafe 9 m 9 m ! elevator risk"
 }
 
 test "an elevator's rows need only agree to a tenth" {
   back = "Lift,Top,Foot,{each("-10", "-9.91")}"
-  streets = paved_city(["Rua,Home,Foot,100,0"], ["Lift,Foot,Top,10", back])
-  expect line_with(at_home(streets).types(""), "View") == "View cafe 110 m 110 m ! elevator risk"
+  city = paved_city(["Rua,Home,Foot,100,0"], ["Lift,Foot,Top,10", back])
+  expect line_with(at_home(city).types(""), "View") == "View cafe 110 m 110 m ! elevator risk"
 }
 
 // She starts at Home, and these segments lead to a cafe at Top. Returns the list and the trip.

@@ -83,14 +83,14 @@ fn letters_in(text: Str) -> List<Char> {
 
 // A street with a place at each junction, in the order of her list if she starts at the first.
 fn any_street(count: Size) -> City {
-  var streets = City.new()
+  var city = City.new()
   for at in 0..count {
-    junction = streets.add_junction(any_name(100))
-    streets.add_place(Place { name: any_name(0), kind: "cafe", junction })
-    if at > 0 { streets.link(at - 1, at, towns.street("Rua", 10, 0)) }
+    junction = city.add_junction(any_name(100))
+    city.add_place(Place { name: any_name(0), kind: "cafe", junction })
+    if at > 0 { city.link(at - 1, at, towns.street("Rua", 10, 0)) }
   }
 
-  streets
+  city
 }
 
 fn any_roomy_size() -> (Int, Int) {
@@ -107,10 +107,9 @@ fn wander(edit her: User) {
 }
 
 test "from 80x24 up, she can read all of whichever start she has chosen" (_run: u8) {
-  streets = any_street(sim.one_of([2, 12]))
-  rows =
-    streets.junctions + streets.places.map(place => place.name + streets.junctions[place.junction])
-  var her = User.new(streets: streets)
+  city = any_street(sim.one_of([2, 12]))
+  rows = city.junctions + city.places.map(place => place.name + city.junctions[place.junction])
+  var her = User.new(city: city)
   for _ in 0..20 {
     shown = ui.highlighted_text(her.frame())
     expect letters_in(shown) == letters_in(rows[her.app.starts.selected])
@@ -119,29 +118,29 @@ test "from 80x24 up, she can read all of whichever start she has chosen" (_run: 
 }
 
 test "from 80x24 up, she can read all of whichever place she has chosen" (_run: u8) {
-  streets = any_street(sim.one_of([2, 20]))
+  city = any_street(sim.one_of([2, 20]))
 
   // With a limit on climbing, the heading takes another row.
   limits = Limits { has_climbing_limit: sim.one_of([false, true]) }
-  var her = User.new(Conditions { limits }, streets)
+  var her = User.new(Conditions { limits }, city)
   _ = her.types("\r\r")
   for _ in 0..20 {
     shown = ui.highlighted_text(her.frame())
     :guiding(trips) = her.app.stage else panic("she has picked a start")
-    expect letters_in(shown) == letters_in(streets.places[trips.selected].name)
+    expect letters_in(shown) == letters_in(city.places[trips.selected].name)
     wander(edit her)
   }
 }
 
 test "from 30x12 up, both lists have a row and she can read all of an opened place" (_run: u8) {
-  streets = any_street(2)
-  var her = User.new(streets: streets)
+  city = any_street(2)
+  var her = User.new(city: city)
   her.session.resize((30 + sim.one_of([0, Sim.below(80)]), 12 + sim.one_of([0, Sim.below(20)])))
-  expect letters_in(highlighted(edit her)).first() == letters_in(streets.junctions[0]).first()
+  expect letters_in(highlighted(edit her)).first() == letters_in(city.junctions[0]).first()
   _ = her.types("\r\r")
 
   // The first place is right where she starts.
-  for place in streets.places {
+  for place in city.places {
     letters = letters_in(place.name)
     expect letters_in(highlighted(edit her)).first() == letters.first()
     _ = her.types("\r")
@@ -156,15 +155,15 @@ fn chosen_elevator(her: User) -> Size {
 }
 
 test "from 30x12 up, she can read all of whichever elevator she has chosen" (_run: u8) {
-  var streets = any_street(2)
-  for _ in 0..sim.one_of([2, 1, 4]) { _ = streets.add_elevator(any_name(0)) }
+  var city = any_street(2)
+  for _ in 0..sim.one_of([2, 1, 4]) { _ = city.add_elevator(any_name(0)) }
   limits = Limits { has_climbing_limit: sim.one_of([false, true]) }
-  var her = User.new(Conditions { limits }, streets)
+  var her = User.new(Conditions { limits }, city)
   her.session.resize((30 + sim.one_of([0, 40, Sim.below(80)]), 12 + sim.one_of([0, Sim.below(20)])))
   _ = her.types("\r\t")
 
   scroll = sim.one_of([down, page_down, wheel_down])
-  for elevator, name in streets.elevators {
+  for elevator, name in city.elevators {
     expect chosen_elevator(her) == elevator
     (keys, status) = sim.one_of([(" ", "CLOSED"), ("", "open")])
     _ = her.types(keys)
@@ -196,9 +195,9 @@ test "an opened place's name is repeated just when its title has cut it" {
 
 test "tabs don't hide the end of a name, wherever they fall" {
   name = "{"a".repeat(each(1..9))}\t{"b".repeat(each(5..25))}\tZ"
-  var streets = City.new()
-  streets.add_place(Place { name, kind: "cafe", junction: streets.add_junction("Home") })
-  var her = User.new(streets: streets)
+  var city = City.new()
+  city.add_place(Place { name, kind: "cafe", junction: city.add_junction("Home") })
+  var her = User.new(city: city)
   expect her.types("\r\r").contains("Z")
   her.session.resize((30, 12))
   _ = her.types("\r")
@@ -206,8 +205,8 @@ test "tabs don't hide the end of a name, wherever they fall" {
 }
 
 test "a soft hyphen doesn't hide a letter of an elevator's name" {
-  streets = paved_city(["Rua,Home,A,10,0"], ["Eleva\u{ad}{"a".repeat(each(10..30))}Z,A,Top,9"])
-  var her = at_home(streets)
+  city = paved_city(["Rua,Home,A,10,0"], ["Eleva\u{ad}{"a".repeat(each(10..30))}Z,A,Top,9"])
+  var her = at_home(city)
   her.session.resize((30, 12))
   expect her.types("\t\t ").contains("Z")
 }

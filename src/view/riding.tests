@@ -6,18 +6,18 @@ import ./user { at_home, line_with, panel_rows }
 test "a stop that she rides past is flagged, whichever pairs the rows give" {
   (lower, upper, whole) = ("Lift,Foot,Mid,10", "Lift,Mid,Top,10", "Lift,Foot,Top,20")
   rows: List<Str> = each([lower, whole], [lower, whole, upper], [upper, whole], [lower, upper])
-  streets = paved_city(["Rua,Home,Foot,100,0", "Ramp,Top,Home,400,-5"], rows)
-  var her = at_home(streets, Conditions { limits: Limits { slope_up: 4.5 } })
+  city = paved_city(["Rua,Home,Foot,100,0", "Ramp,Top,Home,400,-5"], rows)
+  var her = at_home(city, Conditions { limits: Limits { slope_up: 4.5 } })
   expect line_with(her.types(""), "View") == "View cafe 120 m 400 m ! elevator risk"
   expect her.types("\r").contains("! If Lift fails, there's no way back from Mid.")
 }
 
 test "a ride between two upper stops doesn't go by way of the bottom" {
-  streets = paved_city(
+  city = paved_city(
     ["Rua,Home,Mid,100,0", "Ramp,Mid,Top,60,5"],
     ["Lift,Foot,Mid,30", "Lift,Foot,Top,33"],
   )
-  var her = at_home(streets, Conditions { limits: Limits { slope_up: each(4.5, 5) } })
+  var her = at_home(city, Conditions { limits: Limits { slope_up: each(4.5, 5) } })
   expect line_with(her.types(""), "View") == "View cafe 103 m 103 m"
   shown = her.types("\r")
   [.., last_of_profiles, first_steps, second_steps] = panel_rows(shown) else panic("{shown}")
@@ -43,11 +43,11 @@ test "stops that no rows link have no ride between them, but close together" {
 test "stops at one height are stacked by name, and she can ride to each" {
   (other, flag) = each(("Terrace", " ! elevator risk"), ("Tower", ""))
   rows = ["Lift,Foot,Top,20", "Lift,Foot,{other},20"]
-  streets = paved_city(
+  city = paved_city(
     ["Rua,Home,Foot,100,0", "Ramp,Top,Home,100,-5"],
     [each(rows.join("\n"), rows.reversed().join("\n"))],
   )
-  var her = at_home(streets, Conditions { limits: Limits { slope_up: 4.5 } })
+  var her = at_home(city, Conditions { limits: Limits { slope_up: 4.5 } })
   expect line_with(her.types(""), "View") == "View cafe 120 m 100 m{flag}"
 }
 

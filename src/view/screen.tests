@@ -31,7 +31,7 @@ test "junctions that only elevators touch come after the others, by name, and th
 
 test "typing a junction's whole name starts there, and not at one with the same words" {
   segments = "{towns.lisbon_segments}Park,5 Av & 6 St,6 Av & 5 St,90,0,paving,0,0\n"
-  var her = User.new(streets: city_files.parse(segments, none, towns.lisbon_places))
+  var her = User.new(city: city_files.parse(segments, none, towns.lisbon_places))
   expect line_with(her.types("6 Av & 5 St\r"), "Slopes").ends_with("from 6 Av & 5 St")
 }
 
@@ -70,10 +70,10 @@ test "after she types, Enter takes the first match, whichever row she was on" {
 }
 
 test "starting from any place starts from its own junction" {
-  streets = towns.lisbon()
-  place = streets.places[each(0..29)]
+  city = towns.lisbon()
+  place = city.places[each(0..29)]
   expect line_with(User.new().types("{place.name}\r"), "Slopes")
-    .ends_with("from {streets.junctions[place.junction]}")
+    .ends_with("from {city.junctions[place.junction]}")
 }
 
 test "the arrows choose which place Enter opens" {
@@ -117,12 +117,12 @@ test "the screen lists and flags just what the model does" (
   links: List<Link>,
   toggles: List<Elevator>,
 ) {
-  var streets = town(links)
+  var city = town(links)
   for junction in 0..junction_count {
-    streets.add_place(Place { name: "Shop {junction}", kind: "shop", junction })
+    city.add_place(Place { name: "Shop {junction}", kind: "shop", junction })
   }
 
-  var her = User.new(streets: streets), closed = List<Elevator>()
+  var her = User.new(city: city), closed = List<Elevator>()
   _ = her.types("\r\t")
   for elevator in toggles.first_items(6) {
     _ = her.types("{up}{up}{down.repeat(elevator)} ")

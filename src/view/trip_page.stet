@@ -22,10 +22,10 @@ type Part =
 
 pub fn show(edit state: Outing) {
   visit = state.visit else return
-  streets = state.guide.planner.survey.city
-  place = streets.places[visit.place]
-  there = visit.trip.there.map(leg => streets.legs[leg])
-  back = visit.trip.back.map(leg => streets.legs[leg])
+  city = state.guide.planner.survey.city
+  place = city.places[visit.place]
+  there = visit.trip.there.map(leg => city.legs[leg])
+  back = visit.trip.back.map(leg => city.legs[leg])
   ui.panel(title_of(place), height: :fill, padding: (1, 0), () => {
     if there.is_empty() { return ui.with_size((width, _) => no_routes(place, width)) }
     (outward, homeward) = (Profile.leaving(there), Profile.returning(back))
@@ -37,8 +37,8 @@ pub fn show(edit state: Outing) {
         for part in rows[row] {
           ui.column(width: :fill, () => match part {
             :verdict => {
-              if visit.way_back is :refused(obstacle) { refusal(streets.value, obstacle) }
-              warnings(streets.value, visit.trip.risks)
+              if visit.way_back is :refused(obstacle) { refusal(city.value, obstacle) }
+              warnings(city.value, visit.trip.risks)
               if is_name_cut(place, width) { whole_name(place) }
             }
             :rule => ui.separator()
@@ -122,16 +122,14 @@ fn arrange(there: Section, back: Section, width: Size) -> List<List<Part>> {
   rows
 }
 
-fn warnings(streets: City, risks: [Risk]) {
+fn warnings(city: City, risks: [Risk]) {
   if risks.is_empty() { ui.text("You'd have a way back if any one elevator failed.") }
-  for risk in risks {
-    ui.text("! If {failure(streets, risk)}.", style: look.warning)
-  }
+  for risk in risks { ui.text("! If {failure(city, risk)}.", style: look.warning) }
 }
 
 // Says which elevator fails, and what that does to her.
-fn failure(streets: City, risk: Risk) -> Text {
-  (elevator, junction) = (streets.elevators[risk.elevator], streets.junctions[risk.junction])
+fn failure(city: City, risk: Risk) -> Text {
+  (elevator, junction) = (city.elevators[risk.elevator], city.junctions[risk.junction])
   total = risk.total else return "{elevator} fails, there's no way back from {junction}"
   "{elevator} fails, getting back from {junction} {too_much(total)}"
 }
@@ -140,11 +138,11 @@ fn too_much(total: Climbing) -> Text {
   "would bring the trip's climbing to {climbed(total)}, over your limit"
 }
 
-fn refusal(streets: City, obstacle: Obstacle) {
+fn refusal(city: City, obstacle: Obstacle) {
   reason = match obstacle {
-    :leg(leg) => "{streets.legs[leg].name} is outside your limits in the other direction"
+    :leg(leg) => "{city.legs[leg].name} is outside your limits in the other direction"
     :climbing(total) => "that {too_much(total)}"
-    :risk(risk) => "if you do and {failure(streets, risk)}"
+    :risk(risk) => "if you do and {failure(city, risk)}"
   }
 
   ui.text("You can't retrace the way there: {reason}.", style: look.warning)

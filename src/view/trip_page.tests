@@ -35,7 +35,7 @@ test "many warnings don't push the routes out of her reach" {
   }
 
   places = "{places_header}Mirante,cafe,{below}\n"
-  var her = User.new(streets: city_files.parse(towns.lisbon_segments, elevators, places))
+  var her = User.new(city: city_files.parse(towns.lisbon_segments, elevators, places))
   _ = her.types("rossio\r\r\r")
   expect her.types(down.repeat(8)).contains("There: 45 m")
 }
@@ -68,15 +68,15 @@ test "both routes have a height profile, on one scale, with each elevator in it"
 
 // She can only go around this town one way: over a hill to the cafe, and through a dip to the shop.
 fn around_the_hill(keys: Str) -> User {
-  var streets = town([
+  var city = town([
     link(0, 1, :street(Street { slope: 45 }), 200),
     link(1, 2, :street(Street { slope: -80 }), 200),
     link(2, 3, :street(Street { slope: -70 }), 100),
     link(3, 0, :street(Street { slope: 56 }), 250),
   ])
-  streets.add_place(Place { name: "Shop", kind: "shop", junction: 0 })
-  streets.add_place(Place { name: "Cafe", kind: "cafe", junction: 2 })
-  var her = User.new(streets: streets)
+  city.add_place(Place { name: "Shop", kind: "shop", junction: 0 })
+  city.add_place(Place { name: "Cafe", kind: "cafe", junction: 2 })
+  var her = User.new(city: city)
   _ = her.types(keys)
   her
 }

@@ -22,8 +22,8 @@ pub const wheel_down = "\x1b[<65;5;5M"
 
 pub type User { pub app: App, pub session: ui.Session }
 
-pub fn User.new(conditions: Conditions = hers(), take streets: City = lisbon()) -> User {
-  var user = User { app: App.new(streets, conditions), session: ui.Session.new((80, 24)) }
+pub fn User.new(conditions: Conditions = hers(), take city: City = lisbon()) -> User {
+  var user = User { app: App.new(city, conditions), session: ui.Session.new((80, 24)) }
   _ = user.frame()
   user
 }
@@ -36,8 +36,8 @@ pub fn at_rossio(conditions: Conditions = hers()) -> User {
 }
 
 // She starts at Home, and is looking at the list of places.
-pub fn at_home(take streets: City, conditions: Conditions = Conditions {}) -> User {
-  var user = User.new(conditions, streets)
+pub fn at_home(take city: City, conditions: Conditions = Conditions {}) -> User {
+  var user = User.new(conditions, city)
   _ = user.types("Home\r\r")
   user
 }

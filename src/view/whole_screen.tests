@@ -1,13 +1,13 @@
 // Loads a random town from files, and changes everything that she can change, by keys. After each
 // change, every page has to say just what the model does.
 import sim
+import ../app
 import ../limits { Conditions }
 import ../model { Move, Plan, length }
 import ../town_files { Spot }
 import ../towns { Elevator, Junction, Kind, Link, Street, Traveler, link }
 import ../ways { Surface }
 import ./user { User, escape, left, line_with, panel_rows, right }
-import ../app
 
 const corners: List<Junction> = [0, 1, 2, 3, 4, 5]
 

@@ -4,10 +4,10 @@ type Small = Int where 0 <= it < 8
 data Road { from: Few, to: Few, cost: Small, need: Small = 0, is_open: Bool = true }
 
 fn network_of(roads: [Road]) -> Network {
-  var streets = Network.new()
-  for _ in 0..5 { streets.add_node() }
-  for road in roads { streets.add_edge(Edge { from: road.from, to: road.to }) }
-  streets
+  var network = Network.new()
+  for _ in 0..5 { network.add_node() }
+  for road in roads { network.add_edge(Edge { from: road.from, to: road.to }) }
+  network
 }
 
 fn tolls_of(roads: [Road]) -> List<Toll> {
@@ -61,10 +61,10 @@ test "carrying on from an earlier search finds what a new one would" (
   budget: Small?,
 ) {
   search = Search { root, direction, budget }
-  (streets, tolls) = (network_of(roads), tolls_of(roads))
+  (network, tolls) = (network_of(roads), tolls_of(roads))
   fewer = roads.map(road => road.is_open)
   open = List.filled(roads.size, true)
   added = List.filled_by(roads.size, id => Size(id)).filter(id => not fewer[id])
-  expect search.lower_prices(streets, open, tolls, search.along(roads), fewer, added)
-    == search.prices(streets, open, tolls)
+  expect search.lower_prices(network, open, tolls, search.along(roads), fewer, added)
+    == search.prices(network, open, tolls)
 }

@@ -1,5 +1,5 @@
 // Why the search for the cheapest paths is right.
-part of tolls
+part of pricing
 
 pub proof fn tolls_join(tolls: [Toll], first: [Size], second: [Size]) {
   claim cost(tolls, first + second) == cost(tolls, first) + cost(tolls, second)
@@ -125,10 +125,10 @@ proof fn settled_are_least(
 
   claim are_least(prices, edges, open, tolls, search)
 
-  prove every node, found in prices {
+  prove every node, best in prices {
     every path: AnyPath {
       if qualifies(edges, open, tolls, search, node, path.ids) {
-        found is some(least) and least <= price(tolls, search, path.ids)
+        best is some(least) and least <= price(tolls, search, path.ids)
       }
     }
   } by {

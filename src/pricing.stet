@@ -2,7 +2,7 @@
 //
 // An edge may also ask that more is left than it uses. So a path has a *cost*, which is what it
 // uses up, and a *need*, which is the smallest budget that gets a traveler through it.
-part proofs/tolls
+part proofs/pricing
 
 import ./network { AnyPath, Direction, Edge, Network, far_end, is_path, near_end }
 
@@ -66,10 +66,10 @@ pub spec fn are_least(
   tolls: [Toll],
   search: Search,
 ) -> Bool {
-  are_real(prices, edges, open, tolls, search) and every node, found in prices {
+  are_real(prices, edges, open, tolls, search) and every node, best in prices {
     every path: AnyPath {
       if qualifies(edges, open, tolls, search, node, path.ids) {
-        found is some(least) and least <= price(tolls, search, path.ids)
+        best is some(least) and least <= price(tolls, search, path.ids)
       }
     }
   }
@@ -82,8 +82,8 @@ spec fn are_real(
   tolls: [Toll],
   search: Search,
 ) -> Bool {
-  every node, found in prices {
-    if found is some(amount) { has_price(edges, open, tolls, search, node, amount) }
+  every node, best in prices {
+    if best is some(amount) { has_price(edges, open, tolls, search, node, amount) }
   }
 }
 
@@ -101,55 +101,55 @@ pub spec fn has_price(
   }
 }
 
-pub fn Search.prices(self, streets: Network, open: [Bool], tolls: [Toll]) -> List<Cost?> {
-  require open.size == streets.edges.size, tolls.size == open.size, @root < streets.node_count()
+pub fn Search.prices(self, network: Network, open: [Bool], tolls: [Toll]) -> List<Cost?> {
+  require open.size == network.edges.size, tolls.size == open.size, @root < network.node_count()
 
-  claim result.size == streets.node_count()
-  claim are_least(result, streets.edges, open, tolls, self)
+  claim result.size == network.node_count()
+  claim are_least(result, network.edges, open, tolls, self)
 
-  var prices: List<Cost?> = List.filled(streets.node_count(), none)
+  var prices: List<Cost?> = List.filled(network.node_count(), none)
   prices[@root] = 0
-  proof path_has_price(streets.edges, open, tolls, self, @root, [])
+  proof path_has_price(network.edges, open, tolls, self, @root, [])
   var waiting = Heap<Offer>()
   waiting.push(Offer { node: @root, price: 0 }, is_cheaper)
-  @settle(streets, open, tolls, prices, waiting)
+  @settle(network, open, tolls, prices, waiting)
 }
 
 // Like `prices`, but it carries on from `known`, which is what that found when `fewer` edges were
 // open. So it only visits the nodes that get cheaper. `added` has the edges that have opened since.
 pub fn Search.lower_prices(
   self,
-  streets: Network,
+  network: Network,
   open: [Bool],
   tolls: [Toll],
   known: [Cost?],
   fewer: [Bool],
   added: [Size],
 ) -> List<Cost?> {
-  require open.size == streets.edges.size, tolls.size == open.size, fewer.size == open.size
-  require known.size == streets.node_count(), @root < known.size
-  proved require are_least(known, streets.edges, fewer, tolls, self)
+  require open.size == network.edges.size, tolls.size == open.size, fewer.size == open.size
+  require known.size == network.node_count(), @root < known.size
+  proved require are_least(known, network.edges, fewer, tolls, self)
   proved require every id in added { id < open.size }
   proved require every id, is_open in open {
     if fewer[id] { is_open } else { added.has(id) or not is_open }
   }
 
-  claim result.size == streets.node_count()
-  claim are_least(result, streets.edges, open, tolls, self)
+  claim result.size == network.node_count()
+  claim are_least(result, network.edges, open, tolls, self)
 
   // The earlier search settled all of its own edges, so only the added ones are left.
-  proof least_are_settled(streets.edges, fewer, tolls, self, known)
+  proof least_are_settled(network.edges, fewer, tolls, self, known)
   var waiting = Heap<Offer>()
   for done, id in added {
     invariant every earlier in added[..done] {
-      is_waiting(waiting.items(), known, near_end(streets.edges[earlier], @direction))
+      is_waiting(waiting.items(), known, near_end(network.edges[earlier], @direction))
     }
 
-    node = near_end(streets.edges[id], @direction)
+    node = near_end(network.edges[id], @direction)
     if known[node] is some(price) { waiting.push(Offer { node, price }, is_cheaper) }
   }
 
-  @settle(streets, open, tolls, known, waiting)
+  @settle(network, open, tolls, known, waiting)
 }
 
 pub spec fn affords_path(
@@ -187,13 +187,13 @@ pub spec fn affords_round_trip(
 // of those edges from or to the root has the least price.
 pub fn Search.best_edges(
   self,
-  streets: Network,
+  network: Network,
   open: [Bool],
   tolls: [Toll],
   prices: [Cost?],
 ) -> List<Bool> {
   List.filled_by(open.size, id => {
-    edge = streets.edges[id]
+    edge = network.edges[id]
     open[id]
       and prices[near_end(edge, @direction)] is some(near)
       and @price_beyond(near, tolls[id]) is some(far)
@@ -208,37 +208,37 @@ fn is_cheaper(a: Offer, b: Offer) -> Bool { a.price < b.price }
 // Dijkstra's search. `waiting` has the nodes whose edges may not have been followed at their price.
 fn Search.settle(
   self,
-  streets: Network,
+  network: Network,
   open: [Bool],
   tolls: [Toll],
   take prices: List<Cost?>,
   take waiting: Heap<Offer>,
 ) -> List<Cost?> {
-  require open.size == streets.edges.size, tolls.size == open.size
-  require prices.size == streets.node_count(), @root < prices.size, prices[@root] == 0
-  proved require are_real(prices, streets.edges, open, tolls, self)
-  proved require every id, edge in streets.edges {
+  require open.size == network.edges.size, tolls.size == open.size
+  require prices.size == network.node_count(), @root < prices.size, prices[@root] == 0
+  proved require are_real(prices, network.edges, open, tolls, self)
+  proved require every id, edge in network.edges {
     is_settled(edge, open[id], tolls[id], self, prices)
       or is_waiting(waiting.items(), prices, near_end(edge, @direction))
   }
 
-  claim result.size == streets.node_count()
-  claim are_least(result, streets.edges, open, tolls, self)
+  claim result.size == network.node_count()
+  claim are_least(result, network.edges, open, tolls, self)
 
   while waiting.pop(is_cheaper) is some(offer) {
-    invariant are_real(prices, streets.edges, open, tolls, self)
+    invariant are_real(prices, network.edges, open, tolls, self)
 
     // This is why nothing is missed: once no node is waiting, every edge is settled.
-    invariant every id, edge in streets.edges {
+    invariant every id, edge in network.edges {
       is_settled(edge, open[id], tolls[id], self, prices)
         or is_waiting(waiting.items(), prices, near_end(edge, @direction))
     }
 
     if prices[offer.node] != offer.price { continue }
-    ids = streets.edges_at(offer.node, @direction)
+    ids = network.edges_at(offer.node, @direction)
     for done, id in ids {
       invariant prices[offer.node] == offer.price
-      invariant every other, edge in streets.edges {
+      invariant every other, edge in network.edges {
         is_settled(edge, open[other], tolls[other], self, prices)
           or is_waiting(waiting.items(), prices, near_end(edge, @direction))
           or ids[done..].has(other)
@@ -246,15 +246,15 @@ fn Search.settle(
 
       if not open[id] { continue }
       price = @price_beyond(offer.price, tolls[id]) else continue
-      node = far_end(streets.edges[id], @direction)
+      node = far_end(network.edges[id], @direction)
       if prices[node] is some(known) and known <= price { continue }
-      proof extend_price(streets.edges, open, tolls, self, id, offer.price)
+      proof extend_price(network.edges, open, tolls, self, id, offer.price)
       prices[node] = price
       waiting.push(Offer { node, price }, is_cheaper)
     }
   }
 
-  proof settled_are_least(streets.edges, open, tolls, self, prices)
+  proof settled_are_least(network.edges, open, tolls, self, prices)
   prices
 }
 
