@@ -3,6 +3,7 @@
 import ./access { Reach, can_travel }
 import ./city { City, Place }
 import ./limits { Conditions }
+import ./safety
 import ./search { Index }
 import ./survey { Survey }
 import ./trips { Planner }
@@ -34,7 +35,7 @@ spec fn has_round_trip(found: Survey, junction: Int) -> Bool {
 }
 
 pub spec fn has_safe_trip(found: Survey, junction: Int) -> Bool {
-  survey.has_safe_trip(found.city.value, found.conditions, found.start, junction)
+  safety.has_safe_trip(found.city.value, found.conditions, found.start, junction)
 }
 
 pub fn Guide.new(city: Frozen<City>, conditions: Conditions, start: Size) -> Guide {

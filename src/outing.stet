@@ -3,7 +3,8 @@ import ./city { City, retraces }
 import ./closures { is_dropped }
 import ./guide { Guide, can_visit, has_safe_trip }
 import ./limits { Conditions, Limits }
-import ./survey { Survey, is_cut_off }
+import ./safety { is_cut_off }
+import ./survey { Survey }
 import ./trips { Obstacle, Planner, Trip, has_right_warnings, may_be_given }
 
 // A place that she has opened, and the trip that she's shown.

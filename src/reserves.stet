@@ -5,11 +5,54 @@ import ./access { are_climbing_tolls, climbing, climbing_of, is_round_trip, usab
 import ./city { City }
 import ./limits { Conditions, fits, respects }
 import ./network { AnyPath, is_path }
-import ./pricing { Cost, Search, Toll, are_least }
-import ./survey { has_safe_trip, is_cut_off, is_safe, is_stranded, strands_at, usable_without }
+import ./pricing { Cost, Search, Toll, affords_round_trip, are_least }
+import ./safety { has_safe_trip, is_safe, is_stranded, strands_at, usable_without }
+
+// What her limit on climbing asks of a trip.
+pub data Reserves {
+  climbing_limit: Cost,
+  // For each elevator, the least climbing of a way back without it, from each junction.
+  climbing_home: List<List<Cost?>>,
+  // A trip fits and is safe just when her limit is enough for these.
+  safe_tolls: List<Toll>,
+}
+
+pub fn Reserves.new(
+  city: City,
+  conditions: Conditions,
+  start: Size,
+  climbing_limit: Cost,
+) -> Reserves {
+  require start < city.junctions.size, conditions.limits.climbing_limit() == climbing_limit
+
+  claim result.climbing_limit == climbing_limit
+    and is_climbing_home(result.climbing_home, city, conditions, start)
+  claim result.safe_tolls.size == city.legs.size
+  claim every junction in 0..city.junctions.size {
+    has_safe_trip(city, conditions, start, junction) == affords_round_trip(
+      city.network.edges,
+      usable(city, conditions),
+      result.safe_tolls,
+      start,
+      junction,
+      climbing_limit,
+    )
+  } by {
+    affordable_trips_are_safe(
+      city, conditions, start, result.climbing_home, climbing_limit, result.safe_tolls, junction,
+    )
+  }
+
+  climbing_home = climbing_home_without_each(city, conditions, start)
+  Reserves {
+    climbing_limit,
+    safe_tolls: safe_tolls_of(city, climbing_home, climbing_limit),
+    climbing_home,
+  }
+}
 
 // For each elevator, the least climbing of a way to the start without it, from each junction.
-pub fn climbing_home_without_each(
+fn climbing_home_without_each(
   city: City,
   conditions: Conditions,
   start: Size,
@@ -158,7 +201,7 @@ fn Homeward.open_without(self, first: Size, end: Size) -> List<Bool> {
 
 // Tolls by which she may only begin a leg with enough left to get home, whichever elevator is lost.
 // Where a loss would leave no way home, that's more than her whole limit.
-pub fn safe_tolls_of(city: City, climbing_home: [List<Cost?>], climbing_limit: Cost) -> List<Toll> {
+fn safe_tolls_of(city: City, climbing_home: [List<Cost?>], climbing_limit: Cost) -> List<Toll> {
   require climbing_home.all(without_one => without_one.size == city.junctions.size)
 
   claim are_safe_tolls(result, city, climbing_home, climbing_limit)
@@ -176,7 +219,7 @@ pub fn safe_tolls_of(city: City, climbing_home: [List<Cost?>], climbing_limit: C
   })
 }
 
-pub spec fn are_safe_tolls(
+spec fn are_safe_tolls(
   tolls: [Toll],
   city: City,
   climbing_home: [List<Cost?>],

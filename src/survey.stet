@@ -1,22 +1,13 @@
 // Which trips she can make from one start, and which of them depend on a single elevator.
-//
-// A trip is *safe* if no one elevator's loss would strand her at any junction of it, and a place is
-// flagged if it has no safe trip. It isn't enough to look at the destination, since she may only
-// learn that an elevator is broken after rolling down to it.
-//
-// A junction is *secure* if she'd have some way back from it, however much that climbs, whichever
-// one elevator was lost. With no limit on climbing, the safe trips are those by secure junctions.
+// safety.stet says what a safe trip and a secure junction are.
 part proofs/survey
 
-import ./access { Reach, can_travel, climbing, has_round_trip, is_round_trip, usable }
+import ./access { Reach, can_travel, has_round_trip, is_round_trip, usable }
 import ./city { City }
-import ./limits { Conditions, fits, respects }
+import ./limits { Conditions }
 import ./network { AnyPath, connects, is_path }
-import ./pricing { Cost, Toll, affords_round_trip }
-import ./reserves {
-  affordable_trips_are_safe, is_climbing_home, climbing_home_without_each, is_least_climbing,
-  safe_tolls_of,
-}
+import ./reserves { Reserves, is_climbing_home, is_least_climbing }
+import ./safety { has_safe_trip, is_cut_off, is_safe, is_secure, is_stranded, strands_at }
 import ./ways { Climbing }
 
 pub type Survey {
@@ -51,80 +42,6 @@ pub type Survey {
   claim every junction, has_trip in @has_safe_trip {
     has_trip == has_safe_trip(@city.value, @conditions, @start, junction)
   }
-
-// What her limit on climbing asks of a trip.
-pub data Reserves {
-  climbing_limit: Cost,
-  // For each elevator, the least climbing of a way back without it, from each junction.
-  climbing_home: List<List<Cost?>>,
-  // A trip fits and is safe just when her limit is enough for these.
-  safe_tolls: List<Toll>,
-}
-
-pub spec fn usable_without(city: City, conditions: Conditions, lost: Size) -> [Bool] {
-  city.legs.map(leg => respects(leg.way, conditions) and not leg.way.rides(lost))
-}
-
-// Whether she'd have no way at all back to `start` from this junction, if that elevator was lost.
-pub spec fn is_cut_off(
-  city: City,
-  conditions: Conditions,
-  start: Int,
-  junction: Int,
-  lost: Size,
-) -> Bool {
-  not connects(city.network.edges, usable_without(city, conditions, lost), junction, start)
-}
-
-pub spec fn is_secure(city: City, conditions: Conditions, start: Int, junction: Int) -> Bool {
-  every lost in 0..city.elevators.size { not is_cut_off(city, conditions, start, junction, lost) }
-}
-
-// Whether she'd have no way back within her limits, after climbing that much to get there.
-pub spec fn is_stranded(
-  city: City,
-  conditions: Conditions,
-  start: Int,
-  junction: Int,
-  climbed: Int,
-  lost: Size,
-) -> Bool {
-  not any route: AnyPath {
-    is_path(city.network.edges, usable_without(city, conditions, lost), route.ids, junction, start)
-      and fits(conditions.limits, climbed + climbing(city, route.ids))
-  }
-}
-
-// Whether the loss would strand her just before the leg at that position of a round trip.
-pub spec fn strands_at(
-  city: City,
-  conditions: Conditions,
-  start: Int,
-  legs: [Size],
-  at: Int,
-  lost: Size,
-) -> Bool {
-  edges = city.network.edges
-  0 <= at < legs.size
-    and legs[at] < edges.size
-    and is_stranded(city, conditions, start, edges[legs[at]].from, climbing(city, legs[..at]), lost)
-}
-
-// Each junction of a round trip begins one of its legs.
-pub spec fn is_safe(city: City, conditions: Conditions, start: Int, legs: [Size]) -> Bool {
-  every lost in 0..city.elevators.size {
-    every at in 0..legs.size { not strands_at(city, conditions, start, legs, at, lost) }
-  }
-}
-
-pub spec fn has_safe_trip(city: City, conditions: Conditions, start: Int, junction: Int) -> Bool {
-  any there: AnyPath {
-    any back: AnyPath {
-      is_round_trip(city, conditions, start, junction, there.ids, back.ids)
-        and is_safe(city, conditions, start, there.ids + back.ids)
-    }
-  }
-}
 
 spec fn are_ways_back(
   back_without: [List<Bool>],
@@ -186,35 +103,6 @@ pub fn Survey.new(city: Frozen<City>, conditions: Conditions, start: Size) -> Su
     has_safe_trip: safely.map(found => found == :there_and_back),
     back_without,
     reserves,
-  }
-}
-
-fn Reserves.new(city: City, conditions: Conditions, start: Size, climbing_limit: Cost) -> Reserves {
-  require start < city.junctions.size, conditions.limits.climbing_limit() == climbing_limit
-
-  claim result.climbing_limit == climbing_limit
-    and is_climbing_home(result.climbing_home, city, conditions, start)
-  claim result.safe_tolls.size == city.legs.size
-  claim every junction in 0..city.junctions.size {
-    has_safe_trip(city, conditions, start, junction) == affords_round_trip(
-      city.network.edges,
-      usable(city, conditions),
-      result.safe_tolls,
-      start,
-      junction,
-      climbing_limit,
-    )
-  } by {
-    affordable_trips_are_safe(
-      city, conditions, start, result.climbing_home, climbing_limit, result.safe_tolls, junction,
-    )
-  }
-
-  climbing_home = climbing_home_without_each(city, conditions, start)
-  Reserves {
-    climbing_limit,
-    safe_tolls: safe_tolls_of(city, climbing_home, climbing_limit),
-    climbing_home,
   }
 }
 

@@ -3,9 +3,10 @@ import ./access { climbing, is_round_trip, usable }
 import ./city { City, retracing_leads_back }
 import ./network { Direction, is_path }
 import ./pricing { Toll }
-import ./reserves { is_least_climbing }
+import ./reserves { Reserves, is_least_climbing }
 import ./routes { Routes }
-import ./survey { Reserves, Survey, has_safe_trip, is_cut_off, is_safe, strands_at }
+import ./safety { has_safe_trip, is_cut_off, is_safe, strands_at }
+import ./survey { Survey }
 import ./ways { Climbing, Tenths }
 
 // Without this elevator, she'd be stranded at this junction of the trip. If only her limit on

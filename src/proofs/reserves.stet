@@ -86,7 +86,7 @@ proof fn need_is_safety(
   }
 }
 
-pub proof fn affordable_trips_are_safe(
+proof fn affordable_trips_are_safe(
   city: City,
   conditions: Conditions,
   start: Int,
