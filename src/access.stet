@@ -85,16 +85,16 @@ pub spec fn are_climbing_tolls(tolls: [Toll], city: City) -> Bool {
 pub type Reach = there_and_back | no_way_back | no_way_there
 
 // Returns how far a trip from `start` to each junction would get.
-pub fn reach(city: City, conditions: Conditions, start: Size) -> List<Reach> {
+pub fn reach_from(city: City, conditions: Conditions, start: Size) -> List<Reach> {
   require start < city.junctions.size
 
   claim result.size == city.junctions.size
-  claim every junction, found in result {
-    (found == :there_and_back) == has_round_trip(city, conditions, start, junction)
+  claim every junction, reach in result {
+    (reach == :there_and_back) == has_round_trip(city, conditions, start, junction)
   }
 
-  claim every junction, found in result {
-    (found == :no_way_there) == not can_travel(city, conditions, start, junction)
+  claim every junction, reach in result {
+    (reach == :no_way_there) == not can_travel(city, conditions, start, junction)
   }
 
   open = usable_legs(city, conditions)
@@ -107,19 +107,19 @@ pub fn reach(city: City, conditions: Conditions, start: Size) -> List<Reach> {
   reach_along(city.network, open, start)
 }
 
-// Like `reach`, along the open legs, with no limit on a whole trip.
+// Like `reach_from`, along the open legs, with no limit on a whole trip.
 pub fn reach_along(network: Network, open: [Bool], start: Size) -> List<Reach> {
   require open.size == network.edges.size, start < network.node_count()
 
   claim result.size == network.node_count()
-  claim every junction, found in result {
-    (found == :there_and_back)
+  claim every junction, reach in result {
+    (reach == :there_and_back)
       == (connects(network.edges, open, start, junction)
         and connects(network.edges, open, junction, start))
   }
 
-  claim every junction, found in result {
-    (found != :no_way_there) == connects(network.edges, open, start, junction)
+  claim every junction, reach in result {
+    (reach != :no_way_there) == connects(network.edges, open, start, junction)
   }
 
   there = network.reach(open, start, :away)
@@ -139,13 +139,13 @@ pub fn reach_within(
   require open.size == network.edges.size, tolls.size == open.size, start < network.node_count()
 
   claim result.size == network.node_count()
-  claim every junction, found in result {
-    (found == :there_and_back)
+  claim every junction, reach in result {
+    (reach == :there_and_back)
       == affords_round_trip(network.edges, open, tolls, start, junction, climbing_limit)
   }
 
-  claim every junction, found in result {
-    (found != :no_way_there)
+  claim every junction, reach in result {
+    (reach != :no_way_there)
       == affords_path(network.edges, open, tolls, start, junction, climbing_limit)
   }
 

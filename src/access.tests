@@ -4,32 +4,35 @@ import ./towns {
 }
 
 test "an easy roll down isn't a trip if she can't climb back" {
-  found =
-    reach(town([link(0, 1, :flat), link(0, 2, :steep_down), link(3, 0, :steep_down)]), hers(), 0)
-  expect found[..4] == [:there_and_back, :there_and_back, :no_way_back, :no_way_there]
+  reaches = reach_from(
+    town([link(0, 1, :flat), link(0, 2, :steep_down), link(3, 0, :steep_down)]),
+    hers(),
+    0,
+  )
+  expect reaches[..4] == [:there_and_back, :there_and_back, :no_way_back, :no_way_there]
 }
 
 test "the way back may be another way" {
   city = town([link(0, 1, :steep_down), link(1, 0, :lift(0))])
-  expect reach(city, hers(), 0)[1] == :there_and_back
-  expect reach(city, hers([0]), 0)[1] == :no_way_back
+  expect reach_from(city, hers(), 0)[1] == :there_and_back
+  expect reach_from(city, hers([0]), 0)[1] == :no_way_back
 }
 
 test "a segment with no slope isn't used, in either direction" {
-  expect reach(town([link(0, 1, :unmeasured)]), hers(), 0)[1] == :no_way_there
-  expect reach(town([link(0, 1, :steep_down), link(1, 0, :unmeasured)]), hers(), 0)[1]
+  expect reach_from(town([link(0, 1, :unmeasured)]), hers(), 0)[1] == :no_way_there
+  expect reach_from(town([link(0, 1, :steep_down), link(1, 0, :unmeasured)]), hers(), 0)[1]
     == :no_way_back
 }
 
 test "what she can reach agrees with the model" (links: List<Link>, closed: List<Elevator>) {
   her = any_traveler(closed)
-  for junction, found in reach(town(links), her.conditions(), her.start) {
-    expect found == model.reach(links, her, junction)
+  for junction, reach in reach_from(town(links), her.conditions(), her.start) {
+    expect reach == model.reach(links, her, junction)
   }
 }
 
 fn reach_of_2(links: [Link], max_climbing: Int) -> Reach {
-  reach(town(links), Traveler { max_climbing }.conditions(), 0)[2]
+  reach_from(town(links), Traveler { max_climbing }.conditions(), 0)[2]
 }
 
 test "the way there and the way back share her limit on climbing, and may equal it" {
@@ -46,7 +49,7 @@ test "a long way round counts, if it climbs less" {
 
 test "what she can reach within a limit on climbing agrees with the model" (_run: u64) {
   (links, her) = (any_hills(), any_climber())
-  for junction, found in reach(town(links), her.conditions(), her.start) {
-    expect found == model.reach(links, her, junction)
+  for junction, reach in reach_from(town(links), her.conditions(), her.start) {
+    expect reach == model.reach(links, her, junction)
   }
 }

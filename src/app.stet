@@ -10,7 +10,7 @@ pub type Stage = choosing(Conditions) | guiding(Outing)
 spec fn conditions_at(stage: Stage) -> Conditions {
   match stage {
     :choosing(conditions) => conditions
-    :guiding(trips) => trips.guide.conditions()
+    :guiding(outing) => outing.guide.conditions()
   }
 }
 
@@ -45,15 +45,15 @@ pub fn App.new(take city: City, conditions: Conditions) -> App {
 pub fn App.pick_start(edit self) {
   claim conditions_at(@stage) == conditions_at(old @stage)
   claim if (old @starts).get((old @starts).selected) is some(chosen) {
-    @stage is :guiding(trips) and trips.guide.start() == chosen.junction
+    @stage is :guiding(outing) and outing.guide.start() == chosen.junction
   } else {
     identical(self, old self)
   }
 
   junction = (@starts.get(@starts.selected) else return).junction
   @starts.narrow("")
-  if edit @stage is :guiding(trips) {
-    trips.set_start(junction)
+  if edit @stage is :guiding(outing) {
+    outing.set_start(junction)
     @page = :places
   } else if @stage is :choosing(conditions) {
     @stage = :guiding(Outing.new(Guide.new(@city, conditions, junction)))

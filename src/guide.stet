@@ -26,16 +26,16 @@ pub type Guide {
   }
 
 // Whether there's a route to the place and a route back that together are within all her limits.
-pub spec fn can_visit(found: Survey, place: Size) -> Bool {
-  place < found.city.places.size and has_round_trip(found, found.city.places[place].junction)
+pub spec fn can_visit(survey: Survey, place: Size) -> Bool {
+  place < survey.city.places.size and has_round_trip(survey, survey.city.places[place].junction)
 }
 
-spec fn has_round_trip(found: Survey, junction: Int) -> Bool {
-  access.has_round_trip(found.city.value, found.conditions, found.start, junction)
+spec fn has_round_trip(survey: Survey, junction: Int) -> Bool {
+  access.has_round_trip(survey.city.value, survey.conditions, survey.start, junction)
 }
 
-pub spec fn has_safe_trip(found: Survey, junction: Int) -> Bool {
-  safety.has_safe_trip(found.city.value, found.conditions, found.start, junction)
+pub spec fn has_safe_trip(survey: Survey, junction: Int) -> Bool {
+  safety.has_safe_trip(survey.city.value, survey.conditions, survey.start, junction)
 }
 
 pub fn Guide.new(city: Frozen<City>, conditions: Conditions, start: Size) -> Guide {
@@ -76,8 +76,8 @@ pub fn Guide.replan(edit self, conditions: Conditions, start: Size) {
   claim @planner.survey.conditions == conditions and @planner.survey.start == start
   claim identical(@planner.survey.city, (old @planner).survey.city) and @query == old @query
 
-  found = Survey.new(@planner.survey.city, conditions, start)
-  self = Guide.of(Frozen.of(Planner.new(found)), @index, @query)
+  survey = Survey.new(@planner.survey.city, conditions, start)
+  self = Guide.of(Frozen.of(Planner.new(survey)), @index, @query)
 }
 
 pub fn Guide.conditions(self) -> read Conditions {
@@ -97,10 +97,10 @@ pub fn Guide.place(self, place: Size) -> read Place { @planner.survey.city.place
 pub fn Guide.reach(self, place: Size) -> Reach {
   require place < @planner.survey.city.places.size
 
-  spec found = @planner.survey
-  spec junction = found.city.places[place].junction
-  spec can_get_there = can_travel(found.city.value, found.conditions, found.start, junction)
-  spec can_get_back = has_round_trip(found, junction)
+  spec survey = @planner.survey
+  spec junction = survey.city.places[place].junction
+  spec can_get_there = can_travel(survey.city.value, survey.conditions, survey.start, junction)
+  spec can_get_back = has_round_trip(survey, junction)
   claim match result {
     :there_and_back => can_get_there and can_get_back
     :no_way_back => can_get_there and not can_get_back
@@ -113,16 +113,16 @@ pub fn Guide.reach(self, place: Size) -> Reach {
 pub fn Guide.is_flagged(self, place: Size) -> Bool {
   require place < @planner.survey.city.places.size
 
-  spec found = @planner.survey
-  spec junction = found.city.places[place].junction
-  claim result == not has_safe_trip(found, junction)
+  spec survey = @planner.survey
+  spec junction = survey.city.places[place].junction
+  claim result == not has_safe_trip(survey, junction)
 
   // With no flag, she could mark any one more elevator as closed, and still get back from there.
-  claim result or every lost in 0..found.city.elevators.size {
+  claim result or every lost in 0..survey.city.elevators.size {
     every after: Conditions {
-      if after.limits == found.conditions.limits
-          and after.closed == found.conditions.closed + [lost] {
-        can_travel(found.city.value, after, junction, found.start)
+      if after.limits == survey.conditions.limits
+          and after.closed == survey.conditions.closed + [lost] {
+        can_travel(survey.city.value, after, junction, survey.start)
       }
     }
   }
@@ -132,8 +132,8 @@ pub fn Guide.is_flagged(self, place: Size) -> Bool {
 
 // Counts all the places that she can visit, whatever she has typed.
 pub fn Guide.reachable_count(self) -> Size {
-  spec found = @planner.survey
-  claim result == found.city.places.count(place => has_round_trip(found, place.junction))
+  spec survey = @planner.survey
+  claim result == survey.city.places.count(place => has_round_trip(survey, place.junction))
 
   @planner.survey.city.places.count(place => @planner.survey.is_reachable(place.junction))
 }
@@ -145,8 +145,8 @@ pub fn Guide.flagged_count(self) -> Size {
       and not has_safe_trip(@planner.survey, place.junction)
   )
 
-  found = @planner.survey
-  found.city.places.count(
-    place => found.is_reachable(place.junction) and found.is_flagged(place.junction)
+  survey = @planner.survey
+  survey.city.places.count(
+    place => survey.is_reachable(place.junction) and survey.is_flagged(place.junction)
   )
 }

@@ -43,9 +43,9 @@ fn load(folder: Path) -> City {
 
 // Takes over the terminal, runs the view until it ends, and then puts the terminal back.
 fn run(options: Options) -> ui.Ending {
-  var state = App.new(load(options.city.path()), Conditions {})
+  var app = App.new(load(options.city.path()), Conditions {})
   (ending, received) = terminal.full_screen(time_to_stop, tty => with ScreenIo = tty.io() {
-    ui.run(edit state, (edit draft, edit provider) => with ui.View = edit provider {
+    ui.run(edit app, (edit draft, edit provider) => with ui.View = edit provider {
       screen.show(edit draft)
     })
   }) catch e {

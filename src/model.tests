@@ -62,7 +62,7 @@ pub data Move { number: Size, from: Junction, to: Junction, length: Int, by: Mea
 pub type Means = rolling(slope: Int, curb: Int) | riding(Elevator, is_up: Bool)
 
 pub fn moves(links: [Link], her: Traveler) -> List<Move> {
-  var found = List<Move>()
+  var usable = List<Move>()
   for number, given in links {
     for is_forward in [true, false] {
       (from, to) = if is_forward { (given.from, given.to) } else { (given.to, given.from) }
@@ -73,11 +73,11 @@ pub fn moves(links: [Link], her: Traveler) -> List<Move> {
         roll(towns.figures(given.kind), is_forward, her) else continue
       }
 
-      found.push(Move { number, from, to, length: given.length, by })
+      usable.push(Move { number, from, to, length: given.length, by })
     }
   }
 
-  found
+  usable
 }
 
 fn roll(street: Street, is_forward: Bool, her: Traveler) -> Means? {

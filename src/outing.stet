@@ -17,10 +17,10 @@ fn Visit.new(planner: Planner, place: Size) -> Visit {
   Visit { place, trip: planner.trip(planner.survey.city.places[place].junction) }
 }
 
-fn Visit.retraced(self, found: Survey) -> Visit {
-  proved require is_right(self, found)
+fn Visit.retraced(self, survey: Survey) -> Visit {
+  proved require is_right(self, survey)
 
-  trip = trips.retrace(found, found.city.places[@place].junction, @trip.there) catch obstacle {
+  trip = trips.retrace(survey, survey.city.places[@place].junction, @trip.there) catch obstacle {
     return Visit { ..self, way_back: :refused(obstacle) }
   }
 
@@ -75,37 +75,42 @@ spec fn follows(opened: Visit, usual: Trip, city: City) -> Bool {
   }
 }
 
-spec fn is_right(opened: Visit, found: Survey) -> Bool {
-  if opened.place >= found.city.places.size { return false }
-  junction = found.city.places[opened.place].junction
-  may_be_given(found, junction, opened.trip.there, opened.trip.back)
-    and has_right_warnings(found, opened.trip)
-    and has_safe_trip(found, junction) == opened.trip.risks.is_empty()
+spec fn is_right(opened: Visit, survey: Survey) -> Bool {
+  if opened.place >= survey.city.places.size { return false }
+  junction = survey.city.places[opened.place].junction
+  may_be_given(survey, junction, opened.trip.there, opened.trip.back)
+    and has_right_warnings(survey, opened.trip)
+    and has_safe_trip(survey, junction) == opened.trip.risks.is_empty()
 }
 
 // Each junction of a round trip begins one of its legs. A risk with no total reads "no way back".
-spec fn hides_no_trap(trip: Trip, found: Survey) -> Bool {
-  claim if has_right_warnings(found, trip) { result }
+spec fn hides_no_trap(trip: Trip, survey: Survey) -> Bool {
+  claim if has_right_warnings(survey, trip) { result }
 
-  every lost in 0..found.city.elevators.size {
+  every lost in 0..survey.city.elevators.size {
     every leg in trip.there + trip.back {
-      if found.city.network.edges.get(leg) is some(edge)
-          and is_cut_off(found.city.value, found.conditions, found.start, edge.from, lost) {
+      if survey.city.network.edges.get(leg) is some(edge)
+          and is_cut_off(survey.city.value, survey.conditions, survey.start, edge.from, lost) {
         trip.risks.any(risk => risk.elevator == lost and risk.total is none)
       }
     }
   }
 }
 
-spec fn may_retrace(opened: Visit, found: Survey) -> Bool {
+spec fn may_retrace(opened: Visit, survey: Survey) -> Bool {
   there = opened.trip.there
-  may_be_given(found, found.city.places[opened.place].junction, there, found.city.backwards(there))
+  may_be_given(
+    survey,
+    survey.city.places[opened.place].junction,
+    there,
+    survey.city.backwards(there),
+  )
 }
 
-pub fn Outing.new(take first: Guide) -> Outing {
-  claim identical(result.guide, first)
+pub fn Outing.new(take guide: Guide) -> Outing {
+  claim identical(result.guide, guide)
 
-  Outing { dropped: closures.dropped(first.planner.survey), guide: first }
+  Outing { dropped: closures.dropped(guide.planner.survey), guide: guide }
 }
 
 pub fn Outing.narrow(edit self, query: Str) {
@@ -142,38 +147,38 @@ pub fn Outing.toggle_way_back(edit self) {
 }
 
 // A place right at the start has no routes to change.
-spec fn is_toggled(before: Visit, after: Visit, found: Survey) -> Bool {
+spec fn is_toggled(before: Visit, after: Visit, survey: Survey) -> Bool {
   there = before.trip.there
   if there.is_empty() { return after == before }
   if after.place != before.place or after.trip.there != there { return false }
   if before.way_back is not :usual { return after.way_back is :usual }
-  if may_retrace(before, found) {
-    after.way_back is :retraced and after.trip.back == found.city.backwards(there)
+  if may_retrace(before, survey) {
+    after.way_back is :retraced and after.trip.back == survey.city.backwards(there)
   } else {
     after.way_back is :refused(_) and after.trip == before.trip
   }
 }
 
 // Nothing calls this. It's here for its claim, which can't make calls that edit.
-pub fn toggling_twice_restores_the_routes(take state: Outing) -> Bool {
+pub fn toggling_twice_restores_the_routes(take outing: Outing) -> Bool {
   claim result
 
-  before = state.visit else return true
+  before = outing.visit else return true
   prove if before.way_back is :retraced {
-    before.trip.back == state.guide.planner.survey.city.backwards(before.trip.there)
+    before.trip.back == outing.guide.planner.survey.city.backwards(before.trip.there)
   }
 
-  state.toggle_way_back()
-  state.toggle_way_back()
+  outing.toggle_way_back()
+  outing.toggle_way_back()
   prove if before.way_back is :retraced {
-    state.visit is some(last) and last.trip.back == before.trip.back
+    outing.visit is some(last) and last.trip.back == before.trip.back
   }
 
   prove if before.way_back is :usual {
-    state.visit is some(last) and last.trip.back == before.trip.back
+    outing.visit is some(last) and last.trip.back == before.trip.back
   }
 
-  state.visit is some(after)
+  outing.visit is some(after)
     and after.trip.there == before.trip.there
     and after.trip.back == before.trip.back
 }

@@ -22,12 +22,12 @@ pub fn Index.matching(self, query: Str) -> List<Size> {
     text_search.fold(query).words().map(word => Text(word))
   }
 
-  var found = List<Size>()
+  var positions = List<Size>()
   for at, key in @keys {
-    if words.all(word => key.contains(word)) { found.push(at) }
+    if words.all(word => key.contains(word)) { positions.push(at) }
   }
 
-  found
+  positions
 }
 
 fn found_by(query: Str) -> List<Size> {

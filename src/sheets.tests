@@ -27,9 +27,9 @@ test "a slope is within a limit just when its exact figure is" (thousandths: u16
 
 // The slope in each row.
 fn slopes(text: Str) -> List<Change?> {
-  var sheet = Sheet.new("a.csv", text, ["name", "slope"]), found = List<Change?>()
-  while sheet.next() { found.push(sheet.change("slope")) }
-  found
+  var sheet = Sheet.new("a.csv", text, ["name", "slope"]), changes = List<Change?>()
+  while sheet.next() { changes.push(sheet.change("slope")) }
+  changes
 }
 
 test "an empty cell is none, and an empty row is skipped" {

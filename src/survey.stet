@@ -25,12 +25,12 @@ pub type Survey {
 }
   claim @start < @city.junctions.size
   claim @reach.size == @city.junctions.size and @has_safe_trip.size == @city.junctions.size
-  claim every junction, found in @reach {
-    (found == :there_and_back) == has_round_trip(@city.value, @conditions, @start, junction)
+  claim every junction, reach in @reach {
+    (reach == :there_and_back) == has_round_trip(@city.value, @conditions, @start, junction)
   }
 
-  claim every junction, found in @reach {
-    (found == :no_way_there) == not can_travel(@city.value, @conditions, @start, junction)
+  claim every junction, reach in @reach {
+    (reach == :no_way_there) == not can_travel(@city.value, @conditions, @start, junction)
   }
 
   claim are_ways_back(@back_without, @city.value, @conditions, @start)
@@ -98,9 +98,9 @@ pub fn Survey.new(city: Frozen<City>, conditions: Conditions, start: Size) -> Su
     city,
     conditions,
     start,
-    reach: access.reach(city.value, conditions, start),
+    reach: access.reach_from(city.value, conditions, start),
     secure_legs,
-    has_safe_trip: safely.map(found => found == :there_and_back),
+    has_safe_trip: safely.map(reach => reach == :there_and_back),
     back_without,
     reserves,
   }

@@ -8,9 +8,9 @@ fn survey_of(links: [Link], closed: [Elevator] = []) -> Survey {
 }
 
 test "a trip is flagged if its only way back is one elevator" {
-  found = survey_of([link(0, 1, :steep_down), link(1, 0, :lift(0))])
-  expect found.is_reachable(1) and found.is_flagged(1) and not found.is_flagged(0)
-  expect found.would_strand(1, 0, 0) and not found.would_strand(1, 0, 1)
+  survey = survey_of([link(0, 1, :steep_down), link(1, 0, :lift(0))])
+  expect survey.is_reachable(1) and survey.is_flagged(1) and not survey.is_flagged(0)
+  expect survey.would_strand(1, 0, 0) and not survey.would_strand(1, 0, 1)
 }
 
 test "a second elevator clears the flag, until it's closed" {
@@ -24,24 +24,26 @@ test "two rides of one elevator are lost together" {
 }
 
 test "an elevator that she needs only to get there strands nobody" {
-  found = survey_of([link(0, 1, :lift(0)), link(1, 0, :steep_down)])
-  expect found.is_reachable(1) and not found.is_flagged(1)
+  survey = survey_of([link(0, 1, :lift(0)), link(1, 0, :steep_down)])
+  expect survey.is_reachable(1) and not survey.is_flagged(1)
 }
 
 test "a trip is flagged if she could be stranded at an elevator on the way there" {
-  found = survey_of([link(0, 1, :steep_down), link(1, 2, :lift(0)), link(2, 0, :steep_down)])
-  expect not found.would_strand(2, 0, 0) and found.would_strand(1, 0, 0) and found.is_flagged(2)
+  survey = survey_of([link(0, 1, :steep_down), link(1, 2, :lift(0)), link(2, 0, :steep_down)])
+  expect not survey.would_strand(2, 0, 0) and survey.would_strand(1, 0, 0) and survey.is_flagged(2)
 }
 
 test "a trip is flagged if she has to commit to one of two elevators on the way back" {
-  found = survey_of([
+  survey = survey_of([
     link(0, 1, :steep_down),
     link(1, 2, :steep_down),
     link(1, 3, :steep_down),
     link(2, 0, :lift(0)),
     link(3, 0, :lift(1)),
   ])
-  expect not found.would_strand(1, 0, 0) and not found.would_strand(1, 0, 1) and found.is_flagged(1)
+  expect not survey.would_strand(1, 0, 0)
+    and not survey.would_strand(1, 0, 1)
+    and survey.is_flagged(1)
 }
 
 test "the flags agree with closing each elevator in the model" (
@@ -49,17 +51,17 @@ test "the flags agree with closing each elevator in the model" (
   closed: List<Elevator>,
 ) {
   her = any_traveler(closed)
-  found = Survey.new(Frozen.of(town(links)), her.conditions(), her.start)
+  survey = Survey.new(Frozen.of(town(links)), her.conditions(), her.start)
   plan = Plan(links, her)
   for junction in 0..towns.junction_count {
-    expect found.is_flagged(junction) == plan.is_flagged(junction)
+    expect survey.is_flagged(junction) == plan.is_flagged(junction)
   }
 }
 
 fn is_flagged_at(links: [Link], max_climbing: Int, junction: Size) -> Bool {
-  found = Survey.new(Frozen.of(town(links)), Traveler { max_climbing }.conditions(), 0)
-  expect found.is_reachable(junction)
-  found.is_flagged(junction)
+  survey = Survey.new(Frozen.of(town(links)), Traveler { max_climbing }.conditions(), 0)
+  expect survey.is_reachable(junction)
+  survey.is_flagged(junction)
 }
 
 test "a spare way back only clears the flag if she'd have the strength left for it" {
@@ -76,9 +78,9 @@ test "a trip is flagged if she'd lack the strength at an elevator on the way" {
 
 test "the flags within a limit on climbing agree with trying every trip" (_run: u64) {
   (links, her) = (any_hills(), any_climber())
-  found = Survey.new(Frozen.of(town(links)), her.conditions(), her.start)
+  survey = Survey.new(Frozen.of(town(links)), her.conditions(), her.start)
   plan = Plan(links, her)
   for junction in 0..towns.junction_count {
-    expect found.is_flagged(junction) == plan.is_flagged(junction)
+    expect survey.is_flagged(junction) == plan.is_flagged(junction)
   }
 }

@@ -27,31 +27,31 @@ pub type Planner {
 // The routes that climb least, for the junctions whose usual routes ask too much of her.
 type Detours { is_needed: List<Bool>, safe: Routes, flagged: Routes }
 
-pub fn Planner.new(take found: Survey) -> Planner {
-  claim identical(result.survey, found)
+pub fn Planner.new(take survey: Survey) -> Planner {
+  claim identical(result.survey, survey)
 
-  open = access.usable_legs(found.city.value, found.conditions)
-  secure = Routes.new(found.city.value, found.secure_legs, found.start)
-  shortest = Routes.new(found.city.value, open, found.start)
-  detours = Detours.find(found, open, secure, shortest)
-  Planner { survey: found, secure, shortest, detours }
+  open = access.usable_legs(survey.city.value, survey.conditions)
+  secure = Routes.new(survey.city.value, survey.secure_legs, survey.start)
+  shortest = Routes.new(survey.city.value, open, survey.start)
+  detours = Detours.find(survey, open, secure, shortest)
+  Planner { survey: survey, secure, shortest, detours }
 }
 
-fn Detours.find(found: Survey, open: [Bool], secure: Routes, shortest: Routes) -> Detours? {
-  Reserves { climbing_limit, safe_tolls, .. } = try found.reserves
-  there = usual_tolls(secure, shortest, safe_tolls, found.start, :away)
-  back = usual_tolls(secure, shortest, safe_tolls, found.start, :toward)
+fn Detours.find(survey: Survey, open: [Bool], secure: Routes, shortest: Routes) -> Detours? {
+  Reserves { climbing_limit, safe_tolls, .. } = try survey.reserves
+  there = usual_tolls(secure, shortest, safe_tolls, survey.start, :away)
+  back = usual_tolls(secure, shortest, safe_tolls, survey.start, :toward)
   is_needed = List.filled_by(there.size, junction => {
     (some(outward), some(homeward)) = (there[junction], back[junction]) else return false
     usual = outward.then(homeward)
-    usual.cost > climbing_limit or (usual.need > climbing_limit and not found.is_flagged(junction))
+    usual.cost > climbing_limit or (usual.need > climbing_limit and not survey.is_flagged(junction))
   })
 
-  city = found.city.value
+  city = survey.city.value
   Detours {
     is_needed,
-    safe: Routes.cheapest(city, open, safe_tolls, found.start, climbing_limit),
-    flagged: Routes.cheapest(city, open, access.climbing_tolls(city), found.start, climbing_limit),
+    safe: Routes.cheapest(city, open, safe_tolls, survey.start, climbing_limit),
+    flagged: Routes.cheapest(city, open, access.climbing_tolls(city), survey.start, climbing_limit),
   }
 }
 
@@ -154,115 +154,115 @@ pub type Obstacle =
 
 // The trip that goes to the junction by `there`, and comes back along it. This fails with an
 // Obstacle if that isn't a trip that she may be given.
-pub fn retrace(found: Survey, junction: Size, there: [Size]) -> Trip {
-  spec city = found.city.value
+pub fn retrace(survey: Survey, junction: Size, there: [Size]) -> Trip {
+  spec city = survey.city.value
 
-  require junction < found.city.junctions.size
+  require junction < survey.city.junctions.size
   proved require is_path(
     city.network.edges,
-    usable(city, found.conditions),
+    usable(city, survey.conditions),
     there,
-    found.start,
+    survey.start,
     junction,
   )
 
-  claim succeeds == may_be_given(found, junction, there, city.backwards(there))
+  claim succeeds == may_be_given(survey, junction, there, city.backwards(there))
   claim if succeeds {
     result.there == there and result.back == city.backwards(there)
   }
 
-  claim if succeeds { has_right_warnings(found, result) }
-  claim if succeeds { found.is_flagged(junction) != result.risks.is_empty() }
+  claim if succeeds { has_right_warnings(survey, result) }
+  claim if succeeds { survey.is_flagged(junction) != result.risks.is_empty() }
 
-  back = found.city.backwards(there)
+  back = survey.city.backwards(there)
   for leg in back {
-    if not found.conditions.allow(found.city.legs[leg].way) { fail Obstacle.leg(leg) }
+    if not survey.conditions.allow(survey.city.legs[leg].way) { fail Obstacle.leg(leg) }
   }
 
   proof retracing_leads_back(
     city,
-    usable(city, found.conditions),
+    usable(city, survey.conditions),
     there,
     back,
-    found.start,
+    survey.start,
     junction,
   )
   legs = there + back
-  climbed = climbing_so_far(found.city.value, legs)
-  if found.conditions.limits.climbing_limit() is some(climbing_limit)
+  climbed = climbing_so_far(survey.city.value, legs)
+  if survey.conditions.limits.climbing_limit() is some(climbing_limit)
       and climbed[legs.size] > climbing_limit {
     fail Obstacle.climbing(climbed[legs.size])
   }
 
-  risks = risks_of(found, legs, there.size, climbed)
-  prove risks.is_empty() == is_safe(city, found.conditions, found.start, there + back)
-  if risks.first() is some(risk) and not found.is_flagged(junction) { fail Obstacle.risk(risk) }
+  risks = risks_of(survey, legs, there.size, climbed)
+  prove risks.is_empty() == is_safe(city, survey.conditions, survey.start, there + back)
+  if risks.first() is some(risk) and not survey.is_flagged(junction) { fail Obstacle.risk(risk) }
   Trip { there, back, risks }
 }
 
 // Whether two routes are within all her limits, and are safe unless the place is flagged.
-pub spec fn may_be_given(found: Survey, junction: Size, there: [Size], back: [Size]) -> Bool {
-  city = found.city.value
-  is_round_trip(city, found.conditions, found.start, junction, there, back)
-    and (is_safe(city, found.conditions, found.start, there + back)
-      or not has_safe_trip(city, found.conditions, found.start, junction))
+pub spec fn may_be_given(survey: Survey, junction: Size, there: [Size], back: [Size]) -> Bool {
+  city = survey.city.value
+  is_round_trip(city, survey.conditions, survey.start, junction, there, back)
+    and (is_safe(city, survey.conditions, survey.start, there + back)
+      or not has_safe_trip(city, survey.conditions, survey.start, junction))
 }
 
-pub spec fn leads_there_and_back(found: Survey, junction: Size, trip: Trip) -> Bool {
-  is_round_trip(found.city.value, found.conditions, found.start, junction, trip.there, trip.back)
+pub spec fn leads_there_and_back(survey: Survey, junction: Size, trip: Trip) -> Bool {
+  is_round_trip(survey.city.value, survey.conditions, survey.start, junction, trip.there, trip.back)
 }
 
-pub spec fn has_right_warnings(found: Survey, trip: Trip) -> Bool {
-  are_right_warnings(found, trip.there + trip.back, trip.there.size, trip.risks)
+pub spec fn has_right_warnings(survey: Survey, trip: Trip) -> Bool {
+  are_right_warnings(survey, trip.there + trip.back, trip.there.size, trip.risks)
 }
 
 // She's warned of each elevator whose loss would strand her at some point of these legs, and each
 // warning is right. The way back begins at the position `turn`.
-spec fn are_right_warnings(found: Survey, legs: [Size], turn: Int, risks: [Risk]) -> Bool {
-  (every lost in 0..found.city.elevators.size {
-    risks.any(risk => risk.elevator == lost) == strands(found, legs, lost)
-  }) and every risk in risks { is_right_warning(found, legs, turn, risk) }
+spec fn are_right_warnings(survey: Survey, legs: [Size], turn: Int, risks: [Risk]) -> Bool {
+  (every lost in 0..survey.city.elevators.size {
+    risks.any(risk => risk.elevator == lost) == strands(survey, legs, lost)
+  }) and every risk in risks { is_right_warning(survey, legs, turn, risk) }
 }
 
-spec fn strands(found: Survey, legs: [Size], lost: Size) -> Bool {
+spec fn strands(survey: Survey, legs: [Size], lost: Size) -> Bool {
   any at in 0..legs.size {
-    strands_at(found.city.value, found.conditions, found.start, legs, at, lost)
+    strands_at(survey.city.value, survey.conditions, survey.start, legs, at, lost)
   }
 }
 
 // It tells of the worst that the loss could do to her, and names a point at which that really would
 // happen, which is the place if that's one.
-spec fn is_right_warning(found: Survey, legs: [Size], turn: Int, risk: Risk) -> Bool {
-  could_be_cut_off = any at in 0..legs.size { cuts_off_at(found, legs, at, risk.elevator) }
+spec fn is_right_warning(survey: Survey, legs: [Size], turn: Int, risk: Risk) -> Bool {
+  could_be_cut_off = any at in 0..legs.size { cuts_off_at(survey, legs, at, risk.elevator) }
   is_worst_at_the_place = if could_be_cut_off {
-    cuts_off_at(found, legs, turn, risk.elevator)
+    cuts_off_at(survey, legs, turn, risk.elevator)
   } else {
-    strands_at(found.city.value, found.conditions, found.start, legs, turn, risk.elevator)
+    strands_at(survey.city.value, survey.conditions, survey.start, legs, turn, risk.elevator)
   }
 
-  (any at in 0..legs.size { is_real(found, legs, at, risk) })
+  (any at in 0..legs.size { is_real(survey, legs, at, risk) })
     and (risk.total is none) == could_be_cut_off
-    and (not is_worst_at_the_place or found.city.network.edges[legs[turn]].from == risk.junction)
+    and (not is_worst_at_the_place or survey.city.network.edges[legs[turn]].from == risk.junction)
 }
 
 // Whether the loss would leave her no way back at all, just before the leg at that position.
-spec fn cuts_off_at(found: Survey, legs: [Size], at: Int, lost: Size) -> Bool {
-  edges = found.city.network.edges
+spec fn cuts_off_at(survey: Survey, legs: [Size], at: Int, lost: Size) -> Bool {
+  edges = survey.city.network.edges
   0 <= at < legs.size
     and legs[at] < edges.size
-    and is_cut_off(found.city.value, found.conditions, found.start, edges[legs[at]].from, lost)
+    and is_cut_off(survey.city.value, survey.conditions, survey.start, edges[legs[at]].from, lost)
 }
 
 // Whether she'd be stranded at that position, for the reason that the risk gives.
-spec fn is_real(found: Survey, legs: [Size], at: Int, risk: Risk) -> Bool {
-  city = found.city.value
-  strands_at(city, found.conditions, found.start, legs, at, risk.elevator)
+spec fn is_real(survey: Survey, legs: [Size], at: Int, risk: Risk) -> Bool {
+  city = survey.city.value
+  strands_at(city, survey.conditions, survey.start, legs, at, risk.elevator)
     and city.network.edges[legs[at]].from == risk.junction
     and if risk.total is some(total) {
       rest = total - climbing(city, legs[..at])
-      is_least_climbing(city, found.conditions, found.start, risk.junction, risk.elevator, rest)
+      is_least_climbing(city, survey.conditions, survey.start, risk.junction, risk.elevator, rest)
     } else {
-      is_cut_off(city, found.conditions, found.start, risk.junction, risk.elevator)
+      is_cut_off(city, survey.conditions, survey.start, risk.junction, risk.elevator)
     }
 }
 
@@ -284,44 +284,44 @@ spec fn is_climbing_so_far(climbed: [Climbing], city: City, legs: [Size]) -> Boo
     and every at, total in climbed { total == climbing(city, legs[..at]) }
 }
 
-fn risks_of(found: Survey, legs: [Size], turn: Size, climbed: [Climbing]) -> List<Risk> {
+fn risks_of(survey: Survey, legs: [Size], turn: Size, climbed: [Climbing]) -> List<Risk> {
   require turn <= legs.size
-  proved require is_climbing_so_far(climbed, found.city.value, legs)
+  proved require is_climbing_so_far(climbed, survey.city.value, legs)
 
-  claim are_right_warnings(found, legs, turn, result)
+  claim are_right_warnings(survey, legs, turn, result)
 
   var risks = List<Risk>()
-  for lost in 0..found.city.elevators.size {
-    if risk_of(found, legs, turn, climbed, lost) is some(risk) { risks.push(risk) }
+  for lost in 0..survey.city.elevators.size {
+    if risk_of(survey, legs, turn, climbed, lost) is some(risk) { risks.push(risk) }
   }
 
   risks
 }
 
-fn risk_of(found: Survey, legs: [Size], turn: Size, climbed: [Climbing], lost: Size) -> Risk? {
-  require turn <= legs.size, lost < found.city.elevators.size
-  proved require is_climbing_so_far(climbed, found.city.value, legs)
+fn risk_of(survey: Survey, legs: [Size], turn: Size, climbed: [Climbing], lost: Size) -> Risk? {
+  require turn <= legs.size, lost < survey.city.elevators.size
+  proved require is_climbing_so_far(climbed, survey.city.value, legs)
 
-  claim (result is not none) == strands(found, legs, lost)
+  claim (result is not none) == strands(survey, legs, lost)
   claim if result is some(risk) {
-    risk.elevator == lost and is_right_warning(found, legs, turn, risk)
+    risk.elevator == lost and is_right_warning(survey, legs, turn, risk)
   }
 
-  junctions = legs.map(leg => found.city.network.edges[leg].from)
+  junctions = legs.map(leg => survey.city.network.edges[leg].from)
 
   // She might accept more climbing, so that mustn't hide a junction with no way back at all.
-  cut_off = junctions.map(junction => found.would_cut_off(junction, lost))
+  cut_off = junctions.map(junction => survey.would_cut_off(junction, lost))
   if position_to_name(cut_off, turn) is some(trap) {
     return Risk { elevator: lost, junction: junctions[trap] }
   }
 
-  stranded = List.filled_by(legs.size, at => found.would_strand(junctions[at], climbed[at], lost))
+  stranded = List.filled_by(legs.size, at => survey.would_strand(junctions[at], climbed[at], lost))
   var at = try position_to_name(stranded, turn)
   junction = junctions[at]
 
   // If she'd be stranded at that junction on the way there too, she'd have climbed less by then.
   if junctions.find(junction) is some(first) and stranded[first] { at = first }
-  total = found.climbing_home(junction, lost).map(rest => climbed[at] + rest)
+  total = survey.climbing_home(junction, lost).map(rest => climbed[at] + rest)
   Risk { elevator: lost, junction, total }
 }
 

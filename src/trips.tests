@@ -149,9 +149,9 @@ test "a junction that she passes twice has the total for the first time that she
     link(3, 0, :lift(1), 255),
   ]
   (tenths, total) = each((99, 100_000), (100, 110_000))
-  found = Survey.new(Frozen.of(town(links)), Traveler { max_climbing: tenths }.conditions(), 0)
+  survey = Survey.new(Frozen.of(town(links)), Traveler { max_climbing: tenths }.conditions(), 0)
   legs: List<Size> = [3, 4, 6, 7, 5, 2]
-  expect risks_of(found, legs, 3, climbing_so_far(found.city.value, legs))
+  expect risks_of(survey, legs, 3, climbing_so_far(survey.city.value, legs))
     == [Risk { elevator: 0, junction: 1, total }]
 }
 

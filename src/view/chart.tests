@@ -12,11 +12,11 @@ fn colors(route: [Leg]) -> List<Color> {
     show(profile, Scale.new(profile, profile), hers, 3)
   })
 
-  var found = frame.runs()[2]
+  var along_the_bottom = frame.runs()[2]
     .filter(run => not run.style.dim and not run.text.is_blank())
     .map(run => run.style.color)
-  found.dedup()
-  found
+  along_the_bottom.dedup()
+  along_the_bottom
 }
 
 fn color_of(slope: Change) -> List<Color> { colors([street("Rua", 100, slope)]) }

@@ -4,17 +4,17 @@ import extra/tui { Run }
 import ../outing { Outing }
 import ./look
 
-pub fn show(edit trips: Outing) {
-  if trips.guide.planner.survey.city.elevators.is_empty() {
+pub fn show(edit outing: Outing) {
+  if outing.guide.planner.survey.city.elevators.is_empty() {
     ui.panel("Elevators", height: :fill, padding: (1, 0), () => ui.text("This city has none."))
     return look.key_line([])
   }
 
   ui.with_size((width, height) => if look.is_wide(width) {
-    ui.row(height: :fill, () => panels(edit trips, :percent(45), :fill, margin: 1))
+    ui.row(height: :fill, () => panels(edit outing, :percent(45), :fill, margin: 1))
   } else {
     // On the narrowest screens, the names need the margins' columns.
-    panels(edit trips, :fill, :fixed(height.ceil_div(2)), margin: if width < 36 { 0 } else { 1 })
+    panels(edit outing, :fill, :fixed(height.ceil_div(2)), margin: if width < 36 { 0 } else { 1 })
   })
 
   look.key_line([("↑↓", "choose"), ("Space", "close or reopen"), ("←→", "side")])
@@ -23,31 +23,31 @@ pub fn show(edit trips: Outing) {
 }
 
 // The size and the margin are those of the elevators' panel. The other one has the rest.
-fn panels(edit trips: Outing, width: ui.Length, height: ui.Length, margin: Size) {
+fn panels(edit outing: Outing, width: ui.Length, height: ui.Length, margin: Size) {
   ui.panel(
     "Elevators",
     width: width,
     height: height,
     padding: (margin, 0),
-    () => ui.with_size((_, rows) => elevator_list(edit trips, rows)),
+    () => ui.with_size((_, rows) => elevator_list(edit outing, rows)),
   )
-  title = "{look.places(trips.dropped.size)} off your list"
+  title = "{look.places(outing.dropped.size)} off your list"
   ui.panel(title, width: :fill, padding: (1, 0), () => ui.with_size((_, rows) => {
-    dropped_list(trips)
-    look.notes(rows, () => totals(trips))
+    dropped_list(outing)
+    look.notes(rows, () => totals(outing))
   }))
 }
 
-fn elevator_list(edit trips: Outing, rows: Size) {
-  names = trips.guide.planner.survey.city.elevators
+fn elevator_list(edit outing: Outing, rows: Size) {
+  names = outing.guide.planner.survey.city.elevators
   has_focus = ui.has_focus("elevators")
-  row = ui.list("elevators", names.size, trips.elevator_row, elevator => {
-    is_closed = trips.guide.conditions().closed.has(elevator)
-    elevator_item(names[elevator], is_closed, has_focus and elevator == trips.elevator_row, rows)
+  row = ui.list("elevators", names.size, outing.elevator_row, elevator => {
+    is_closed = outing.guide.conditions().closed.has(elevator)
+    elevator_item(names[elevator], is_closed, has_focus and elevator == outing.elevator_row, rows)
   })
 
-  trips.elevator_row = row
-  if ui.is_pressed(:char(' ')) or ui.is_pressed(:enter) { trips.toggle_elevator(row) }
+  outing.elevator_row = row
+  if ui.is_pressed(:char(' ')) or ui.is_pressed(:enter) { outing.toggle_elevator(row) }
 }
 
 // The list only moves by whole items, so a name that's taller than it scrolls inside its item.
@@ -111,8 +111,8 @@ fn lines_moved(event: tui.Event, page: Size) -> Int {
   }
 }
 
-fn dropped_list(trips: Outing) {
-  if trips.guide.conditions().closed.is_empty() {
+fn dropped_list(outing: Outing) {
+  if outing.guide.conditions().closed.is_empty() {
     ui.text(
       "Mark an elevator as closed, and the places that you lose will be here.",
       style: look.muted,
@@ -120,19 +120,19 @@ fn dropped_list(trips: Outing) {
   }
 
   // The places that a closure has just cost her are at the top.
-  if ui.has_changed("closed", "{trips.guide.conditions().closed}") { ui.scroll_to("dropped", 0) }
-  ui.scroll_list("dropped", trips.dropped.size, row => ui.row(gap: 1, () => {
-    place = trips.dropped[row]
-    is_new = row < trips.just_dropped
+  if ui.has_changed("closed", "{outing.guide.conditions().closed}") { ui.scroll_to("dropped", 0) }
+  ui.scroll_list("dropped", outing.dropped.size, row => ui.row(gap: 1, () => {
+    place = outing.dropped[row]
+    is_new = row < outing.just_dropped
     style = if is_new { look.warning } else { look.plain }
     ui.label(if is_new { "•" } else { " " }, style: style)
-    ui.text(trips.guide.place(place).name, style: style, width: :fill)
-    ui.label(if trips.guide.reach(place) == :no_way_back { "no way back" } else { "no way there" })
+    ui.text(outing.guide.place(place).name, style: style, width: :fill)
+    ui.label(if outing.guide.reach(place) == :no_way_back { "no way back" } else { "no way there" })
   }))
 }
 
-fn totals(trips: Outing) {
-  if trips.just_dropped > 0 { ui.text("• dropped off just now", style: look.warning) }
-  ui.text("{look.places(trips.guide.reachable_count())} still on it")
-  ui.text("{trips.guide.flagged_count().with_commas()} of those with elevator risk")
+fn totals(outing: Outing) {
+  if outing.just_dropped > 0 { ui.text("• dropped off just now", style: look.warning) }
+  ui.text("{look.places(outing.guide.reachable_count())} still on it")
+  ui.text("{outing.guide.flagged_count().with_commas()} of those with elevator risk")
 }

@@ -20,26 +20,26 @@ table wording(measure: Measure) -> (Str, Str) {
   :max_climbing => ("Most climbing in a trip", " m")
 }
 
-pub fn show(edit state: App) {
-  :guiding(trips) = edit state.stage else return
+pub fn show(edit app: App) {
+  :guiding(outing) = edit app.stage else return
   ui.panel("Set your limits", height: :fill, padding: (1, 0), () => {
-    limits = trips.guide.conditions().limits
+    limits = outing.guide.conditions().limits
     ui.with_size((width, height) => {
-      state.limit_row =
-        ui.list("limits", rows.size, state.limit_row, at => line(rows[at], limits, width))
+      app.limit_row =
+        ui.list("limits", rows.size, app.limit_row, at => line(rows[at], limits, width))
       look.notes(height, () => {
-        count = trips.guide.reachable_count()
+        count = outing.guide.reachable_count()
         ui.text("Within these you can get to {look.places(count)} and back.")
-        ui.text(never_used(state.unrecorded), style: look.muted)
+        ui.text(never_used(app.unrecorded), style: look.muted)
       })
     })
 
-    handle_keys(edit trips, rows[state.limit_row])
+    handle_keys(edit outing, rows[app.limit_row])
   })
 
-  changes = keys_for(rows[state.limit_row], trips.guide.conditions().limits)
+  changes = keys_for(rows[app.limit_row], outing.guide.conditions().limits)
   look.key_line([("↑↓", "choose")] + changes + [("Enter", "see places")])
-  if ui.is_pressed(:enter) { state.turn_to(:places) }
+  if ui.is_pressed(:enter) { app.turn_to(:places) }
 }
 
 fn keys_for(row: Row, limits: Limits) -> List<(Str, Str)> {
@@ -71,8 +71,8 @@ fn line(row: Row, limits: Limits, width: Size) {
   ui.text("{title.pad_end(column)} {value.pad_start(5)}{unit}")
 }
 
-fn handle_keys(edit trips: Outing, row: Row) {
-  var limits = copy trips.guide.conditions().limits
+fn handle_keys(edit outing: Outing, row: Row) {
+  var limits = copy outing.guide.conditions().limits
   match row {
     :measure(measure) => {
       step: Tenths = if measure == :max_climbing { 1 } else { 0.5 }
@@ -91,7 +91,7 @@ fn handle_keys(edit trips: Outing, row: Row) {
     }
   }
 
-  if limits != trips.guide.conditions().limits { trips.set_limits(limits) }
+  if limits != outing.guide.conditions().limits { outing.set_limits(limits) }
 }
 
 fn never_used(unrecorded: Size) -> Text {

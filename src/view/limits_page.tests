@@ -2,8 +2,8 @@ import ../limits { Conditions, Limits }
 import ./user { User, at_rossio, down, left, line_with, right, shift_tab }
 
 fn User.limits(self) -> Limits {
-  :guiding(trips) = @app.stage else panic("she has no start")
-  trips.guide.conditions().limits
+  :guiding(outing) = @app.stage else panic("she has no start")
+  outing.guide.conditions().limits
 }
 
 test "she's shown her limits before any place" {

@@ -126,8 +126,8 @@ test "from 80x24 up, she can read all of whichever place she has chosen" (_run: 
   _ = her.types("\r\r")
   for _ in 0..20 {
     shown = ui.highlighted_text(her.frame())
-    :guiding(trips) = her.app.stage else panic("she has picked a start")
-    expect letters_in(shown) == letters_in(city.places[trips.selected].name)
+    :guiding(outing) = her.app.stage else panic("she has picked a start")
+    expect letters_in(shown) == letters_in(city.places[outing.selected].name)
     wander(edit her)
   }
 }
@@ -150,8 +150,8 @@ test "from 30x12 up, both lists have a row and she can read all of an opened pla
 }
 
 fn chosen_elevator(her: User) -> Size {
-  :guiding(trips) = her.app.stage else panic("she has picked a start")
-  trips.elevator_row
+  :guiding(outing) = her.app.stage else panic("she has picked a start")
+  outing.elevator_row
 }
 
 test "from 30x12 up, she can read all of whichever elevator she has chosen" (_run: u8) {

@@ -11,11 +11,11 @@ import ./start_page
 import ./trip_page
 
 // This runs again after every key, so the state only changes inside a handler.
-pub fn show(edit state: App) {
+pub fn show(edit app: App) {
   ui.intercept_keys(event => {
     match event {
-      :key(:tab, :plain) => state.turn_by(1)
-      :key(:tab, :shift) => state.turn_by(-1)
+      :key(:tab, :plain) => app.turn_by(1)
+      :key(:tab, :shift) => app.turn_by(-1)
       :key(:char('q'), :ctrl) => ui.quit()
       else => return false
     }
@@ -23,47 +23,44 @@ pub fn show(edit state: App) {
     true
   })
 
-  heading(edit state)
-  match state.page {
-    :start => start_page.show(edit state)
-    :limits => limits_page.show(edit state)
-    :elevators => if edit state.stage is :guiding(trips) { elevators_page.show(edit trips) }
-    :places => if edit state.stage is :guiding(trips) {
-      if trips.visit is none { places_page.show(edit trips) } else { trip_page.show(edit trips) }
+  heading(edit app)
+  match app.page {
+    :start => start_page.show(edit app)
+    :limits => limits_page.show(edit app)
+    :elevators => if edit app.stage is :guiding(outing) { elevators_page.show(edit outing) }
+    :places => if edit app.stage is :guiding(outing) {
+      if outing.visit is none { places_page.show(edit outing) } else { trip_page.show(edit outing) }
     }
   }
 }
 
-fn heading(edit state: App) {
+fn heading(edit app: App) {
   ui.row(gap: 1, () => {
     ui.label(" There and Back Again", style: look.strong, width: :fill)
-    if state.stage is :choosing(_) { return }
+    if app.stage is :choosing(_) { return }
     for page in Page.all {
       ui.row(() => {
-        ui.label(
-          " {page.title} ",
-          style: if page == state.page { look.current } else { look.plain },
-        )
-        if ui.is_clicked() { state.turn_to(page) }
+        ui.label(" {page.title} ", style: if page == app.page { look.current } else { look.plain })
+        if ui.is_clicked() { app.turn_to(page) }
       })
     }
   })
 
-  if state.stage is :guiding(trips) {
-    ui.with_size(height: :fit, (width, _) => summary(trips.guide, width))
+  if app.stage is :guiding(outing) {
+    ui.with_size(height: :fit, (width, _) => summary(outing.guide, width))
   }
 }
 
 // What the list rests on, so that it's in sight on every page.
-fn summary(found: Guide, width: Size) {
-  limits = found.conditions().limits
-  start = found.planner.survey.city.junctions[found.start()]
+fn summary(guide: Guide, width: Size) {
+  limits = guide.conditions().limits
+  start = guide.planner.survey.city.junctions[guide.start()]
 
   // This comes first, so that a narrow screen has room for it.
   climbing = if limits.has_climbing_limit { "Climb {figure(limits.max_climbing)} m · " } else { "" }
   slopes = "Slopes ↑{figure(limits.slope_up)}% ↓{figure(limits.slope_down)}%"
   curbs = "curbs ↑{figure(limits.curb_up)} ↓{figure(limits.curb_down)} cm"
-  closed = found.conditions().closed.size
+  closed = guide.conditions().closed.size
 
   // The limit on climbing mustn't push her start out of sight. A narrow screen has no row to spare.
   max_rows = if limits.has_climbing_limit and look.is_wide(width) { 2 } else { 1 }

@@ -5,17 +5,17 @@ import ../app { App }
 import ../starts { Starts }
 import ./look
 
-pub fn show(edit state: App) {
+pub fn show(edit app: App) {
   ui.panel("Where do you start?", height: :fill, padding: (1, 0), () => {
-    query = state.starts.query
-    is_entered = look.find_box(query, "a junction or a place", typed => state.starts.narrow(typed))
+    query = app.starts.query
+    is_entered = look.find_box(query, "a junction or a place", typed => app.starts.narrow(typed))
     ui.separator()
-    if state.starts.count() == 0 { ui.text("No junction or place matches.") }
-    ui.with_size((_, rows) => start_list(edit state.starts, rows))
-    if is_entered { state.pick_start() }
+    if app.starts.count() == 0 { ui.text("No junction or place matches.") }
+    ui.with_size((_, rows) => start_list(edit app.starts, rows))
+    if is_entered { app.pick_start() }
   })
 
-  look.key_line([("↑↓", "choose"), ("Enter", "start here")], has_pages: state.stage is :guiding(_))
+  look.key_line([("↑↓", "choose"), ("Enter", "start here")], has_pages: app.stage is :guiding(_))
 }
 
 fn start_list(edit starts: Starts, rows: Size) {

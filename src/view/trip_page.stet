@@ -20,9 +20,9 @@ type Part =
   | step(Step)
   | blank
 
-pub fn show(edit state: Outing) {
-  visit = state.visit else return
-  city = state.guide.planner.survey.city
+pub fn show(edit outing: Outing) {
+  visit = outing.visit else return
+  city = outing.guide.planner.survey.city
   place = city.places[visit.place]
   there = visit.trip.there.map(leg => city.legs[leg])
   back = visit.trip.back.map(leg => city.legs[leg])
@@ -30,7 +30,7 @@ pub fn show(edit state: Outing) {
     if there.is_empty() { return ui.with_size((width, _) => no_routes(place, width)) }
     (outward, homeward) = (Profile.leaving(there), Profile.returning(back))
     scale = Scale.new(outward, homeward)
-    limits = state.guide.conditions().limits
+    limits = outing.guide.conditions().limits
     ui.with_size((width, height) => {
       rows = arrange(section("There", there, outward), section("Back", back, homeward), width)
       ui.scroll_list("trip", rows.size, row => ui.row(gap: 3, () => {
@@ -61,13 +61,13 @@ pub fn show(edit state: Outing) {
 
   look.key_line([("↑↓", "scroll"), ("r", "retrace"), ("Esc", "back to the list")])
   if ui.is_pressed(:char('r')) {
-    state.toggle_way_back()
+    outing.toggle_way_back()
 
     // If she missed a refusal, she'd take her usual way back for the way she came.
-    if state.visit?.way_back is some(:refused(_)) { ui.scroll_to("trip", 0) }
+    if outing.visit?.way_back is some(:refused(_)) { ui.scroll_to("trip", 0) }
   }
 
-  if ui.is_pressed(:escape) { state.close_visit() }
+  if ui.is_pressed(:escape) { outing.close_visit() }
 }
 
 // A tab's width depends on where it's drawn, so it could push the title over the panel's edge.

@@ -221,12 +221,12 @@ fn Trial.find(edit self) {
 
 // In the order of the file.
 fn Trial.elevators(self) -> List<Elevator> {
-  var found = List<Elevator>()
+  var named = List<Elevator>()
   for given in @rows {
-    if given.kind is :lift(elevator) { found.push_unique(elevator) }
+    if given.kind is :lift(elevator) { named.push_unique(elevator) }
   }
 
-  found
+  named
 }
 
 fn Trial.can_visit(self, her: Traveler, spot: Spot) -> Bool {
