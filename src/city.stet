@@ -117,5 +117,31 @@ pub fn City.rides(self) -> List<Size> {
   rides
 }
 
+// Takes the rides of the elevators `first..end` out of the open legs. `rides` has every leg that's
+// a ride, which saves looking through all the sidewalks.
+pub fn City.without_elevators(
+  self,
+  open: [Bool],
+  rides: [Size],
+  first: Size,
+  end: Size,
+) -> List<Bool> {
+  require open.size == @legs.size
+  proved require every id in rides { id < @legs.size }
+  proved require every id, leg in @legs { rides.has(id) or leg.way is not :ride(_) }
+
+  claim result.size == open.size
+  claim every id, is_open in result {
+    is_open == (open[id] and not (@legs[id].way is :ride(ride) and first <= ride.elevator < end))
+  }
+
+  var remaining = copy open
+  for id in rides {
+    if @legs[id].way is :ride(ride) and first <= ride.elevator < end { remaining[id] = false }
+  }
+
+  remaining
+}
+
 // Counts the segments that lack a figure. Each is two legs.
 pub fn City.unrecorded_count(self) -> Size { @legs.count(leg => leg.way.lacks_a_figure()) / 2 }

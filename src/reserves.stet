@@ -71,7 +71,7 @@ fn climbing_home_without_each(
     rides: city.rides(),
   }
 
-  sidewalks = home.open_without(0, city.elevators.size)
+  sidewalks = city.without_elevators(home.open, home.rides, 0, city.elevators.size)
   with_no_ride = home.search.prices(city.network, sidewalks, home.tolls)
   home.without_each(0, city.elevators.size, with_no_ride, sidewalks)
 }
@@ -148,7 +148,7 @@ spec fn usable_except(city: City, conditions: Conditions, first: Int, end: Int) 
 // Searches without each of the elevators `first..end`. `known` is what a search found along `fewer`
 // legs, which have none of those elevators.
 //
-// One elevator may lower the climb from most of a city. So they're put back half at a time, and
+// One elevator may lower the climbing from most of a city. So they're put back half at a time, and
 // each is put back about log n times, and not once for each of the others.
 fn Homeward.without_each(
   self,
@@ -169,7 +169,7 @@ fn Homeward.without_each(
     is_climbing_home_without(without_one, @city, @conditions, @search.root, first + at)
   }
 
-  open = @open_without(first, end)
+  open = @city.without_elevators(@open, @rides, first, end)
   least = @search.lower_prices(@city.network, open, @tolls, known, fewer, @rides)
   if end - first == 1 {
     proof least_prices_are_climbing(@city, @conditions, @search.root, first, @tolls, least)
@@ -178,25 +178,6 @@ fn Homeward.without_each(
 
   middle = (first + end) / 2
   @without_each(first, middle, least, open) + @without_each(middle, end, least, open)
-}
-
-fn Homeward.open_without(self, first: Size, end: Size) -> List<Bool> {
-  claim result == usable_except(@city, @conditions, first, end)
-
-  var remaining = copy @open
-  for done, id in @rides {
-    invariant every other, is_open in remaining {
-      is_open
-        == (@open[other]
-          and not (@rides[..done].has(other)
-            and @city.legs[other].way is :ride(ride)
-            and first <= ride.elevator < end))
-    }
-
-    if @city.legs[id].way is :ride(ride) and first <= ride.elevator < end { remaining[id] = false }
-  }
-
-  remaining
 }
 
 // Tolls by which she may only begin a leg with enough left to get home, whichever elevator is lost.

@@ -115,29 +115,12 @@ fn ways_back_without_each(city: City, conditions: Conditions, start: Size) -> Li
 
   rides = city.rides()
   open = access.usable_legs(city, conditions)
-  sidewalks = List.filled_by(open.size, id => open[id] and city.legs[id].way is :sidewalk(_))
+  sidewalks = city.without_elevators(open, rides, 0, city.elevators.size)
   with_no_ride = city.network.reach(sidewalks, start, :toward)
   List.filled_by(city.elevators.size, lost => {
-    remaining = without(city, open, rides, lost)
+    remaining = city.without_elevators(open, rides, lost, lost + 1)
     city.network.reach_further(remaining, start, :toward, with_no_ride, sidewalks, rides)
   })
-}
-
-// `rides` has every leg that's a ride, which saves looking through all the sidewalks.
-fn without(city: City, open: [Bool], rides: [Size], lost: Size) -> List<Bool> {
-  require open.size == city.legs.size
-  proved require every id in rides { id < city.legs.size }
-  proved require every id, leg in city.legs { rides.has(id) or not leg.way.rides(lost) }
-
-  claim result.size == open.size
-  claim every id, is_open in result { is_open == (open[id] and not city.legs[id].way.rides(lost)) }
-
-  var remaining = copy open
-  for id in rides {
-    if city.legs[id].way.rides(lost) { remaining[id] = false }
-  }
-
-  remaining
 }
 
 pub fn Survey.is_reachable(self, junction: Size) -> Bool {
