@@ -5,10 +5,10 @@ import ./city { City }
 import ./city_rows { paved_city }
 import ./limits { Conditions, Limits }
 import ./model
+import ./planner { Planner }
 import ./survey { Survey }
 import ./town_files { respelled }
 import ./towns { Link, junction_count }
-import ./trips { Planner }
 import ./ways { Tenths }
 
 const stops = ["Home", "Top", "Foot", "Mid", "mid", "Água"]

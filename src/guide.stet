@@ -3,10 +3,10 @@
 import ./access { Reach, can_travel }
 import ./city { City, Place }
 import ./limits { Conditions }
+import ./planner { Planner }
 import ./safety
 import ./search { Index }
 import ./survey { Survey }
-import ./trips { Planner }
 
 // The large parts are Frozen, because the interface copies its state for each key.
 pub type Guide {

@@ -3,9 +3,11 @@ import ./city { City, retraces }
 import ./closures { is_dropped }
 import ./guide { Guide, can_visit, has_safe_trip }
 import ./limits { Conditions, Limits }
+import ./planner { Planner }
+import ./retracing { retrace }
 import ./safety { is_cut_off }
 import ./survey { Survey }
-import ./trips { Obstacle, Planner, Trip, has_right_warnings, may_be_given }
+import ./trips { Obstacle, Trip, has_right_warnings, may_be_given }
 
 // A place that she has opened, and the trip that she's shown.
 pub data Visit { place: Size, trip: Trip, way_back: WayBack = :usual }
@@ -20,7 +22,7 @@ fn Visit.new(planner: Planner, place: Size) -> Visit {
 fn Visit.retraced(self, survey: Survey) -> Visit {
   proved require is_right(self, survey)
 
-  trip = trips.retrace(survey, survey.city.places[@place].junction, @trip.there) catch obstacle {
+  trip = retrace(survey, survey.city.places[@place].junction, @trip.there) catch obstacle {
     return Visit { ..self, way_back: :refused(obstacle) }
   }
 

@@ -6,7 +6,8 @@ import ../city { City, Leg, Place }
 import ../directions { Effort, Step }
 import ../heights { Profile }
 import ../outing { Outing }
-import ../trips { Obstacle, Risk }
+import ../trips { Obstacle }
+import ../warnings { Risk }
 import ../ways { Climbing }
 import ./chart { Scale }
 import ./look { climbed, figure, meters }

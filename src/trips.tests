@@ -1,245 +1,0 @@
-import ./model { Move, Plan }
-import ./towns { Elevator, Link, Traveler, any_climber, any_hills, any_traveler, hill, link, town }
-
-fn planner_of(links: [Link], her: Traveler = Traveler {}) -> Planner {
-  Planner.new(Survey.new(Frozen.of(town(links)), her.conditions(), her.start))
-}
-
-fn Planner.names(self, route: [Size]) -> List<Text> {
-  route.map(leg => @survey.city.legs[leg].name)
-}
-
-test "she rolls down the short way, and climbs back the long way" {
-  planner = planner_of([link(0, 1, :steep_down), link(0, 2, :flat, 50), link(2, 1, :flat, 60)])
-  trip = planner.trip(1)
-  expect planner.names(trip.there) == ["Link 0"]
-    and planner.names(trip.back) == ["Link 2", "Link 1"]
-  expect planner.length(1, :away) == 10 and planner.length(1, :toward) == 110
-}
-
-test "a shortcut that could strand her is passed over" {
-  planner = planner_of([link(0, 1, :steep_down), link(1, 2, :lift(0)), link(0, 2, :flat, 200)])
-  trip = planner.trip(2)
-  expect planner.names(trip.there) == ["Link 2"] and trip.risks.is_empty()
-}
-
-test "a risk names the place if she'd be stranded there, and otherwise a point on the way" {
-  deep = planner_of([link(0, 1, :lift(0)), link(1, 2, :lift(2))])
-  expect deep.trip(2).risks
-    == [Risk { elevator: 0, junction: 2 }, Risk { elevator: 2, junction: 2 }]
-
-  valley = planner_of([link(0, 1, :steep_down), link(1, 2, :lift(0)), link(2, 0, :steep_down)])
-  expect valley.trip(2).risks == [Risk { elevator: 0, junction: 1 }]
-}
-
-test "a place at the start needs no route" {
-  expect planner_of([]).trip(0) == Trip { there: [], back: [], risks: [] }
-}
-
-test "links of no length don't confuse the search" {
-  planner = planner_of([
-    link(0, 1, :flat, 0),
-    link(1, 2, :flat, 0),
-    link(2, 0, :flat, 0),
-    link(2, 2, :flat, 0),
-    link(2, 3, :flat),
-  ])
-  expect planner.trip(3).risks.is_empty() and planner.length(3, :toward) == 10
-}
-
-test "each reachable junction has the model's shortest routes, and risks only if it's flagged" (
-  links: List<Link>,
-  closed: List<Elevator>,
-) {
-  her = any_traveler(closed)
-  planner = planner_of(links, her)
-  plan = Plan(links, her)
-  for junction in 0..towns.junction_count {
-    if not planner.survey.is_reachable(junction) { continue }
-    trip = planner.trip(junction)
-    expect trip.risks.is_empty() != planner.survey.is_flagged(junction)
-    for (route, direction, from, to) in [
-      (trip.there, Direction.away, her.start, junction),
-      (trip.back, Direction.toward, junction, her.start),
-    ] {
-      length = route.sum(leg => planner.survey.city.legs[leg].way.length().units)
-      expect planner.length(junction, direction).units == length
-      expect plan.length(from, to) * 10 == length
-    }
-  }
-}
-
-// The numbers of the links there, and of those back.
-fn links_to(junction: Size, links: [Link], max_climbing: Int?) -> (List<Int>, List<Int>) {
-  trip = planner_of(links, Traveler { max_climbing }).trip(junction)
-  (trip.there.map(leg => Int(leg) / 2), trip.back.map(leg => Int(leg) / 2))
-}
-
-test "she keeps the short way while it fits, and then gets the shortest that climbs least" {
-  links = [hill(0, 1, 50, 50), hill(1, 2, 50, -50), link(0, 2, :flat, 250), link(0, 2, :flat, 200)]
-  expect links_to(2, links, each(none, 50)) == ([0, 1], [1, 0])
-  expect links_to(2, links, each(49, 0)) == ([3], [3])
-}
-
-test "usual routes that fit are passed over if they aren't safe, but only if others are" {
-  // From the elevator's foot it's 15 m up to the start, and from the cafe 10 m.
-  links = [hill(0, 1, 250, -40), hill(1, 2, 100, -50), link(2, 0, :lift(0), 15)]
-  expect links_to(1, links, each(200, 99)) == ([2, 1], [1, 2])
-  expect links_to(1, links, each(199, 100)) == ([0], [0])
-}
-
-test "what she has climbed on the way to an elevator counts against the way home from it" {
-  // She climbs 2.5 m, and then rolls down 5 m to the first elevator.
-  links = [
-    hill(0, 1, 50, 50),
-    hill(1, 2, 100, -50),
-    link(2, 3, :lift(0)),
-    link(3, 0, :steep_down),
-    link(0, 3, :lift(1), 255),
-  ]
-  expect links_to(3, links, 75) == ([0, 1, 2], [3])
-  expect links_to(3, links, 74) == ([4], [3])
-}
-
-// A link's two legs are numbered together, with the forward one first. This fails if she can't use
-// one.
-fn moves_of(route: [Size], links: [Link], plan: Plan) -> List<Move> {
-  route.map(leg => {
-    from = if leg % 2 == 0 { links[leg / 2].from } else { links[leg / 2].to }
-    plan.usable.first_where(move => move.number == leg / 2 and move.from == from)
-      else panic("she can't use leg {leg}")
-  })
-}
-
-test "she keeps her usual routes just when the model allows them, and else gets two that it does" (
-  _run: u64,
-) {
-  (links, her) = (any_hills(), any_climber())
-  (planner, unlimited) =
-    (planner_of(links, her), planner_of(links, Traveler { ..her, max_climbing: none }))
-  plan = Plan(links, her)
-  for junction in 0..towns.junction_count {
-    if not planner.survey.is_reachable(junction) { continue }
-    (trip, usual) = (planner.trip(junction), unlimited.trip(junction))
-    (there, back) = (moves_of(trip.there, links, plan), moves_of(trip.back, links, plan))
-    expect plan.allows(junction, there + back)
-    expect model.routes_of(plan.usable, her.start, junction).has(there)
-    expect model.routes_of(plan.usable, junction, her.start).has(back)
-    expect planner.length(junction, :away) == Tenths(model.length(there))
-    expect planner.length(junction, :toward) == Tenths(model.length(back))
-    expect ((trip.there, trip.back) == (usual.there, usual.back))
-      == plan.allows(junction, moves_of(usual.there + usual.back, links, plan))
-  }
-}
-
-test "a warning gives what the climbing would come to, unless there'd be no way back at all" {
-  links = [hill(0, 1, 160, 50), hill(1, 2, 200, -50), link(1, 2, :lift(0)), link(2, 3, :lift(1))]
-  expect planner_of(links, Traveler { max_climbing: 179 }).trip(3).risks
-    == [Risk { elevator: 0, junction: 3, total: 180_000 }, Risk { elevator: 1, junction: 3 }]
-}
-
-test "a junction that she passes twice has the total for the first time that she'd be stranded" {
-  // She rides past junction 1 each way, and climbs 1 m in between. From that stop it's 10 m up to
-  // the start. From the others, a second elevator would take her home.
-  links = [
-    hill(0, 1, 200, -50),
-    link(1, 0, :lift(0)),
-    link(1, 2, :lift(0)),
-    hill(2, 3, 20, 50),
-    link(3, 0, :lift(1), 255),
-  ]
-  (tenths, total) = each((99, 100_000), (100, 110_000))
-  survey = Survey.new(Frozen.of(town(links)), Traveler { max_climbing: tenths }.conditions(), 0)
-  legs: List<Size> = [3, 4, 6, 7, 5, 2]
-  expect risks_of(survey, legs, 3, climbing_so_far(survey.city.value, legs))
-    == [Risk { elevator: 0, junction: 1, total }]
-}
-
-test "the warnings within a limit on climbing are the model's" (_run: u64) {
-  (links, her) = (any_hills(), any_climber())
-  (planner, plan) = (planner_of(links, her), Plan(links, her))
-  for junction in 0..towns.junction_count {
-    if not planner.survey.is_reachable(junction) { continue }
-    check_warnings(planner.trip(junction), links, plan)
-  }
-}
-
-fn check_warnings(trip: Trip, links: [Link], plan: Plan) {
-  (there, back) = (moves_of(trip.there, links, plan), moves_of(trip.back, links, plan))
-  for lost in 0..towns.elevator_count {
-    allowed = plan.warnings(there, back, lost).map(((at, total)) => {
-      Risk { elevator: lost, junction: at, total: total.map(millimeters => millimeters * 10) }
-    })
-
-    given = trip.risks.filter(risk => risk.elevator == lost)
-    expect given.size == min(allowed.size, 1) and given.all(risk => allowed.has(risk))
-  }
-}
-
-test "from anywhere in the sample, each trip passes its checks and passes no junction twice" {
-  city = Frozen.of(towns.lisbon())
-  conditions = Traveler { max_climbing: each(0, 50, 200, 400, 900) }.conditions()
-  for start in 0..city.junctions.size {
-    planner = Planner.new(Survey.new(city, conditions, start))
-    for junction in 0..city.junctions.size {
-      if not planner.survey.is_reachable(junction) { continue }
-      trip = planner.trip(junction)
-      for (route, from) in [(trip.there, Size(start)), (trip.back, Size(junction))] {
-        passed = [from] + route.map(leg => city.network.edges[leg].to)
-        expect Set.of(passed).size == passed.size
-      }
-    }
-  }
-}
-
-fn retrace_to(junction: Size, links: [Link], her: Traveler = Traveler {}) -> Trip {
-  planner = planner_of(links, her)
-  retrace(planner.survey, junction, planner.trip(junction).there)
-}
-
-test "she comes back along the very sidewalk that she took, and not one beside it" {
-  links = [link(1, 0, :steep_down, 5), link(1, 0, :flat, 20), link(1, 2, :lift(0))]
-  expect planner_of(links).trip(2).back == [5, 0]
-  expect retrace_to(2, links)
-    == Trip { there: [3, 4], back: [5, 2], risks: [Risk { elevator: 0, junction: 2 }] }
-}
-
-test "she isn't sent back up a slope or a curb that she could only get down" {
-  one_way: towns.Kind = each(:steep_down, :street(towns.Street { curb_down: 21 }))
-  links = [link(0, 1, one_way), link(1, 2, one_way), link(2, 0, :flat, 200)]
-  expect retrace_to(2, links, Traveler { curb_down: 40 }) fails Obstacle.leg(3)
-}
-
-test "a retraced trip may climb as much as her limit, and no more" {
-  links = [hill(0, 1, 200, 50), hill(1, 2, 100, -30), link(2, 0, :steep_down)]
-  expect retrace_to(2, links, Traveler { max_climbing: 130 }).back == [3, 1]
-  expect retrace_to(2, links, Traveler { max_climbing: 129 }) fails Obstacle.climbing(130_000)
-}
-
-test "a trip with no flag isn't retraced if an elevator could then strand her" {
-  // If she rolls back down to the elevator and finds it broken, she has to climb the 3 m again.
-  links = [link(0, 1, :lift(0)), hill(1, 2, 100, 30), link(2, 0, :steep_down)]
-  expect retrace_to(2, links, Traveler { max_climbing: each(none, 60) }).risks == []
-  expect retrace_to(2, links, Traveler { max_climbing: 59 }) fails Obstacle.risk(Risk {
-    elevator: 0,
-    junction: 1,
-    total: 60_000,
-  })
-}
-
-test "a trip is retraced just when the model allows it, with the model's warnings" (_run: u64) {
-  (links, her) = (any_hills(), each(any_climber(), any_traveler()))
-  (planner, plan) = (planner_of(links, her), Plan(links, her))
-  for junction in 0..towns.junction_count {
-    if not planner.survey.is_reachable(junction) { continue }
-    usual = planner.trip(junction)
-    there = moves_of(usual.there, links, plan)
-    if plan.retraced(there) is some(back) and plan.allows(junction, there + back) {
-      trip = retrace(planner.survey, junction, usual.there)
-      expect trip.there == usual.there and moves_of(trip.back, links, plan) == back
-      check_warnings(trip, links, plan)
-    } else {
-      expect retrace(planner.survey, junction, usual.there) fails _
-    }
-  }
-}
