@@ -7,7 +7,6 @@ import ./routes { Routes }
 import ./safety { is_safe }
 import ./survey { Survey }
 import ./trips { Trip, has_right_warnings, leads_there_and_back }
-import ./warnings { climbing_so_far, risks_of }
 import ./ways { Tenths }
 
 // The *usual* routes are those that she's given with no limit on climbing.
@@ -125,17 +124,7 @@ pub fn Planner.trip(self, junction: Size) -> Trip {
     panic("the route that was found isn't one that she can use")
   }
 
-  legs = there + back
-  climbed = climbing_so_far(@survey.city.value, legs)
-  if @survey.conditions.limits.climbing_limit() is some(climbing_limit)
-      and climbed[legs.size] > climbing_limit {
-    panic("the trip that was found climbs more than her limit")
+  Trip.new(@survey, junction, there, back) catch obstacle {
+    panic("the trip that was found isn't one that she may be given: {obstacle}")
   }
-
-  risks = risks_of(@survey, legs, there.size, climbed)
-  if not risks.is_empty() and not @survey.is_flagged(junction) {
-    panic("the trip that was found could strand her, and has no flag")
-  }
-
-  Trip { there, back, risks }
 }

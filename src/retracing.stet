@@ -2,10 +2,8 @@
 import ./access { usable }
 import ./city { retracing_leads_back }
 import ./network { is_path }
-import ./safety { is_safe }
 import ./survey { Survey }
 import ./trips { Obstacle, Trip, has_right_warnings, may_be_given }
-import ./warnings { climbing_so_far, risks_of }
 
 // The trip that goes to the junction by `there`, and comes back along it. This fails with an
 // Obstacle if that isn't a trip that she may be given.
@@ -42,15 +40,5 @@ pub fn retrace(survey: Survey, junction: Size, there: [Size]) -> Trip {
     survey.start,
     junction,
   )
-  legs = there + back
-  climbed = climbing_so_far(survey.city.value, legs)
-  if survey.conditions.limits.climbing_limit() is some(climbing_limit)
-      and climbed[legs.size] > climbing_limit {
-    fail Obstacle.climbing(climbed[legs.size])
-  }
-
-  risks = risks_of(survey, legs, there.size, climbed)
-  prove risks.is_empty() == is_safe(city, survey.conditions, survey.start, there + back)
-  if risks.first() is some(risk) and not survey.is_flagged(junction) { fail Obstacle.risk(risk) }
-  Trip { there, back, risks }
+  Trip.new(survey, junction, there, back)
 }

@@ -1,18 +1,52 @@
 // The routes to a place and back, with their warnings, and the rules for which she may be given.
-import ./access { is_round_trip }
+import ./access { is_round_trip, usable }
+import ./network { is_path }
 import ./safety { has_safe_trip, is_safe }
 import ./survey { Survey }
-import ./warnings { Risk, are_right_warnings }
+import ./warnings { Risk, are_right_warnings, climbing_so_far, risks_of }
 import ./ways { Climbing }
 
 // A route is a list of the city's leg numbers.
 pub data Trip { there: List<Size>, back: List<Size>, risks: List<Risk> }
 
-// Why she can't come back the way she went.
+// Why she can't be given a trip.
 pub type Obstacle =
-  | leg(Size)           // the first leg of that way back that's outside her limits
+  | leg(Size)           // the first leg of the way back that's outside her limits
   | climbing(Climbing)  // what the trip would climb, which is over her limit
   | risk(Risk)          // how she could be stranded, though the place has no flag
+
+// Makes a trip of two routes that she can use. This fails with an Obstacle if together they climb
+// too much, or could strand her though the place has no flag.
+pub fn Trip.new(
+  survey: Survey,
+  junction: Size,
+  take there: List<Size>,
+  take back: List<Size>,
+) -> Trip {
+  spec edges = survey.city.network.edges
+  spec open = usable(survey.city.value, survey.conditions)
+
+  require junction < survey.city.junctions.size
+  proved require is_path(edges, open, there, survey.start, junction)
+  proved require is_path(edges, open, back, junction, survey.start)
+
+  claim succeeds == may_be_given(survey, junction, there, back)
+  claim if succeeds { result.there == there and result.back == back }
+  claim if succeeds { has_right_warnings(survey, result) }
+  claim if succeeds { survey.is_flagged(junction) != result.risks.is_empty() }
+
+  legs = there + back
+  climbed = climbing_so_far(survey.city.value, legs)
+  if survey.conditions.limits.climbing_limit() is some(climbing_limit)
+      and climbed[legs.size] > climbing_limit {
+    fail Obstacle.climbing(climbed[legs.size])
+  }
+
+  risks = risks_of(survey, legs, there.size, climbed)
+  prove risks.is_empty() == is_safe(survey.city.value, survey.conditions, survey.start, legs)
+  if risks.first() is some(risk) and not survey.is_flagged(junction) { fail Obstacle.risk(risk) }
+  Trip { there, back, risks }
+}
 
 // Whether two routes are within all her limits, and are safe unless the place is flagged.
 pub spec fn may_be_given(survey: Survey, junction: Size, there: [Size], back: [Size]) -> Bool {
