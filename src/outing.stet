@@ -82,10 +82,10 @@ spec fn is_right(opened: Visit, survey: Survey) -> Bool {
   junction = survey.city.places[opened.place].junction
   may_be_given(survey, junction, opened.trip.there, opened.trip.back)
     and has_right_warnings(survey, opened.trip)
-    and has_safe_trip(survey, junction) == opened.trip.risks.is_empty()
+    and has_safe_trip(survey, junction) == opened.trip.warnings.is_empty()
 }
 
-// Each junction of a round trip begins one of its legs. A risk with no total reads "no way back".
+// Each junction of a round trip begins one of its legs.
 spec fn hides_no_trap(trip: Trip, survey: Survey) -> Bool {
   claim if has_right_warnings(survey, trip) { result }
 
@@ -93,7 +93,7 @@ spec fn hides_no_trap(trip: Trip, survey: Survey) -> Bool {
     every leg in trip.there + trip.back {
       if survey.city.network.edges.get(leg) is some(edge)
           and is_cut_off(survey.city.value, survey.conditions, survey.start, edge.from, lost) {
-        trip.risks.any(risk => risk.elevator == lost and risk.total is none)
+        trip.warnings.any(warning => warning.elevator == lost and warning.danger is :no_way_back)
       }
     }
   }

@@ -106,7 +106,7 @@ pub fn Planner.trip(self, junction: Size) -> Trip {
     or is_safe(@survey.city.value, @survey.conditions, @survey.start, result.there + result.back)
 
   // A trip with no flag has no warning, and one with a flag says why.
-  claim @survey.is_flagged(junction) != result.risks.is_empty()
+  claim @survey.is_flagged(junction) != result.warnings.is_empty()
 
   there = @route(junction, :away)
   back = @route(junction, :toward)

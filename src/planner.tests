@@ -17,11 +17,11 @@ test "she rolls down the short way, and climbs back the long way" {
 test "a shortcut that could strand her is passed over" {
   planner = planner_of([link(0, 1, :steep_down), link(1, 2, :lift(0)), link(0, 2, :flat, 200)])
   trip = planner.trip(2)
-  expect planner.names(trip.there) == ["Link 2"] and trip.risks.is_empty()
+  expect planner.names(trip.there) == ["Link 2"] and trip.warnings.is_empty()
 }
 
 test "a place at the start needs no route" {
-  expect planner_of([]).trip(0) == Trip { there: [], back: [], risks: [] }
+  expect planner_of([]).trip(0) == Trip { there: [], back: [], warnings: [] }
 }
 
 test "links of no length don't confuse the search" {
@@ -32,7 +32,7 @@ test "links of no length don't confuse the search" {
     link(2, 2, :flat, 0),
     link(2, 3, :flat),
   ])
-  expect planner.trip(3).risks.is_empty() and planner.length(3, :toward) == 10
+  expect planner.trip(3).warnings.is_empty() and planner.length(3, :toward) == 10
 }
 
 test "each reachable junction has the model's shortest routes, and risks only if it's flagged" (
@@ -45,7 +45,7 @@ test "each reachable junction has the model's shortest routes, and risks only if
   for junction in 0..towns.junction_count {
     if not planner.survey.is_reachable(junction) { continue }
     trip = planner.trip(junction)
-    expect trip.risks.is_empty() != planner.survey.is_flagged(junction)
+    expect trip.warnings.is_empty() != planner.survey.is_flagged(junction)
     for (route, direction, from, to) in [
       (trip.there, Direction.away, her.start, junction),
       (trip.back, Direction.toward, junction, her.start),

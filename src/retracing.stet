@@ -25,7 +25,7 @@ pub fn retrace(survey: Survey, junction: Size, there: [Size]) -> Trip {
   }
 
   claim if succeeds { has_right_warnings(survey, result) }
-  claim if succeeds { survey.is_flagged(junction) != result.risks.is_empty() }
+  claim if succeeds { survey.is_flagged(junction) != result.warnings.is_empty() }
 
   back = survey.city.backwards(there)
   for leg in back {

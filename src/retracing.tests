@@ -1,7 +1,7 @@
 import ./model { Plan }
 import ./town_trips { check_warnings, moves_of, planner_of }
 import ./towns { Link, Traveler, any_climber, any_hills, any_traveler, hill, link }
-import ./warnings { Risk }
+import ./warnings { Warning }
 
 fn retrace_to(junction: Size, links: [Link], her: Traveler = Traveler {}) -> Trip {
   planner = planner_of(links, her)
@@ -11,8 +11,11 @@ fn retrace_to(junction: Size, links: [Link], her: Traveler = Traveler {}) -> Tri
 test "she comes back along the very sidewalk that she took, and not one beside it" {
   links = [link(1, 0, :steep_down, 5), link(1, 0, :flat, 20), link(1, 2, :lift(0))]
   expect planner_of(links).trip(2).back == [5, 0]
-  expect retrace_to(2, links)
-    == Trip { there: [3, 4], back: [5, 2], risks: [Risk { elevator: 0, junction: 2 }] }
+  expect retrace_to(2, links) == Trip {
+    there: [3, 4],
+    back: [5, 2],
+    warnings: [Warning { elevator: 0, junction: 2, danger: :no_way_back }],
+  }
 }
 
 test "she isn't sent back up a slope or a curb that she could only get down" {
@@ -30,11 +33,11 @@ test "a retraced trip may climb as much as her limit, and no more" {
 test "a trip with no flag isn't retraced if an elevator could then strand her" {
   // If she rolls back down to the elevator and finds it broken, she has to climb the 3 m again.
   links = [link(0, 1, :lift(0)), hill(1, 2, 100, 30), link(2, 0, :steep_down)]
-  expect retrace_to(2, links, Traveler { max_climbing: each(none, 60) }).risks == []
-  expect retrace_to(2, links, Traveler { max_climbing: 59 }) fails Obstacle.risk(Risk {
+  expect retrace_to(2, links, Traveler { max_climbing: each(none, 60) }).warnings == []
+  expect retrace_to(2, links, Traveler { max_climbing: 59 }) fails Obstacle.stranding(Warning {
     elevator: 0,
     junction: 1,
-    total: 60_000,
+    danger: :over_limit(60_000),
   })
 }
 

@@ -4,7 +4,7 @@ import ./planner { Planner }
 import ./survey { Survey }
 import ./towns { Link, Traveler, town }
 import ./trips { Trip }
-import ./warnings { Risk }
+import ./warnings { Danger, Warning }
 
 pub fn planner_of(links: [Link], her: Traveler = Traveler {}) -> Planner {
   Planner.new(Survey.new(Frozen.of(town(links)), her.conditions(), her.start))
@@ -24,10 +24,11 @@ pub fn check_warnings(trip: Trip, links: [Link], plan: Plan) {
   (there, back) = (moves_of(trip.there, links, plan), moves_of(trip.back, links, plan))
   for lost in 0..towns.elevator_count {
     allowed = plan.warnings(there, back, lost).map(((at, total)) => {
-      Risk { elevator: lost, junction: at, total: total.map(millimeters => millimeters * 10) }
+      danger = total.map(millimeters => Danger.over_limit(millimeters * 10)) else :no_way_back
+      Warning { elevator: lost, junction: at, danger }
     })
 
-    given = trip.risks.filter(risk => risk.elevator == lost)
-    expect given.size == min(allowed.size, 1) and given.all(risk => allowed.has(risk))
+    given = trip.warnings.filter(warning => warning.elevator == lost)
+    expect given.size == min(allowed.size, 1) and given.all(warning => allowed.has(warning))
   }
 }

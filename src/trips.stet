@@ -3,17 +3,17 @@ import ./access { is_round_trip, usable }
 import ./network { is_path }
 import ./safety { has_safe_trip, is_safe }
 import ./survey { Survey }
-import ./warnings { Risk, are_right_warnings, climbing_so_far, risks_of }
+import ./warnings { Warning, are_right_warnings, climbing_so_far, warnings_for }
 import ./ways { Climbing }
 
 // A route is a list of the city's leg numbers.
-pub data Trip { there: List<Size>, back: List<Size>, risks: List<Risk> }
+pub data Trip { there: List<Size>, back: List<Size>, warnings: List<Warning> }
 
 // Why she can't be given a trip.
 pub type Obstacle =
   | leg(Size)           // the first leg of the way back that's outside her limits
   | climbing(Climbing)  // what the trip would climb, which is over her limit
-  | risk(Risk)          // how she could be stranded, though the place has no flag
+  | stranding(Warning)  // how she could be stranded, though the place has no flag
 
 // Makes a trip of two routes that she can use. This fails with an Obstacle if together they climb
 // too much, or could strand her though the place has no flag.
@@ -33,7 +33,7 @@ pub fn Trip.new(
   claim succeeds == may_be_given(survey, junction, there, back)
   claim if succeeds { result.there == there and result.back == back }
   claim if succeeds { has_right_warnings(survey, result) }
-  claim if succeeds { survey.is_flagged(junction) != result.risks.is_empty() }
+  claim if succeeds { survey.is_flagged(junction) != result.warnings.is_empty() }
 
   legs = there + back
   climbed = climbing_so_far(survey.city.value, legs)
@@ -42,10 +42,13 @@ pub fn Trip.new(
     fail Obstacle.climbing(climbed[legs.size])
   }
 
-  risks = risks_of(survey, legs, there.size, climbed)
-  prove risks.is_empty() == is_safe(survey.city.value, survey.conditions, survey.start, legs)
-  if risks.first() is some(risk) and not survey.is_flagged(junction) { fail Obstacle.risk(risk) }
-  Trip { there, back, risks }
+  warnings = warnings_for(survey, legs, there.size, climbed)
+  prove warnings.is_empty() == is_safe(survey.city.value, survey.conditions, survey.start, legs)
+  if warnings.first() is some(warning) and not survey.is_flagged(junction) {
+    fail Obstacle.stranding(warning)
+  }
+
+  Trip { there, back, warnings }
 }
 
 // Whether two routes are within all her limits, and are safe unless the place is flagged.
@@ -61,5 +64,5 @@ pub spec fn leads_there_and_back(survey: Survey, junction: Size, trip: Trip) -> 
 }
 
 pub spec fn has_right_warnings(survey: Survey, trip: Trip) -> Bool {
-  are_right_warnings(survey, trip.there + trip.back, trip.there.size, trip.risks)
+  are_right_warnings(survey, trip.there + trip.back, trip.there.size, trip.warnings)
 }

@@ -7,7 +7,7 @@ import ../directions { Effort, Step }
 import ../heights { Profile }
 import ../outing { Outing }
 import ../trips { Obstacle }
-import ../warnings { Risk }
+import ../warnings { Warning }
 import ../ways { Climbing }
 import ./chart { Scale }
 import ./look { climbed, figure, meters }
@@ -39,7 +39,7 @@ pub fn show(edit outing: Outing) {
           ui.column(width: :fill, () => match part {
             :verdict => {
               if visit.way_back is :refused(obstacle) { refusal(city.value, obstacle) }
-              warnings(city.value, visit.trip.risks)
+              warning_lines(city.value, visit.trip.warnings)
               if is_name_cut(place, width) { whole_name(place) }
             }
             :rule => ui.separator()
@@ -123,16 +123,20 @@ fn arrange(there: Section, back: Section, width: Size) -> List<List<Part>> {
   rows
 }
 
-fn warnings(city: City, risks: [Risk]) {
-  if risks.is_empty() { ui.text("You'd have a way back if any one elevator failed.") }
-  for risk in risks { ui.text("! If {failure(city, risk)}.", style: look.warning) }
+fn warning_lines(city: City, warnings: [Warning]) {
+  if warnings.is_empty() { ui.text("You'd have a way back if any one elevator failed.") }
+  for warning in warnings {
+    ui.text("! If {failure(city, warning)}.", style: look.warning)
+  }
 }
 
 // Says which elevator fails, and what that does to her.
-fn failure(city: City, risk: Risk) -> Text {
-  (elevator, junction) = (city.elevators[risk.elevator], city.junctions[risk.junction])
-  total = risk.total else return "{elevator} fails, there's no way back from {junction}"
-  "{elevator} fails, getting back from {junction} {too_much(total)}"
+fn failure(city: City, warning: Warning) -> Text {
+  (elevator, junction) = (city.elevators[warning.elevator], city.junctions[warning.junction])
+  match warning.danger {
+    :no_way_back => "{elevator} fails, there's no way back from {junction}"
+    :over_limit(total) => "{elevator} fails, getting back from {junction} {too_much(total)}"
+  }
 }
 
 fn too_much(total: Climbing) -> Text {
@@ -143,7 +147,7 @@ fn refusal(city: City, obstacle: Obstacle) {
   reason = match obstacle {
     :leg(leg) => "{city.legs[leg].name} is outside your limits in the other direction"
     :climbing(total) => "that {too_much(total)}"
-    :risk(risk) => "if you do and {failure(city, risk)}"
+    :stranding(warning) => "if you do and {failure(city, warning)}"
   }
 
   ui.text("You can't retrace the way there: {reason}.", style: look.warning)
