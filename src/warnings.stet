@@ -133,9 +133,11 @@ fn warning_about(
 
   stranded = List.filled_by(legs.size, at => survey.would_strand(junctions[at], climbed[at], lost))
   junction = try junction_to_name(junctions, stranded, turn)
-  rest = survey.climbing_home(junction, lost) else panic("she isn't cut off, so there's a way home")
-  total = climbed[first_stranding_at(junction, junctions, stranded)] + rest
-  Warning { elevator: lost, junction, danger: :over_limit(total) }
+
+  // She's stranded there but not cut off, so the first claim proves that neither of these is none.
+  first = try first_stranding_at(junction, junctions, stranded)
+  rest = try survey.climbing_home(junction, lost)
+  Warning { elevator: lost, junction, danger: :over_limit(climbed[first] + rest) }
 }
 
 // The way back begins at the place, so that's named if it's one of the points at risk.
@@ -147,12 +149,12 @@ fn junction_to_name(junctions: [Size], is_at_risk: [Bool], turn: Size) -> Size? 
 }
 
 // She may pass a junction on both routes, and has climbed less the first time.
-fn first_stranding_at(junction: Size, junctions: [Size], stranded: [Bool]) -> Size {
+fn first_stranding_at(junction: Size, junctions: [Size], stranded: [Bool]) -> Size? {
   require junctions.size == stranded.size
 
   for at, passed in junctions {
     if passed == junction and stranded[at] { return at }
   }
 
-  panic("a junction is only named if she'd be stranded there")
+  none
 }
