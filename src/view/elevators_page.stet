@@ -1,7 +1,7 @@
 // The page on which she marks elevators as closed, and sees what drops off her list.
 import extra/term_ui as ui
-import extra/tui { Run }
 import ../outing { Outing }
+import ./long_names
 import ./look
 
 pub fn show(edit outing: Outing) {
@@ -43,72 +43,13 @@ fn elevator_list(edit outing: Outing, rows: Size) {
   has_focus = ui.has_focus("elevators")
   row = ui.list("elevators", names.size, outing.elevator_row, elevator => {
     is_closed = outing.guide.conditions().closed.has(elevator)
-    elevator_item(names[elevator], is_closed, has_focus and elevator == outing.elevator_row, rows)
+    (status, style) = if is_closed { ("CLOSED", look.warning) } else { ("open", look.plain) }
+    takes_keys = has_focus and elevator == outing.elevator_row
+    long_names.scrolling_item(names[elevator], status, style, takes_keys, rows)
   })
 
   outing.elevator_row = row
   if ui.is_pressed(:char(' ')) or ui.is_pressed(:enter) { outing.toggle_elevator(row) }
-}
-
-// The list only moves by whole items, so a name that's taller than it scrolls inside its item.
-fn elevator_item(name: Str, is_closed: Bool, takes_keys: Bool, max_rows: Size) {
-  (status, style) = if is_closed { ("CLOSED", look.warning) } else { ("open", look.plain) }
-  ui.with_size(height: :fit, (width, _) => ui.row(gap: 1, () => {
-    lines = tui.wrap([Run { text: look.one_line(name), style }], max(width - status.size - 1, 1))
-    rows = min(lines.size, max_rows)
-    hidden = lines.size - rows
-    first = if takes_keys { scrolled_past(hidden, rows) } else { 0 }
-    ui.column(width: :fill, () => {
-      for line in lines[first..first + rows] { name_line(line) }
-    })
-
-    ui.column(() => {
-      ui.label(status, style: style)
-      if hidden > 0 {
-        ui.label(if first < hidden { "… ↓" } else { "… ↑" }, align: :right)
-      }
-    })
-  }))
-}
-
-fn name_line(take line: List<Run>) {
-  tui.trim_row_end(edit line)
-  ui.styled_text(line, wraps: false)
-}
-
-// Returns how many of a name's hidden lines she has scrolled past. At either end of the name, a key
-// goes on to the list.
-fn scrolled_past(hidden: Size, page: Size) -> Int {
-  var first = 0
-  ui.with_state("scroll", "name", 0, kept => kept.to_int(), keep_count, (edit skipped) => {
-    skipped = min(skipped, hidden)  // The name has fewer lines if its room has grown.
-    ui.intercept_keys(event => scroll(edit skipped, lines_moved(event, page), hidden))
-    ui.on_event(
-      event => event is :mouse(_) and scroll(edit skipped, lines_moved(event, page), hidden)
-    )
-    first = skipped
-  })
-
-  first
-}
-
-fn keep_count(count: Int, edit kept: List<u8>) { kept.extend("{count}") }
-
-// Returns false if there's no further to go.
-fn scroll(edit skipped: Int, lines: Int, hidden: Size) -> Bool {
-  before = skipped
-  skipped = (before + lines).clamp(0, hidden)
-  skipped != before
-}
-
-fn lines_moved(event: tui.Event, page: Size) -> Int {
-  match event {
-    :key(:down, :plain) | :mouse(tui.MouseEvent { act: :scroll_down, .. }) => 1
-    :key(:up, :plain) | :mouse(tui.MouseEvent { act: :scroll_up, .. }) => -1
-    :key(:page_down, :plain) => page
-    :key(:page_up, :plain) => -page
-    else => 0
-  }
 }
 
 fn dropped_list(outing: Outing) {

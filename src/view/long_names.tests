@@ -1,7 +1,5 @@
-// Two long names may differ only at the end, so she has to be able to read all of one.
 import sim
-import extra/term_ui as ui
-import ../city { City, Place }
+import ../city { City }
 import ../city_rows { paved_city }
 import ../limits { Conditions, Limits }
 import ../towns
@@ -162,12 +160,12 @@ test "from 30x12 up, she can read all of whichever elevator she has chosen" (_ru
   her.session.resize((30 + sim.one_of([0, 40, Sim.below(80)]), 12 + sim.one_of([0, Sim.below(20)])))
   _ = her.types("\r\t")
 
-  scroll = sim.one_of([down, page_down, wheel_down])
+  scroll_key = sim.one_of([down, page_down, wheel_down])
   for elevator, name in city.elevators {
     expect chosen_elevator(her) == elevator
     (keys, status) = sim.one_of([(" ", "CLOSED"), ("", "open")])
     _ = her.types(keys)
-    unseen = her.unseen_by_scrolling(letters_in(name), scroll, (edit user) => {
+    unseen = her.unseen_by_scrolling(letters_in(name), scroll_key, (edit user) => {
       // The first line is the page's name, which may be cut.
       shown = ui.highlighted_text(user.frame()).lines()[1..].join(" ")
       expect chosen_elevator(user) == elevator and shown.contains(status)

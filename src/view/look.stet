@@ -1,5 +1,4 @@
 // The styles, wording and small widgets that the pages share. No meaning rests on color alone.
-import unicode
 import extra/term_ui as ui
 import extra/tui { Run, Style }
 import ../ways { Climbing, Tenths }
@@ -36,24 +35,6 @@ pub fn notes(shared_rows: Size, children: fn()) {
     ui.separator()
     children()
   })
-}
-
-// Calls `one_row` to draw a name, unless that would cut it and it may have more rows. Then it
-// wraps.
-pub fn wrap_if_cut(parts: [Run], max_rows: Size, one_row: fn()) {
-  if max_rows <= 1 { return one_row() }
-  ui.with_size(height: :fit, (width, _) => {
-    if tui.row_width(parts) <= width { return one_row() }
-    ui.column(height: :at_most(max_rows), () => {
-      ui.styled_text(parts.map(part => Run { ..part, text: one_line(part.text) }))
-    })
-  })
-}
-
-// A cell of a file may have tabs and line breaks, which would take rows that the letters need. A
-// soft hyphen is drawn in a column that wrapping doesn't allow for, and would push a letter out.
-pub fn one_line(text: Str) -> Text {
-  unicode.split_where(text, letter => letter.is_space()).join(" ").replace("\u{ad}", "")
 }
 
 // A line of keys, each with what it does.

@@ -4,6 +4,7 @@ import extra/tui { Run }
 import ../city { Place }
 import ../guide { Guide }
 import ../outing { Outing }
+import ./long_names
 import ./look
 
 type Column = name | kind | there | back | flag | short_flag
@@ -63,7 +64,7 @@ fn place_table(edit outing: Outing, width: Size, rows: Size) {
 fn cell(guide: Guide, place: Size, column: Column, name_rows: Size) {
   Place { name, kind, junction } = guide.place(place)
   match column {
-    :name => look.wrap_if_cut([Run { text: name }], name_rows, () => ui.label(name))
+    :name => long_names.wrap_if_cut([Run { text: name }], name_rows, () => ui.label(name))
     :kind => ui.label(kind)
     :there => ui.label(look.meters(guide.planner.length(junction, :away)), align: :right)
     :back => ui.label(look.meters(guide.planner.length(junction, :toward)), align: :right)

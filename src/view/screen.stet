@@ -5,6 +5,7 @@ import ../app { App, Page }
 import ../guide { Guide }
 import ./elevators_page
 import ./limits_page
+import ./long_names
 import ./look { figure }
 import ./places_page
 import ./start_page
@@ -67,7 +68,7 @@ fn summary(guide: Guide, width: Size) {
   ui.row(gap: 1, padding: (1, 0), () => {
     line = "{climbing}{slopes} · {curbs} · from {start}"
     ui.column(width: :fill, () => {
-      look.wrap_if_cut(
+      long_names.wrap_if_cut(
         [Run { text: line, style: look.muted }],
         max_rows,
         () => ui.label(line, style: look.muted),

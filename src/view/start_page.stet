@@ -3,6 +3,7 @@ import extra/term_ui as ui
 import extra/tui { Run }
 import ../app { App }
 import ../starts { Starts }
+import ./long_names
 import ./look
 
 pub fn show(edit app: App) {
@@ -22,7 +23,7 @@ fn start_list(edit starts: Starts, rows: Size) {
   starts.selected = ui.list("starts", starts.count(), starts.selected, takes_focus: false, row => {
     start = starts.get(row) else panic("the list only draws rows that it has")
     parts = [Run { text: "{start.name}  " }, Run { text: start.detail, style: look.muted }]
-    look.wrap_if_cut(
+    long_names.wrap_if_cut(
       parts,
       if row == starts.selected { rows } else { 1 },
       () => ui.row(gap: 2, () => {

@@ -1,7 +1,6 @@
 // The page for one place: the route there and the route back. It all scrolls together, so that no
 // part can leave another without room.
 import extra/term_ui as ui
-import extra/tui
 import ../city { City, Leg, Place }
 import ../directions { Effort, Step }
 import ../heights { Profile }
@@ -10,6 +9,7 @@ import ../trips { Obstacle }
 import ../warnings { Warning }
 import ../ways { Climbing }
 import ./chart { Scale }
+import ./long_names
 import ./look { climbed, figure, meters }
 
 type Part =
@@ -27,7 +27,7 @@ pub fn show(edit outing: Outing) {
   place = city.places[visit.place]
   there = visit.trip.there.map(leg => city.legs[leg])
   back = visit.trip.back.map(leg => city.legs[leg])
-  ui.panel(title_of(place), height: :fill, padding: (1, 0), () => {
+  ui.panel(long_names.title_of(place), height: :fill, padding: (1, 0), () => {
     if there.is_empty() { return ui.with_size((width, _) => no_routes(place, width)) }
     (outward, homeward) = (Profile.leaving(there), Profile.returning(back))
     scale = Scale.new(outward, homeward)
@@ -40,7 +40,7 @@ pub fn show(edit outing: Outing) {
             :verdict => {
               if visit.way_back is :refused(obstacle) { refusal(city.value, obstacle) }
               warning_lines(city.value, visit.trip.warnings)
-              if is_name_cut(place, width) { whole_name(place) }
+              if long_names.is_cut_in_title(place, width) { whole_name(place) }
             }
             :rule => ui.separator()
             :climbing => {
@@ -71,23 +71,15 @@ pub fn show(edit outing: Outing) {
   if ui.is_pressed(:escape) { outing.close_visit() }
 }
 
-// A tab's width depends on where it's drawn, so it could push the title over the panel's edge.
-fn title_of(place: Place) -> Text { "{place.name} · {place.kind}".replace("\t", " ") }
-
-// The panel's title has as many columns as what's inside the panel.
-fn is_name_cut(place: Place, width: Size) -> Bool {
-  not tui.truncate(title_of(place), width).starts_with(place.name.replace("\t", " "))
-}
-
 // This goes under the verdict, so that a long name can't push a warning out of sight.
 fn whole_name(place: Place) {
   ui.separator()
-  ui.text(look.one_line(place.name), style: look.strong)
+  long_names.show_whole(place.name, look.strong)
 }
 
 fn no_routes(place: Place, width: Size) {
   verdict = "It's right where you start."
-  if not is_name_cut(place, width) { return ui.text(verdict) }
+  if not long_names.is_cut_in_title(place, width) { return ui.text(verdict) }
   ui.scroll("name", () => {
     ui.text(verdict)
     whole_name(place)
