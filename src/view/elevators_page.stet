@@ -4,17 +4,20 @@ import ../outing { Outing }
 import ./long_names
 import ./look
 
+// On a narrower screen, the names need the margins' columns.
+const screen_width_for_margins = 36
+
 pub fn show(edit outing: Outing) {
   if outing.guide.planner.survey.city.elevators.is_empty() {
     ui.panel("Elevators", height: :fill, padding: (1, 0), () => ui.text("This city has none."))
     return look.key_line([])
   }
 
-  ui.with_size((width, height) => if look.is_wide(width) {
+  ui.with_size((screen_width, height) => if look.is_wide(screen_width) {
     ui.row(height: :fill, () => panels(edit outing, :percent(45), :fill, margin: 1))
   } else {
-    // On the narrowest screens, the names need the margins' columns.
-    panels(edit outing, :fill, :fixed(height.ceil_div(2)), margin: if width < 36 { 0 } else { 1 })
+    margin = if screen_width >= screen_width_for_margins { 1 } else { 0 }
+    panels(edit outing, :fill, :fixed(height.ceil_div(2)), margin)
   })
 
   look.key_line([("↑↓", "choose"), ("Space", "close or reopen"), ("←→", "side")])

@@ -20,6 +20,10 @@ table wording(measure: Measure) -> (Str, Str) {
   :max_climbing => ("Most climbing in a trip", " m")
 }
 
+// With less room, lining the figures up after the longest title would make the rows wrap. This is
+// the width inside the panel, on a screen of 40 columns.
+const inner_width_to_line_up = 36
+
 pub fn show(edit app: App) {
   :guiding(outing) = edit app.stage else return
   ui.panel("Set your limits", height: :fill, padding: (1, 0), () => {
@@ -66,8 +70,7 @@ fn line(row: Row, limits: Limits, width: Size) {
       ("Roll on {surface.name}", Text(if limits.surfaces.has(surface) { "yes" } else { "no" }), "")
   }
 
-  // Lining the others up with the longest title would make them wrap on a narrow screen.
-  column = if width >= 36 { 24 } else { 19 }
+  column = if width >= inner_width_to_line_up { 24 } else { 19 }
   ui.text("{title.pad_end(column)} {value.pad_start(5)}{unit}")
 }
 

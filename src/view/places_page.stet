@@ -18,10 +18,17 @@ table heading(column: Column) -> ui.TableColumn {
   :short_flag => ui.TableColumn { title: "", width: :fixed(7) }
 }
 
-// With large type there are few columns, and the name and the flag matter most.
+// With large type there are few columns, and the name and the flag matter most. This is the
+// width inside the panel, on a screen of 40 columns.
+const inner_width_for_distance = 36
+
 fn columns_for(width: Size) -> List<Column> {
   if look.is_wide(width) { return [:name, :kind, :there, :back, :flag] }
-  if width >= 36 { [:name, :there, :short_flag] } else { [:name, :short_flag] }
+  if width >= inner_width_for_distance {
+    [:name, :there, :short_flag]
+  } else {
+    [:name, :short_flag]
+  }
 }
 
 pub fn show(edit outing: Outing) {
