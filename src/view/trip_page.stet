@@ -4,8 +4,9 @@ import extra/term_ui as ui
 import ../city { City, Leg, Place }
 import ../directions { Effort, Step }
 import ../heights { Profile }
-import ../outing { Outing }
-import ../trips { Obstacle }
+import ../limits { Limits }
+import ../outing { Outing, Visit }
+import ../trips { Obstacle, Trip }
 import ../warnings { Warning }
 import ../ways { Climbing }
 import ./chart { Scale }
@@ -13,54 +14,32 @@ import ./long_names
 import ./look { climbed, figure, meters }
 
 type Part =
-  | verdict
-  | rule
-  | climbing
+  | refusal(Obstacle)
+  | verdict(List<Warning>)
+  | whole_name(Text)
+  | retraced
+  | climbing(there: Climbing, back: Climbing)
   | heading(Text, Effort)
-  | profile(Profile)
+  | profile(Profile, Scale)
   | step(Step)
+  | rule
   | blank
+
+// One item of the scrolling list. The parts that r adds are stacked in items that are always there,
+// so that the later items keep their numbers, and she keeps her place.
+type Item = stacked(List<Part>) | side_by_side(Part, Part)
+
+// What's shown of one route.
+type Section { climbing: Climbing, heading: Part, profile: Part, steps: List<Part> }
 
 pub fn show(edit outing: Outing) {
   visit = outing.visit else return
-  city = outing.guide.planner.survey.city
-  place = city.places[visit.place]
-  there = visit.trip.there.map(leg => city.legs[leg])
-  back = visit.trip.back.map(leg => city.legs[leg])
-  ui.panel(long_names.title_of(place), height: :fill, padding: (1, 0), () => {
-    if there.is_empty() { return ui.with_size((width, _) => no_routes(place, width)) }
-    (outward, homeward) = (Profile.leaving(there), Profile.returning(back))
-    scale = Scale.new(outward, homeward)
-    limits = outing.guide.conditions().limits
-    ui.with_size((width, height) => {
-      rows = arrange(section("There", there, outward), section("Back", back, homeward), width)
-      ui.scroll_list("trip", rows.size, row => ui.row(gap: 3, () => {
-        for part in rows[row] {
-          ui.column(width: :fill, () => match part {
-            :verdict => {
-              if visit.way_back is :refused(obstacle) { refusal(city.value, obstacle) }
-              warning_lines(city.value, visit.trip.warnings)
-              if long_names.is_cut_in_title(place, width) { whole_name(place) }
-            }
-            :rule => ui.separator()
-            :climbing => {
-              if visit.way_back is :retraced {
-                ui.text("Back the way you came", style: look.strong)
-              }
-
-              climbing(there, back)
-            }
-            :heading(title, effort) => heading(title, effort)
-            :profile(profile) => chart.show(profile, scale, limits, (height / 3).clamp(3, 10))
-            :step(step) => step_line(step)
-            :blank => {}
-          })
-        }
-      }))
-    })
-  })
-
+  draw(visit.value, outing.guide.planner.survey.city.value, outing.guide.conditions().limits)
   look.key_line([("↑↓", "scroll"), ("r", "retrace"), ("Esc", "back to the list")])
+  handle_keys(edit outing)
+}
+
+fn handle_keys(edit outing: Outing) {
   if ui.is_pressed(:char('r')) {
     outing.toggle_way_back()
 
@@ -71,51 +50,109 @@ pub fn show(edit outing: Outing) {
   if ui.is_pressed(:escape) { outing.close_visit() }
 }
 
-// This goes under the verdict, so that a long name can't push a warning out of sight.
-fn whole_name(place: Place) {
-  ui.separator()
-  long_names.show_whole(place.name, look.strong)
+// Works out all that the page says. The routes are side by side if there's room.
+fn items_of(visit: Visit, city: City, width: Size) -> List<Item> {
+  (there, back) = sections_of(visit.trip, city)
+  climbing = Part.climbing(there.climbing, back.climbing)
+  var items: List<Item> = [
+    :stacked(notices(visit, city.places[visit.place], width)),
+    :stacked([:rule]),
+    :stacked(if visit.way_back is :retraced { [:retraced, climbing] } else { [climbing] }),
+  ]
+  if look.is_wide(width) {
+    items.push(:side_by_side(there.heading, back.heading))
+    items.push(:side_by_side(there.profile, back.profile))
+    items.push(:stacked([:rule]))
+    for at in 0..max(there.steps.size, back.steps.size) {
+      items.push(:side_by_side(there.steps.get(at) else :blank, back.steps.get(at) else :blank))
+    }
+  } else {
+    for route in [there, back] {
+      items.extend([:stacked([:rule]), :stacked([route.heading]), :stacked([route.profile])])
+      for step in route.steps { items.push(:stacked([step])) }
+    }
+  }
+
+  items
 }
 
-fn no_routes(place: Place, width: Size) {
-  verdict = "It's right where you start."
-  if not long_names.is_cut_in_title(place, width) { return ui.text(verdict) }
-  ui.scroll("name", () => {
-    ui.text(verdict)
-    whole_name(place)
-  })
+// What she reads first. A long name comes last, so that it can't push a warning out of sight.
+fn notices(visit: Visit, place: Place, width: Size) -> List<Part> {
+  var parts = List<Part>()
+  if visit.way_back is :refused(obstacle) { parts.extend([:refusal(obstacle), :rule]) }
+  parts.push(:verdict(visit.trip.warnings))
+  if long_names.is_cut_in_title(place, width) { parts.extend([:rule, :whole_name(place.name)]) }
+  parts
 }
 
-// What's shown of one route.
-type Section { heading: Part, profile: Part, steps: List<Part> }
+// Returns the way there and the way back.
+fn sections_of(trip: Trip, city: City) -> (Section, Section) {
+  there = trip.there.map(leg => city.legs[leg])
+  back = trip.back.map(leg => city.legs[leg])
+  (outward, homeward) = (Profile.leaving(there), Profile.returning(back))
+  scale = Scale.new(outward, homeward)
+  (section("There", there, outward, scale), section("Back", back, homeward, scale))
+}
 
-fn section(title: Str, route: [Leg], profile: Profile) -> Section {
+fn section(title: Str, route: [Leg], take profile: Profile, scale: Scale) -> Section {
   Section {
+    climbing: directions.climbing(route),
     heading: :heading(title, directions.effort(route)),
-    profile: :profile(profile),
+    profile: :profile(profile, scale),
     steps: directions.steps(route).map(step => Part.step(step)),
   }
 }
 
-// Returns the parts in each row. The routes are side by side if there's room.
-fn arrange(there: Section, back: Section, width: Size) -> List<List<Part>> {
-  var rows: List<List<Part>> = [[:verdict], [:rule], [:climbing]]
-  if look.is_wide(width) {
-    rows.extend([[there.heading, back.heading], [there.profile, back.profile], [:rule]])
-    for at in 0..max(there.steps.size, back.steps.size) {
-      rows.push([there.steps.get(at) else :blank, back.steps.get(at) else :blank])
-    }
-  } else {
-    for route in [there, back] {
-      rows.extend([[:rule], [route.heading], [route.profile]])
-      for step in route.steps { rows.push([step]) }
-    }
-  }
-
-  rows
+fn draw(visit: Visit, city: City, limits: Limits) {
+  place = city.places[visit.place]
+  ui.panel(long_names.title_of(place), height: :fill, padding: (1, 0), () => {
+    ui.with_size((width, height) => {
+      if visit.trip.there.is_empty() { return no_routes(place, width) }
+      items = items_of(visit, city, width)
+      chart_rows = (height / 3).clamp(3, 10)
+      ui.scroll_list("trip", items.size, at => draw_item(items[at], city, limits, chart_rows))
+    })
+  })
 }
 
-fn warning_lines(city: City, warnings: [Warning]) {
+fn no_routes(place: Place, width: Size) {
+  message = "It's right where you start."
+  if not long_names.is_cut_in_title(place, width) { return ui.text(message) }
+  ui.scroll("name", () => {
+    ui.text(message)
+    ui.separator()
+    long_names.show_whole(place.name, look.strong)
+  })
+}
+
+fn draw_item(item: Item, city: City, limits: Limits, chart_rows: Size) {
+  ui.row(gap: 3, () => match item {
+    :stacked(parts) => ui.column(width: :fill, () => {
+      for part in parts { draw_part(part, city, limits, chart_rows) }
+    })
+    :side_by_side(left, right) => {
+      ui.column(width: :fill, () => draw_part(left, city, limits, chart_rows))
+      ui.column(width: :fill, () => draw_part(right, city, limits, chart_rows))
+    }
+  })
+}
+
+fn draw_part(part: Part, city: City, limits: Limits, chart_rows: Size) {
+  match part {
+    :refusal(obstacle) => refusal(city, obstacle)
+    :verdict(warnings) => verdict(city, warnings)
+    :whole_name(name) => long_names.show_whole(name, look.strong)
+    :retraced => ui.text("Back the way you came", style: look.strong)
+    :climbing(there, back) => climbing_line(there, back)
+    :heading(title, effort) => heading(title, effort)
+    :profile(profile, scale) => chart.show(profile, scale, limits, chart_rows)
+    :step(step) => step_line(step)
+    :rule => ui.separator()
+    :blank => {}
+  }
+}
+
+fn verdict(city: City, warnings: [Warning]) {
   if warnings.is_empty() { ui.text("You'd have a way back if any one elevator failed.") }
   for warning in warnings {
     ui.text("! If {failure(city, warning)}.", style: look.warning)
@@ -143,13 +180,10 @@ fn refusal(city: City, obstacle: Obstacle) {
   }
 
   ui.text("You can't retrace the way there: {reason}.", style: look.warning)
-  ui.separator()
 }
 
-fn climbing(there: [Leg], back: [Leg]) {
-  (outward, homeward) = (directions.climbing(there), directions.climbing(back))
-  in_all = climbed(outward + homeward)
-  ui.text("Climbing: {climbed(outward)} there, {climbed(homeward)} back, {in_all} in all")
+fn climbing_line(there: Climbing, back: Climbing) {
+  ui.text("Climbing: {climbed(there)} there, {climbed(back)} back, {climbed(there + back)} in all")
 }
 
 fn heading(title: Str, effort: Effort) {
