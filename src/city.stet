@@ -54,7 +54,7 @@ pub fn City.link(edit self, from: Size, to: Size, leg: Leg) {
 }
 
 // The leg that goes back along this one. `link` numbers the two together.
-fn opposite(leg: Size) -> Size {
+pub fn opposite(leg: Size) -> Size {
   if leg % 2 == 0 { leg + 1 } else { leg - 1 }
 }
 

@@ -1,29 +1,17 @@
 // Builds a city from the text of its three files, which README.md describes.
 import text_search
-import unicode
 import ./city { City, Leg, Place }
+import ./loose_names { loose_name }
 import ./shafts { Shafts }
 import ./sheets { Sheet }
+import ./sidewalks { Row, Sidewalks, unnamed }
 import ./ways { Ride, Sidewalk, Surface }
 
 type Builder {
   city: City = City.new(),
   junctions: Map<Text, Size> = Map(),
   elevators: Map<Text, Size> = Map(),
-  // The first sidewalk between each two junctions, and then any others, by their loose names.
-  // Working those out for every row would double the time that a large city takes to load.
-  sidewalks: Map<Ends, Listing> = Map(),
-  other_sidewalks: Map<(Ends, Text), Listing> = Map(),
-  loose_names: Map<Text, Text> = Map(),
 }
-
-// Two junctions, with the lower number first.
-type Ends = (Size, Size)
-
-// The line of a sidewalk's first row, and the first of the two legs that it became.
-type Listing { line: Size, leg: Size }
-
-const unnamed = "Unnamed sidewalk"
 
 // `elevators` is none for a city that has no such file.
 pub fn parse(segments: Str, elevators: Str?, places: Str) -> City {
@@ -41,13 +29,6 @@ fn Builder.junction(edit self, name: Str) -> Size {
   added
 }
 
-// Names are compared loosely. If a stray capital, accent or space made one elevator two, each would
-// seem to be a spare for the other. If it made one sidewalk two, she'd be given the easier.
-fn loose_name(name: Str) -> Text {
-  visible = unicode.split_where(name, letter => unicode.is_default_ignorable(letter)).join("")
-  unicode.words(text_search.fold(unicode.name_key(visible))).join("")
-}
-
 fn Builder.elevator(edit self, name: Str) -> Size {
   key = loose_name(name)
   if @elevators.get(key) is some(known) { return known }
@@ -61,6 +42,7 @@ fn Builder.add_segments(edit self, text: Str) {
     "name", "from", "to", "length_m", "slope_percent", "surface", "curb_up_cm", "curb_down_cm",
   ]
   var sheet = Sheet.new("segments.csv", text, columns)
+  var sidewalks = Sidewalks.new()
   while sheet.next() {
     sidewalk = Sidewalk {
       length: sheet.length("length_m"),
@@ -72,58 +54,16 @@ fn Builder.add_segments(edit self, text: Str) {
 
     name = sheet.optional_text("name") else unnamed
     (from, to) = (@junction(sheet.text("from")), @junction(sheet.text("to")))
-    row = Listing { line: sheet.line(), leg: @city.legs.size }
-    first = @first_listing(name, (min(from, to), max(from, to)), row)
-    if first == row {
-      @city.link(from, to, Leg { name, way: :sidewalk(sidewalk) })
-    } else if @disagreement(first, from, sidewalk) is some(column) {
+    sidewalks.add_row(edit @city, Row { line: sheet.line(), name, from, to, sidewalk }) catch e {
       fail sheet.mistake(
-        "this sidewalk is also on line {first.line}, and {column} differs when they're read in the "
-          + "same direction. Correct one row, or give each a name of its own if they're two "
+        "this sidewalk is also on line {e.first_line}, and {e.column} differs when they're read in "
+          + "the same direction. Correct one row, or give each a name of its own if they're two "
           + "sidewalks"
       )
     }
   }
 
   if @city.legs.is_empty() { fail sheet.mistake("there are no segments") }
-}
-
-// Returns `row` itself, and remembers it, if no earlier row has this sidewalk.
-fn Builder.first_listing(edit self, name: Str, ends: Ends, row: Listing) -> Listing {
-  first = @sidewalks.get_or_insert(ends, row)
-  if first == row { return row }
-  key = @sidewalk_key(name)
-  if key == @sidewalk_key(@city.legs[first.leg].name) { return first }
-  @other_sidewalks.get_or_insert((ends, key), row)
-}
-
-// A name with nothing visible in it counts as an empty one.
-fn Builder.sidewalk_key(edit self, name: Str) -> Text {
-  key = @loose_names.get_or_insert_by(name, () => loose_name(name))
-  if key.is_empty() { loose_name(unnamed) } else { key }
-}
-
-// Returns a column in which a row that leaves `from` differs from its sidewalk's first row.
-fn Builder.disagreement(self, first: Listing, from: Size, sidewalk: Sidewalk) -> Str? {
-  // If the sidewalk ends where it begins, both of its legs leave from there, and either will do.
-  ways = [first.leg, first.leg + 1]
-    .filter(leg => @city.network.edges[leg].from == from)
-    .map(leg => @city.legs[leg].way)
-  if ways.has(:sidewalk(sidewalk)) { return none }
-  [:sidewalk(listed), ..] = ways else panic("a sidewalk has a leg that leaves each of its ends")
-  differing_column(listed, sidewalk)
-}
-
-fn differing_column(one: Sidewalk, other: Sidewalk) -> Str? {
-  // A figure that's added to a Sidewalk has to be added here too.
-  claim (result is none) == (one == other)
-
-  if one.length != other.length { return "length_m" }
-  if one.slope != other.slope { return "slope_percent" }
-  if one.surface != other.surface { return "surface" }
-  if one.curb_up != other.curb_up { return "curb_up_cm" }
-  if one.curb_down != other.curb_down { return "curb_down_cm" }
-  none
 }
 
 fn surface_in(sheet: Sheet) -> Surface? {
