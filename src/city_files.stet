@@ -7,37 +7,27 @@ import ./sheets { Sheet }
 import ./sidewalks { Row, Sidewalks, unnamed }
 import ./ways { Ride, Sidewalk, Surface }
 
-type Builder {
-  city: City = City.new(),
-  junctions: Map<Text, Size> = Map(),
-  elevators: Map<Text, Size> = Map(),
-}
+// The city so far. All that the three files share is the names of its junctions.
+type Draft { city: City = City.new(), junctions: Map<Text, Size> = Map() }
 
 // `elevators` is none for a city that has no such file.
 pub fn parse(segments: Str, elevators: Str?, places: Str) -> City {
-  var builder = Builder {}
-  builder.add_segments(segments)
-  if elevators is some(text) { builder.add_elevators(text) }
-  builder.add_places(places)
-  builder.city
+  var draft = Draft {}
+  read_segments(edit draft, segments)
+  if elevators is some(text) { read_elevators(edit draft, text) }
+  read_places(edit draft, places)
+  draft.city
 }
 
-fn Builder.junction(edit self, name: Str) -> Size {
+// Returns the junction's number, and adds it if it's new.
+fn Draft.junction(edit self, name: Str) -> Size {
   if @junctions.get(name) is some(known) { return known }
   added = @city.add_junction(name)
   @junctions[name] = added
   added
 }
 
-fn Builder.elevator(edit self, name: Str) -> Size {
-  key = loose_name(name)
-  if @elevators.get(key) is some(known) { return known }
-  added = @city.add_elevator(name)
-  @elevators[key] = added
-  added
-}
-
-fn Builder.add_segments(edit self, text: Str) {
+fn read_segments(edit draft: Draft, text: Str) {
   columns = [
     "name", "from", "to", "length_m", "slope_percent", "surface", "curb_up_cm", "curb_down_cm",
   ]
@@ -53,8 +43,14 @@ fn Builder.add_segments(edit self, text: Str) {
     }
 
     name = sheet.optional_text("name") else unnamed
-    (from, to) = (@junction(sheet.text("from")), @junction(sheet.text("to")))
-    sidewalks.add_row(edit @city, Row { line: sheet.line(), name, from, to, sidewalk }) catch e {
+    (from, to) = (draft.junction(sheet.text("from")), draft.junction(sheet.text("to")))
+    sidewalks.add_row(edit draft.city, Row {
+      line: sheet.line(),
+      name,
+      from,
+      to,
+      sidewalk,
+    }) catch e {
       fail sheet.mistake(
         "this sidewalk is also on line {e.first_line}, and {e.column} differs when they're read in "
           + "the same direction. Correct one row, or give each a name of its own if they're two "
@@ -63,7 +59,7 @@ fn Builder.add_segments(edit self, text: Str) {
     }
   }
 
-  if @city.legs.is_empty() { fail sheet.mistake("there are no segments") }
+  if draft.city.legs.is_empty() { fail sheet.mistake("there are no segments") }
 }
 
 fn surface_in(sheet: Sheet) -> Surface? {
@@ -73,43 +69,48 @@ fn surface_in(sheet: Sheet) -> Surface? {
   fail sheet.mistake("surface should be one of {known}, not \"{name}\"")
 }
 
-fn Builder.add_elevators(edit self, text: Str) {
+fn read_elevators(edit draft: Draft, text: Str) {
   var sheet = Sheet.new("elevators.csv", text, ["name", "from", "to", "rise_m"])
-  var stops = Shafts.new()
+  var shafts = Shafts.new()
+  var numbers = Map<Text, Size>()  // each elevator's number, by its loose name
   while sheet.next() {
     name = sheet.text("name")
     rise = sheet.change("rise_m") else fail sheet.blank("rise_m")
-    elevator = @elevator(name)
+    elevator = numbers.get_or_insert_by(loose_name(name), () => draft.city.add_elevator(name))
     (from, to) = (sheet.text("from"), sheet.text("to"))
-    stops.add_row(from, to, Ride { elevator, rise }) catch e {
+    shafts.add_row(from, to, Ride { elevator, rise }) catch e {
       implied = e.implied.text().without_trailing_zeros()
       fail sheet.mistake(
-        "rise_m disagrees with the heights known so far for {@city.elevators[elevator]}, which "
+        "rise_m disagrees with the heights known so far for {draft.city.elevators[elevator]}, which "
           + "give a rise of {implied} from \"{from}\" to \"{to}\""
       )
     }
   }
 
-  @add_rides(stops)
+  add_rides(edit draft, shafts)
 }
 
 // Ties between routes go by the numbers of junctions and legs. So both are added in the order of
 // the stops' names, which is the same however the rows were written.
-fn Builder.add_rides(edit self, stops: Shafts) {
-  for name in stops.junctions().sorted() { _ = @junction(name) }
-  var hops = stops.hops()
+fn add_rides(edit draft: Draft, shafts: Shafts) {
+  for name in shafts.junctions().sorted() { _ = draft.junction(name) }
+  var hops = shafts.hops()
   hops.sort_by(hop => (hop.from[..], hop.to[..], hop.ride.rise, hop.ride.elevator))
   for hop in hops {
-    (from, to) = (@junction(hop.from), @junction(hop.to))
-    @city.link(from, to, Leg { name: @city.elevators[hop.ride.elevator], way: :ride(hop.ride) })
+    (from, to) = (draft.junction(hop.from), draft.junction(hop.to))
+    draft.city.link(from, to, Leg {
+      name: draft.city.elevators[hop.ride.elevator],
+      way: :ride(hop.ride),
+    })
   }
 }
 
-fn Builder.add_places(edit self, text: Str) {
+fn read_places(edit draft: Draft, text: Str) {
   var sheet = Sheet.new("places.csv", text, ["name", "kind", "junction"])
   while sheet.next() {
     at = sheet.text("junction")
-    junction = @junctions.get(at) else fail sheet.mistake("no segment or elevator touches \"{at}\"")
-    @city.add_place(Place { name: sheet.text("name"), kind: sheet.text("kind"), junction })
+    junction =
+      draft.junctions.get(at) else fail sheet.mistake("no segment or elevator touches \"{at}\"")
+    draft.city.add_place(Place { name: sheet.text("name"), kind: sheet.text("kind"), junction })
   }
 }
