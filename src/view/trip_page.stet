@@ -27,7 +27,7 @@ type Part =
 
 // One item of the scrolling list. The parts that r adds are stacked in items that are always there,
 // so that the later items keep their numbers, and she keeps her place.
-type Item = stacked(List<Part>) | side_by_side(Part, Part)
+type Item = single(Part) | stacked(List<Part>) | side_by_side(Part, Part)
 
 // What's shown of one route.
 type Section { climbing: Climbing, heading: Part, profile: Part, steps: List<Part> }
@@ -56,20 +56,20 @@ fn items_of(visit: Visit, city: City, width: Size) -> List<Item> {
   climbing = Part.climbing(there.climbing, back.climbing)
   var items: List<Item> = [
     :stacked(notices(visit, city.places[visit.place], width)),
-    :stacked([:rule]),
+    :single(:rule),
     :stacked(if visit.way_back is :retraced { [:retraced, climbing] } else { [climbing] }),
   ]
   if look.is_wide(width) {
     items.push(:side_by_side(there.heading, back.heading))
     items.push(:side_by_side(there.profile, back.profile))
-    items.push(:stacked([:rule]))
+    items.push(:single(:rule))
     for at in 0..max(there.steps.size, back.steps.size) {
       items.push(:side_by_side(there.steps.get(at) else :blank, back.steps.get(at) else :blank))
     }
   } else {
     for route in [there, back] {
-      items.extend([:stacked([:rule]), :stacked([route.heading]), :stacked([route.profile])])
-      for step in route.steps { items.push(:stacked([step])) }
+      items.extend([:single(:rule), :single(route.heading), :single(route.profile)])
+      for step in route.steps { items.push(:single(step)) }
     }
   }
 
@@ -127,6 +127,7 @@ fn no_routes(place: Place, width: Size) {
 
 fn draw_item(item: Item, city: City, limits: Limits, chart_rows: Size) {
   ui.row(gap: 3, () => match item {
+    :single(part) => ui.column(width: :fill, () => draw_part(part, city, limits, chart_rows))
     :stacked(parts) => ui.column(width: :fill, () => {
       for part in parts { draw_part(part, city, limits, chart_rows) }
     })
