@@ -44,13 +44,8 @@ fn read_segments(edit draft: Draft, text: Str) {
 
     name = sheet.optional_text("name") else unnamed
     (from, to) = (draft.junction(sheet.text("from")), draft.junction(sheet.text("to")))
-    sidewalks.add_row(edit draft.city, Row {
-      line: sheet.line(),
-      name,
-      from,
-      to,
-      sidewalk,
-    }) catch e {
+    row = Row { line: sheet.line(), name, from, to, sidewalk }
+    sidewalks.add_row(edit draft.city, row) catch e {
       fail sheet.mistake(
         "this sidewalk is also on line {e.first_line}, and {e.column} differs when they're read in "
           + "the same direction. Correct one row, or give each a name of its own if they're two "
@@ -81,8 +76,8 @@ fn read_elevators(edit draft: Draft, text: Str) {
     shafts.add_row(from, to, Ride { elevator, rise }) catch e {
       implied = e.implied.text().without_trailing_zeros()
       fail sheet.mistake(
-        "rise_m disagrees with the heights known so far for {draft.city.elevators[elevator]}, which "
-          + "give a rise of {implied} from \"{from}\" to \"{to}\""
+        "rise_m disagrees with the heights known so far for {draft.city.elevators[elevator]}, "
+          + "which give a rise of {implied} from \"{from}\" to \"{to}\""
       )
     }
   }

@@ -112,7 +112,7 @@ spec fn may_retrace(opened: Visit, survey: Survey) -> Bool {
 pub fn Outing.new(take guide: Guide) -> Outing {
   claim identical(result.guide, guide)
 
-  Outing { dropped: closures.dropped(guide.planner.survey), guide: guide }
+  Outing { dropped: closures.dropped(guide.planner.survey), guide }
 }
 
 pub fn Outing.narrow(edit self, query: Str) {

@@ -3,8 +3,7 @@ import ../city_rows { elevators_header, paved_city }
 import ../limits { Conditions }
 import ../towns
 import ./user {
-  User, at_home, at_rossio, down, left, line_with, page_up, panel_rows, right, shift_tab, up,
-  wheel_up,
+  User, at_home, at_rossio, down, left, line_with, page_up, panel_rows, right, up, wheel_up,
 }
 
 const to_elevators = "\t\t"

@@ -18,10 +18,10 @@ table heading(column: Column) -> ui.TableColumn {
   :short_flag => ui.TableColumn { title: "", width: :fixed(7) }
 }
 
-// With large type there are few columns, and the name and the flag matter most. This is the
-// width inside the panel, on a screen of 40 columns.
+// This is the width inside the panel, on a screen of 40 columns.
 const inner_width_for_distance = 36
 
+// With large type there are few columns, and the name and the flag matter most.
 fn columns_for(width: Size) -> List<Column> {
   if look.is_wide(width) { return [:name, :kind, :there, :back, :flag] }
   if width >= inner_width_for_distance {
