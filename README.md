@@ -1,8 +1,12 @@
 # There and Back Again
 
-A terminal program that filters a hilly city's cafes, shops and museums to those that a wheelchair
-user can both reach and return from, within her own limits. It flags a trip on which one failed
-elevator could leave her with no way back, or with more climbing than she can do.
+In a hilly city, an easy roll down to lunch can mean an impossible trip home. This terminal program
+lists the cafes, shops and museums that a wheelchair user can both reach and return from, within her
+own limits on slopes, curbs and surfaces. It flags a trip on which one failed elevator could leave
+her with no way back, or with more climbing than she can do.
+
+## Try it
+From this folder, build the program and run it on the sample city:
 
     stet build -o tmp/there-and-back
     tmp/there-and-back lisbon
@@ -10,8 +14,9 @@ elevator could leave her with no way back, or with more climbing than she can do
 The sample in lisbon/ has real street names, but its figures and places are made up. Don't travel
 by it.
 
-To try it, type `rossio` and press Enter to start there. Look over the limits and press Enter. Then
-type `muralhas` and press Enter:
+Type `rossio` and press Enter to start there. Look over the limits, and press Enter to see the
+places that you can visit. Then type `muralhas` and press Enter to open that trip. Ctrl-Q quits. On
+a screen of 80x24, the trip begins like this:
 
     ╭ Museu das Muralhas · museum ─────────────────────────────────────────────────╮
     │ ! If Elevador da Baixa fails, there's no way back from Castelo.            ┃ │
@@ -26,6 +31,39 @@ type `muralhas` and press Enter:
     │                           ↑█████████         █████████↓                    ┃ │
     │                      ↑▄▅▆▆↑█████████         █████████↓▆▆▅▄↓               ┃ │
     │  -3 m ▃▃▂▂▂▁▁▁▁▁▁▁▁▁▁↑████│█████████    -3 m █████████│████↓▁▁▁▁▁▁▁▁▁▁▂▂▂▃▃┃ │
+
+## Load your own city
+A city is a folder with a file of sidewalks, a file of places and perhaps a file of elevators. These
+commands write a whole city and open it:
+
+```sh
+mkdir -p tmp/town
+cat > tmp/town/segments.csv <<END
+name,from,to,length_m,slope_percent,surface,curb_up_cm,curb_down_cm
+High Street,Home,Square,100,2,paving,0,0
+Steep Lane,Square,Quay,80,-9,paving,0,0
+END
+cat > tmp/town/elevators.csv <<END
+name,from,to,rise_m
+Castle Lift,Square,Castle,20
+END
+cat > tmp/town/places.csv <<END
+name,kind,junction
+Corner Books,shop,Square
+Castle Museum,museum,Castle
+Quay Cafe,cafe,Quay
+END
+tmp/there-and-back tmp/town
+```
+
+Press Enter to start at Home, and Enter again to accept the limits. The list then has two places:
+
+    Place                          Kind        There     Back
+    Corner Books                   shop        100 m    100 m
+    Castle Museum                  museum      120 m    120 m  ! elevator risk
+
+The museum is flagged because Castle Lift is the only way back from it. The cafe is left out because
+Steep Lane's slope of 9% is over the limit of 5%.
 
 ## Keys
 Tab and Shift-Tab go through the pages, ↑ and ↓ choose a row, and Ctrl-Q quits.
@@ -42,40 +80,9 @@ up to 100 characters. From 30x12 up, an opened place has its whole name, though 
 scroll. So does the chosen elevator. If its row shows `… ↓`, then ↓, Page Down and the wheel scroll
 through the rest of its name before they move on.
 
-## Coming back the way she went
-In an opened trip, r makes the way back retrace the way there: the same sidewalks and rides, in the
-opposite order. The trip then says "Back the way you came", and its figures, profile, steps and
-warnings are for that way back. That lasts until she presses r again or the trip closes. The list
-keeps its distances and its order.
-
-Her limits come first. She keeps her usual way back, and is told why, if retracing would:
-- use a sidewalk that's outside her limits in the other direction, such as a hill that she can only
-  roll down
-- take the trip over her limit on climbing
-- let one failed elevator strand her, on a trip to a place that has no flag
-
-## A limit on climbing
-"Most climbing in a trip" limits the height that she pushes herself up, there and back together.
-That's length times slope over the uphill sidewalks. Going down gives nothing back, and a ride
-counts for nothing. With the limit on, a way home after an elevator fails only counts if it keeps
-the whole outing within the limit. A trip is *safe* if she'd have one at each of its junctions,
-whichever one elevator failed, and a place is flagged if no safe trip to it is within her limits.
-
-The routes that a place opens with are chosen like this:
-1. She keeps the two that she'd have with the limit off, if together they fit, and are safe or the
-   place is flagged anyway.
-2. Otherwise, for a flagged place, she gets the route that climbs least in each direction, and the
-   shortest of those if several tie.
-3. For a place with no flag, she gets the way there that climbs least among those on which no
-   elevator could strand her. The way back is the one that needs the least climbing in hand, from
-   each of its junctions, to get home whether or not an elevator fails. Ties go to the shorter.
-
-So once her usual routes won't do, she may be sent a long way round, even if a shorter one would
-just fit.
-
 ## A city's files
-A city is a folder of CSV files in UTF-8, each with a header. A junction is any name that's used in
-`from` or `to`.
+Each file is CSV in UTF-8, and begins with a header. A junction is any name that's used in `from` or
+`to`.
 
 | File | Columns |
 |-|-|
@@ -106,12 +113,51 @@ names, with the first name lowest. That order is Unicode's, so `Z` comes before 
 `Á`. If East and West are level, a ride up to West passes East, and a ride down to East passes West.
 Stops that no chain of rows links have no ride between them, but still close and fail together.
 
+## A limit on climbing
+"Most climbing in a trip" limits the height that she pushes herself up, there and back together.
+That's length times slope over the uphill sidewalks. Going down gives nothing back, and a ride
+counts for nothing. With the limit on, a way home after an elevator fails only counts if it keeps
+the whole outing within the limit. A trip is *safe* if she'd have one at each of its junctions,
+whichever one elevator failed, and a place is flagged if no safe trip to it is within her limits.
+
+The routes that a place opens with are chosen like this:
+1. She keeps the two that she'd have with the limit off, if together they fit, and are safe or the
+   place is flagged anyway.
+2. Otherwise, for a flagged place, she gets the route that climbs least in each direction, and the
+   shortest of those if several tie.
+3. For a place with no flag, she gets the way there that climbs least among those on which no
+   elevator could strand her. The way back is the one that needs the least climbing in hand, from
+   each of its junctions, to get home whether or not an elevator fails. Ties go to the shorter.
+
+So once her usual routes won't do, she may be sent a long way round, even if a shorter one would
+just fit.
+
+## Coming back the way she went
+In an opened trip, r makes the way back retrace the way there: the same sidewalks and rides, in the
+opposite order. The trip then says "Back the way you came", and its figures, profile, steps and
+warnings are for that way back. That lasts until she presses r again or the trip closes. The list
+keeps its distances and its order.
+
+Her limits come first. She keeps her usual way back, and is told why, if retracing would:
+- use a sidewalk that's outside her limits in the other direction, such as a hill that she can only
+  roll down
+- take the trip over her limit on climbing
+- let one failed elevator strand her, on a trip to a place that has no flag
+
+## Known limits
+A soft hyphen in a name can hide the last letter of a full line in a trip's steps and warnings.
+
+In a city of 100,000 junctions, 50,000 places and 100 elevators, a change of limits or a closure
+takes 0.2 to 0.3 s, and a typed letter about 10 ms. With the limit on climbing on, a change takes
+about 0.5 s, and the program's memory peaks at about 560 MB, up from 230 MB. If nearly all of such a
+city is within the limit, and every elevator eases the way home, a change takes about 1 s.
+
 ## What's proved, and what isn't
 These rules are proved for any city once it's loaded, and for any limits, start and closed
 elevators. "Her limits" include the one on climbing, if it's on. A failed elevator *strands* her if
 it leaves no way home, or only ways that would take the whole outing over that limit.
 
-The list:
+These are about the list:
 - A place is listed only if she can get there and back within all her limits. With nothing typed,
   every such place is listed.
 - A segment with no recorded slope is never within her limits, and nor is a closed elevator.
@@ -127,7 +173,7 @@ The list:
 - Changing a limit's figure, a surface, her start or one elevator leaves the rest of those as they
   were. Narrowing the list or opening a place changes none of them.
 
-An opened trip:
+These are about an opened trip:
 - It warns of exactly the elevators that could strand her on its routes. A flagged trip always has a
   warning.
 - An elevator's warning says "no way back" exactly when its loss would leave none at all from some
@@ -148,23 +194,23 @@ The program panics rather than show others, and the proofs about an opened trip 
 check passed.
 
 These are only tested:
-- That the check never fails, and that nothing else panics.
-- Reading the files, including that an empty slope is read as not recorded, and which rows are one
-  elevator. The flags rest on that: an elevator that's listed under two different names counts as
-  its own spare.
-- Which stops a ride passes, which the flags rest on too, and that it makes no difference how an
+- That check never fails, and nothing else panics.
+- The files are read correctly. That includes reading an empty slope as not recorded, and telling
+  which rows are one elevator. The flags rest on that: an elevator that's listed under two different
+  names counts as its own spare.
+- A ride passes the right stops, which the flags rest on too, and it makes no difference how an
   elevator's rows are written.
-- Refusing a sidewalk or an elevator whose rows disagree. Random files are compared with separate
+- A sidewalk or an elevator whose rows disagree is refused. Random files are compared with separate
   models.
-- Matching what she types, and which junction a row of the Start page stands for.
-- Which routes she's given: that they're the shortest, that she keeps them under a limit on climbing
-  just when she should, and that none passes a junction twice. That other routes climb least is only
-  tested on examples.
+- What she types matches the right names, and each row of the Start page stands for the right
+  junction.
+- Her usual routes are the shortest, she keeps them under a limit on climbing just when she should,
+  and no route passes a junction twice. That other routes climb least is only tested on examples.
 - The distances, the order of the list, the other counts, the steps, the height profiles, an opened
-  trip's three figures of climbing, and the rounding of any figure that's shown.
-- The reason that she's given when retracing is refused.
-- Which change each key makes, including switching the limit on climbing on and off.
-- All that's drawn, including labels and colors.
+  trip's three figures of climbing, and the rounding of any figure that's shown are all right.
+- She's given the right reason when retracing is refused.
+- Each key makes the right change, including switching the limit on climbing on and off.
+- All that's drawn is right, including labels and colors.
 
 For those, random towns are written to files and loaded, and her limits, start and closures are
 changed by keys. After each change, the heading, the limits, the list, the dropped places and an
@@ -172,8 +218,3 @@ opened trip's warnings, figures and steps are compared with a separate model, an
 after each press of r. Those towns have six junctions and up to three elevators. The drawn profiles
 and small screens are only tested on examples. That a long name can be read is tested on random
 names and sizes.
-
-In a city of 100,000 junctions, 50,000 places and 100 elevators, a change of limits or a closure
-takes 0.2 to 0.3 s, and a typed letter about 10 ms. With the limit on climbing on, a change takes
-about 0.5 s, and the program's memory peaks at about 560 MB, up from 230 MB. If nearly all of such a
-city is within the limit, and every elevator eases the way home, a change takes about 1 s.
