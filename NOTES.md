@@ -6,7 +6,8 @@ None.
 ## Rules that must always hold
 1. A place is on my list exactly when I can get there and back within all my limits, including any
    on climbing. The routes that I'm shown really lead there and back within them.
-2. No route of mine uses a segment with no recorded slope, or an elevator that I've marked as closed.
+2. No route of mine uses a segment with no recorded slope, or an elevator that I've marked as
+   closed.
 3. On a trip with no flag, wherever one elevator fails, I can get home, and without the whole outing
    going over my limit on climbing.
 4. If one failed elevator could leave me with no way back from some point of my routes, the opened
@@ -23,7 +24,8 @@ None.
 These are the rules that neither SPEC.md nor README.md gives.
 
 ### Her start and her limits
-- A trip begins and ends at the start that she picks. No place is listed until she has picked one.
+- A trip begins and ends at the start that she picks. No place is listed until she has picked one,
+  and the first page after that is her limits.
 - The limits begin at slopes of 5% and curbs of 2 cm, each up and down, and at asphalt, concrete and
   paving. A figure that equals a limit is within it. There's no limit on a trip's length.
 - Steps are never used.
@@ -48,8 +50,8 @@ These are the rules that neither SPEC.md nor README.md gives.
 - On the Start page, a name that's typed in full comes first. With nothing typed, the junctions that
   only elevators touch follow the other junctions, in the order of their names.
 - An opened trip shows its climbing there, back and in all, whether the limit is on or off. Climbing
-  is compared exactly, and each figure is rounded up to a tenth by itself, so there and back may seem
-  to add up to more than the whole.
+  is compared exactly, and each figure is rounded up to a tenth by itself, so there and back may
+  seem to add up to more than the whole.
 - Heights are measured from the start, by adding up slopes and rides. Both profiles share a scale of
   at least 10 m, and are yellow where a slope is near her limit. A stretch that's too short for a
   column of its own colors the nearest ground after it, or else before it. Each ride has one column

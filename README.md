@@ -194,7 +194,7 @@ The program panics rather than show others, and the proofs about an opened trip 
 check passed.
 
 These are only tested:
-- That check never fails, and nothing else panics.
+- The check on those routes never fails, and nothing else panics.
 - The files are read correctly. That includes reading an empty slope as not recorded, and telling
   which rows are one elevator. The flags rest on that: an elevator that's listed under two different
   names counts as its own spare.
